@@ -1,0 +1,99 @@
+// The rules of Robin Hood placement, and the proofs that they're enough.
+//
+// Slots are numbered from 0 and don't wrap around: spare slots follow the last home. All that these
+// rules need to know of a slot is its resident's home, which is none if the slot is empty.
+
+// Scales the hash down to a home slot. Homes rise with hashes, so that a larger file can be written
+// in one pass over a smaller one.
+pub fn home_of(hash: u64, homes: Size) -> Size {
+  require homes > 0
+  claim result < homes
+
+  Size(hash.mul_high(u64(homes)))
+}
+
+// A search stops at an empty slot, or at a record that's closer to its home than the key would be
+// to its own. That's also the slot that the key takes if it's inserted.
+pub fn ends_search(resident: Size?, home: Size) -> Bool {
+  if resident is some(other) { other > home } else { true }
+}
+
+// After a deletion, the records that follow slide back, up to an empty slot or one that's at home.
+pub fn slides_back(resident: Size?, slot: Size) -> Bool { resident is some(home) and home < slot }
+
+// No record is before its home, and the slots from its home up to it are filled by records whose
+// homes are no later.
+pub spec fn is_ordered(slots: [Size?]) -> Bool {
+  every at in 0..slots.size {
+    if slots[at] is some(home) {
+      home <= at and every between in home..at { slots[between] is some(other) and other <= home }
+    }
+  }
+}
+
+// A search gives up only when no record with the key's home lies there or further on.
+pub proof fn search_misses_nothing(slots: [Size?], home: Size, stop: Size) {
+  require is_ordered(slots), home <= stop < slots.size, ends_search(slots[stop], home)
+
+  claim every at in stop..slots.size { slots[at] != home }
+}
+
+// The newcomer takes the slot where its search ended, and the run moves on as far as the first gap.
+pub proof fn insertion_keeps_order(
+  before: [Size?],
+  after: [Size?],
+  home: Size,
+  stop: Size,
+  gap: Size,
+) {
+  require is_ordered(before), home <= stop <= gap < before.size, after.size == before.size
+  require every at in home..stop { not ends_search(before[at], home) }
+  require ends_search(before[stop], home)
+  require before[gap] is none, every at in stop..gap { before[at] is not none }
+  require every at in 0..after.size {
+    after[at]
+      == if at == stop {
+        some(home)
+      } else if stop < at <= gap {
+        before[at - 1]
+      } else {
+        before[at]
+      }
+  }
+
+  claim is_ordered(after)
+}
+
+// The records after the deleted one slide back, and the last slot of that run is left empty.
+pub proof fn deletion_keeps_order(before: [Size?], after: [Size?], deleted: Size, last: Size) {
+  require is_ordered(before), deleted <= last < before.size, after.size == before.size
+  require before[deleted] is not none
+  require every at in deleted + 1..last + 1 { slides_back(before[at], at) }
+  require last + 1 == before.size or not slides_back(before[last + 1], last + 1)
+  require every at in 0..after.size {
+    after[at]
+      == if at == last { none } else if deleted <= at < last { before[at + 1] } else { before[at] }
+  }
+
+  claim is_ordered(after)
+}
+
+test home_of {
+  0, 10                     => 0
+  0x8000_0000_0000_0000, 10 => 5
+  0xffff_ffff_ffff_ffff, 10 => 9
+}
+
+// A tie goes to the resident, so nobody is displaced by a record that's no further from home.
+test ends_search {
+  none, 5 => true
+  4, 5    => false
+  5, 5    => false
+  6, 5    => true
+}
+
+test slides_back {
+  none, 5 => false
+  4, 5    => true
+  5, 5    => false
+}
