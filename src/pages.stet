@@ -1,0 +1,144 @@
+// A page of slots, as it's stored:
+//
+//     order     one byte for each slot, which names the cell that holds its record
+//     cells     a hash (8 bytes), a key's length (2), a value's length (2), the key and the value
+//     zeros     up to the trailer
+//     trailer   the number of the commit that last wrote the page (8), and a CRC-32C (4)
+//
+// A shift only rotates part of the order, and replaces the cell of the record that leaves the page
+// with the one that arrives. So it can be logged in a byte for each record that moves, plus one
+// record for each page.
+import crc
+import ./steps { Patch, Step }
+
+pub const block_size = 4096
+const cell_head_size = 12
+const trailer_size = 12
+const min_slots = 4
+const max_slots = 256  // The order names a cell in one byte.
+
+// A cell stores each length in two bytes. A key of length 0 marks it as empty.
+pub type KeySize = Int where 1 <= it <= 65_535
+pub type ValueSize = Int where 0 <= it <= 65_535
+
+// The sizes that all the pages of a file share.
+pub type Shape {
+  pub readonly key_size: KeySize,
+  pub readonly value_size: ValueSize,
+  pub readonly cell_size: Size,
+  pub readonly slots: Size,
+  pub readonly size: Size,
+}
+
+// A page is the fewest blocks that hold `min_slots` records.
+pub fn Shape.new(key_size: KeySize, value_size: ValueSize) -> Shape {
+  cell_size = cell_head_size + key_size + value_size
+  size = (min_slots * (1 + cell_size) + trailer_size).round_up(block_size)
+  slots = min((size - trailer_size) / (1 + cell_size), max_slots)
+  Shape { key_size, value_size, cell_size, slots, size }
+}
+
+pub data Record { hash: u64, key: [u8], value: [u8] }
+
+pub fn Shape.empty_cell(self) -> List<u8> { List.filled(@cell_size, u8(0)) }
+
+pub fn Shape.cell_of(self, record: Record) -> List<u8> {
+  require 1 <= record.key.size <= @key_size, record.value.size <= @value_size
+
+  var cell = @empty_cell()
+  cell.store_le64(0, record.hash)
+  cell.store_le16(8, u16(record.key.size))
+  cell.store_le16(10, u16(record.value.size))
+  cell[cell_head_size..][..record.key.size].copy_from(record.key)
+  cell[cell_head_size + @key_size..][..record.value.size].copy_from(record.value)
+  cell
+}
+
+pub fn Shape.record_in(self, cell: [u8]) -> Record? {
+  key_size = cell.load_le16(8)
+  if key_size == 0 { return none }
+  Record {
+    hash: cell.load_le64(0),
+    key: cell[cell_head_size..][..key_size],
+    value: cell[cell_head_size + @key_size..][..cell.load_le16(10)],
+  }
+}
+
+pub type Page { pub readonly shape: Shape, pub readonly bytes: List<u8> }
+
+pub fn Page.empty(shape: Shape) -> Page {
+  var bytes = List.filled(shape.size, u8(0))
+  for slot in 0..shape.slots { bytes[slot] = u8(slot) }
+  Page { shape, bytes }
+}
+
+// Returns none if the bytes are torn or damaged, or were written for another page number.
+pub fn Page.parse(shape: Shape, number: Size, take bytes: List<u8>) -> Page? {
+  require bytes.size == shape.size
+
+  page = Page { shape, bytes }
+  if page.checksum() != checksum_of(page.bytes, number) { return none }
+
+  var is_used = [false; max_slots]
+  for slot in 0..shape.slots {
+    cell = page.bytes[slot]
+    if cell >= shape.slots or is_used[cell] { return none }
+    is_used[cell] = true
+
+    contents = page.cell(slot)
+    if contents.load_le16(8) > shape.key_size { return none }
+    if contents.load_le16(10) > shape.value_size { return none }
+  }
+
+  page
+}
+
+// The sum starts from the page's number, so that a page in the wrong place fails it.
+fn checksum_of(page: [u8], number: Size) -> u32 {
+  crc.crc32c(u32.wrap(number), page[..page.size - 4])
+}
+
+// Fills in the trailer of a page that's about to be written.
+pub fn seal(edit page: [u8], number: Size, commit: u64) {
+  page.store_le64(page.size - trailer_size, commit)
+  page.store_le32(page.size - 4, checksum_of(page, number))
+}
+
+pub fn Page.seal(edit self, number: Size, commit: u64) { seal(edit @bytes, number, commit) }
+
+pub fn Page.commit(self) -> u64 { @bytes.load_le64(@bytes.size - trailer_size) }
+
+pub fn Page.checksum(self) -> u32 { @bytes.load_le32(@bytes.size - 4) }
+
+fn Page.cell_start(self, slot: Size) -> Int { @shape.slots + Int(@bytes[slot]) * @shape.cell_size }
+
+pub fn Page.cell(self, slot: Size) -> [u8] { @bytes[@cell_start(slot)..][..@shape.cell_size] }
+
+pub fn Page.record(self, slot: Size) -> Record? { @shape.record_in(@cell(slot)) }
+
+pub type Direction = forward | back
+
+// Moves the records in `first..=last` along by one slot. The one at the leading end drops out, and
+// `arrival` fills the slot that's freed at the other. Returns the step that repeats this.
+pub fn Page.shift(
+  edit self,
+  direction: Direction,
+  first: Size,
+  last: Size,
+  take arrival: List<u8>,
+) -> Step {
+  require first <= last < @shape.slots, arrival.size == @shape.cell_size
+
+  (leaver, order) = match direction {
+    :forward => (last, concat([@bytes[last..last + 1], @bytes[first..last]]))
+    :back => (first, concat([@bytes[first + 1..last + 1], @bytes[first..first + 1]]))
+  }
+
+  step = Step {
+    order: Patch { at: u32(first), bytes: order },
+    cell: Patch { at: u32(@cell_start(leaver)), bytes: arrival },
+  }
+
+  step.apply(edit @bytes)
+  step
+}
