@@ -28,7 +28,7 @@ pub type Shape {
   pub readonly cell_size: Size,
   pub readonly slots: Size,
   pub readonly size: Size,
-}
+} where slots <= max_slots, slots + slots * cell_size + trailer_size <= size
 
 // A page is the fewest blocks that hold `min_slots` records.
 pub fn Shape.new(key_size: KeySize, value_size: ValueSize) -> Shape {
@@ -65,6 +65,16 @@ pub fn Shape.record_in(self, cell: [u8]) -> Record? {
 }
 
 pub type Page { pub readonly shape: Shape, pub readonly bytes: List<u8> }
+  claim @bytes.size == @shape.size
+
+  // No two slots share a cell.
+  claim is_order(@bytes, @shape.slots)
+
+spec fn is_order(bytes: [u8], slots: Int) -> Bool {
+  slots <= bytes.size and every slot in 0..slots {
+    bytes[slot] < slots and every earlier in 0..slot { bytes[earlier] != bytes[slot] }
+  }
+}
 
 pub fn Page.empty(shape: Shape) -> Page {
   var bytes = List.filled(shape.size, u8(0))
@@ -76,21 +86,33 @@ pub fn Page.empty(shape: Shape) -> Page {
 pub fn Page.parse(shape: Shape, number: Size, take bytes: List<u8>) -> Page? {
   require bytes.size == shape.size
 
+  if bytes.load_le32(bytes.size - 4) != checksum_of(bytes, number) { return none }
+  if not names_each_cell_once(bytes[..shape.slots]) { return none }
+
   page = Page { shape, bytes }
-  if page.checksum() != checksum_of(page.bytes, number) { return none }
-
-  var is_used = [false; max_slots]
   for slot in 0..shape.slots {
-    cell = page.bytes[slot]
-    if cell >= shape.slots or is_used[cell] { return none }
-    is_used[cell] = true
-
-    contents = page.cell(slot)
-    if contents.load_le16(8) > shape.key_size { return none }
-    if contents.load_le16(10) > shape.value_size { return none }
+    cell = page.cell(slot)
+    if cell.load_le16(8) > shape.key_size or cell.load_le16(10) > shape.value_size { return none }
   }
 
   page
+}
+
+fn names_each_cell_once(order: [u8]) -> Bool {
+  claim if result { is_order(order, order.size) }
+
+  var is_used = [false; max_slots]
+  for slot, cell in order {
+    invariant every done in 0..slot { order[done] < order.size and is_used[order[done]] }
+    invariant every done in 0..slot {
+      every earlier in 0..done { order[earlier] != order[done] }
+    }
+
+    if cell >= order.size or is_used[cell] { return false }
+    is_used[cell] = true
+  }
+
+  true
 }
 
 // The sum starts from the page's number, so that a page in the wrong place fails it.
@@ -100,6 +122,8 @@ fn checksum_of(page: [u8], number: Size) -> u32 {
 
 // Fills in the trailer of a page that's about to be written.
 pub fn seal(edit page: [u8], number: Size, commit: u64) {
+  claim every at in 0..page.size - trailer_size { page[at] == (old page)[at] }
+
   page.store_le64(page.size - trailer_size, commit)
   page.store_le32(page.size - 4, checksum_of(page, number))
 }
@@ -128,6 +152,21 @@ pub fn Page.shift(
   take arrival: List<u8>,
 ) -> Step {
   require first <= last < @shape.slots, arrival.size == @shape.cell_size
+
+  // No record is lost, doubled or altered, other than the one that drops out.
+  claim @shape == old @shape
+  claim every slot in 0..@shape.slots {
+    @cell(slot) == match direction {
+      :forward if slot == first => (old arrival)[..]
+      :forward if first < slot <= last => (old self).cell(slot - 1)
+      :back if slot == last => (old arrival)[..]
+      :back if first <= slot < last => (old self).cell(slot + 1)
+      else => (old self).cell(slot)
+    }
+  }
+
+  // The step that's logged does just what was done here.
+  claim every at in 0..@bytes.size { @bytes[at] == steps.replayed([result], at, (old @bytes)[at]) }
 
   (leaver, order) = match direction {
     :forward => (last, concat([@bytes[last..last + 1], @bytes[first..last]]))
