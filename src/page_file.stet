@@ -1,7 +1,14 @@
-// The file, as a locked array of slots that's read a page at a time.
+// The file, as a locked array of slots that's read a page at a time. Shifts change pages in memory,
+// and a commit saves them together.
+import bytes { Bytes }
+import file_details
 import io
+import ./frames
 import ./headers { Damage, Header, Tally }
-import ./pages { Page, Record, Shape, block_size }
+import ./pages { Direction, Page, Record, Shape, block_size }
+import ./steps { Step }
+
+part commits
 
 // Readers share the file, and a writer has it alone.
 pub type Access = reader | writer
@@ -14,6 +21,7 @@ pub type PageFile {
   pub readonly shape: Shape,
   pub readonly tally: Tally,
   cache: Map<Size, Page> = Map(),
+  unsaved: Map<Size, List<Step>> = Map(),  // What has been done to each page since the last commit.
 }
 
 // Fails with `exists` if anything has that name.
@@ -28,13 +36,28 @@ pub fn create(path: Path, header: Header) {
   io.save_new(path, contents)
 }
 
-// Waits for its turn, which lasts until the result is dropped.
+// Waits for its turn, which lasts until the result is dropped. If a commit was cut off, it settles
+// that first, for which even a reader has to write.
 pub fn PageFile.open(path: Path, access: Access) -> PageFile {
+  try_open(path, access) else try_open(path, :writer) else panic("a writer can always recover")
+}
+
+// Returns none if a reader finds that the file needs recovery.
+fn try_open(path: Path, access: Access) -> PageFile? {
   file = open_locked(path, access)
   header = Header.parse(file.read_exact(0, block_size) else fail Damage.not_a_hash_file)
-  if file.size() < header.log_at() { fail Damage.cut_short }
+  size = file.size()
+  if size < header.log_at() { fail Damage.cut_short }
 
-  tally = Tally.parse(read_part(file, headers.tally_at, block_size)) else fail Damage.header
+  // Whoever gave this file its name may have been killed before the name was safe on the disk.
+  if access is :writer { io.sync_parent(file_details.resolve_link(path)) }
+
+  if size > header.log_at() {
+    if access is :reader { return none }
+    recover(file, header)
+  }
+
+  tally = read_tally(file) else fail Damage.header
   PageFile { path, file, access, header, shape: header.shape(), tally }
 }
 
@@ -53,13 +76,29 @@ fn read_part(file: io.File, at: Int, size: Int) -> List<u8> {
   file.read_exact(at, size) else fail Damage.cut_short
 }
 
+fn read_tally(file: io.File) -> Tally? {
+  Tally.parse(read_part(file, headers.tally_at, block_size))
+}
+
 fn PageFile.read_page(self, number: Size) -> Page {
   // The last slot is always empty, so only a run in a damaged page can lead past it.
   last = @header.page_count() - 1
   if number > last { fail Damage.page(last) }
 
-  bytes = read_part(@file, @header.page_at(number), @shape.size)
-  Page.parse(@shape, number, bytes) else fail Damage.page(number)
+  read_saved_page(@file, @header, @tally, number)
+}
+
+fn read_stored_bytes(file: io.File, header: Header, number: Size) -> List<u8> {
+  read_part(file, header.page_at(number), header.shape().size)
+}
+
+fn read_saved_page(file: io.File, header: Header, tally: Tally, number: Size) -> Page {
+  page = Page.parse(header.shape(), number, read_stored_bytes(file, header, number))
+    else fail Damage.page(number)
+
+  // Such a page is part of a commit whose log was lost before it could be finished.
+  if page.commit() > tally.commits { fail Damage.log }
+  page
 }
 
 fn PageFile.load(edit self, number: Size) {
@@ -73,8 +112,36 @@ pub fn PageFile.inspect<T: Owned>(edit self, slot: Size, look: fn(Record?) -> T)
   look(@cache[number].record(slot % @shape.slots))
 }
 
+// Moves the records in the slots `first..=last` along by one. The one at the leading end drops out,
+// and `arrival` fills the slot that's freed at the other.
+pub fn PageFile.shift(edit self, direction: Direction, first: Size, last: Size, arrival: Record?) {
+  require @access is :writer, first <= last
+
+  slots = @shape.slots
+  (first_page, last_page) = (first / slots, last / slots)
+
+  // Everything that can fail comes first, so that a shift is never left half made.
+  for number in first_page..=last_page { @load(number) }
+
+  var carried = if arrival is some(record) { @shape.cell_of(record) } else { @shape.empty_cell() }
+  var records = @tally.records + Int(arrival is not none)
+  for done in 0..=last_page - first_page {
+    number = if direction is :forward { first_page + done } else { last_page - done }
+    (low, high) = (max(first - number * slots, 0), min(last - number * slots, slots - 1))
+    edit page = @cache[number]
+    leaver = copy page.cell(if direction is :forward { high } else { low })
+    step = page.shift(direction, low, high, replace(edit carried, leaver))
+    @unsaved.get_or_insert(number, []).push(step)
+  }
+
+  if @shape.record_in(carried) is not none { records -= 1 }
+  @tally.records = Size.of(records) else fail Damage.header
+}
+
 // Visits every record in order of slot. It holds only one page in memory.
 pub fn PageFile.each_record<E>(self, visit: fn(Size, Record) fails E) {
+  require @unsaved.is_empty()
+
   for number in 0..@header.page_count() {
     page = @read_page(number)
     for slot in 0..@shape.slots {

@@ -40,3 +40,155 @@ test "damage is reported where it's met" {
   Fs.files["f"].truncate(5 * 4096)
   expect PageFile.open("f", :reader) fails Damage.cut_short
 }
+
+fn PageFile.arrive(edit self, direction: Direction, first: Size, last: Size, key: u8?) {
+  byte = key else return @shift(direction, first, last, none)
+  @shift(direction, first, last, Record { hash: 0, key: [byte], value: List.filled(1000, byte) })
+}
+
+// The slots as a reader finds them, with a dot for each empty one.
+fn saved_slots() -> Text {
+  file = PageFile.open("f", :reader)
+  var slots = List.filled(16, u8('.'))
+  file.each_record((slot, record) => {
+    expect record.value == List.filled(1000, record.key[0])
+    slots[slot] = record.key[0]
+  })
+
+  expect file.tally.records == slots.count(key => key != '.')
+  slots.utf8_lossy()
+}
+
+type Slot = Int where 0 <= it < 16
+type Action = shift(Direction, Slot, Slot, key: u8?) | commit | reopen
+
+test "shifts across pages agree with a plain list" (actions: List<Action>) {
+  create_small()
+  var model = List<u8?>.filled(16, none), saved = copy model
+  var file = PageFile.open("f", :writer)
+  for action in actions {
+    match action {
+      :shift(direction, a, b, key) => {
+        (low, high) = (min(a, b), max(a, b))
+        file.arrive(direction, low, high, key)
+        (leaves, arrives) = if direction is :forward { (high, low) } else { (low, high) }
+        _ = model.remove(leaves)
+        model.insert(arrives, key)
+      }
+      :commit => {
+        file.commit()
+        saved = model
+      }
+      :reopen => {
+        _ = take file
+        file = PageFile.open("f", :writer)
+        model = saved
+      }
+    }
+
+    for slot, key in model { expect file.key_at(slot) == key }
+    expect file.tally.records == model.count(key => key is not none)
+  }
+}
+
+const before_shift = "..abcdefghijk..."
+
+fn create_with_run() {
+  create_small()
+  var file = PageFile.open("f", :writer)
+  for slot, key in before_shift.bytes {
+    if key != '.' { file.arrive(:forward, slot, slot, key) }
+  }
+
+  file.commit()
+}
+
+// Each shift crosses all four pages.
+table Change | direction: Direction | first: Size | last: Size | key: u8? | after: Str {
+  insert     | :forward             | 3           | 13         | 'X'      | "..aXbcdefghijk.."
+  delete     | :back                | 3           | 12         | none     | "..acdefghijk...."
+}
+
+// Returns whether the change was acknowledged.
+fn make(change: Change) -> Bool {
+  {
+    var file = PageFile.open("f", :writer)
+    file.arrive(change.direction, change.first, change.last, change.key)
+    file.commit()
+  } catch _ {
+    return false
+  }
+
+  true
+}
+
+fn expect_whole(change: Change, is_acknowledged: Bool) {
+  slots = saved_slots()
+  expect slots == change.after or (slots == before_shift and not is_acknowledged)
+
+  // What a reader has seen stays.
+  Disk.restart(0)
+  expect saved_slots() == slots
+}
+
+test "a power cut in a shift, and one in its recovery, lose and double nothing" {
+  change = each(Change.all)
+  create_with_run()
+  Disk.power_loss_after = each(0..9)
+  is_acknowledged = make(change)
+  Disk.restart(each(0..6))
+
+  Disk.power_loss_after = each(1..6)
+  _ = PageFile.open("f", :writer) catch io.Error(_) {}
+  Disk.restart(each(0..4))
+  expect_whole(change, is_acknowledged)
+}
+
+test "a write or a sync that fails, and then a power cut in recovery, lose and double nothing" {
+  change = each(Change.all)
+  create_with_run()
+  Fs.failing_changes = [each(0..8)]
+  is_acknowledged = make(change)
+  Fs.failing_changes = []
+
+  Disk.power_loss_after = each(1..7)
+  _ = PageFile.open("f", :writer) catch io.Error(_) {}
+  Disk.restart(each(0..6))
+  expect_whole(change, is_acknowledged)
+}
+
+// Leaves the file as a kill would, with the whole log and only the first pages written.
+fn kill_in_shift(pages_written: Size) {
+  create_with_run()
+  old_file = copy Fs.files["f"]
+  Disk.resize.answer_next(:failed(:denied))
+  expect not make(:insert)
+
+  (unwritten, log_at) = ((2 + pages_written) * 4096, old_file.size)
+  Fs.files["f"][unwritten..log_at].copy_from(old_file[unwritten..])
+  Fs.files["f"][4096..8192].copy_from(old_file[4096..8192])
+}
+
+test "recovery finishes a shift that has reached any page" {
+  pages_written = each(0..=4)
+  kill_in_shift(pages_written)
+  expect saved_slots() == if pages_written == 0 { before_shift } else { Change.insert.after }
+  expect Fs.files["f"].size == 6 * 4096
+}
+
+test "the log holds one record for each page, and not each record that moved" {
+  kill_in_shift(0)
+  expect 4 * 1013 < Fs.files["f"].size - 6 * 4096 < 4 * 1013 + 300
+}
+
+test "half a shift whose log is damaged is reported" {
+  kill_in_shift(2)
+  Fs.files["f"][6 * 4096 + 50] ^= 1
+  expect saved_slots() fails Damage.log
+}
+
+test "recovery doesn't hide damage to a page that it rewrites" {
+  kill_in_shift(2)
+  Fs.files["f"][4 * 4096 + 100] ^= 1
+  expect saved_slots() fails Damage.page(2)
+}

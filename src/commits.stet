@@ -1,0 +1,135 @@
+// Saving shifts so that a crash can't leave one half made. A commit:
+//
+// 1. adds a log of its steps to the end of the file, and waits for the disk;
+// 2. writes the pages and the tally in place, and waits for the disk;
+// 3. cuts the log off again.
+part of page_file
+
+const max_write_size = 1 << 20
+
+// The checksum is the one that the page has once the steps are done.
+data PageLog { number: Size, steps: List<Step>, checksum: u32 }
+data CommitLog { tally: Tally, pages: List<PageLog> }
+
+CommitLog is Bytes { is_saved = true }
+
+// Saves all the shifts since the last commit, or after a crash none of them. If it fails, drop the
+// PageFile: the next to open the file finds out whether they were saved.
+pub fn PageFile.commit(edit self) {
+  // No page is touched until the log is on the disk.
+  claim before write_pages(_, _, _, _) { write_log returned _ }
+
+  if @unsaved.is_empty() { return }
+
+  @tally.commits += 1
+  var log = CommitLog { tally: @tally, pages: [] }
+  for number in @unsaved.keys().sorted() {
+    edit page = @cache[number]
+    page.seal(number, @tally.commits)
+    log.pages.push(PageLog {
+      number,
+      steps: replace(edit @unsaved[number], []),
+      checksum: page.checksum(),
+    })
+  }
+
+  @unsaved.clear()
+  write_log(@file, @header, log)
+  write_pages(@file, @header, log, @cache)
+  drop_log(@file, @header)
+}
+
+fn write_log(file: io.File, header: Header, log: CommitLog) {
+  claim if succeeds { io.File.sync returned _ }
+
+  file.write_at(header.log_at(), frames.wrap(bytes.encode(log)))
+  file.sync()
+}
+
+// Pages that lie side by side go in one write.
+fn write_pages(file: io.File, header: Header, log: CommitLog, changed: Map<Size, Page>) {
+  claim if succeeds { io.File.sync returned _ }
+
+  var start = 0, run = List<u8>()
+  for entry in log.pages {
+    at = header.page_at(entry.number)
+    if at != start + run.size or run.size >= max_write_size {
+      if not run.is_empty() { file.write_at(start, run) }
+      start = at
+      run.clear()
+    }
+
+    run.extend(changed[entry.number].bytes)
+  }
+
+  file.write_at(start, run)
+  file.write_at(headers.tally_at, log.tally.block())
+  file.sync()
+}
+
+// This needs no sync. If a power cut brings the log back, replaying it changes nothing.
+fn drop_log(file: io.File, header: Header) { file.resize(header.log_at()) }
+
+// Finishes the logged commit if any of it has been written in place, and otherwise forgets it.
+//
+// Finishing every log that can be read wouldn't be safe. One whose sync failed still reads back,
+// but may not be on the disk, so a power cut in the recovery could leave half a shift and no log. A
+// commit that has begun to write in place is known to have synced its log.
+fn recover(file: io.File, header: Header) {
+  if read_log(file, header) is some(log) {
+    if has_begun(file, header, log) {
+      // Pages that look finished are written too, since their sync may have failed.
+      write_pages(file, header, log, replayed_pages(file, header, log))
+    }
+  } else {
+    check_no_commit_has_begun(file, header)
+  }
+
+  drop_log(file, header)
+}
+
+// Returns none if the log is torn or damaged.
+fn read_log(file: io.File, header: Header) -> CommitLog? {
+  frame = read_part(file, header.log_at(), file.size() - header.log_at())
+  log = bytes.try_decode<CommitLog>(try frames.unwrap(frame)) else fail Damage.log
+  size = header.shape().size
+  for entry in log.pages {
+    if entry.number >= header.page_count() { fail Damage.log }
+    if not entry.steps.all(step => step.fits(size)) { fail Damage.log }
+  }
+
+  log
+}
+
+fn has_begun(file: io.File, header: Header, log: CommitLog) -> Bool {
+  tally = read_tally(file) else return true
+  if tally.commits > log.tally.commits { fail Damage.log }
+
+  tally.commits == log.tally.commits or log.pages.any(entry => {
+    page = Page.parse(header.shape(), entry.number, read_stored_bytes(file, header, entry.number))
+    page is not some(whole) or whole.commit() == log.tally.commits
+  })
+}
+
+fn replayed_pages(file: io.File, header: Header, log: CommitLog) -> Map<Size, Page> {
+  var finished = Map<Size, Page>()
+  for entry in log.pages {
+    var stored = read_stored_bytes(file, header, entry.number)
+    steps.replay(entry.steps, edit stored)
+    pages.seal(edit stored, entry.number, log.tally.commits)
+
+    // Sealing would hide damage to the bytes that no step covers, but the logged sum shows it.
+    page = Page.parse(header.shape(), entry.number, stored) else fail Damage.page(entry.number)
+    if page.checksum() != entry.checksum { fail Damage.page(entry.number) }
+    finished[entry.number] = page
+  }
+
+  finished
+}
+
+// A log that can't be read was nearly always torn as it was written, before any page was touched.
+// But if it was damaged later, dropping it would hide half a shift.
+fn check_no_commit_has_begun(file: io.File, header: Header) {
+  tally = read_tally(file) else fail Damage.header
+  for number in 0..header.page_count() { _ = read_saved_page(file, header, tally, number) }
+}
