@@ -1,0 +1,85 @@
+import system { FakeDisk }
+
+with Fs, Disk, FileInfo, FileControl = FakeDisk.new()
+
+// Pages have four slots, so that most runs cross one's end.
+fn small_file(seed: u8, max_fill: headers.Percent, max_search: headers.SearchLimit) -> HashFile {
+  create("f", Settings { key_size: 2, value_size: 990, max_fill, max_search }, [seed; 16])
+  HashFile.open("f", :writer)
+}
+
+// The first keys, in a fixed order, that have this home.
+fn HashFile.keys_at(self, home: Size, count: Size) -> List<List<u8>> {
+  keys = List.filled_by(2000, n => copy u16(n).le_bytes()[..])
+  copy keys.filter(key => @home(@hash(key)) == home)[..count]
+}
+
+fn HashFile.keys_by_slot(edit self, count: Size) -> List<List<u8>> {
+  List.filled_by(count, slot => @file.inspect(slot, record => copy (record?.key else [])))
+}
+
+test "a newcomer displaces only a record that's closer to home, and a deletion undoes that" {
+  var table = small_file(1, 100, 8)
+  (early, late) = (table.keys_at(2, 2), table.keys_at(3, 2))
+  for key in [late[0], late[1], early[0]] { table.put(key, "v") }
+  expect table.keys_by_slot(7) == [[], [], early[0], late[0], late[1], [], []]
+
+  table.put(early[1], "v")
+  expect table.keys_by_slot(7) == [[], [], early[0], early[1], late[0], late[1], []]
+
+  expect table.delete(early[0])
+  expect table.keys_by_slot(7) == [[], [], early[1], late[0], late[1], [], []]
+
+  // The next record is at home, so it stays.
+  expect table.delete(early[1])
+  expect table.keys_by_slot(7) == [[], [], [], late[0], late[1], [], []]
+}
+
+test "a search stops at the first record with a later home" {
+  var table = small_file(1, 100, 8)
+  for key in table.keys_at(2, 3) { table.put(key, "v") }
+  missing = table.keys_at(1, 2)
+  table.put(missing[0], "v")
+  expect table.search(table.hash(missing[1]), missing[1]) == :absent(2)
+}
+
+test "a record that doesn't fit is refused" {
+  var table = small_file(1, 100, 8)
+  expect table.put("", "v") fails Misfit.empty_key
+  expect table.put("abc", "v") fails Misfit.long_key(2)
+  expect table.put("ab", List.filled(991, u8(0))) fails Misfit.long_value(990)
+  table.put("ab", List.filled(990, u8(0)))
+  expect table.get("ab") == List.filled(990, u8(0))
+  expect table.get("abc") is none and table.get("") is none
+}
+
+test "keys that differ only by a trailing zero are different keys" {
+  var table = small_file(1, 100, 8)
+  table.put([7], [0])
+  table.put([7, 0], [])
+  expect table.get([7]) is some([0]) and table.get([7, 0]) is some([])
+}
+
+type Key = u8 where it < 24
+type Value = List<u8> where it.size <= 990
+type Action = put(Key, Value) | delete(Key) | commit
+
+test "it agrees with a Map" (seed: u8, actions: List<Action>) {
+  var table = small_file(seed, 100, 32), model = Map<u8, List<u8>>()
+  for action in actions {
+    match action {
+      :put(key, value) => {
+        table.put([key], value)
+        model[key] = value
+      }
+      :delete(key) => expect table.delete([key]) == (model.swap_remove(key) is not none)
+      :commit => {
+        table.commit()
+        _ = take table
+        table = HashFile.open("f", :writer)
+      }
+    }
+
+    for key in 0..24 { expect table.get([u8(key)]) == model.get(u8(key)) }
+  }
+}
