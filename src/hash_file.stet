@@ -1,9 +1,10 @@
 // The engine: keys and values in a file, placed by the rules in placement.stet.
 import siphash
-import ./headers { Header, Settings }
+import ./growth
+import ./headers { Damage, Header, Settings }
 import ./page_file { Access, PageFile }
 import ./pages { Record }
-import ./placement { ends_search, home_of, slides_back }
+import ./placement { ends_search, home_of, rebuilt_slot, search_length, slides_back }
 
 // Why a record can't be stored.
 pub type Misfit = empty_key | long_key(limit: Int) | long_value(limit: Int)
@@ -72,21 +73,50 @@ pub fn HashFile.get(edit self, key: [u8]) -> List<u8>? {
   @file.inspect(slot, record => record.map(found => copy found.value))
 }
 
-// Adds the record, or replaces the value that its key has.
+// Adds the record, or replaces the value that its key has. If the file has to grow first, that
+// commits the earlier changes, and another writer may get a turn.
 pub fn HashFile.put(edit self, key: [u8], value: [u8]) {
   if key.is_empty() { fail Misfit.empty_key }
   if key.size > @file.shape.key_size { fail Misfit.long_key(@file.shape.key_size) }
   if value.size > @file.shape.value_size { fail Misfit.long_value(@file.shape.value_size) }
 
   record = Record { hash: @hash(key), key, value }
-  match @search(record.hash, key) {
-    :found(slot) => @file.shift(:forward, slot, slot, record)
-    :absent(slot) => {
-      var gap = slot
-      while @resident(gap) is not none { gap += 1 }
-      @file.shift(:forward, slot, gap, record)
+  while @try_put(record) is some(reason) { @grow(reason) }
+}
+
+// Returns why the file has to grow first, if it does, and then changes nothing.
+fn HashFile.try_put(edit self, record: Record) -> growth.Reason? {
+  start = match @search(record.hash, record.key) {
+    :found(slot) => {
+      @file.shift(:forward, slot, slot, record)
+      return none
     }
+    :absent(slot) => slot
   }
+
+  var gap = start, longest = search_length(@home(record.hash), start)
+  while @resident(gap) is some(home) {
+    if home > gap { fail Damage.misplaced(gap) }
+    gap += 1
+    longest = max(longest, search_length(home, gap))
+  }
+
+  reason = growth.reason_to_grow(@file.header, @file.tally.records + 1, longest)
+  if reason is none { @file.shift(:forward, start, gap, record) }
+  reason
+}
+
+fn HashFile.grow(edit self, reason: growth.Reason) {
+  header = growth.grown(@file.header, reason) else fail @file.error(:too_large)
+  @commit()
+  @file = @file.rebuild(header, place => {
+    var first_free = 0
+    @each_by_hash(record => {
+      slot = rebuilt_slot(home_of(record.hash, header.homes), first_free)
+      place(slot, record)
+      first_free = slot + 1
+    })
+  })
 }
 
 // Returns false if the key wasn't there.
@@ -96,4 +126,37 @@ pub fn HashFile.delete(edit self, key: [u8]) -> Bool {
   while slides_back(@resident(last + 1), last + 1) { last += 1 }
   @file.shift(:back, slot, last, none)
   true
+}
+
+// Visits every record in order of slot, with its slot and its home. Fails at one that a search
+// would miss, or would take too long to find.
+fn HashFile.each_placed<E>(self, visit: fn(Size, Size, Record) fails E) {
+  var first_free = 0, latest_home = 0
+  @file.each_record((slot, record) => {
+    home = @home(record.hash)
+    if home < latest_home or slot != rebuilt_slot(home, first_free) { fail Damage.misplaced(slot) }
+    if search_length(home, slot) > @file.header.settings.max_search { fail Damage.misplaced(slot) }
+    visit(slot, home, record)
+    (first_free, latest_home) = (slot + 1, home)
+  })
+}
+
+// Visits every record in order of hash, which is the order of their homes in a file of any size.
+// They're stored in order of home, so only those that share one have to be sorted.
+pub fn HashFile.each_by_hash<E>(self, visit: fn(Record) fails E) {
+  var sharing = List<(u64, List<u8>, List<u8>)>(), shared_home = 0
+  @each_placed((_, home, record) => {
+    if home != shared_home { visit_sorted(edit sharing, visit) }
+    shared_home = home
+    sharing.push((record.hash, copy record.key, copy record.value))
+  })
+
+  visit_sorted(edit sharing, visit)
+}
+
+// Leaves the list empty.
+fn visit_sorted<E>(edit records: List<(u64, List<u8>, List<u8>)>, visit: fn(Record) fails E) {
+  records.sort()
+  for (hash, key, value) in records { visit(Record { hash, key, value }) }
+  records.clear()
 }

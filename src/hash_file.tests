@@ -64,8 +64,8 @@ type Key = u8 where it < 24
 type Value = List<u8> where it.size <= 990
 type Action = put(Key, Value) | delete(Key) | commit
 
-test "it agrees with a Map" (seed: u8, actions: List<Action>) {
-  var table = small_file(seed, 100, 32), model = Map<u8, List<u8>>()
+test "it agrees with a Map" (seed: u8, is_strict: Bool, actions: List<Action>) {
+  var table = small_file(seed, 100, if is_strict { 4 } else { 32 }), model = Map<u8, List<u8>>()
   for action in actions {
     match action {
       :put(key, value) => {
@@ -82,4 +82,70 @@ test "it agrees with a Map" (seed: u8, actions: List<Action>) {
 
     for key in 0..24 { expect table.get([u8(key)]) == model.get(u8(key)) }
   }
+}
+
+test "the file grows when it would be too full, and not before" {
+  var table = small_file(1, 75, 32)
+  for key in 0..3 { table.put([u8(key)], "v") }
+  table.put([0], "a new value takes no more room")
+  expect table.file.header.homes == 4
+
+  table.put([3], "v")
+  expect table.file.header.homes == 8 and table.file.header.growths_for_fullness == 1
+}
+
+// Returns an empty file with 16 homes, in which a search may read four slots.
+fn roomy_file() -> HashFile {
+  var table = small_file(1, 100, 4)
+  for _ in 0..2 { table.grow(:fullness) }
+  table
+}
+
+test "the file grows when the newcomer's search would be too long, and not before" {
+  var table = roomy_file()
+  keys = table.keys_at(each(0, 5, 15), 5)
+  for key in keys[..4] { table.put(key, key) }
+  expect table.file.header.homes == 16
+
+  table.put(keys[4], keys[4])
+  expect table.file.header.homes > 16 and table.file.header.growths_for_searches > 0
+  for key in keys { expect table.get(key) == key }
+}
+
+test "the file grows when a displaced record's search would be too long" {
+  var table = roomy_file()
+  early = table.keys_at(4, 2)
+  for key in table.keys_at(5, 4) { table.put(key, "v") }
+  table.put(early[0], "v")
+  expect table.file.header.homes == 16
+
+  table.put(early[1], "v")
+  expect table.file.header.growths_for_searches > 0
+}
+
+fn value_for(n: Size) -> List<u8> { List.filled_by(n * 37 % 991, at => u8(at * n % 256)) }
+
+test "growth keeps every value, and every search within the limit" {
+  max_search = each(4, 32)
+  var table = small_file(each(1, 2), 100, max_search)
+  for n in 0..150 { table.put(u16(n).le_bytes(), value_for(n)) }
+  table.commit()
+  for n in 0..150 { expect table.get(u16(n).le_bytes()) == value_for(n) }
+
+  var count = 0
+  table.file.each_record((slot, record) => {
+    expect 0 <= slot - table.home(record.hash) < max_search
+    count += 1
+  })
+
+  expect count == 150
+}
+
+test "a damaged file isn't rebuilt" {
+  var table = roomy_file()
+  table.file.shift(:forward, 9, 9, Record { hash: 0, key: "k", value: "v" })
+  table.commit()
+  before = copy Fs.files["f"]
+  expect table.grow(:fullness) fails Damage.misplaced(9)
+  expect Fs.files["f"] == before
 }

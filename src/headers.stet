@@ -42,7 +42,14 @@ Header is Bytes { is_saved = true }
 pub Tally is Bytes { is_saved = true }
 
 // The ways that a file can be unfit to use.
-pub type Damage = not_a_hash_file | header | cut_short | log | page(Size)
+pub type Damage =
+  | not_a_hash_file
+  | header
+  | cut_short
+  | log
+  | count
+  | page(Size)
+  | misplaced(slot: Size)
 
 pub Damage is Shown {
   fn text(self) -> LogLine {
@@ -51,7 +58,9 @@ pub Damage is Shown {
       :header => "its header is damaged"
       :cut_short => "its end is missing"
       :log => "its log is damaged"
+      :count => "its count of records is wrong"
       :page(number) => "page {number} is damaged"
+      :misplaced(slot) => "the record in slot {slot} doesn't belong there"
     }
   }
 }

@@ -3,6 +3,7 @@
 import bytes { Bytes }
 import file_details
 import io
+import system
 import ./frames
 import ./headers { Damage, Header, Tally }
 import ./pages { Direction, Page, Record, Shape, block_size }
@@ -62,14 +63,19 @@ fn try_open(path: Path, access: Access) -> PageFile? {
 }
 
 fn open_locked(path: Path, access: Access) -> io.File {
-  file = match access {
-    :reader => io.open(path)
-    :writer => io.open_to_write(path, create: false)
-  }
+  loop {
+    file = match access {
+      :reader => io.open(path)
+      :writer => io.open_to_write(path, create: false)
+    }
 
-  if file.stat().kind is not :file { fail file.error(:not_file) }
-  file.lock(shared: access is :reader)
-  file
+    opened = file.stat()
+    if opened.kind is not :file { fail file.error(:not_file) }
+    file.lock(shared: access is :reader)
+
+    // A rebuild may have given the name to a new file while this waited.
+    if io.stat(path) is some(named) and named.is_same_file(opened) { return file }
+  }
 }
 
 fn read_part(file: io.File, at: Int, size: Int) -> List<u8> {
@@ -135,7 +141,7 @@ pub fn PageFile.shift(edit self, direction: Direction, first: Size, last: Size, 
   }
 
   if @shape.record_in(carried) is not none { records -= 1 }
-  @tally.records = Size.of(records) else fail Damage.header
+  @tally.records = Size.of(records) else fail Damage.count
 }
 
 // Visits every record in order of slot. It holds only one page in memory.
@@ -149,3 +155,46 @@ pub fn PageFile.each_record<E>(self, visit: fn(Size, Record) fails E) {
     }
   }
 }
+
+// Replaces the file with one that has the same records and a new header, and then waits for a turn
+// at that one. `fill` has to place every record, in order of slot. After a crash, the name has the
+// whole of either file.
+pub fn PageFile.rebuild<E>(
+  self,
+  header: Header,
+  fill: fn(fn(Size, Record) fails io.Error) fails E | io.Error,
+) -> PageFile {
+  require @access is :writer, @unsaved.is_empty()
+
+  io.save_with(@path, add => {
+    add(header.block())
+    add(@tally.block())
+
+    var page = Page.empty(@shape), number = 0, records = 0, first_free = 0
+    fill((slot, record) => {
+      if not (first_free <= slot < header.page_count() * @shape.slots) {
+        panic("a record is out of place")
+      }
+
+      while number < slot / @shape.slots { add(finish_page(edit page, edit number).bytes) }
+
+      within_page = slot % @shape.slots
+      _ = page.shift(:forward, within_page, within_page, @shape.cell_of(record))
+      (records, first_free) = (records + 1, slot + 1)
+    })
+
+    if records != @tally.records { fail Damage.count }
+    while number < header.page_count() { add(finish_page(edit page, edit number).bytes) }
+  })
+
+  PageFile.open(@path, :writer)
+}
+
+// Returns the page, ready to be written, and begins the next.
+fn finish_page(edit page: Page, edit number: Int) -> Page {
+  page.seal(number, 0)
+  number += 1
+  replace(edit page, Page.empty(page.shape))
+}
+
+pub fn PageFile.error(self, reason: system.FsError) -> io.Error { @file.error(reason) }

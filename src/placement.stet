@@ -21,6 +21,16 @@ pub fn ends_search(resident: Size?, home: Size) -> Bool {
 // After a deletion, the records that follow slide back, up to an empty slot or one that's at home.
 pub fn slides_back(resident: Size?, slot: Size) -> Bool { resident is some(home) and home < slot }
 
+// The number of slots that a search reads to find a record.
+pub fn search_length(home: Size, slot: Size) -> Size {
+  require home <= slot
+
+  slot - home + 1
+}
+
+// Where a rebuild puts a record, when it adds them in order of home.
+pub fn rebuilt_slot(home: Size, first_free: Size) -> Size { max(home, first_free) }
+
 // No record is before its home, and the slots from its home up to it are filled by records whose
 // homes are no later.
 pub spec fn is_ordered(slots: [Size?]) -> Bool {
@@ -76,6 +86,18 @@ pub proof fn deletion_keeps_order(before: [Size?], after: [Size?], deleted: Size
   }
 
   claim is_ordered(after)
+}
+
+// A rebuild never puts a record on top of another, or where a search would miss it.
+pub proof fn rebuild_keeps_order(before: [Size?], home: Size, first_free: Size) {
+  require is_ordered(before),
+    first_free <= before.size,
+    rebuilt_slot(home, first_free) < before.size
+  require every at in first_free..before.size { before[at] is none }
+  require first_free == 0 or (before[first_free - 1] is some(latest) and latest <= home)
+
+  claim before[rebuilt_slot(home, first_free)] is none
+  claim is_ordered(before.with_item_at(rebuilt_slot(home, first_free), some(home)))
 }
 
 test home_of {
