@@ -82,6 +82,9 @@ test "it agrees with a Map" (seed: u8, is_strict: Bool, actions: List<Action>) {
 
     for key in 0..24 { expect table.get([u8(key)]) == model.get(u8(key)) }
   }
+
+  table.commit()
+  expect table.check() == model.size
 }
 
 test "the file grows when it would be too full, and not before" {
@@ -148,4 +151,60 @@ test "a damaged file isn't rebuilt" {
   before = copy Fs.files["f"]
   expect table.grow(:fullness) fails Damage.misplaced(9)
   expect Fs.files["f"] == before
+}
+
+test "the report counts each record at its distance from home" {
+  var table = roomy_file()
+  for key in table.keys_at(2, 3) + table.keys_at(4, 1) + table.keys_at(9, 1) { table.put(key, "v") }
+  table.commit()
+  expect table.stats().report() == """
+    key size: 2
+    value size: 990
+    records: 5
+    home slots: 16
+    fill: 31.3% (limit 100%)
+    longest search: 3 (limit 4)
+    growths for fullness: 2
+    growths for long searches: 0
+    mean distance: 0.80
+    distance 0: 2
+    distance 1: 2
+    distance 2: 1
+
+    """
+}
+
+// A key with the home 5, and perhaps another key's hash, is forced into a slot after one at home.
+table Fault    | slot: Size | is_same_key: Bool | is_same_hash: Bool | damage: Damage {
+  before_home  | 4          | false             | false              | :misplaced(4)
+  beyond_a_gap | 7          | false             | false              | :misplaced(7)
+  doubled      | 6          | true              | true               | :doubled
+  wrong_hash   | 6          | false             | true               | :wrong_hash
+}
+
+test "check finds a record that shouldn't be there" {
+  fault = each(Fault.all)
+  var table = roomy_file()
+  keys = table.keys_at(5, 2)
+  table.put(keys[0], "v")
+
+  key = keys[if fault.is_same_key { 0 } else { 1 }]
+  hash = table.hash(keys[if fault.is_same_hash { 0 } else { 1 }])
+  table.file.shift(:forward, fault.slot, fault.slot, Record { hash, key, value: "v" })
+  table.commit()
+  _ = table.check() catch Damage(found) {
+    expect found == fault.damage
+    return
+  }
+
+  panic("the fault wasn't found")
+}
+
+test "check finds a record that's missing" {
+  var table = roomy_file()
+  table.put("k", "v")
+  table.commit()
+  Fs.files["f"][4096..8192].copy_from(headers.Tally { commits: 1, records: 2 }.block())
+  _ = take table
+  expect HashFile.open("f", :reader).check() fails Damage.count
 }

@@ -50,6 +50,8 @@ pub type Damage =
   | count
   | page(Size)
   | misplaced(slot: Size)
+  | doubled
+  | wrong_hash
 
 pub Damage is Shown {
   fn text(self) -> LogLine {
@@ -61,6 +63,8 @@ pub Damage is Shown {
       :count => "its count of records is wrong"
       :page(number) => "page {number} is damaged"
       :misplaced(slot) => "the record in slot {slot} doesn't belong there"
+      :doubled => "a key is stored twice"
+      :wrong_hash => "a key is stored under the wrong hash"
     }
   }
 }

@@ -9,10 +9,12 @@ import ./pages
 
 // Keeps fixed-size records in one flat hash file.
 type Command =
-  | create(file: cli.File, Create)                             // make an empty file
+  | create(file: cli.File, Create)  // make an empty file
   | put(file: cli.File, key: cli.AnyText, value: cli.AnyText)  // add a record, or replace its value
-  | get(file: cli.File, key: cli.AnyText)                      // print a key's value
-  | delete(file: cli.File, key: cli.AnyText)                   // remove a record
+  | get(file: cli.File, key: cli.AnyText)  // print a key's value
+  | delete(file: cli.File, key: cli.AnyText)  // remove a record
+  | stats(file: cli.File)  // report how far records have strayed
+  | check(file: cli.File)  // read the whole file, and report any damage
 
 data Create {
   key_size: pages.KeySize,               // the most bytes in a key
@@ -68,6 +70,11 @@ fn run(command: Command) {
     :put(file, key, value) => put(file.path(), bytes_of(key), bytes_of(value))
     :get(file, key) => io.write_stdout(concat([get(file.path(), bytes_of(key)), "\n"]))
     :delete(file, key) => delete(file.path(), bytes_of(key))
+    :stats(file) => io.write_stdout(HashFile.open(file.path(), :reader).stats().report())
+    :check(file) => {
+      records = HashFile.open(file.path(), :reader).check()
+      io.write_stdout("ok: {records.with_noun("record", "records")}\n")
+    }
   }
 }
 

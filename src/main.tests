@@ -47,7 +47,35 @@ test "mistakes, and their exit codes" with scenarios {
   })
 }
 
-fn reads(count: Size) -> List<Text> { List.filled_by(count, n => "get f k{n}") + ["get f new"] }
+test "stats and check" with scenarios {
+  with_records(0, () => {
+    expect run_command("stats f").stdout.ends_with("mean distance: 0.00\n")
+    expect run_command("put f k v") == prints("")
+    expect run_command("stats f").stdout.ends_with("mean distance: 0.00\ndistance 0: 1\n")
+    expect run_command("check f") == prints("ok: 1 record\n")
+  })
+}
+
+test "a changed byte is reported, or else changes no answer" (position: u16, flip: u8)
+    with scenarios {
+  with_records(3, () => {
+    var contents = read_file_bytes("f") else panic("f was made")
+    at = Int(position) % contents.size
+    contents[at] ^= flip
+    write_file("f", contents)
+
+    is_reported = run_command("check f").exit_code == 4
+    expect is_reported or flip == 0 or at < 2 * 4096
+    for n in 0..3 {
+      answer = run_command("get f k{n}")
+      expect answer == prints("v{n}\n") or (is_reported and answer.exit_code == 4)
+    }
+  })
+}
+
+fn reads(count: Size) -> List<Text> {
+  List.filled_by(count, n => "get f k{n}") + ["get f new", "check f"]
+}
 
 // With eight records in eight homes, runs are long, and the next record makes the file grow.
 table Change | records: Size | command: Str {

@@ -148,12 +148,17 @@ pub fn PageFile.shift(edit self, direction: Direction, first: Size, last: Size, 
 pub fn PageFile.each_record<E>(self, visit: fn(Size, Record) fails E) {
   require @unsaved.is_empty()
 
+  var records = 0
   for number in 0..@header.page_count() {
     page = @read_page(number)
     for slot in 0..@shape.slots {
-      if page.record(slot) is some(record) { visit(number * @shape.slots + slot, record) }
+      record = page.record(slot) else continue
+      visit(number * @shape.slots + slot, record)
+      records += 1
     }
   }
+
+  if records != @tally.records { fail Damage.count }
 }
 
 // Replaces the file with one that has the same records and a new header, and then waits for a turn
@@ -183,7 +188,7 @@ pub fn PageFile.rebuild<E>(
       (records, first_free) = (records + 1, slot + 1)
     })
 
-    if records != @tally.records { fail Damage.count }
+    if records != @tally.records { panic("a rebuild lost or doubled a record") }
     while number < header.page_count() { add(finish_page(edit page, edit number).bytes) }
   })
 
