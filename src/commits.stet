@@ -34,6 +34,7 @@ pub fn PageFile.commit(edit self) {
   }
 
   @unsaved.clear()
+  @unsaved_steps = 0
   write_log(@file, @header, log)
   write_pages(@file, @header, log, @cache)
   drop_log(@file, @header)

@@ -35,6 +35,8 @@ pub fn HashFile.open(path: Path, access: Access) -> HashFile {
 
 pub fn HashFile.commit(edit self) { @file.commit() }
 
+pub fn HashFile.memory_used(self) -> Int { @file.memory_used() }
+
 fn HashFile.hash(self, key: [u8]) -> u64 { siphash.siphash(@file.header.seed, key) }
 
 fn HashFile.home(self, hash: u64) -> Size { home_of(hash, @file.header.homes) }

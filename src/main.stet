@@ -3,9 +3,11 @@ import arrays
 import cli
 import io
 import system
+import ./batch { BadLine }
 import ./hash_file { HashFile, Misfit }
 import ./headers { Damage }
 import ./pages
+import ./requests
 
 // Keeps fixed-size records in one flat hash file.
 type Command =
@@ -13,6 +15,8 @@ type Command =
   | put(file: cli.File, key: cli.AnyText, value: cli.AnyText)  // add a record, or replace its value
   | get(file: cli.File, key: cli.AnyText)  // print a key's value
   | delete(file: cli.File, key: cli.AnyText)  // remove a record
+  | batch(file: cli.File)  // answer put, get and delete lines from standard input
+  | dump(file: cli.File)  // print every record, as put lines
   | stats(file: cli.File)  // report how far records have strayed
   | check(file: cli.File)  // read the whole file, and report any damage
 
@@ -64,12 +68,21 @@ fn delete(path: Path, key: [u8]) {
   table.commit()
 }
 
+fn dump(path: Path) {
+  table = HashFile.open(path, :reader)
+  io.with_stdout(print => {
+    table.each_by_hash(record => print(requests.put_line(record.key, record.value)))
+  })
+}
+
 fn run(command: Command) {
   match command {
     :create(file, options) => create(file.path(), options)
     :put(file, key, value) => put(file.path(), bytes_of(key), bytes_of(value))
     :get(file, key) => io.write_stdout(concat([get(file.path(), bytes_of(key)), "\n"]))
     :delete(file, key) => delete(file.path(), bytes_of(key))
+    :batch(file) => batch.run(file.path())
+    :dump(file) => dump(file.path())
     :stats(file) => io.write_stdout(HashFile.open(file.path(), :reader).stats().report())
     :check(file) => {
       records = HashFile.open(file.path(), :reader).check()
@@ -84,6 +97,7 @@ fn main() -> u8 {
     return match failure {
       NoSuchKey(_) => io.report(1, "flathash: no such key")
       Misfit(misfit) => io.report(2, "flathash: {misfit}")
+      BadLine(line) => io.report(2, "flathash: {line}")
       io.Error(error) => io.report(3, "flathash: {error}")
       Damage(damage) => io.report(4, "flathash: the file can't be used: {damage}")
     }

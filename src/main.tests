@@ -1,6 +1,7 @@
 // These tests run the real main on a simulated machine.
 import server/scenarios {
-  CommandResult, check_all_or_nothing, check_concurrent, read_file_bytes, run_command, write_file,
+  CommandResult, becomes_true, check_all_or_nothing, check_concurrent, read_file_bytes, run_command,
+  start_command, write_file,
 }
 
 fn prints(stdout: Str) -> CommandResult { CommandResult { stdout } }
@@ -74,7 +75,7 @@ test "a changed byte is reported, or else changes no answer" (position: u16, fli
 }
 
 fn reads(count: Size) -> List<Text> {
-  List.filled_by(count, n => "get f k{n}") + ["get f new", "check f"]
+  List.filled_by(count, n => "get f k{n}") + ["get f new", "check f", "dump f"]
 }
 
 // With eight records in eight homes, runs are long, and the next record makes the file grow.
@@ -110,4 +111,54 @@ table Concurrent | command: Str {
 test "two commands at once act as if one ran after the other" with scenarios {
   (first, second) = (each(Concurrent.all), each(Concurrent.all))
   with_records(4, () => check_concurrent(first.command, second.command, reads: reads(5)))
+}
+
+test "a batch answers each line, and a dump can be loaded again" with scenarios {
+  with_records(1, () => {
+    input = "put a%20b %00 %ff\nget a%20b\nget x\ndelete k0\ndelete k0\n"
+    expect run_command("batch f", input: input)
+      == prints("ok\nvalue %00%20%FF\nmissing\nok\nmissing\n")
+
+    dumped = run_command("dump f")
+    expect dumped == prints("put a%20b %00%20%FF\n")
+    expect run_command("create g --key-size 3 --value-size 3") == prints("")
+    expect run_command("batch g", input: dumped.stdout) == prints("ok\n")
+    expect run_command("dump g") == dumped
+    expect run_command("batch missing").exit_code == 3
+  })
+}
+
+test "a batch stops at a bad line, and keeps what came before" with scenarios {
+  (rest, message) = each(
+    ("put b\nput c 3\n", "expected put KEY VALUE, get KEY or delete KEY"),
+    ("put toolong 2\nput c 3\n", "the key is longer than this file's 4 bytes"),
+    ("put b 2", "it has no newline, so it may have been cut short"),
+  )
+  with_records(0, () => {
+    expect run_command("batch f", input: "put a 1\n{rest}")
+      == CommandResult { ..refuses(2, "line 2: {message}"), stdout: "ok\n" }
+    expect run_command("dump f") == prints("put a 1\n")
+  })
+}
+
+test "a batch answers as lines arrive, and lets others in while it waits" with scenarios {
+  with_records(0, () => {
+    process = start_command("batch f")
+    process.type_text("put a 1\nget")
+    expect becomes_true(1s, () => process.stdout() == "ok\n")
+
+    for n in 0..6 { expect run_command("put f k{n} v{n}") == prints("") }
+    process.type_text(" k5\n")
+    expect becomes_true(1s, () => process.stdout() == "ok\nvalue v5\n")
+    process.close_input()
+    expect process.wait_for_exit(1s) == 0
+    expect run_command("check f") == prints("ok: 7 records\n")
+  })
+}
+
+test "whatever fails, shifts that share a commit happen together or not at all" with scenarios {
+  with_records(8, () => {
+    input = "delete k1\ndelete k2\nput new v\nput k3 other\nput k1 back\n"
+    check_all_or_nothing("batch f", input: input, reads: ["dump f", "check f"])
+  })
 }

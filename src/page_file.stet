@@ -11,6 +11,8 @@ import ./steps { Step }
 
 part commits
 
+const step_overhead = 128
+
 // Readers share the file, and a writer has it alone.
 pub type Access = reader | writer
 
@@ -23,6 +25,7 @@ pub type PageFile {
   pub readonly tally: Tally,
   cache: Map<Size, Page> = Map(),
   unsaved: Map<Size, List<Step>> = Map(),  // What has been done to each page since the last commit.
+  unsaved_steps: Size = 0,
 }
 
 // Fails with `exists` if anything has that name.
@@ -138,10 +141,16 @@ pub fn PageFile.shift(edit self, direction: Direction, first: Size, last: Size, 
     leaver = copy page.cell(if direction is :forward { high } else { low })
     step = page.shift(direction, low, high, replace(edit carried, leaver))
     @unsaved.get_or_insert(number, []).push(step)
+    @unsaved_steps += 1
   }
 
   if @shape.record_in(carried) is not none { records -= 1 }
   @tally.records = Size.of(records) else fail Damage.count
+}
+
+// Roughly how many bytes the pages that were read and the unsaved steps take.
+pub fn PageFile.memory_used(self) -> Int {
+  @cache.size * @shape.size + @unsaved_steps * (@shape.cell_size + step_overhead)
 }
 
 // Visits every record in order of slot. It holds only one page in memory.
