@@ -36,6 +36,8 @@ Create is cli.Cli {
   max_search as "--max-search SLOTS"
 }
 
+const max_held_dump = 256 << 20
+
 type NoSuchKey {}
 
 fn bytes_of(argument: cli.AnyText) -> List<u8> { system.raw_name_bytes(argument.text()) }
@@ -68,11 +70,21 @@ fn delete(path: Path, key: [u8]) {
   table.commit()
 }
 
-fn dump(path: Path) {
+// Holds its output back until its turn is over, if that fits in `max_held` bytes. So a slow reader
+// doesn't keep writers waiting, and a dump can be piped to a batch on the same file.
+fn dump(path: Path, max_held: Size) {
   table = HashFile.open(path, :reader)
-  io.with_stdout(print => {
-    table.each_by_hash(record => print(requests.put_line(record.key, record.value)))
+  var held = ""
+  table.each_by_hash(record => {
+    held.add(requests.put_line(record.key, record.value))
+    if held.size > max_held {
+      io.write_stdout(held)
+      held.clear()
+    }
   })
+
+  _ = take table
+  io.write_stdout(held)
 }
 
 fn run(command: Command) {
@@ -82,7 +94,7 @@ fn run(command: Command) {
     :get(file, key) => io.write_stdout(concat([get(file.path(), bytes_of(key)), "\n"]))
     :delete(file, key) => delete(file.path(), bytes_of(key))
     :batch(file) => batch.run(file.path())
-    :dump(file) => dump(file.path())
+    :dump(file) => dump(file.path(), max_held_dump)
     :stats(file) => io.write_stdout(HashFile.open(file.path(), :reader).stats().report())
     :check(file) => {
       records = HashFile.open(file.path(), :reader).check()

@@ -162,3 +162,17 @@ test "whatever fails, shifts that share a commit happen together or not at all" 
     check_all_or_nothing("batch f", input: input, reads: ["dump f", "check f"])
   })
 }
+
+fn dump_in_pieces() -> u8 {
+  dump("f", 10) catch _ { return 1 }
+  0
+}
+
+test "a dump that's too long to hold back is printed whole" with scenarios {
+  scenarios.run(main, autostart: false, other_programs: _ => dump_in_pieces(), () => {
+    expect run_command("create f --key-size 1 --value-size 1") == prints("")
+    expect run_command("batch f", input: "put a 1\nput b 2\nput c 3\n") == prints("ok\nok\nok\n")
+    pieces = run_command("", program: "pieces")
+    expect pieces == run_command("dump f") and pieces.stdout.lines().size == 3
+  })
+}

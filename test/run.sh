@@ -43,3 +43,9 @@ wait
 for writer in a b c d; do
   for n in $(seq 25); do check 0 "$n" get shared "$writer$n"; done
 done
+
+# A dump that's larger than a pipe's buffer can feed a batch on the same file.
+check 0 '' create piped --key-size 8 --value-size 8
+seq 50000 | sed 's/.*/put & &/' | "$PROGRAM" batch piped > /dev/null
+"$PROGRAM" dump piped | sed 's/put \([^ ]*\).*/delete \1/' | timeout 60 "$PROGRAM" batch piped > out
+check 0 'ok: 0 records' check piped
