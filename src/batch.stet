@@ -80,7 +80,9 @@ fn gather_more(edit input: io.Reader) {
 // Answers as many whole lines as fit in the memory, which is at least one.
 fn take_turn(path: Path, input: [u8], max_memory: Size) -> Turn {
   // No reply leaves here until the changes are saved.
-  claim if succeeds { HashFile.commit returned _ }
+  claim if succeeds {
+    after answer_line(_, _, _) returned _ { HashFile.commit returned _ }
+  }
 
   lines = input[..input.find_last('\n') else panic("a turn needs a whole line")]
   access: Access = if lines.split('\n').all(line => line.starts_with("get ")) {

@@ -16,8 +16,13 @@ CommitLog is Bytes { is_saved = true }
 // Saves all the shifts since the last commit, or after a crash none of them. If it fails, drop the
 // PageFile: the next to open the file finds out whether they were saved.
 pub fn PageFile.commit(edit self) {
-  // No page is touched until the log is on the disk.
+  // No page is touched until the log is on the disk, and the log stays until the pages are.
   claim before write_pages(_, _, _, _) { write_log returned _ }
+  claim before drop_log(_, _) { write_pages returned _ }
+  claim never uses files except [write_log, write_pages, drop_log]
+
+  // It doesn't report success with a shift unsaved.
+  claim if succeeds and not (old @unsaved).is_empty() { write_pages returned _ }
 
   if @unsaved.is_empty() { return }
 
@@ -41,7 +46,10 @@ pub fn PageFile.commit(edit self) {
 }
 
 fn write_log(file: io.File, header: Header, log: CommitLog) {
-  claim if succeeds { io.File.sync returned _ }
+  claim if succeeds { io.File.write_at called }
+  claim if succeeds {
+    after io.File.write_at(_, _, _) returned _ { io.File.sync returned _ }
+  }
 
   file.write_at(header.log_at(), frames.wrap(bytes.encode(log)))
   file.sync()
@@ -49,7 +57,9 @@ fn write_log(file: io.File, header: Header, log: CommitLog) {
 
 // Pages that lie side by side go in one write.
 fn write_pages(file: io.File, header: Header, log: CommitLog, changed: Map<Size, Page>) {
-  claim if succeeds { io.File.sync returned _ }
+  claim if succeeds {
+    after io.File.write_at(_, _, _) returned _ { io.File.sync returned _ }
+  }
 
   var start = 0, run = List<u8>()
   for entry in log.pages {

@@ -50,7 +50,9 @@ fn create(path: Path, options: Create) {
 }
 
 fn put(path: Path, key: [u8], value: [u8]) {
-  claim if succeeds { HashFile.commit returned _ }
+  claim if succeeds {
+    after HashFile.put(_, _, _) returned _ { HashFile.commit returned _ }
+  }
 
   var table = HashFile.open(path, :writer)
   table.put(key, value)
@@ -63,7 +65,9 @@ fn get(path: Path, key: [u8]) -> List<u8> {
 }
 
 fn delete(path: Path, key: [u8]) {
-  claim if succeeds { HashFile.commit returned _ }
+  claim if succeeds {
+    after HashFile.delete(_, _) returned _ { HashFile.commit returned _ }
+  }
 
   var table = HashFile.open(path, :writer)
   if not table.delete(key) { fail NoSuchKey {} }
