@@ -1,5 +1,4 @@
 // The command that drives the engine. Each run opens one file, takes its turn and exits.
-import arrays
 import cli
 import io
 import system
@@ -44,8 +43,8 @@ fn bytes_of(argument: cli.AnyText) -> List<u8> { system.raw_name_bytes(argument.
 
 fn create(path: Path, options: Create) {
   Create { key_size, value_size, max_fill, max_search } = options
-  random = Random.bytes(16)
-  seed: [u8; 16] = arrays.filled_by(at => random[at])
+  var seed = [u8(0); 16]
+  seed[..].copy_from(Random.bytes(16))
   hash_file.create(path, headers.Settings { key_size, value_size, max_fill, max_search }, seed)
 }
 
