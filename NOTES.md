@@ -17,3 +17,26 @@
 5. Growth preserves every value exactly.
 6. Commands that run at the same time never lose each other's changes, or see half of one.
 7. A damaged page is reported, and never taken for an answer.
+
+## Other rules that a user would notice
+- A key can't be empty, but a value can. Putting a key that's there replaces its value.
+- A file never shrinks, and its sizes and limits never change. To change them, dump it into a new one.
+- Each file has a random hash seed, so the same records lie differently in two files. A dump is in
+  order of hash.
+- Runs don't wrap around. Spare slots after the last home hold them, and don't count toward the fill.
+- Growth writes a hidden file beside the old one, so it needs room for both, and permission to write
+  in the folder. A kill can leave that file until the next growth. A symbolic link to the file goes
+  on working, but another hard link keeps the old contents.
+- Readers share the file, and a writer waits for as long as it takes to have it alone.
+- After a crash, the next command of any kind recovers the file, and needs permission to write it.
+  A commit that hadn't reached any page is forgotten, and any other is finished.
+- A batch isn't one transaction. Other commands may run between its lines, and a crash keeps some
+  first part of it, which includes every line that was answered.
+- A batch stops at its first bad line, and keeps the lines before it. A last line with no newline is
+  bad, since it may have been cut short. A `missing` answer doesn't change the exit code.
+- A dump shows the file at one moment. One of over 256 MB holds its turn while it prints, so save it
+  before you feed it to a batch that changes the same file, or each would wait for the other.
+- Damage is never repaired. A command that meets it stops, and keys in other pages can still be read,
+  unless it's in the header or keeps a cut-off commit from being settled.
+- A power cut is assumed to leave each byte that was being written old or new. If a disk garbles a
+  page instead, that's reported as damage.
