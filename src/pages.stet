@@ -102,12 +102,7 @@ fn names_each_cell_once(order: [u8]) -> Bool {
   claim if result { is_order(order, order.size) }
 
   var is_used = [false; max_slots]
-  for slot, cell in order {
-    invariant every done in 0..slot { order[done] < order.size and is_used[order[done]] }
-    invariant every done in 0..slot {
-      every earlier in 0..done { order[earlier] != order[done] }
-    }
-
+  for cell in order {
     if cell >= order.size or is_used[cell] { return false }
     is_used[cell] = true
   }

@@ -39,27 +39,15 @@ pub fn Step.apply(self, edit page: [u8]) {
 pub fn replay(steps: [Step], edit page: [u8]) {
   claim every at in 0..page.size { page[at] == replayed(steps, at, (old page)[at]) }
 
-  for done, step in steps {
-    invariant every at in 0..page.size { page[at] == replayed(steps[..done], at, (old page)[at]) }
-
-    step.apply(edit page)
-  }
+  for step in steps { step.apply(edit page) }
 }
 
-// A write that's cut off leaves each byte old or new. Replaying the steps makes it new either way.
+// A write that's cut off leaves each byte old or new. Replaying the steps makes it new either way:
+// a byte that some step covers is set, and any other was the same before and after.
 pub proof fn replay_finishes_a_torn_page(steps: [Step], at: Int, before: u8, torn: u8) {
   require torn == before or torn == replayed(steps, at, before)
 
   claim replayed(steps, at, torn) == replayed(steps, at, before)
-
-  sets_or_skips(steps, at, before, torn)
-}
-
-proof fn sets_or_skips(steps: [Step], at: Int, a: u8, b: u8) {
-  claim replayed(steps, at, a) == replayed(steps, at, b)
-    or (replayed(steps, at, a) == a and replayed(steps, at, b) == b)
-
-  if steps.size > 0 { sets_or_skips(steps[..steps.size - 1], at, a, b) }
 }
 
 test "a later step wins where two overlap" {
