@@ -16,6 +16,9 @@ const max_turn_memory = 256 << 20
 const pause = 1ms
 const max_intervals = 100
 
+// With less input than this, its sender is likely to be waiting, so the turn begins at once.
+const min_stream_input = 4096
+
 pub type Problem = mistake(Mistake) | misfit(Misfit)
 
 // The requests before this line have been done and answered, and those after it haven't.
@@ -39,7 +42,7 @@ pub fn run(path: Path) {
 
   var input = io.stdin(), lines = 0
   while wait_for_line(edit input) {
-    gather_more(edit input)
+    if input.buffered().size >= min_stream_input { gather_more(edit input) }
     turn = take_turn(path, input.buffered(), max_turn_memory)
     io.write_stdout(turn.replies)
     input.skip(turn.input_size)

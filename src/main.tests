@@ -3,6 +3,8 @@ import server/scenarios {
   CommandResult, becomes_true, check_all_or_nothing, check_concurrent, read_file_bytes, run_command,
   start_command, write_file,
 }
+import sim
+import tasks
 
 fn prints(stdout: Str) -> CommandResult { CommandResult { stdout } }
 
@@ -153,6 +155,22 @@ test "a batch answers as lines arrive, and lets others in while it waits" with s
     process.close_input()
     expect process.wait_for_exit(1s) == 0
     expect run_command("check f") == prints("ok: 7 records\n")
+  })
+}
+
+test "a batch doesn't wait for more after a lone request" with scenarios {
+  sim.set_max_delay(0ms)
+  with_records(1, () => {
+    process = start_command("batch f")
+    for _ in 0..50 {
+      printed = process.stdout().size
+      process.type_text("get k0\n")
+      _ = tasks.sleep(900us)
+      expect process.stdout()[printed..] == "value v0\n"
+    }
+
+    process.close_input()
+    expect process.wait_for_exit(1s) == 0
   })
 }
 
