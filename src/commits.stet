@@ -2,10 +2,15 @@
 //
 // 1. adds a log of its steps to the end of the file, and waits for the disk;
 // 2. writes the pages and the tally in place, and waits for the disk;
-// 3. cuts the log off again.
+// 3. cuts the log off again, or overwrites it with a mark if it's within one block. The next commit
+//    can then use that block, which is much quicker than having the disk find and free another.
 part of page_file
 
 const max_write_size = 1 << 20
+
+// It isn't zeros, since a new block can read as those after a failed sync, and may stay unfit to
+// hold a log until it's cut off.
+const idle_mark = "flathash: no log here\n"
 
 // The checksum is the one that the page has once the steps are done.
 data PageLog { number: Size, steps: List<Step>, checksum: u32 }
@@ -18,7 +23,7 @@ CommitLog is Bytes { is_saved = true }
 pub fn PageFile.commit(edit self) {
   // No page is touched until the log is on the disk, and the log stays until the pages are.
   claim before write_pages(_, _, _, _) { write_log returned _ }
-  claim before drop_log(_, _) { write_pages returned _ }
+  claim before drop_log(_, _, _) { write_pages returned _ }
   claim never uses files except [write_log, write_pages, drop_log]
 
   // It doesn't report success with a shift unsaved.
@@ -40,18 +45,19 @@ pub fn PageFile.commit(edit self) {
 
   @unsaved.clear()
   @unsaved_steps = 0
-  write_log(@file, @header, log)
+  frame = frames.wrap(bytes.encode(log))
+  write_log(@file, @header, frame)
   write_pages(@file, @header, log, @cache)
-  drop_log(@file, @header)
+  drop_log(@file, @header, keeps_block: frame.size <= block_size)
 }
 
-fn write_log(file: io.File, header: Header, log: CommitLog) {
+fn write_log(file: io.File, header: Header, frame: [u8]) {
   claim if succeeds { io.File.write_at called }
   claim if succeeds {
     after io.File.write_at(_, _, _) returned _ { io.File.sync returned _ }
   }
 
-  file.write_at(header.log_at(), frames.wrap(bytes.encode(log)))
+  file.write_at(header.log_at(), frame)
   file.sync()
 }
 
@@ -79,7 +85,19 @@ fn write_pages(file: io.File, header: Header, log: CommitLog, changed: Map<Size,
 }
 
 // This needs no sync. If a power cut brings the log back, replaying it changes nothing.
-fn drop_log(file: io.File, header: Header) { file.resize(header.log_at()) }
+fn drop_log(file: io.File, header: Header, keeps_block: Bool) {
+  if keeps_block {
+    file.write_at(header.log_at(), headers.padded(copy idle_mark.bytes))
+  } else {
+    file.resize(header.log_at())
+  }
+}
+
+// Whether a file of this size has what may be a log, or part of one.
+fn needs_recovery(file: io.File, header: Header, size: Size) -> Bool {
+  if size != header.log_at() + block_size { return size > header.log_at() }
+  read_part(file, header.log_at(), idle_mark.size) != idle_mark.bytes
+}
 
 // Finishes the logged commit if any of it has been written in place, and otherwise forgets it.
 //
@@ -96,7 +114,7 @@ fn recover(file: io.File, header: Header) {
     check_no_commit_has_begun(file, header)
   }
 
-  drop_log(file, header)
+  drop_log(file, header, keeps_block: false)
 }
 
 // Returns none if the log is torn or damaged.

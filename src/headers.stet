@@ -3,7 +3,7 @@
 //     block 0    the header, which never changes
 //     block 1    the tally, which each commit rewrites
 //     pages      the slots
-//     the rest   the log of a commit that's under way, or nothing
+//     the rest   the log of a commit that's under way, a block that's kept for one, or nothing
 import bytes { Bytes }
 import ./frames
 import ./pages { Shape, block_size }
@@ -78,7 +78,7 @@ pub fn Header.page_at(self, number: Size) -> Int { pages_at + number * @shape().
 
 pub fn Header.log_at(self) -> Int { @page_at(@page_count()) }
 
-fn padded(take block: List<u8>) -> List<u8> {
+pub fn padded(take block: List<u8>) -> List<u8> {
   require block.size <= block_size
 
   block.grow_to(block_size, 0)

@@ -56,7 +56,7 @@ fn try_open(path: Path, access: Access) -> PageFile? {
   // Whoever gave this file its name may have been killed before the name was safe on the disk.
   if access is :writer { io.sync_parent(file_details.resolve_link(path)) }
 
-  if size > header.log_at() {
+  if needs_recovery(file, header, size) {
     if access is :reader { return none }
     recover(file, header)
   }

@@ -103,10 +103,18 @@ fn create_with_run() {
   file.commit()
 }
 
-// Each shift crosses all four pages.
+// Rewrites a record as it is, which leaves a block for the next log.
+fn keep_block() {
+  var file = PageFile.open("f", :writer)
+  file.arrive(:forward, 2, 2, 'a')
+  file.commit()
+}
+
+// The first two cross all four pages. The last crosses three, so its log fits in the kept block.
 table Change | direction: Direction | first: Size | last: Size | key: u8? | after: Str {
   insert     | :forward             | 3           | 13         | 'X'      | "..aXbcdefghijk.."
   delete     | :back                | 3           | 12         | none     | "..acdefghijk...."
+  short      | :forward             | 6           | 13         | 'X'      | "..abcdXefghijk.."
 }
 
 // Returns whether the change was acknowledged.
@@ -134,6 +142,7 @@ fn expect_whole(change: Change, is_acknowledged: Bool) {
 test "a power cut in a shift, and one in its recovery, lose and double nothing" {
   change = each(Change.all)
   create_with_run()
+  if each(false, true) { keep_block() }
   Disk.power_loss_after = each(0..9)
   is_acknowledged = make(change)
   Disk.restart(each(0..6))
@@ -147,6 +156,7 @@ test "a power cut in a shift, and one in its recovery, lose and double nothing" 
 test "a write or a sync that fails, and then a power cut in recovery, lose and double nothing" {
   change = each(Change.all)
   create_with_run()
+  if each(false, true) { keep_block() }
   Fs.failing_changes = [each(0..8)]
   is_acknowledged = make(change)
   Fs.failing_changes = []
@@ -191,4 +201,23 @@ test "recovery doesn't hide damage to a page that it rewrites" {
   kill_in_shift(2)
   Fs.files["f"][4 * 4096 + 100] ^= 1
   expect saved_slots() fails Damage.page(2)
+}
+
+test "a short log's block is kept, and a long log's are cut off" {
+  create_with_run()
+  expect make(:short)
+  expect saved_slots() == Change.short.after
+  expect Fs.files["f"][6 * 4096..] == headers.padded(copy idle_mark.bytes)
+  expect make(:delete)
+  expect Fs.files["f"].size == 6 * 4096
+}
+
+test "a block whose first sync failed isn't kept" {
+  create_with_run()
+  Disk.syncs_before_failure = 1  // The folder's comes first.
+  expect not make(:short)
+  Disk.syncs_before_failure = none
+  if each(false, true) { Disk.drop_cache() }
+  expect saved_slots() == before_shift
+  expect Fs.files["f"].size == 6 * 4096
 }
