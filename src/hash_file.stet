@@ -6,6 +6,7 @@ import ./page_file { Access, PageFile }
 import ./pages { Record }
 import ./placement { ends_search, home_of, rebuilt_slot, search_length, slides_back }
 import ./stats { Stats }
+import ./surveys
 
 // Why a record can't be stored.
 pub type Misfit = empty_key | long_key(limit: Int) | long_value(limit: Int)
@@ -164,20 +165,7 @@ fn visit_sorted<E>(edit records: List<(u64, List<u8>, List<u8>)>, visit: fn(Reco
   records.clear()
 }
 
-pub fn HashFile.stats(self) -> Stats {
-  var measured = Stats.new(@file.header)
-  @each_placed((slot, home, _) => measured.add(slot - home))
-  measured
-}
+pub fn HashFile.stats(self) -> Stats { surveys.measure(@file) }
 
 // Reads the whole file, and fails if anything in it is wrong. Returns the number of records.
-pub fn HashFile.check(self) -> Size {
-  var previous_key = List<u8>()
-  @each_by_hash(record => {
-    if record.hash != @hash(record.key) { fail Damage.wrong_hash }
-    if record.key == previous_key { fail Damage.doubled }
-    previous_key = copy record.key
-  })
-
-  @file.tally.records
-}
+pub fn HashFile.check(self) -> Size { surveys.check(@file) }

@@ -1,3 +1,4 @@
+import io
 import system { FakeDisk }
 
 with Fs, Disk, FileInfo, FileControl = FakeDisk.new()
@@ -207,4 +208,42 @@ test "check finds a record that's missing" {
   Fs.files["f"][4096..8192].copy_from(headers.Tally { commits: 1, records: 2 }.block())
   _ = take table
   expect HashFile.open("f", :reader).check() fails Damage.count
+}
+
+// The plain way to read a whole file, one record at a time.
+fn HashFile.plain_stats(self) -> Stats {
+  var by_distance = List<Int>(), measured = Stats.new(@file.header)
+  @each_placed((slot, home, _) => {
+    by_distance.grow_to(max(by_distance.size, slot - home + 1), 0)
+    by_distance[slot - home] += 1
+  })
+
+  measured.add(by_distance)
+  measured
+}
+
+fn outcome(report: fn() -> Text fails Damage | io.Error) -> Text {
+  report() catch Damage(damage) { "{damage}" }
+}
+
+type Slot = Int where 0 <= it < 20
+
+test "windows of any size see what a plain reading does, even if a record is astray" (
+  keys: List<u8>,
+  stray: (Slot, u64)?,
+  pages: u8,
+) {
+  var table = roomy_file()
+  for key in keys.first_items(40) { table.put([key], "v") }
+  if stray is some((slot, hash)) {
+    table.file.shift(:forward, slot, slot, Record { hash, key: "xx", value: "" })
+  }
+
+  table.commit()
+  window_size = 4096 * (1 + Int(pages) % 3)
+  expect outcome(() => surveys.measure(table.file, window_size).report())
+    == outcome(() => table.plain_stats().report())
+  if stray is none {
+    expect surveys.check(table.file, window_size) == table.file.tally.records
+  }
 }

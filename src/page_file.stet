@@ -97,6 +97,13 @@ fn PageFile.read_page(self, number: Size) -> Page {
   read_saved_page(@file, @header, @tally, number)
 }
 
+// Pages as they're stored, which nothing has checked yet.
+pub fn PageFile.read_pages(self, first: Size, count: Size) -> List<u8> {
+  require @unsaved.is_empty(), first + count <= @header.page_count()
+
+  read_part(@file, @header.page_at(first), count * @shape.size)
+}
+
 fn read_stored_bytes(file: io.File, header: Header, number: Size) -> List<u8> {
   read_part(file, header.page_at(number), header.shape().size)
 }

@@ -12,7 +12,7 @@ import crc
 import ./steps { Patch, Step }
 
 pub const block_size = 4096
-const cell_head_size = 12
+pub const cell_head_size = 12
 const trailer_size = 12
 const min_slots = 4
 const max_slots = 256  // The order names a cell in one byte.
@@ -86,7 +86,7 @@ pub fn Page.empty(shape: Shape) -> Page {
 pub fn Page.parse(shape: Shape, number: Size, take bytes: List<u8>) -> Page? {
   require bytes.size == shape.size
 
-  if bytes.load_le32(bytes.size - 4) != checksum_of(bytes, number) { return none }
+  if not is_sealed(bytes, number) { return none }
   if not names_each_cell_once(bytes[..shape.slots]) { return none }
 
   page = Page { shape, bytes }
@@ -115,6 +115,12 @@ fn checksum_of(page: [u8], number: Size) -> u32 {
   crc.crc32c(u32.wrap(number), page[..page.size - 4])
 }
 
+pub fn is_sealed(page: [u8], number: Size) -> Bool {
+  page.load_le32(page.size - 4) == checksum_of(page, number)
+}
+
+pub fn commit_of(page: [u8]) -> u64 { page.load_le64(page.size - trailer_size) }
+
 // Fills in the trailer of a page that's about to be written.
 pub fn seal(edit page: [u8], number: Size, commit: u64) {
   claim every at in 0..page.size - trailer_size { page[at] == (old page)[at] }
@@ -125,7 +131,7 @@ pub fn seal(edit page: [u8], number: Size, commit: u64) {
 
 pub fn Page.seal(edit self, number: Size, commit: u64) { seal(edit @bytes, number, commit) }
 
-pub fn Page.commit(self) -> u64 { @bytes.load_le64(@bytes.size - trailer_size) }
+pub fn Page.commit(self) -> u64 { commit_of(@bytes) }
 
 pub fn Page.checksum(self) -> u32 { @bytes.load_le32(@bytes.size - 4) }
 

@@ -5,15 +5,17 @@ pub type Stats { header: Header, by_distance: List<Int> = [] }
 
 pub fn Stats.new(header: Header) -> Stats { Stats { header } }
 
-// Counts a record that's this many slots past its home.
-pub fn Stats.add(edit self, distance: Size) {
-  if distance >= @by_distance.size { @by_distance.grow_to(distance + 1, 0) }
-  @by_distance[distance] += 1
+// Counts more records, given how many lie at each number of slots past their homes.
+pub fn Stats.add(edit self, by_distance: [Int]) {
+  if by_distance.size > @by_distance.size { @by_distance.grow_to(by_distance.size, 0) }
+  for distance, count in by_distance { @by_distance[distance] += count }
 }
+
+pub fn Stats.records(self) -> Int { @by_distance.sum() }
 
 pub fn Stats.report(self) -> Text {
   settings = @header.settings
-  records = @by_distance.sum()
+  records = @records()
   var total_distance = 0, histogram = ""
   for distance, count in @by_distance {
     total_distance += distance * count
