@@ -240,10 +240,10 @@ test "windows of any size see what a plain reading does, even if a record is ast
   }
 
   table.commit()
-  window_size = 4096 * (1 + Int(pages) % 3)
-  expect outcome(() => surveys.measure(table.file, window_size).report())
+  share = 4096 * (1 + Int(pages) % 20)
+  expect outcome(() => surveys.measure(table.file, share).report())
     == outcome(() => table.plain_stats().report())
   if stray is none {
-    expect surveys.check(table.file, window_size) == table.file.tally.records
+    expect surveys.check(table.file, share) == table.file.tally.records
   }
 }

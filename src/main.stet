@@ -3,10 +3,10 @@ import cli
 import io
 import system
 import ./batch { BadLine }
+import ./dumps
 import ./hash_file { HashFile, Misfit }
 import ./headers { Damage }
 import ./pages
-import ./requests
 
 // Keeps fixed-size records in one flat hash file.
 type Command =
@@ -73,23 +73,6 @@ fn delete(path: Path, key: [u8]) {
   table.commit()
 }
 
-// Holds its output back until its turn is over, if that fits in `max_held` bytes. So a slow reader
-// doesn't keep writers waiting, and a dump can be piped to a batch on the same file.
-fn dump(path: Path, max_held: Size) {
-  table = HashFile.open(path, :reader)
-  var held = ""
-  table.each_by_hash(record => {
-    held.add(requests.put_line(record.key, record.value))
-    if held.size > max_held {
-      io.write_stdout(held)
-      held.clear()
-    }
-  })
-
-  _ = take table
-  io.write_stdout(held)
-}
-
 fn run(command: Command) {
   match command {
     :create(file, options) => create(file.path(), options)
@@ -97,7 +80,7 @@ fn run(command: Command) {
     :get(file, key) => io.write_stdout(concat([get(file.path(), bytes_of(key)), "\n"]))
     :delete(file, key) => delete(file.path(), bytes_of(key))
     :batch(file) => batch.run(file.path())
-    :dump(file) => dump(file.path(), max_held_dump)
+    :dump(file) => dumps.print(file.path(), max_held_dump)
     :stats(file) => io.write_stdout(HashFile.open(file.path(), :reader).stats().report())
     :check(file) => {
       records = HashFile.open(file.path(), :reader).check()

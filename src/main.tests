@@ -182,7 +182,7 @@ test "whatever fails, shifts that share a commit happen together or not at all" 
 }
 
 fn dump_in_pieces() -> u8 {
-  dump("f", 10) catch _ { return 1 }
+  dumps.print("f", 10, share: 4096) catch _ { return 1 }
   0
 }
 

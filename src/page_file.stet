@@ -97,11 +97,14 @@ fn PageFile.read_page(self, number: Size) -> Page {
   read_saved_page(@file, @header, @tally, number)
 }
 
-// Pages as they're stored, which nothing has checked yet.
-pub fn PageFile.read_pages(self, first: Size, count: Size) -> List<u8> {
-  require @unsaved.is_empty(), first + count <= @header.page_count()
+// Reads pages as they're stored, which nothing has checked yet.
+pub fn PageFile.read_pages(self, first: Size, edit into: [u8]) {
+  require @unsaved.is_empty(), @header.page_at(first) + into.size <= @header.log_at()
 
-  read_part(@file, @header.page_at(first), count * @shape.size)
+  match Disk.read_at(@file.handle, @header.page_at(first), edit into) {
+    :ok(size) => if size < into.size { fail Damage.cut_short }
+    :failed(reason) => fail @error(reason)
+  }
 }
 
 fn read_stored_bytes(file: io.File, header: Header, number: Size) -> List<u8> {
@@ -217,5 +220,8 @@ fn finish_page(edit page: Page, edit number: Int) -> Page {
   number += 1
   replace(edit page, Page.empty(page.shape))
 }
+
+// Ends a reader's turn early. Nothing may be read after this.
+pub fn PageFile.let_go(self) { @file.unlock() }
 
 pub fn PageFile.error(self, reason: system.FsError) -> io.Error { @file.error(reason) }

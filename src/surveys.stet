@@ -5,25 +5,41 @@ import siphash
 import ./headers { Damage }
 import ./page_file { PageFile }
 import ./stats { Stats }
-import ./windows { Window }
+import ./windows { Span, Window }
 
-pub fn measure(file: PageFile, window_size: Size = windows.usual_size) -> Stats {
+pub fn measure(file: PageFile, share: Size = windows.usual_share) -> Stats {
   measured = cores.fold(
-    windows.spans(file.header, window_size),
+    windows.spans(file.header, share),
     :in_order,
     Stats.new(file.header),
-    span => Window.read(file, span).by_distance(),
-    (edit total, take by_distance) => total.add(by_distance),
+    span => by_distance(file, span),
+    (edit total, take counts) => total.add(counts),
   )
 
   if measured.records() != file.tally.records { fail Damage.count }
   measured
 }
 
+// How many of the span's records lie at each distance from home, up to the greatest.
+fn by_distance(file: PageFile, span: Span) -> List<Int> {
+  var counts = List.filled(file.header.settings.max_search + 1, 0)
+  windows.each(file, span, window => window.count_searches(edit counts))
+  _ = counts.remove(0)
+  while counts.last() == 0 { counts.pop() }
+  counts
+}
+
 // Also fails if a key is stored twice, or under the wrong hash. Returns the number of records.
-pub fn check(file: PageFile, window_size: Size = windows.usual_size) -> Size {
-  spans = windows.spans(file.header, window_size)
-  records = cores.map(spans, span => check_keys(Window.read(file, span))).sum()
+pub fn check(file: PageFile, share: Size = windows.usual_share) -> Size {
+  spans = windows.spans(file.header, share)
+  records = cores
+    .map(spans, span => {
+      var count = 0
+      windows.each(file, span, window => { count += check_keys(window) })
+      count
+    })
+    .sum()
+
   if records != file.tally.records { fail Damage.count }
   records
 }

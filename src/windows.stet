@@ -1,12 +1,14 @@
 // Pages that lie side by side, read and checked in one go. Work on a whole file is divided into
 // windows, which the cores share out.
-import ./headers { Damage, Header }
+import ./headers { Damage, Header, SearchLimit }
 import ./page_file { PageFile }
 import ./pages { Record, Shape }
 import ./placement { home_of }
 
-// With its tables, a window of this many bytes stays in a core's own cache.
-pub const usual_size = 256 << 10
+// A core takes this many bytes of the file at a time. It reads them as several windows, which stay
+// in its own cache and share their memory.
+pub const usual_share = 2 << 20
+const windows_per_share = 8
 
 // The home of an empty slot. Like a later home, it ends a search.
 pub const vacant = Int.max_value()
@@ -18,47 +20,66 @@ pub data Span { first: Size, end: Size }
 pub data Placed { hash: u64, cell: Int }
 
 // It has the pages that the records of a span's homes are in. `homes` and `cells` have an item for
-// each of their slots, starting with the slot `base`.
+// each of their slots, starting with the slot `base`. Its lists may be longer than that.
 pub type Window {
   pub readonly header: Header,
   pub readonly shape: Shape,
-  pub readonly span: Span,
-  pub readonly base: Size,
+  pub readonly span: Span = Span { first: 0, end: 0 },
+  pub readonly base: Size = 0,
+  pub readonly page_count: Size = 0,
   pub readonly bytes: List<u8> = [],
   pub readonly homes: List<Int> = [],
   pub readonly cells: List<Int> = [],  // Where in `bytes` each slot's cell starts.
 }
 
+pub fn Window.new(file: PageFile) -> Window { Window { header: file.header, shape: file.shape } }
+
 // Divides the file into spans of whole pages, which take about `size` bytes. The spare slots count
 // as homes that no record has, so that their pages are read too. The very last is always empty.
 pub fn spans(header: Header, size: Size) -> List<Span> {
   shape = header.shape()
-  (step, end) = (max(size / shape.size, 1) * shape.slots, header.page_count() * shape.slots - 1)
-  List.filled_by(end.ceil_div(step), n => Span { first: n * step, end: min((n + 1) * step, end) })
+  whole = Span { first: 0, end: header.page_count() * shape.slots - 1 }
+  whole.split(max(size / shape.size, 1) * shape.slots)
+}
+
+fn Span.split(self, step: Size) -> List<Span> {
+  List.filled_by((@end - @first).ceil_div(step), n => {
+    Span { first: @first + n * step, end: min(@first + (n + 1) * step, @end) }
+  })
+}
+
+// Visits the windows of a core's share, in order.
+pub inline fn each<E>(file: PageFile, share: Span, visit: fn(Window) fails E) {
+  slots = file.shape.slots
+  var window = Window.new(file)
+  for span in share.split((share.end - share.first).ceil_div(slots * windows_per_share) * slots) {
+    window.read(file, span)
+    visit(window)
+  }
 }
 
 // Fails at a damaged page, and at a record that a search would miss or take too long to find.
-pub fn Window.read(file: PageFile, span: Span) -> Window {
-  (header, shape) = (file.header, file.shape)
-  first_page = span.first / shape.slots
-  var window = Window { header, shape, span, base: first_page * shape.slots }
-  window.add_pages(file, span.end / shape.slots + 1 - first_page)
+pub fn Window.read(edit self, file: PageFile, span: Span) {
+  slots = @shape.slots
+  (@span, @base, @page_count) = (span, span.first / slots * slots, 0)
+  @add_pages(file, span.end / slots + 1 - span.first / slots)
 
   // The last run may go further. It ends in the file, or its last record is too far from home.
-  while window.homes[window.homes.size - 1] < span.end { window.add_pages(file, 1) }
-  window
+  while @homes[@page_count * slots - 1] < span.end { @add_pages(file, 1) }
 }
 
 fn Window.add_pages(edit self, file: PageFile, count: Size) {
-  (slots, start, first_slot) = (@shape.slots, @bytes.size, @homes.size)
-  first_page = (@base + first_slot) / slots
-  more = file.read_pages(first_page, count)
-  if start == 0 { @bytes = more } else { @bytes.append(more) }
-  @homes.grow_by(count * slots, 0)
-  @cells.grow_by(count * slots, 0)
+  (slots, first_page, had) = (@shape.slots, @base / @shape.slots, @page_count)
+  @page_count += count
+  if @homes.size < @page_count * slots {
+    @bytes.grow_to(@page_count * @shape.size, 0)
+    @homes.grow_to(@page_count * slots, 0)
+    @cells.grow_to(@page_count * slots, 0)
+  }
 
-  for done in 0..count {
-    (number, at, slot) = (first_page + done, start + done * @shape.size, first_slot + done * slots)
+  file.read_pages(first_page + had, edit @bytes[had * @shape.size..@page_count * @shape.size])
+  for index in had..@page_count {
+    (number, at, slot) = (first_page + index, index * @shape.size, index * slots)
     page = @bytes[at..][..@shape.size]
     is_sound = pages.is_sealed(page, number)
       and index_page(
@@ -72,13 +93,15 @@ fn Window.add_pages(edit self, file: PageFile, count: Size) {
 
     if not is_sound { fail Damage.page(number) }
     if pages.commit_of(page) > file.tally.commits { fail Damage.log }
+  }
 
-    // The window before this one has the very first slot too, and knows what precedes it.
-    previous = if slot == 0 { 0 } else { @homes[slot - 1] }
-    max_search = @header.settings.max_search
-    if first_misplaced(@homes[slot..][..slots], @base + slot, previous, max_search) is some(bad) {
-      fail Damage.misplaced(bad)
-    }
+  // What precedes the very first slot is checked by the window before, which has that slot too.
+  max_search = @header.settings.max_search
+  if is_misplaced(@base, @homes[0], 0, max_search) { fail Damage.misplaced(@base) }
+
+  from = max(had * slots - 1, 0)
+  if first_misplaced(@homes[from..@page_count * slots], @base + from, max_search) is some(slot) {
+    fail Damage.misplaced(slot)
   }
 }
 
@@ -113,14 +136,24 @@ fn index_page(
 }
 
 // A record has to be at its home, or not too far past it and just after one with no later a home.
-fn first_misplaced(homes: [Int], first_slot: Size, home_before: Int, max_search: Int) -> Size? {
-  var previous = home_before
-  for at, home in homes {
-    slot = first_slot + at
-    is_early = (home > slot) & (home != vacant)
-    is_astray = (home < slot) & (previous > home)
-    if is_early | is_astray | (home <= slot - max_search) { return slot }
-    previous = home
+inline fn is_misplaced(slot: Size, home: Int, previous_home: Int, max_search: SearchLimit) -> Bool {
+  is_early = (home > slot) & (home != vacant)
+  is_astray = (home < slot) & (previous_home > home)
+  is_early | is_astray | (home <= slot - max_search)
+}
+
+// Checks the slots after the first, which is `base`.
+simd fn first_misplaced(homes: [Int], base: Size, max_search: SearchLimit) -> Size? {
+  require base + homes.size <= 1 << 56
+
+  var count: u64 = 0
+  for at in 1..homes.size {
+    count = count +% u64(is_misplaced(base + at, homes[at], homes[at - 1], max_search))
+  }
+
+  if count == 0 { return none }
+  for at in 1..homes.size {
+    if is_misplaced(base + at, homes[at], homes[at - 1], max_search) { return base + at }
   }
 
   none
@@ -137,17 +170,11 @@ pub fn Window.record(self, cell: Int) -> Record {
   @shape.record_in(@bytes[cell..][..@shape.cell_size]) else panic("the cell is in use")
 }
 
-// How many of the span's records lie at each distance from home.
-pub fn Window.by_distance(self) -> List<Int> {
-  max_search = @header.settings.max_search
-  var counts = List.filled(max_search + 1, 0)  // The first counts the empty slots.
+// Adds to `counts[n]` the span's records that it takes n slots to find, or for 0 its empty slots.
+pub fn Window.count_searches(self, edit counts: [Int]) {
   for at in @start_of(@span.first)..@start_of(@span.end) {
     counts[max(@base + at + 1 - @homes[at], 0)] += 1
   }
-
-  _ = counts.remove(0)
-  while counts.last() == 0 { counts.pop() }
-  counts
 }
 
 // The span's records in order of hash, which is the order of their homes in a file of any size.

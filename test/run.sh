@@ -49,3 +49,12 @@ check 0 '' create piped --key-size 8 --value-size 8
 seq 50000 | sed 's/.*/put & &/' | "$PROGRAM" batch piped > /dev/null
 "$PROGRAM" dump piped | sed 's/put \([^ ]*\).*/delete \1/' | timeout 60 "$PROGRAM" batch piped > out
 check 0 'ok: 0 records' check piped
+
+# So can one that's too large to print as it's made, when its reader is slow to start.
+seq 400000 | sed 's/.*/put & &/' | "$PROGRAM" batch piped > /dev/null
+"$PROGRAM" dump piped | (read -r _ && timeout 60 "$PROGRAM" put piped last 1 && wc -l) > out
+test "$(cat out)" = 399999
+
+# A dump whose reader goes away stops, and says why.
+("$PROGRAM" dump piped 2> err || echo $? > code) | head -n 1 > /dev/null
+test "$(cat code)" = 3

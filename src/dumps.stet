@@ -1,0 +1,139 @@
+// Prints every record as a put line.
+//
+// The lines are printed as they're made, for as long as their reader keeps up. If it doesn't, they
+// are held in memory, and the file is let go once all are made. So a slow reader doesn't keep
+// writers waiting, and a dump can be piped to a batch on the same file.
+import cores
+import io
+import tasks
+import ./page_file { PageFile }
+import ./pages { cell_head_size }
+import ./requests
+import ./surveys
+import ./windows { Span, Window }
+
+// A reader keeps up if it takes no longer than this to start, and then this long for a megabyte.
+const time_to_start = 20ms
+const time_per_megabyte = 3ms
+
+// While it keeps up, this many bytes wait for it.
+const usual_backlog = 3 << 20
+
+// More cores than this would only wait for the one that prints.
+const max_makers = 8
+
+// The output comes in numbered pieces, one for each span of the file.
+type Backlog {
+  count: Size,
+  changed: tasks.Notify,
+  begun: Size = 0,
+  made: Size = 0,
+  bytes_made: Size = 0,
+  waiting: Map<Size, List<u8>> = Map(),
+  bytes_waiting: Size = 0,
+}
+
+locked port Pieces = Backlog { begin, add, remove, has, has_at_most }
+
+// Returns the next piece to make, and how long the reader may take over those before it.
+fn Backlog.begin(edit self) -> (Size, Duration)? {
+  if @begun == @count { return none }
+  @begun += 1
+  (@begun - 1, time_to_start + time_per_megabyte * (@bytes_made >> 20))
+}
+
+// Returns whether all are now made.
+fn Backlog.add(edit self, number: Size, take piece: List<u8>) -> Bool {
+  @made += 1
+  @bytes_made += piece.size
+  @bytes_waiting += piece.size
+  @waiting[number] = piece
+  @changed.wake_all()
+  @made == @count
+}
+
+fn Backlog.remove(edit self, number: Size) -> List<u8> {
+  piece = @waiting.swap_remove(number) else panic("the piece has been made")
+  @bytes_waiting -= piece.size
+  @changed.wake_all()
+  piece
+}
+
+fn Backlog.has(self, number: Size) -> Bool { @waiting.has(number) }
+
+fn Backlog.has_at_most(self, size: Size) -> Bool { @bytes_waiting <= size }
+
+// If more than `max_held` bytes would have to be held, it keeps the file and waits for the reader.
+pub fn print(path: Path, max_held: Size, share: Size = windows.usual_share) {
+  file = PageFile.open(path, :reader)
+
+  // Nothing is printed from a damaged file.
+  _ = surveys.measure(file, share)
+
+  spans = windows.spans(file.header, share / 2)
+  if spans is [whole] {
+    lines = lines_of(file, whole)
+    file.let_go()
+    return io.write_stdout(lines)
+  }
+
+  (start, changed) = (Clock.monotonic(), tasks.Notify.new())
+  with Pieces = Backlog { count: spans.size, changed } {
+    cores.each(1 + min(cores.count(), max_makers), core => {
+      if core == 0 {
+        print_pieces(spans.size, changed)
+      } else {
+        make_pieces(file, spans, start, max_held, changed)
+      }
+    })
+  }
+}
+
+fn print_pieces(count: Size, changed: tasks.Notify) {
+  for number in 0..count {
+    if not changed.wait_until(forever, () => Pieces.has(number)) { return }
+    io.write_stdout(Pieces.remove(number))
+  }
+}
+
+// A failure on one core cancels the others, which then just return.
+fn make_pieces(
+  file: PageFile,
+  spans: [Span],
+  start: MonotonicTime,
+  max_held: Size,
+  changed: tasks.Notify,
+) {
+  while not tasks.is_canceled() and Pieces.begin() is some((number, time_allowed)) {
+    if Pieces.add(number, lines_of(file, spans[number])) { return file.let_go() }
+
+    patience = start + time_allowed - Clock.monotonic()
+    if patience > 0s {
+      _ = changed.wait_until(patience, () => Pieces.has_at_most(usual_backlog))
+    }
+
+    _ = changed.wait_until(forever, () => Pieces.has_at_most(max_held))
+  }
+}
+
+fn lines_of(file: PageFile, span: Span) -> List<u8> {
+  fill = 100 * file.tally.records / file.header.homes + 1
+  room = (span.end - span.first) * file.shape.cell_size * fill / 100
+  var lines = List<u8>()
+  lines.reserve(room)
+  windows.each(file, span, window => add_lines(window, edit lines))
+  if lines.size < room / 2 { lines.shrink_to_fit() }
+  lines
+}
+
+simd fn add_lines(window: Window, edit lines: List<u8>) {
+  for placed in window.by_hash() {
+    cell = window.bytes[placed.cell..]
+    lines.extend("put ")
+    requests.add_escaped(edit lines, cell[cell_head_size..], cell.load_le16(8))
+    lines.push(' ')
+    value_at = cell_head_size + window.shape.key_size
+    requests.add_escaped(edit lines, cell[value_at..], cell.load_le16(10))
+    lines.push('\n')
+  }
+}

@@ -1,0 +1,31 @@
+fn put_line(key: [u8], value: [u8]) -> Text { "put {escape(key)} {escape(value)}\n" }
+
+test "escaping a block at a time agrees with the plain way" (odd: List<(u8, u8)>, size: u8) {
+  var source = List.filled(256, u8('a')), out = copy "x".bytes
+  for (at, byte) in odd.first_items(3) { source[at] = byte }
+  add_escaped(edit out, source, size)
+  expect out == concat(["x", escape(source[..size])])
+}
+
+test "each byte is escaped as the plain way does" {
+  for byte in 0..256 {
+    var out = List<u8>()
+    add_escaped(edit out, List.filled(32, u8(byte)), 1)
+    expect out == escape([u8(byte)]).bytes
+  }
+}
+
+test "a dumped record reads back exactly" (key: List<u8>, value: List<u8>) {
+  (line, rest) = put_line(key, value).cut('\n')
+  expect parse(line) == :put(key, value) and rest == ""
+}
+
+expect put_line("a b", [0, '%', 255, '+']) == "put a%20b %00%25%FF+\n"
+expect parse("put k two words\r") == :put(copy "k".bytes, copy "two words".bytes)
+expect parse("get %6b") == :get(copy "k".bytes)
+expect parse("delete k") == :delete(copy "k".bytes)
+expect parse("put k 50%") fails :bad_escape
+
+test "a line with a part too few or too many is refused" {
+  expect parse(each("", "get", "put k", "get k v", "delete k v", "PUT k v")) fails :unknown_request
+}
