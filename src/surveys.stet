@@ -1,9 +1,10 @@
 // The reports that read a whole file. Each fails if a page is damaged, a record is out of place or
 // the count of records is wrong.
 import cores
-import siphash
+import ./hashing
 import ./headers { Damage }
 import ./page_file { PageFile }
+import ./pages { cell_head_size }
 import ./stats { Stats }
 import ./windows { Span, Window }
 
@@ -46,11 +47,17 @@ pub fn check(file: PageFile, share: Size = windows.usual_share) -> Size {
 
 fn check_keys(window: Window) -> Size {
   placed = window.by_hash()
+  hashes = hashing.hash_all(window.header.seed, window.bytes, placed.size, at => {
+    cell = placed[at].cell
+    (cell + cell_head_size, Int(window.bytes.load_le16(cell + 8)))
+  })
+
   for at, record in placed {
-    key = window.record(record.cell).key
-    if record.hash != siphash.siphash(window.header.seed, key) { fail Damage.wrong_hash }
+    if record.hash != hashes[at] { fail Damage.wrong_hash }
     if at > 0 and placed[at - 1].hash == record.hash {
-      if window.record(placed[at - 1].cell).key == key { fail Damage.doubled }
+      if window.record(placed[at - 1].cell).key == window.record(record.cell).key {
+        fail Damage.doubled
+      }
     }
   }
 
