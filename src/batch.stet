@@ -2,19 +2,26 @@
 //
 // Requests that arrive together share a turn at the file, and one commit. The file isn't held while
 // this waits for input or prints, so a batch can be left running beside other commands.
+//
+// A turn with few lines does them one by one. One with many answers them in a sweep over the file.
+import cores
 import io
-import tasks
 import ./hash_file { HashFile, Misfit }
-import ./page_file { Access }
+import ./headers { Header }
+import ./intake { Sizes }
+import ./page_file { Access, PageFile }
+import ./parcels { Parcel }
 import ./requests { Mistake, Request, max_line_size }
+import ./sweeps { Sweep }
 
-// A turn ends when its input, or its pages and replies, take this many bytes.
+// A turn that goes line by line ends when its input, or its pages and replies, take this many
+// bytes.
 const max_turn_input = 16 << 20
 const max_turn_memory = 256 << 20
 
-// A turn begins when the input pauses for this long, or after that many of these intervals.
-const pause = 1ms
-const max_intervals = 100
+// A sweep needs this many lines to repay starting the cores, and a line for every few pages.
+const min_sweep_lines = 1000
+const max_pages_per_line = 6
 
 // With less input than this, its sender is likely to be waiting, so the turn begins at once.
 const min_stream_input = 4096
@@ -36,18 +43,23 @@ pub BadLine is Shown {
 // What a turn got through, and why it stopped early, if a line was at fault.
 data Turn { replies: Text = "", lines: Size = 0, input_size: Size = 0, problem: Problem? = none }
 
-pub fn run(path: Path) {
+pub fn run(path: Path, sizes: Sizes = Sizes {}) {
   // Even with no requests, a file that can't be used is reported.
-  _ = HashFile.open(path, :reader)
+  var header = PageFile.open(path, :reader).header
 
   var input = io.stdin(), lines = 0
-  while wait_for_line(edit input) {
-    if input.buffered().size >= min_stream_input { gather_more(edit input) }
-    turn = take_turn(path, input.buffered(), max_turn_memory)
-    io.write_stdout(turn.replies)
-    input.skip(turn.input_size)
-    lines += turn.lines
-    if turn.problem is some(problem) { fail BadLine { number: lines + 1, problem } }
+  while intake.wait_for_line(edit input) {
+    if input.buffered().size >= min_stream_input { intake.fill_parcel(edit input, sizes) }
+
+    text = input.buffered()
+    if text.size < sizes.parcel_input and text.count(byte => byte == '\n') < min_sweep_lines {
+      input.skip(answer_one_by_one(path, text, edit lines))
+    } else {
+      cores.use_huge_pages()
+      (gathered, rest) = intake.gather(input, header, sizes)
+      input = rest
+      header = answer_parcels(path, gathered, header, sizes, edit lines)
+    }
   }
 
   rest = input.buffered().size
@@ -57,27 +69,78 @@ pub fn run(path: Path) {
   }
 }
 
-// Returns false if the input ends first, or the line is too long to be a request.
-fn wait_for_line(edit input: io.Reader) -> Bool {
-  var searched = 0
-  while not input.buffered()[searched..].has('\n') {
-    searched = input.buffered().size
-    if searched > max_line_size or input.fill(searched + 1) == searched { return false }
+// Answers all the whole lines, and adds to the count of them. Returns how many bytes they took.
+fn answer_one_by_one(path: Path, text: [u8], edit lines: Int) -> Size {
+  var done = 0
+  while text[done..].has('\n') {
+    turn = take_turn(path, text[done..], max_turn_memory)
+    io.write_stdout(turn.replies)
+    done += turn.input_size
+    lines += turn.lines
+    if turn.problem is some(problem) { fail BadLine { number: lines + 1, problem } }
   }
 
-  true
+  done
 }
 
-fn gather_more(edit input: io.Reader) {
-  for _ in 0..max_intervals {
-    before = input.buffered().size
-    _ = tasks.limit_waits(pause, () => input.fill(max_turn_input)) catch io.Error {
-      reason: :busy | :canceled,
-      ..,
-    } {}
+// The parcels were made for a file with this header. Returns the one that the file has now.
+fn answer_parcels(
+  path: Path,
+  all: [Parcel],
+  header: Header,
+  sizes: Sizes,
+  edit lines: Int,
+) -> Header {
+  var unanswered = all, latest = header
+  while not unanswered.is_empty() {
+    // Gathering can overshoot its limit a little, which isn't worth another sweep.
+    turn = unanswered[..parcels_in_turn(unanswered, sizes.memory + sizes.memory / 8)]
+    unanswered = unanswered[turn.size..]
 
-    if input.buffered().size == before { return }
+    var text = List<u8>()
+    if sweep(path, turn, header, edit latest) is some(answered) {
+      answered.print()
+      lines += turn.sum(parcel => parcel.hashes.size)
+      text.extend(turn[turn.size - 1].rest)
+    } else {
+      for parcel in turn {
+        parcel.add_lines(edit text)
+        if text.size >= max_turn_input { _ = answer_one_by_one(path, text.take(), edit lines) }
+      }
+    }
+
+    _ = answer_one_by_one(path, text, edit lines)
   }
+
+  latest
+}
+
+// A turn has at least one parcel, and ends at any that has lines left over.
+fn parcels_in_turn(parcels: [Parcel], max_memory: Int) -> Size {
+  var memory = 0
+  for count, parcel in parcels {
+    memory += parcel.memory
+    if count > 0 and memory > max_memory { return count }
+    if not parcel.rest.is_empty() { return count + 1 }
+  }
+
+  parcels.size
+}
+
+// Returns none, and changes nothing, if these lines are better done one by one.
+fn sweep(path: Path, turn: [Parcel], made_for: Header, edit latest: Header) -> Sweep? {
+  if turn.any(parcel => parcel.changes > 0) { return none }
+  file = PageFile.open(path, :reader)
+  latest = file.header
+
+  // Another file may have been given the name.
+  if latest.seed != made_for.seed or latest.settings != made_for.settings { return none }
+  if latest.page_count() > max_pages_per_line * turn.sum(parcel => parcel.hashes.size) {
+    return none
+  }
+
+  // Damage only stops a request that needs the damaged page.
+  Sweep.run(file, turn, turn[0].bits) catch headers.Damage(_) { return none }
 }
 
 // Answers as many whole lines as fit in the memory, which is at least one.

@@ -132,8 +132,7 @@ simd fn add_lines(window: Window, edit lines: List<u8>) {
     lines.extend("put ")
     requests.add_escaped(edit lines, cell[cell_head_size..], cell.load_le16(8))
     lines.push(' ')
-    value_at = cell_head_size + window.shape.key_size
-    requests.add_escaped(edit lines, cell[value_at..], cell.load_le16(10))
+    requests.add_escaped(edit lines, cell[window.shape.value_at()..], cell.load_le16(10))
     lines.push('\n')
   }
 }

@@ -89,9 +89,8 @@ fn run(command: Command) {
   }
 }
 
-fn main() -> u8 {
-  command = cli.read<Command>("flathash") catch e { return cli.report(e) }
-  run(command) catch failure {
+fn exit_code_of(work: fn() fails NoSuchKey | Misfit | BadLine | io.Error | Damage) -> u8 {
+  work() catch failure {
     return match failure {
       NoSuchKey(_) => io.report(1, "flathash: no such key")
       Misfit(misfit) => io.report(2, "flathash: {misfit}")
@@ -102,4 +101,9 @@ fn main() -> u8 {
   }
 
   0
+}
+
+fn main() -> u8 {
+  command = cli.read<Command>("flathash") catch e { return cli.report(e) }
+  exit_code_of(() => run(command))
 }

@@ -5,6 +5,7 @@ import server/scenarios {
 }
 import sim
 import tasks
+import ./intake
 
 fn prints(stdout: Str) -> CommandResult { CommandResult { stdout } }
 
@@ -192,5 +193,91 @@ test "a dump that's too long to hold back is printed whole" with scenarios {
     expect run_command("batch f", input: "put a 1\nput b 2\nput c 3\n") == prints("ok\nok\nok\n")
     pieces = run_command("", program: "pieces")
     expect pieces == run_command("dump f") and pieces.stdout.lines().size == 3
+  })
+}
+
+// A batch on f whose parcels have a few lines each, so that even a short input is swept.
+fn swept_batch(memory: Size) -> u8 {
+  sizes = intake.Sizes { parcel_input: 30, bucket_bits: 3, memory }
+  exit_code_of(() => batch.run("f", sizes))
+}
+
+fn with_sweeps(options: Str, scene: fn()) {
+  scenarios.run(
+    main,
+    autostart: false,
+    other_programs: name => swept_batch(if name == "short_sweeps" { 20_000 } else { 1 << 20 }),
+    () => {
+      expect run_command("create f --key-size 4 --value-size 990 {options}") == prints("")
+      scene()
+    },
+  )
+}
+
+// The plain way is to do the lines one by one, on a copy of the file.
+fn expect_same_as_plain(input: Str, program: Str) {
+  write_file("plain", read_file_bytes("f") else panic("f was made"))
+  expect run_command("", input: input, program: program) == run_command("batch plain", input: input)
+  for command in ["dump", "stats", "check"] {
+    expect run_command("{command} f") == run_command("{command} plain")
+  }
+}
+
+// Of every ten lines, about `puts` are puts and `deletes` are deletes.
+fn any_lines(count: Size, keys: Size, puts: Size, deletes: Size) -> Text {
+  var lines = ""
+  for n in 0..count {
+    key = sim.one_of(["k", "k", "k", "%0A"]) + "{Sim.below(keys)}"
+    draw = Sim.below(10)
+    lines.add(
+      if draw < puts {
+        "put {key} {sim.one_of(["", "v{n}", "a b%FF{n}\r", "{n}".repeat(30)])}\n"
+      } else if draw < puts + deletes {
+        "delete {key}\n"
+      } else {
+        sim.one_of(["get {key}\n", "get {key}\n", "get {key}\r\n", "get \n", "get toolong\n"])
+      }
+    )
+  }
+
+  lines
+}
+
+test "a sweep of gets answers as the plain way does" (keys: u8, is_short: Bool) with scenarios {
+  with_sweeps("--max-fill 100", () => {
+    count = 1 + Int(keys) % 30
+    expect run_command("batch f", input: any_lines(count, count, 10, 0)).exit_code == 0
+    ending = sim.one_of(["", "get %\nget k0\n", "get k0"])
+    expect_same_as_plain(
+      any_lines(30, count, 0, 0) + ending,
+      if is_short { "short_sweeps" } else { "sweep" },
+    )
+  })
+}
+
+test "a sweep isn't stopped by damage that its requests don't meet" with scenarios {
+  with_sweeps("", () => {
+    expect run_command("put f k v") == prints("")
+    var contents = read_file_bytes("f") else panic("f was made")
+    contents[3 * 4096] ^= 1
+    write_file("f", contents)
+    expect run_command("", input: "get k\n".repeat(20), program: "sweep")
+      == prints("value v\n".repeat(20))
+  })
+}
+
+test "a sweep notices that another file has taken the name" with scenarios {
+  with_sweeps("", () => {
+    process = start_command("", program: "sweep")
+    process.type_text("get k\n")
+    expect becomes_true(1s, () => process.stdout() == "missing\n")
+
+    expect run_command("create g --key-size 9 --value-size 1") == prints("")
+    expect run_command("put g longer k") == prints("")
+    write_file("f", read_file_bytes("g") else panic("g was made"))
+    process.type_text("get longer\n".repeat(9) + "put longest v\n" + "get longest\n".repeat(9))
+    process.close_input()
+    expect process.wait_for_exit(9s) == 0
+    expect process.stdout() == "missing\n" + "value k\n".repeat(9) + "ok\n" + "value v\n".repeat(9)
   })
 }

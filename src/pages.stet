@@ -40,6 +40,9 @@ pub fn Shape.new(key_size: KeySize, value_size: ValueSize) -> Shape {
 
 pub data Record { hash: u64, key: [u8], value: [u8] }
 
+// Where in a cell its value starts.
+pub fn Shape.value_at(self) -> Size { cell_head_size + @key_size }
+
 pub fn Shape.empty_cell(self) -> List<u8> { List.filled(@cell_size, u8(0)) }
 
 pub fn Shape.cell_of(self, record: Record) -> List<u8> {
@@ -50,7 +53,7 @@ pub fn Shape.cell_of(self, record: Record) -> List<u8> {
   cell.store_le16(8, u16(record.key.size))
   cell.store_le16(10, u16(record.value.size))
   cell[cell_head_size..][..record.key.size].copy_from(record.key)
-  cell[cell_head_size + @key_size..][..record.value.size].copy_from(record.value)
+  cell[@value_at()..][..record.value.size].copy_from(record.value)
   cell
 }
 
@@ -60,7 +63,7 @@ pub fn Shape.record_in(self, cell: [u8]) -> Record? {
   Record {
     hash: cell.load_le64(0),
     key: cell[cell_head_size..][..key_size],
-    value: cell[cell_head_size + @key_size..][..cell.load_le16(10)],
+    value: cell[@value_at()..][..cell.load_le16(10)],
   }
 }
 

@@ -2,7 +2,8 @@
 // windows, which the cores share out.
 import ./headers { Damage, Header, SearchLimit }
 import ./page_file { PageFile }
-import ./pages { Record, Shape }
+import ./pages { Record, Shape, cell_head_size }
+import ./parcels { slack }
 import ./placement { home_of }
 
 // A core takes this many bytes of the file at a time. It reads them as several windows, which stay
@@ -72,7 +73,7 @@ fn Window.add_pages(edit self, file: PageFile, count: Size) {
   (slots, first_page, had) = (@shape.slots, @base / @shape.slots, @page_count)
   @page_count += count
   if @homes.size < @page_count * slots {
-    @bytes.grow_to(@page_count * @shape.size, 0)
+    @bytes.grow_to(@page_count * @shape.size + slack, 0)
     @homes.grow_to(@page_count * slots, 0)
     @cells.grow_to(@page_count * slots, 0)
   }
@@ -123,7 +124,7 @@ fn index_page(
     is_used[index] = true
 
     cell = shape.slots + Int(index) * shape.cell_size
-    head = page[cell..][..pages.cell_head_size]
+    head = page[cell..][..cell_head_size]
     key_size = head.load_le16(8)
     if key_size > shape.key_size or head.load_le16(10) > shape.value_size { return false }
 
@@ -165,6 +166,25 @@ fn Window.start_of(self, home: Size) -> Size {
   while @homes[at] < home { at += 1 }
   at
 }
+
+// Returns the slot that has the key, counting from `base`. The key's home has to be in the span.
+pub inline fn Window.find(self, hash: u64, key: [u8]) -> Size? {
+  home = home_of(hash, @header.homes)
+  var at = home - @base
+  while @homes[at] <= home {
+    cell = @from_cell(at)
+    if cell.load_le64(0) == hash and cell[cell_head_size..][..cell.load_le16(8)] == key {
+      return at
+    }
+
+    at += 1
+  }
+
+  none
+}
+
+// A slot's cell, and at least `slack` bytes that follow it.
+pub inline fn Window.from_cell(self, at: Size) -> [u8] { @bytes[@cells[at]..] }
 
 pub fn Window.record(self, cell: Int) -> Record {
   @shape.record_in(@bytes[cell..][..@shape.cell_size]) else panic("the cell is in use")
