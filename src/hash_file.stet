@@ -1,10 +1,12 @@
 // The engine: keys and values in a file, placed by the rules in placement.stet.
 import siphash
+import ./crowding { Crowding }
 import ./growth
 import ./headers { Damage, Header, Settings }
 import ./page_file { Access, PageFile }
 import ./pages { Record }
-import ./placement { ends_search, home_of, rebuilt_slot, search_length, slides_back }
+import ./placement { ends_search, home_of, search_length, slides_back }
+import ./rebuilds
 import ./stats { Stats }
 import ./surveys
 
@@ -113,14 +115,7 @@ fn HashFile.try_put(edit self, record: Record) -> growth.Reason? {
 fn HashFile.grow(edit self, reason: growth.Reason) {
   header = growth.grown(@file.header, reason) else fail @file.error(:too_large)
   @commit()
-  @file = @file.rebuild(header, place => {
-    var first_free = 0
-    @each_by_hash(record => {
-      slot = rebuilt_slot(home_of(record.hash, header.homes), first_free)
-      place(slot, record)
-      first_free = slot + 1
-    })
-  })
+  @file = rebuilds.rebuild(@file, Crowding.of(@file, header))
 }
 
 // Returns false if the key wasn't there.
@@ -130,39 +125,6 @@ pub fn HashFile.delete(edit self, key: [u8]) -> Bool {
   while slides_back(@resident(last + 1), last + 1) { last += 1 }
   @file.shift(:back, slot, last, none)
   true
-}
-
-// Visits every record in order of slot, with its slot and its home. Fails at one that a search
-// would miss, or would take too long to find.
-fn HashFile.each_placed<E>(self, visit: fn(Size, Size, Record) fails E) {
-  var first_free = 0, latest_home = 0
-  @file.each_record((slot, record) => {
-    home = @home(record.hash)
-    if home < latest_home or slot != rebuilt_slot(home, first_free) { fail Damage.misplaced(slot) }
-    if search_length(home, slot) > @file.header.settings.max_search { fail Damage.misplaced(slot) }
-    visit(slot, home, record)
-    (first_free, latest_home) = (slot + 1, home)
-  })
-}
-
-// Visits every record in order of hash, which is the order of their homes in a file of any size.
-// They're stored in order of home, so only those that share one have to be sorted.
-pub fn HashFile.each_by_hash<E>(self, visit: fn(Record) fails E) {
-  var sharing = List<(u64, List<u8>, List<u8>)>(), shared_home = 0
-  @each_placed((_, home, record) => {
-    if home != shared_home { visit_sorted(edit sharing, visit) }
-    shared_home = home
-    sharing.push((record.hash, copy record.key, copy record.value))
-  })
-
-  visit_sorted(edit sharing, visit)
-}
-
-// Leaves the list empty.
-fn visit_sorted<E>(edit records: List<(u64, List<u8>, List<u8>)>, visit: fn(Record) fails E) {
-  records.sort()
-  for (hash, key, value) in records { visit(Record { hash, key, value }) }
-  records.clear()
 }
 
 pub fn HashFile.stats(self) -> Stats { surveys.measure(@file) }

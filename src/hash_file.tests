@@ -137,12 +137,29 @@ test "growth keeps every value, and every search within the limit" {
   for n in 0..150 { expect table.get(u16(n).le_bytes()) == value_for(n) }
 
   var count = 0
-  table.file.each_record((slot, record) => {
-    expect 0 <= slot - table.home(record.hash) < max_search
+  for slot in 0..table.file.header.slot_count() {
+    home = table.resident(slot) else continue
+    expect 0 <= slot - home < max_search
     count += 1
-  })
+  }
 
   expect count == 150
+}
+
+test "a rebuild in shares of any size keeps every value" (
+  keys: List<u8>,
+  pages: u8,
+  doublings: u8,
+) {
+  var table = small_file(1, 100, 32)
+  for key in keys.first_items(30) { table.put([key], [key, key]) }
+  table.commit()
+
+  share = 4096 * (1 + Int(pages) % 12)
+  header = Header { ..table.file.header, homes: table.file.header.homes << (doublings % 3) }
+  table.file = rebuilds.rebuild(table.file, Crowding.of(table.file, header, share), share)
+  for key in keys.first_items(30) { expect table.get([key]) == List.filled(2, key) }
+  expect table.check() == Set.of(keys.first_items(30)).size
 }
 
 test "a damaged file isn't rebuilt" {
@@ -211,13 +228,21 @@ test "check finds a record that's missing" {
 }
 
 // The plain way to read a whole file, one record at a time.
-fn HashFile.plain_stats(self) -> Stats {
-  var by_distance = List<Int>(), measured = Stats.new(@file.header)
-  @each_placed((slot, home, _) => {
+fn HashFile.plain_stats(edit self) -> Stats {
+  var by_distance = List<Int>(), first_free = 0, latest_home = 0
+  for slot in 0..@file.header.slot_count() {
+    home = @resident(slot) else continue
+    if home < latest_home or slot != placement.rebuilt_slot(home, first_free) {
+      fail Damage.misplaced(slot)
+    }
+
+    if search_length(home, slot) > @file.header.settings.max_search { fail Damage.misplaced(slot) }
     by_distance.grow_to(max(by_distance.size, slot - home + 1), 0)
     by_distance[slot - home] += 1
-  })
+    (first_free, latest_home) = (slot + 1, home)
+  }
 
+  var measured = Stats.new(@file.header)
   measured.add(by_distance)
   measured
 }

@@ -74,6 +74,8 @@ pub fn Header.shape(self) -> Shape { Shape.new(@settings.key_size, @settings.val
 // The spare slots after the last home hold the longest search from there, and one that stays empty.
 pub fn Header.page_count(self) -> Size { (@homes + @settings.max_search).ceil_div(@shape().slots) }
 
+pub fn Header.slot_count(self) -> Size { @page_count() * @shape().slots }
+
 pub fn Header.page_at(self, number: Size) -> Int { pages_at + number * @shape().size }
 
 pub fn Header.log_at(self) -> Int { @page_at(@page_count()) }

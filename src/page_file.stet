@@ -4,12 +4,13 @@ import bytes { Bytes }
 import file_details
 import io
 import system
+import tasks
 import ./frames
 import ./headers { Damage, Header, Tally }
 import ./pages { Direction, Page, Record, Shape, block_size }
 import ./steps { Step }
 
-part commits
+part commits, replacing
 
 const step_overhead = 128
 
@@ -161,64 +162,6 @@ pub fn PageFile.shift(edit self, direction: Direction, first: Size, last: Size, 
 // Roughly how many bytes the pages that were read and the unsaved steps take.
 pub fn PageFile.memory_used(self) -> Int {
   @cache.size * @shape.size + @unsaved_steps * (@shape.cell_size + step_overhead)
-}
-
-// Visits every record in order of slot. It holds only one page in memory.
-pub fn PageFile.each_record<E>(self, visit: fn(Size, Record) fails E) {
-  require @unsaved.is_empty()
-
-  var records = 0
-  for number in 0..@header.page_count() {
-    page = @read_page(number)
-    for slot in 0..@shape.slots {
-      record = page.record(slot) else continue
-      visit(number * @shape.slots + slot, record)
-      records += 1
-    }
-  }
-
-  if records != @tally.records { fail Damage.count }
-}
-
-// Replaces the file with one that has the same records and a new header, and then waits for a turn
-// at that one. `fill` has to place every record, in order of slot. After a crash, the name has the
-// whole of either file.
-pub fn PageFile.rebuild<E>(
-  self,
-  header: Header,
-  fill: fn(fn(Size, Record) fails io.Error) fails E | io.Error,
-) -> PageFile {
-  require @access is :writer, @unsaved.is_empty()
-
-  io.save_with(@path, add => {
-    add(header.block())
-    add(@tally.block())
-
-    var page = Page.empty(@shape), number = 0, records = 0, first_free = 0
-    fill((slot, record) => {
-      if not (first_free <= slot < header.page_count() * @shape.slots) {
-        panic("a record is out of place")
-      }
-
-      while number < slot / @shape.slots { add(finish_page(edit page, edit number).bytes) }
-
-      within_page = slot % @shape.slots
-      _ = page.shift(:forward, within_page, within_page, @shape.cell_of(record))
-      (records, first_free) = (records + 1, slot + 1)
-    })
-
-    if records != @tally.records { panic("a rebuild lost or doubled a record") }
-    while number < header.page_count() { add(finish_page(edit page, edit number).bytes) }
-  })
-
-  PageFile.open(@path, :writer)
-}
-
-// Returns the page, ready to be written, and begins the next.
-fn finish_page(edit page: Page, edit number: Int) -> Page {
-  page.seal(number, 0)
-  number += 1
-  replace(edit page, Page.empty(page.shape))
 }
 
 // Ends a reader's turn early. Nothing may be read after this.

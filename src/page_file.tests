@@ -12,6 +12,21 @@ fn PageFile.key_at(edit self, slot: Size) -> u8? {
   @inspect(slot, record => record.map(found => found.key[0]))
 }
 
+// Visits every record in order of slot.
+fn PageFile.each_record<E>(self, visit: fn(Size, Record) fails E) {
+  var records = 0
+  for number in 0..@header.page_count() {
+    page = @read_page(number)
+    for slot in 0..@shape.slots {
+      record = page.record(slot) else continue
+      visit(number * @shape.slots + slot, record)
+      records += 1
+    }
+  }
+
+  if records != @tally.records { fail Damage.count }
+}
+
 test "a new file has only empty slots" {
   create_small()
   var file = PageFile.open("f", :reader)

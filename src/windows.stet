@@ -39,7 +39,7 @@ pub fn Window.new(file: PageFile) -> Window { Window { header: file.header, shap
 // as homes that no record has, so that their pages are read too. The very last is always empty.
 pub fn spans(header: Header, size: Size) -> List<Span> {
   shape = header.shape()
-  whole = Span { first: 0, end: header.page_count() * shape.slots - 1 }
+  whole = Span { first: 0, end: header.slot_count() - 1 }
   whole.split(max(size / shape.size, 1) * shape.slots)
 }
 
@@ -197,8 +197,8 @@ pub fn Window.count_searches(self, edit counts: [Int]) {
   }
 }
 
-// The span's records in order of hash, which is the order of their homes in a file of any size.
-pub fn Window.by_hash(self) -> List<Placed> {
+// The span's records, in order of slot.
+pub fn Window.by_slot(self) -> List<Placed> {
   (start, end) = (@start_of(@span.first), @start_of(@span.end))
   var placed = List.filled(end - start, Placed { hash: 0, cell: 0 }), count = 0
   for at in start..end {
@@ -206,8 +206,13 @@ pub fn Window.by_hash(self) -> List<Placed> {
     count += Int(@homes[at] != vacant)
   }
 
-  // They're stored in order of home, so only those that share one have to move.
   placed.truncate(count)
+  placed
+}
+
+// They're stored in order of home, so only those that share one have to move.
+pub fn Window.by_hash(self) -> List<Placed> {
+  var placed = @by_slot()
   sort_nearly_sorted(edit placed, (a, b) => {
     a.hash < b.hash or (a.hash == b.hash and @record(a.cell).key < @record(b.cell).key)
   })
@@ -216,7 +221,7 @@ pub fn Window.by_hash(self) -> List<Placed> {
 }
 
 // An insertion sort, which is the quickest if no item is far from its place.
-pub inline fn sort_nearly_sorted<T: Plain>(edit items: [T], is_before: fn(T, T) -> Bool) {
+inline fn sort_nearly_sorted<T: Plain>(edit items: [T], is_before: fn(T, T) -> Bool) {
   for next in 1..items.size {
     item = items[next]
     var at = next

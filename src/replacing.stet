@@ -1,0 +1,84 @@
+// Replacing the whole file with a new one, which is written beside it.
+part of page_file
+
+const time_between_syncs = 2ms
+
+// The file that's being written.
+pub type Draft { file: io.File, header: Header }
+
+// The pages lie side by side, and have been sealed.
+pub fn Draft.write_pages(self, first: Size, pages: [u8]) {
+  @file.write_at(@header.page_at(first), pages)
+}
+
+// Has `fill` write every page of a file with this header and this many records, gives that this
+// one's name, and then waits for a turn at it. After a crash, the name has the whole of either
+// file.
+pub fn PageFile.replace<E>(
+  self,
+  header: Header,
+  records: Size,
+  fill: fn(Draft) fails E | io.Error,
+) -> PageFile {
+  require @access is :writer, @unsaved.is_empty()
+
+  target = file_details.resolve_link(@path)
+  name = target.name() else fail @error(:not_file)
+  folder = match Disk.open_to_change(:path(target)) {
+    :ok(opened) => opened
+    :failed(reason) => fail @error(reason)
+  }
+
+  draft = match Disk.draft(folder, name.bytes, :writable, none) {
+    :ok(opened) => Draft { file: io.File.of(opened, @file.name), header }
+    :failed(reason) => fail @error(reason)
+  }
+
+  publish(draft, Tally { ..@tally, records }, fill) catch failure {
+    _ = Disk.unlink(draft.file.handle)
+    fail failure
+  }
+
+  // This syncs the new name, and then drops the log.
+  PageFile.open(@path, :writer)
+}
+
+fn publish<E>(draft: Draft, tally: Tally, fill: fn(Draft) fails E | io.Error) {
+  // The name is given only to a file that's whole, and on the disk.
+  claim before Disk.publish(_, _, _) { write_draft returned _ }
+
+  write_draft(draft, tally, fill)
+  match Disk.publish(draft.file.handle, false, false) {
+    :done => {}
+    :failed(reason) => fail draft.file.error(reason)
+    else => fail draft.file.error(:busy)
+  }
+}
+
+fn write_draft<E>(draft: Draft, tally: Tally, fill: fn(Draft) fails E | io.Error) {
+  claim if succeeds {
+    after syncing_meanwhile(_, _) returned _ { io.File.sync returned _ }
+  }
+
+  draft.file.write_at(0, concat([draft.header.block(), tally.block()]))
+  syncing_meanwhile(draft.file, () => fill(draft))
+
+  // With a log there, even a reader begins as a writer does, by syncing the file's name. So nobody
+  // sees a record that a power cut could still take back.
+  draft.file.write_at(
+    draft.header.log_at(),
+    frames.wrap(bytes.encode(CommitLog { tally, pages: [] })),
+  )
+  draft.file.sync()
+}
+
+// Keeps the disk busy with what `write` has written so far, so that the sync which has to follow
+// has little left to do. If one of these syncs fails, so does that one.
+fn syncing_meanwhile<E>(file: io.File, write: fn() fails E) {
+  tasks.cancel_when(write, () => {
+    while tasks.sleep(time_between_syncs) is :woke {
+      // It's never left running, or the later sync could mistake its end for its own.
+      tasks.uncanceled(forever, () => file.sync()) catch _ { _ = tasks.sleep(forever) }
+    }
+  })
+}
