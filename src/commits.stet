@@ -105,7 +105,9 @@ fn needs_recovery(file: io.File, header: Header, size: Size) -> Bool {
 // but may not be on the disk, so a power cut in the recovery could leave half a shift and no log. A
 // commit that has begun to write in place is known to have synced its log.
 fn recover(file: io.File, header: Header) {
-  if read_log(file, header) is some(log) {
+  if read_long_log(file, header) is some(log) {
+    if has_long_log_begun(file, header, log) { replay_long_log(file, header, log) }
+  } else if read_log(file, header) is some(log) {
     if has_begun(file, header, log) {
       // Pages that look finished are written too, since their sync may have failed.
       write_pages(file, header, log, replayed_pages(file, header, log))
@@ -131,13 +133,19 @@ fn read_log(file: io.File, header: Header) -> CommitLog? {
 }
 
 fn has_begun(file: io.File, header: Header, log: CommitLog) -> Bool {
-  tally = read_tally(file) else return true
-  if tally.commits > log.tally.commits { fail Damage.log }
+  has_tally_begun(file, log.tally)
+    or log.pages.any(entry => has_page_begun(file, header, entry.number, log.tally))
+}
 
-  tally.commits == log.tally.commits or log.pages.any(entry => {
-    page = Page.parse(header.shape(), entry.number, read_stored_bytes(file, header, entry.number))
-    page is not some(whole) or whole.commit() == log.tally.commits
-  })
+fn has_tally_begun(file: io.File, logged: Tally) -> Bool {
+  tally = read_tally(file) else return true
+  if tally.commits > logged.commits { fail Damage.log }
+  tally.commits == logged.commits
+}
+
+fn has_page_begun(file: io.File, header: Header, number: Size, logged: Tally) -> Bool {
+  page = Page.parse(header.shape(), number, read_stored_bytes(file, header, number))
+  page is not some(whole) or whole.commit() == logged.commits
 }
 
 fn replayed_pages(file: io.File, header: Header, log: CommitLog) -> Map<Size, Page> {

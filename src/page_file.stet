@@ -1,6 +1,8 @@
 // The file, as a locked array of slots that's read a page at a time. Shifts change pages in memory,
 // and a commit saves them together.
 import bytes { Bytes }
+import cores
+import crc
 import file_details
 import io
 import system
@@ -8,9 +10,10 @@ import tasks
 import ./frames
 import ./headers { Damage, Header, Tally }
 import ./pages { Direction, Page, Record, Shape, block_size }
+import ./patches
 import ./steps { Step }
 
-part commits, replacing
+part commits, long_commits, replacing
 
 const step_overhead = 128
 
@@ -102,9 +105,13 @@ fn PageFile.read_page(self, number: Size) -> Page {
 pub fn PageFile.read_pages(self, first: Size, edit into: [u8]) {
   require @unsaved.is_empty(), @header.page_at(first) + into.size <= @header.log_at()
 
-  match Disk.read_at(@file.handle, @header.page_at(first), edit into) {
+  read_into(@file, @header.page_at(first), edit into)
+}
+
+fn read_into(file: io.File, at: Int, edit into: [u8]) {
+  match Disk.read_at(file.handle, at, edit into) {
     :ok(size) => if size < into.size { fail Damage.cut_short }
-    :failed(reason) => fail @error(reason)
+    :failed(reason) => fail file.error(reason)
   }
 }
 

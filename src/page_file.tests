@@ -132,12 +132,38 @@ table Change | direction: Direction | first: Size | last: Size | key: u8? | afte
   short      | :forward             | 6           | 13         | 'X'      | "..abcdXefghijk.."
 }
 
+// Commits the shifts as a long log, with a piece for every two pages.
+fn commit_as_long(take changed: PageFile) {
+  var pieces = List<List<u8>>()
+  for numbers in changed.unsaved.keys().sorted().chunks(2) {
+    var piece = patches.Piece.new()
+    for number in numbers {
+      var page = copy changed.cache[number]
+      page.seal(number, changed.tally.commits + 1)
+      piece.begin_page(number, page.checksum())
+      for step in changed.unsaved[number] {
+        for patch in [step.order, step.cell] { piece.add_bytes(patch.at, patch.bytes) }
+      }
+
+      piece.end_page()
+    }
+
+    pieces.push(piece.into_bytes())
+  }
+
+  records = changed.tally.records
+  _ = take changed
+  PageFile.open("f", :writer).commit_long(records, pieces, (_, piece, _) => copy piece)
+}
+
+type LogKind = steps | long
+
 // Returns whether the change was acknowledged.
-fn make(change: Change) -> Bool {
+fn make(change: Change, kind: LogKind = :steps) -> Bool {
   {
     var file = PageFile.open("f", :writer)
     file.arrive(change.direction, change.first, change.last, change.key)
-    file.commit()
+    if kind is :long { commit_as_long(file) } else { file.commit() }
   } catch _ {
     return false
   }
@@ -183,11 +209,11 @@ test "a write or a sync that fails, and then a power cut in recovery, lose and d
 }
 
 // Leaves the file as a kill would, with the whole log and only the first pages written.
-fn kill_in_shift(pages_written: Size) {
+fn kill_in_shift(pages_written: Size, kind: LogKind) {
   create_with_run()
   old_file = copy Fs.files["f"]
   Disk.resize.answer_next(:failed(:denied))
-  expect not make(:insert)
+  expect not make(:insert, kind)
 
   (unwritten, log_at) = ((2 + pages_written) * 4096, old_file.size)
   Fs.files["f"][unwritten..log_at].copy_from(old_file[unwritten..])
@@ -196,24 +222,24 @@ fn kill_in_shift(pages_written: Size) {
 
 test "recovery finishes a shift that has reached any page" {
   pages_written = each(0..=4)
-  kill_in_shift(pages_written)
+  kill_in_shift(pages_written, each(LogKind.all))
   expect saved_slots() == if pages_written == 0 { before_shift } else { Change.insert.after }
   expect Fs.files["f"].size == 6 * 4096
 }
 
 test "the log holds one record for each page, and not each record that moved" {
-  kill_in_shift(0)
+  kill_in_shift(0, :steps)
   expect 4 * 1013 < Fs.files["f"].size - 6 * 4096 < 4 * 1013 + 300
 }
 
 test "half a shift whose log is damaged is reported" {
-  kill_in_shift(2)
+  kill_in_shift(2, each(LogKind.all))
   Fs.files["f"][6 * 4096 + 50] ^= 1
   expect saved_slots() fails Damage.log
 }
 
 test "recovery doesn't hide damage to a page that it rewrites" {
-  kill_in_shift(2)
+  kill_in_shift(2, each(LogKind.all))
   Fs.files["f"][4 * 4096 + 100] ^= 1
   expect saved_slots() fails Damage.page(2)
 }
@@ -235,4 +261,20 @@ test "a block whose first sync failed isn't kept" {
   if each(false, true) { Disk.drop_cache() }
   expect saved_slots() == before_shift
   expect Fs.files["f"].size == 6 * 4096
+}
+
+// A long commit has more operations, which are tried with fewer ways to tear each.
+test "a power cut or a failure in a long commit, and a cut in its recovery, lose and double nothing" {
+  create_with_run()
+  if each(false, true) { keep_block() }
+  (step, is_failure) = (each(0..14), each(false, true))
+  if is_failure { Fs.failing_changes = [step] } else { Disk.power_loss_after = step }
+  is_acknowledged = make(:insert, :long)
+  Fs.failing_changes = []
+  if not is_failure { Disk.restart(each(0..4)) }
+
+  Disk.power_loss_after = each(1..7)
+  _ = PageFile.open("f", :writer) catch io.Error(_) {}
+  Disk.restart(each(0..3))
+  expect_whole(:insert, is_acknowledged)
 }

@@ -119,8 +119,10 @@ fn checksum_of(page: [u8], number: Size) -> u32 {
 }
 
 pub fn is_sealed(page: [u8], number: Size) -> Bool {
-  page.load_le32(page.size - 4) == checksum_of(page, number)
+  stored_checksum(page) == checksum_of(page, number)
 }
+
+pub fn stored_checksum(page: [u8]) -> u32 { page.load_le32(page.size - 4) }
 
 pub fn commit_of(page: [u8]) -> u64 { page.load_le64(page.size - trailer_size) }
 
@@ -136,7 +138,7 @@ pub fn Page.seal(edit self, number: Size, commit: u64) { seal(edit @bytes, numbe
 
 pub fn Page.commit(self) -> u64 { commit_of(@bytes) }
 
-pub fn Page.checksum(self) -> u32 { @bytes.load_le32(@bytes.size - 4) }
+pub fn Page.checksum(self) -> u32 { stored_checksum(@bytes) }
 
 fn Page.cell_start(self, slot: Size) -> Int { @shape.slots + Int(@bytes[slot]) * @shape.cell_size }
 

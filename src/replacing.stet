@@ -74,7 +74,7 @@ fn write_draft<E>(draft: Draft, tally: Tally, fill: fn(Draft) fails E | io.Error
 
 // Keeps the disk busy with what `write` has written so far, so that the sync which has to follow
 // has little left to do. If one of these syncs fails, so does that one.
-fn syncing_meanwhile<E>(file: io.File, write: fn() fails E) {
+fn syncing_meanwhile<R: Owned, E>(file: io.File, write: fn() -> R fails E) -> R {
   tasks.cancel_when(write, () => {
     while tasks.sleep(time_between_syncs) is :woke {
       // It's never left running, or the later sync could mistake its end for its own.

@@ -1,0 +1,141 @@
+// Commits that change too many pages to hold in memory. The steps are those in commits.stet, but
+// the log is written in pieces, and the pages are written by replaying it. It has:
+//
+//     a head    a mark, and where the index is (8 bytes)
+//     pieces    each of which covers some pages (see patches.stet)
+//     an index  in a frame
+part of page_file
+
+const long_mark = "flathash: a long log\n"
+const long_head_size = long_mark.size + 8
+
+data Piece { at: Size, size: Size, checksum: u32 }
+data LongLog { tally: Tally, pieces: List<Piece> }
+
+LongLog is Bytes { is_saved = true }
+
+// Saves a change that leaves the file with this many records. `plan` returns the piece of the log
+// for each share of the work, given the commit's number. No two may have the same page.
+pub fn PageFile.commit_long<T: Any>(
+  take self,
+  records: Size,
+  shares: [T],
+  plan: concurrent fn(PageFile, T, u64) -> List<u8> fails Damage | io.Error,
+) {
+  // No page is touched until the log is on the disk, and the log stays until the pages are.
+  claim before replay_long_log(_, _, _) { write_long_log returned _ }
+  claim before drop_log(_, _, _) { replay_long_log returned _ }
+  claim if succeeds { replay_long_log returned _ }
+  require @access is :writer, @unsaved.is_empty()
+
+  log = write_long_log(self, Tally { commits: @tally.commits + 1, records }, shares, plan)
+  replay_long_log(@file, @header, log)
+  drop_log(@file, @header, keeps_block: false)
+}
+
+fn write_long_log<T: Any>(
+  source: PageFile,
+  tally: Tally,
+  shares: [T],
+  plan: concurrent fn(PageFile, T, u64) -> List<u8> fails Damage | io.Error,
+) -> LongLog {
+  claim if succeeds {
+    after syncing_meanwhile(_, _) returned _ { io.File.sync returned _ }
+  }
+
+  (file, log_at) = (source.file, source.header.log_at())
+  (pieces, end) = syncing_meanwhile(
+    file,
+    () => cores.fold(
+      shares,
+      :in_order,
+      (List<Piece>(), log_at + long_head_size),
+      share => plan(source, share, tally.commits),
+      (edit written, take piece) => {
+        file.write_at(written.1, piece)
+        written.0.push(Piece { at: written.1, size: piece.size, checksum: crc.crc32c(0, piece) })
+        written.1 += piece.size
+      },
+    ),
+  )
+
+  log = LongLog { tally, pieces }
+  file.write_at(end, frames.wrap(bytes.encode(log)))
+  file.write_at(log_at, concat([long_mark, u64(end).le_bytes()]))
+  file.sync()
+  log
+}
+
+fn replay_long_log(file: io.File, header: Header, log: LongLog) {
+  claim if succeeds {
+    after syncing_meanwhile(_, _) returned _ { io.File.sync returned _ }
+  }
+
+  _ = syncing_meanwhile(file, () => cores.map(log.pieces, piece => {
+    replay_piece(file, header, read_piece(file, piece) else fail Damage.log, log.tally.commits)
+  }))
+
+  file.write_at(headers.tally_at, log.tally.block())
+  file.sync()
+}
+
+// Returns none if it's torn or damaged.
+fn read_piece(file: io.File, piece: Piece) -> List<u8>? {
+  contents = try file.read_exact(piece.at, piece.size)
+  if crc.crc32c(0, contents) != piece.checksum { return none }
+  contents
+}
+
+// Pages that lie side by side are read and written together.
+fn replay_piece(file: io.File, header: Header, piece: [u8], commit: u64) {
+  size = header.shape().size
+  entries = patches.parse(piece, header.page_count()) else fail Damage.log
+  var buffer = List<u8>(), done = 0
+  while done < entries.size {
+    first = entries[done].number
+    var count = 1
+    while count * size < max_write_size and entries.get(done + count)?.number == first + count {
+      count += 1
+    }
+
+    if buffer.size < count * size { buffer.grow_to(count * size, 0) }
+    edit run = buffer[..count * size]
+    read_into(file, header.page_at(first), edit run)
+    for offset, entry in entries[done..][..count] {
+      edit page = run[offset * size..][..size]
+      if not entry.replay(edit page) { fail Damage.log }
+
+      // Sealing would hide damage to the bytes that no patch covers, but the logged sum shows it.
+      pages.seal(edit page, entry.number, commit)
+      if pages.stored_checksum(page) != entry.checksum { fail Damage.page(entry.number) }
+    }
+
+    file.write_at(header.page_at(first), run)
+    done += count
+  }
+}
+
+// Returns none if there's no long log, or any part of it is torn or damaged.
+fn read_long_log(file: io.File, header: Header) -> LongLog? {
+  head = try file.read_exact(header.log_at(), long_head_size)
+  index_at = try Size.of((try head.strip_prefix(long_mark)).load_le64(0))
+  size = file.size()
+  if not (header.log_at() <= index_at <= size) { return none }
+
+  frame = read_part(file, index_at, size - index_at)
+  log = bytes.try_decode<LongLog>(try frames.unwrap(frame)) else fail Damage.log
+  for piece in log.pieces {
+    if piece.at + piece.size > index_at { fail Damage.log }
+    _ = try read_piece(file, piece)
+  }
+
+  log
+}
+
+fn has_long_log_begun(file: io.File, header: Header, log: LongLog) -> Bool {
+  has_tally_begun(file, log.tally) or log.pieces.any(piece => {
+    contents = read_piece(file, piece) else fail Damage.log
+    entries = patches.parse(contents, header.page_count()) else fail Damage.log
+    entries.any(entry => has_page_begun(file, header, entry.number, log.tally))
+  })
+}
