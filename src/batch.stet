@@ -6,11 +6,13 @@
 // A turn with few lines does them one by one. One with many answers them in a sweep over the file.
 import cores
 import io
+import ./forecasts { Run }
 import ./hash_file { HashFile, Misfit }
-import ./headers { Header }
+import ./headers { Damage, Header }
 import ./intake { Sizes }
 import ./page_file { Access, PageFile }
 import ./parcels { Parcel }
+import ./rebuilds
 import ./requests { Mistake, Request, max_line_size }
 import ./sweeps { Sweep }
 
@@ -98,7 +100,7 @@ fn answer_parcels(
     unanswered = unanswered[turn.size..]
 
     var text = List<u8>()
-    if sweep(path, turn, header, edit latest) is some(answered) {
+    if sweep(path, turn, header, sizes, edit latest) is some(answered) {
       answered.print()
       lines += turn.sum(parcel => parcel.hashes.size)
       text.extend(turn[turn.size - 1].rest)
@@ -128,9 +130,17 @@ fn parcels_in_turn(parcels: [Parcel], max_memory: Int) -> Size {
 }
 
 // Returns none, and changes nothing, if these lines are better done one by one.
-fn sweep(path: Path, turn: [Parcel], made_for: Header, edit latest: Header) -> Sweep? {
-  if turn.any(parcel => parcel.changes > 0) { return none }
-  file = PageFile.open(path, :reader)
+fn sweep(
+  path: Path,
+  turn: [Parcel],
+  made_for: Header,
+  sizes: Sizes,
+  edit latest: Header,
+) -> Sweep? {
+  from turn
+
+  access: Access = if turn.any(parcel => parcel.changes > 0) { :writer } else { :reader }
+  file = PageFile.open(path, access)
   latest = file.header
 
   // Another file may have been given the name.
@@ -140,7 +150,15 @@ fn sweep(path: Path, turn: [Parcel], made_for: Header, edit latest: Header) -> S
   }
 
   // Damage only stops a request that needs the damaged page.
-  Sweep.run(file, turn, turn[0].bits) catch headers.Damage(_) { return none }
+  (answered, layout) = Sweep.run(file, turn, sizes.bucket_bits) catch Damage(_) { return none }
+  now = layout else return answered
+
+  gains = answered.gains()
+  runs = List.filled_by(turn.size, n => Run { hashes: turn[n].hashes, gains: gains[n] })
+  after = forecasts.forecast(file, now, runs, sizes.share) catch Damage(_) { return none }
+  if after.header == file.header { return none }
+  _ = rebuilds.rebuild(file, after, answered, sizes.share)
+  answered
 }
 
 // Answers as many whole lines as fit in the memory, which is at least one.

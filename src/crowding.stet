@@ -40,6 +40,17 @@ pub fn Crowding.of(file: PageFile, header: Header, share: Size = windows.usual_s
   crowding
 }
 
+// Sets the depths of the homes from `first` on, which has to be done in order of home.
+pub fn Crowding.set_depths(edit self, first: Size, depths: [u16]) {
+  end = first + depths.size
+  @depths[first..end].copy_from(depths)
+
+  // The last run may go on into the spare slots.
+  if end == @header.homes {
+    for past in 1..Int(@depths[end - 1]) { @depths[end - 1 + past] = @depths[end - 1] - u16(past) }
+  }
+}
+
 simd fn Crowding.add_all(edit self, homes: [Int]) {
   for home in homes { _ = @add(home) }
 }

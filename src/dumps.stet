@@ -128,7 +128,7 @@ fn lines_of(file: PageFile, span: Span) -> List<u8> {
 
 simd fn add_lines(window: Window, edit lines: List<u8>) {
   for placed in window.by_hash() {
-    cell = window.bytes[placed.cell..]
+    cell = window.from_cell(placed.slot)
     lines.extend("put ")
     requests.add_escaped(edit lines, cell[cell_head_size..], cell.load_le16(8))
     lines.push(' ')

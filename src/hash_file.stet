@@ -1,6 +1,7 @@
 // The engine: keys and values in a file, placed by the rules in placement.stet.
 import siphash
 import ./crowding { Crowding }
+import ./forecasts { Forecast }
 import ./growth
 import ./headers { Damage, Header, Settings }
 import ./page_file { Access, PageFile }
@@ -115,7 +116,8 @@ fn HashFile.try_put(edit self, record: Record) -> growth.Reason? {
 fn HashFile.grow(edit self, reason: growth.Reason) {
   header = growth.grown(@file.header, reason) else fail @file.error(:too_large)
   @commit()
-  @file = rebuilds.rebuild(@file, Crowding.of(@file, header))
+  after = Forecast { header, layout: Crowding.of(@file, header), records: @file.tally.records }
+  @file = rebuilds.rebuild(@file, after, none)
 }
 
 // Returns false if the key wasn't there.

@@ -157,7 +157,9 @@ test "a rebuild in shares of any size keeps every value" (
 
   share = 4096 * (1 + Int(pages) % 12)
   header = Header { ..table.file.header, homes: table.file.header.homes << (doublings % 3) }
-  table.file = rebuilds.rebuild(table.file, Crowding.of(table.file, header, share), share)
+  layout = Crowding.of(table.file, header, share)
+  after = Forecast { header, layout, records: table.file.tally.records }
+  table.file = rebuilds.rebuild(table.file, after, none, share)
   for key in keys.first_items(30) { expect table.get([key]) == List.filled(2, key) }
   expect table.check() == Set.of(keys.first_items(30)).size
 }

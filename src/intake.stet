@@ -5,11 +5,13 @@ import tasks
 import ./headers { Header }
 import ./parcels { BucketBits, Parcel }
 import ./requests { max_line_size }
+import ./windows
 
 // Tests make these small.
 pub data Sizes {
   parcel_input: Size = 512 << 10,
   bucket_bits: BucketBits = 10,
+  share: Size = windows.usual_share,
 
   // Gathering ends when the parcels and their replies could take this many bytes. A turn that
   // changes most pages has to write the whole file, however few lines it has, so it pays to be

@@ -198,7 +198,7 @@ test "a dump that's too long to hold back is printed whole" with scenarios {
 
 // A batch on f whose parcels have a few lines each, so that even a short input is swept.
 fn swept_batch(memory: Size) -> u8 {
-  sizes = intake.Sizes { parcel_input: 30, bucket_bits: 3, memory }
+  sizes = intake.Sizes { parcel_input: 30, bucket_bits: 3, share: 8 * 4096, memory }
   exit_code_of(() => batch.run("f", sizes))
 }
 
@@ -279,5 +279,27 @@ test "a sweep notices that another file has taken the name" with scenarios {
     process.close_input()
     expect process.wait_for_exit(9s) == 0
     expect process.stdout() == "missing\n" + "value k\n".repeat(9) + "ok\n" + "value v\n".repeat(9)
+  })
+}
+
+// The file is grown and crowded by a first batch, before the one that has every kind of line.
+test "a sweep of changes leaves what the plain way does" (shape: u8, keys: u8, is_short: Bool)
+    with scenarios {
+  options = ["--max-fill 100", "--max-fill 100 --max-search 4", "--max-fill 30", ""][shape % 4]
+  with_sweeps(options, () => {
+    (count, program) = (1 + Int(keys) % 40, if is_short { "short_sweeps" } else { "sweep" })
+    expect_same_as_plain(any_lines(count, count, 9, 0), program)
+    (puts, deletes) = sim.one_of([(4, 2), (5, 5), (1, 6), (8, 1)])
+    ending = sim.one_of(["", "", "put toolong v\nput k0 late\n", "put k0 cut"])
+    expect_same_as_plain(any_lines(50, count + Sim.below(20), puts, deletes) + ending, program)
+  })
+}
+
+test "a sweep grows the file for records that it then deletes" with scenarios {
+  with_sweeps(each("--max-fill 100", "--max-fill 100 --max-search 4"), () => {
+    puts = List.filled_by(20, n => "put k{n} v\n").join("")
+    deletes = List.filled_by(20, n => "delete k{n}\n").join("")
+    expect_same_as_plain(puts + deletes, "sweep")
+    expect not run_command("stats f").stdout.contains("home slots: 4\n")
   })
 }

@@ -46,15 +46,20 @@ pub fn Shape.value_at(self) -> Size { cell_head_size + @key_size }
 pub fn Shape.empty_cell(self) -> List<u8> { List.filled(@cell_size, u8(0)) }
 
 pub fn Shape.cell_of(self, record: Record) -> List<u8> {
+  var cell = @empty_cell()
+  @write_cell(edit cell, record)
+  cell
+}
+
+// The cell has to be empty.
+pub inline fn Shape.write_cell(self, edit cell: [u8], record: Record) {
   require 1 <= record.key.size <= @key_size, record.value.size <= @value_size
 
-  var cell = @empty_cell()
   cell.store_le64(0, record.hash)
   cell.store_le16(8, u16(record.key.size))
   cell.store_le16(10, u16(record.value.size))
   cell[cell_head_size..][..record.key.size].copy_from(record.key)
   cell[@value_at()..][..record.value.size].copy_from(record.value)
-  cell
 }
 
 pub fn Shape.record_in(self, cell: [u8]) -> Record? {

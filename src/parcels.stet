@@ -4,6 +4,7 @@ import hint
 import masks
 import ./hashing
 import ./headers { Header, Settings }
+import ./pages { Record }
 import ./requests
 
 // Fields are read in blocks, which may run this far past the end of one.
@@ -56,6 +57,10 @@ pub inline fn Entry.key(self) -> [u8] { @bytes[entry_head_size..][..@key_size()]
 
 // The value, and whatever follows it.
 pub inline fn Entry.from_value(self) -> [u8] { @bytes[entry_head_size + Int(@key_size())..] }
+
+pub inline fn Entry.record(self) -> Record {
+  Record { hash: @hash(), key: @key(), value: @from_value()[..@value_size()] }
+}
 
 pub inline fn Parcel.entry(self, at: Int) -> Entry { Entry { bytes: @entries[at..] } }
 

@@ -1,10 +1,14 @@
 // Writes a file again with more homes. Each core writes a stretch that no run crosses the ends of.
 import cores
 import ./crowding { Crowding }
+import ./forecasts { Forecast }
 import ./page_file { Draft, PageFile }
 import ./pages { Page, Shape }
 import ./placement { home_of }
+import ./sweeps { Sweep }
 import ./windows { Span, Window }
+
+const spans_per_share = 4
 
 // The pages of one span of the new file, as they're filled.
 type Sheet {
@@ -37,14 +41,40 @@ inline fn Sheet.place(edit self, layout: Crowding, home: Size) -> Size {
   page * @shape.size + @shape.slots + index * @shape.cell_size
 }
 
-fn Sheet.copy_records(edit self, layout: Crowding, window: Window) {
+fn Sheet.copy_records(edit self, layout: Crowding, window: Window, is_dropped: [Bool]) {
   for placed in window.by_slot() {
     home = home_of(placed.hash, layout.header.homes)
-    if @span.first <= home < @span.end {
+    if @span.first <= home < @span.end and not is_dropped[placed.slot] {
       cell = @place(layout, home)
-      @bytes[cell..][..@shape.cell_size].copy_from(window.bytes[placed.cell..][..@shape.cell_size])
+      @bytes[cell..][..@shape.cell_size].copy_from(
+        window.from_cell(placed.slot)[..@shape.cell_size]
+      )
     }
   }
+}
+
+// Stores the records that the changes add. Returns which of the window's they drop.
+simd fn Sheet.make_changes(
+  edit self,
+  layout: Crowding,
+  window: Window,
+  sweep: Sweep,
+) -> List<Bool> {
+  var is_dropped = List.filled(window.homes.size, false)
+  span = @span
+  sweep.each_change(span, layout.header.homes, change => {
+    entry = change.entry
+    if change.drops_stored {
+      is_dropped[window.find(entry.hash(), entry.key()) else panic("the sweep found it")] = true
+    }
+
+    if change.stores {
+      cell = @place(layout, home_of(entry.hash(), layout.header.homes))
+      @shape.write_cell(edit @bytes[cell..], entry.record())
+    }
+  })
+
+  is_dropped
 }
 
 fn Sheet.write(edit self, draft: Draft) {
@@ -56,19 +86,32 @@ fn Sheet.write(edit self, draft: Draft) {
   draft.write_pages(first, @bytes)
 }
 
-// `layout` says how the file's records lie under the new header. Returns the new file.
-pub fn rebuild(file: PageFile, layout: Crowding, share: Size = windows.usual_share) -> PageFile {
-  header = layout.header
-  spans = crowding.spans_between(header, layout.breaks(), max(share / 4 / file.shape.size, 1))
-  file.replace(header, file.tally.records, draft => {
-    counts =
-      cores.map(spans.chunks(4).list(), some_spans => write_spans(file, layout, some_spans, draft))
-    if counts.sum() != file.tally.records { panic("a rebuild lost or doubled a record") }
+// Makes the sweep's changes, if there is one, as it goes. Returns the new file.
+pub fn rebuild(
+  file: PageFile,
+  after: Forecast,
+  sweep: Sweep?,
+  share: Size = windows.usual_share,
+) -> PageFile {
+  step = max(share / spans_per_share / file.shape.size, 1)
+  spans = crowding.spans_between(after.header, after.layout.breaks(), step)
+  file.replace(after.header, after.records, draft => {
+    counts = cores.map(spans.chunks(spans_per_share).list(), some_spans => {
+      write_spans(file, after.layout, sweep, some_spans, draft)
+    })
+
+    if counts.sum() != after.records { panic("a rebuild lost or doubled a record") }
   })
 }
 
 // Returns how many records it wrote.
-fn write_spans(file: PageFile, layout: Crowding, spans: [Span], draft: Draft) -> Size {
+fn write_spans(
+  file: PageFile,
+  layout: Crowding,
+  sweep: Sweep?,
+  spans: [Span],
+  draft: Draft,
+) -> Size {
   factor = layout.header.homes / file.header.homes
   var sheet = Sheet { shape: file.shape, empty_page: Page.empty(file.shape) }
   var window = Window.new(file)
@@ -77,7 +120,13 @@ fn write_spans(file: PageFile, layout: Crowding, spans: [Span], draft: Draft) ->
     if span.first < layout.header.homes {
       end = min(span.end.ceil_div(factor), file.header.homes)
       window.read(file, Span { first: span.first / factor, end })
-      sheet.copy_records(layout, window)
+      is_dropped = if sweep is some(changes) {
+        sheet.make_changes(layout, window, changes)
+      } else {
+        List.filled(window.homes.size, false)
+      }
+
+      sheet.copy_records(layout, window, is_dropped)
     }
 
     sheet.write(draft)

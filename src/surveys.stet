@@ -48,14 +48,14 @@ pub fn check(file: PageFile, share: Size = windows.usual_share) -> Size {
 fn check_keys(window: Window) -> Size {
   placed = window.by_hash()
   hashes = hashing.hash_all(window.header.seed, window.bytes, placed.size, at => {
-    cell = placed[at].cell
+    cell = window.cells[placed[at].slot]
     (cell + cell_head_size, Int(window.bytes.load_le16(cell + 8)))
   })
 
   for at, record in placed {
     if record.hash != hashes[at] { fail Damage.wrong_hash }
     if at > 0 and placed[at - 1].hash == record.hash {
-      if window.record(placed[at - 1].cell).key == window.record(record.cell).key {
+      if window.record(placed[at - 1].slot).key == window.record(record.slot).key {
         fail Damage.doubled
       }
     }

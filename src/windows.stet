@@ -17,8 +17,8 @@ pub const vacant = Int.max_value()
 // The homes from `first` up to, but not including, `end`.
 pub data Span { first: Size, end: Size }
 
-// A record's hash, and where its cell is.
-pub data Placed { hash: u64, cell: Int }
+// A record's hash, and its slot counted from a window's base.
+pub data Placed { hash: u64, slot: Int }
 
 // It has the pages that the records of a span's homes are in. `homes` and `cells` have an item for
 // each of their slots, starting with the slot `base`. Its lists may be longer than that.
@@ -186,8 +186,8 @@ pub inline fn Window.find(self, hash: u64, key: [u8]) -> Size? {
 // A slot's cell, and at least `slack` bytes that follow it.
 pub inline fn Window.from_cell(self, at: Size) -> [u8] { @bytes[@cells[at]..] }
 
-pub fn Window.record(self, cell: Int) -> Record {
-  @shape.record_in(@bytes[cell..][..@shape.cell_size]) else panic("the cell is in use")
+pub fn Window.record(self, at: Size) -> Record {
+  @shape.record_in(@from_cell(at)) else panic("the slot is in use")
 }
 
 // Adds to `counts[n]` the span's records that it takes n slots to find, or for 0 its empty slots.
@@ -197,12 +197,32 @@ pub fn Window.count_searches(self, edit counts: [Int]) {
   }
 }
 
+// Adds the depth (see crowding.stet) of each of the span's homes that's before `end`.
+pub fn Window.add_depths(self, end: Size, edit depths: List<u16>) {
+  (first, count, start) = (@span.first, end - @span.first, depths.size)
+  depths.grow_by(count + 1, 0)  // Empty slots go to the last one.
+  edit own = depths[start..]
+  for at in @start_of(first)..@start_of(end) {
+    home = @homes[at]
+    own[min(home - first, count)] = u16(max(@base + at + 1 - home, 0))
+  }
+
+  var carried = @base + @start_of(first) - first
+  for edit depth in own[..count] {
+    carried = max(carried, Int(depth))
+    depth = u16(carried)
+    carried -= 1
+  }
+
+  depths.pop()
+}
+
 // The span's records, in order of slot.
 pub fn Window.by_slot(self) -> List<Placed> {
   (start, end) = (@start_of(@span.first), @start_of(@span.end))
-  var placed = List.filled(end - start, Placed { hash: 0, cell: 0 }), count = 0
+  var placed = List.filled(end - start, Placed { hash: 0, slot: 0 }), count = 0
   for at in start..end {
-    placed[count] = Placed { hash: @bytes.load_le64(@cells[at]), cell: @cells[at] }
+    placed[count] = Placed { hash: @bytes.load_le64(@cells[at]), slot: at }
     count += Int(@homes[at] != vacant)
   }
 
@@ -214,7 +234,7 @@ pub fn Window.by_slot(self) -> List<Placed> {
 pub fn Window.by_hash(self) -> List<Placed> {
   var placed = @by_slot()
   sort_nearly_sorted(edit placed, (a, b) => {
-    a.hash < b.hash or (a.hash == b.hash and @record(a.cell).key < @record(b.cell).key)
+    a.hash < b.hash or (a.hash == b.hash and @record(a.slot).key < @record(b.slot).key)
   })
 
   placed

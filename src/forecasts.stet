@@ -1,0 +1,86 @@
+// Works out how a run of insertions and deletions would make a file grow, if they were done one by
+// one, without moving any records.
+//
+// Doubling never lengthens a search, so whatever a file can take, a larger one can too. Each size
+// can therefore be tried by itself, from the start of the run.
+import ./crowding { Crowding }
+import ./growth { Reason }
+import ./headers { Damage, Header }
+import ./page_file { PageFile }
+import ./placement { home_of }
+
+// Some requests, in order. Each adds 1, 0 or -1 to the number of records.
+pub data Run { hashes: [u64], gains: [i8] }
+
+// The file's header, layout and number of records after all the runs.
+pub data Forecast { header: Header, layout: Crowding, records: Size }
+
+// `reason` is why this size is outgrown, if it is.
+type Trial { layout: Crowding, reason: Reason? = none }
+
+// `now` is how the file's records lie before the runs.
+pub fn forecast(file: PageFile, take now: Crowding, runs: [Run], share: Size) -> Forecast {
+  (gain, peak_gain) = total_and_peak(runs)
+  records = Size.of(file.tally.records + gain) else fail Damage.count
+  peak = file.tally.records + peak_gain
+
+  var header = file.header, trials: List<Trial> = [Trial { layout: now }]
+  loop {
+    // Every size that would get too full has to be tried, and the one after those.
+    if trials.is_empty() {
+      trials.push(Trial { layout: Crowding.of(file, header, share) })
+    }
+
+    var largest = header
+    while growth.reason_to_grow(largest, peak, 0) is not none {
+      largest = growth.grown(largest, :fullness) else fail file.error(:too_large)
+      trials.push(Trial { layout: Crowding.of(file, largest, share) })
+    }
+
+    // The largest take longest, so they go first.
+    trials.reverse()
+    before = file.tally.records
+    trials.parallel_each((_, edit trial) => {
+      trial.reason = play(edit trial.layout, before, runs)
+    })
+
+    while trials.pop() is some(trial) {
+      reason = trial.reason else return Forecast { header, layout: take trial.layout, records }
+      header = growth.grown(header, reason) else fail file.error(:too_large)
+    }
+  }
+}
+
+fn total_and_peak(runs: [Run]) -> (Int, Int) {
+  var total = 0, peak = 0
+  for run in runs {
+    for gain in run.gains {
+      total += gain
+      peak = max(peak, total)
+    }
+  }
+
+  (total, peak)
+}
+
+// Stops at the first insertion that the file would have to grow for, and returns why.
+simd fn play(edit layout: Crowding, records_before: Size, runs: [Run]) -> Reason? {
+  header = layout.header
+  var records: Int = records_before
+  for run in runs {
+    for at, gain in run.gains {
+      if run.hashes.get(at + 24) is some(later) { layout.prefetch(home_of(later, header.homes)) }
+
+      home = home_of(run.hashes[at], header.homes)
+      records += gain
+      if gain > 0 {
+        reason = growth.reason_to_grow(header, max(records, 0), layout.add(home))
+        if reason is not none { return reason }
+      } else if gain < 0 {
+        layout.remove(home)
+      }
+    }
+  }
+
+  none
+}
