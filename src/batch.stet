@@ -6,15 +6,14 @@
 // A turn with few lines does them one by one. One with many answers them in a sweep over the file.
 import cores
 import io
-import ./forecasts { Run }
 import ./hash_file { HashFile, Misfit }
 import ./headers { Damage, Header }
 import ./intake { Sizes }
 import ./page_file { Access, PageFile }
 import ./parcels { Parcel }
-import ./rebuilds
 import ./requests { Mistake, Request, max_line_size }
 import ./sweeps { Sweep }
+import ./updates { Update }
 
 // A turn that goes line by line ends when its input, or its pages and replies, take this many
 // bytes.
@@ -153,11 +152,8 @@ fn sweep(
   (answered, layout) = Sweep.run(file, turn, sizes.bucket_bits) catch Damage(_) { return none }
   now = layout else return answered
 
-  gains = answered.gains()
-  runs = List.filled_by(turn.size, n => Run { hashes: turn[n].hashes, gains: gains[n] })
-  after = forecasts.forecast(file, now, runs, sizes.share) catch Damage(_) { return none }
-  if after.header == file.header { return none }
-  _ = rebuilds.rebuild(file, after, answered, sizes.share)
+  update = Update.plan(file, answered, now, sizes.share) catch Damage(_) { return none }
+  update.save(file, answered)
   answered
 }
 

@@ -303,3 +303,20 @@ test "a sweep grows the file for records that it then deletes" with scenarios {
     expect not run_command("stats f").stdout.contains("home slots: 4\n")
   })
 }
+
+test "whatever fails, a sweep's changes happen together or not at all" with scenarios {
+  input = each(
+    "delete k1\ndelete k2\nput new v\nput k3 other\nput k1 back\nget k1\n",
+    "delete k1\nput new v\nput more v\nput k3 other\nput k1 back\nget k1\n",  // The file grows.
+  )
+
+  scenarios.run(sweeping_main, autostart: false, () => {
+    expect run_command("create f --key-size 4 --value-size 990 --max-fill 100") == prints("")
+    for n in 0..8 { expect run_command("put f k{n} v{n}") == prints("") }
+    check_all_or_nothing("sweep", input: input, reads: ["dump f", "check f"])
+  })
+}
+
+fn sweeping_main() -> u8 {
+  if Env.args().size == 1 { swept_batch(1 << 20) } else { main() }
+}

@@ -61,8 +61,7 @@ simd fn Sheet.make_changes(
   sweep: Sweep,
 ) -> List<Bool> {
   var is_dropped = List.filled(window.homes.size, false)
-  span = @span
-  sweep.each_change(span, layout.header.homes, change => {
+  for change in sweep.changes(@span, layout.header.homes) {
     entry = change.entry
     if change.drops_stored {
       is_dropped[window.find(entry.hash(), entry.key()) else panic("the sweep found it")] = true
@@ -72,7 +71,7 @@ simd fn Sheet.make_changes(
       cell = @place(layout, home_of(entry.hash(), layout.header.homes))
       @shape.write_cell(edit @bytes[cell..], entry.record())
     }
-  })
+  }
 
   is_dropped
 }

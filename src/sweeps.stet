@@ -190,8 +190,9 @@ inline fn reply_size(replies: [u8]) -> Int {
 // both.
 pub data Change { entry: Entry, drops_stored: Bool, stores: Bool }
 
-// Visits the changes to the keys that have a home in the span, if the file has this many.
-pub inline fn Sweep.each_change(self, span: Span, homes: Size, visit: fn(Change)) {
+// The changes to the keys that have a home in the span, if the file has this many.
+pub fn Sweep.changes(self, span: Span, homes: Size) -> List<Change> {
+  var changes = List<Change>()
   end = (min(span.end, homes) << @bits).ceil_div(homes)
   for bucket in (span.first << @bits) / homes..end {
     var replies = @buckets[bucket].bytes[..]
@@ -203,7 +204,7 @@ pub inline fn Sweep.each_change(self, span: Span, homes: Size, visit: fn(Change)
         at += entry.size()
         replies = replies[reply_size(replies)..]
         if code > code_bits and span.first <= home_of(entry.hash(), homes) < span.end {
-          visit(Change {
+          changes.push(Change {
             entry,
             drops_stored: code & drops_stored != 0,
             stores: code & stores != 0,
@@ -212,6 +213,8 @@ pub inline fn Sweep.each_change(self, span: Span, homes: Size, visit: fn(Change)
       }
     }
   }
+
+  changes
 }
 
 // For each request of each parcel, what it adds to the number of records.

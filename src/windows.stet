@@ -1,10 +1,14 @@
 // Pages that lie side by side, read and checked in one go. Work on a whole file is divided into
 // windows, which the cores share out.
+import masks
 import ./headers { Damage, Header, SearchLimit }
 import ./page_file { PageFile }
 import ./pages { Record, Shape, cell_head_size }
 import ./parcels { slack }
+import ./patches
 import ./placement { home_of }
+
+part window_shifts
 
 // A core takes this many bytes of the file at a time. It reads them as several windows, which stay
 // in its own cache and share their memory.

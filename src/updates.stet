@@ -1,0 +1,72 @@
+// Makes a sweep's changes to the file, in place if it needn't grow.
+import ./crowding { Crowding }
+import ./forecasts { Forecast, Run }
+import ./page_file { PageFile }
+import ./patches
+import ./rebuilds
+import ./sweeps { Change, Sweep }
+import ./windows { Shifts, Span, Window }
+
+const spans_per_share = 4
+
+// `breaks` says which pages no record strays into, either before the changes or after them.
+pub type Update { after: Forecast, breaks: List<Bool>, share: Size }
+
+// This only reads the file. `now` is how its records lie.
+pub fn Update.plan(file: PageFile, sweep: Sweep, take now: Crowding, share: Size) -> Update {
+  gains = sweep.gains()
+  runs = List.filled_by(gains.size, n => Run { hashes: sweep.parcels[n].hashes, gains: gains[n] })
+  before = now.breaks()
+  after = forecasts.forecast(file, now, runs, share)
+  var breaks = after.layout.breaks()
+  if after.header == file.header {
+    for page, is_break in before { breaks[page] = breaks[page] and is_break }
+  }
+
+  Update { after, breaks, share }
+}
+
+// The changes are all on the disk when this returns. After a crash, all or none have been made.
+pub fn Update.save(self, take file: PageFile, sweep: Sweep) {
+  claim if succeeds {
+    rebuilds.rebuild returned _ or PageFile.commit_long returned _
+  }
+
+  if @after.header != file.header {
+    _ = rebuilds.rebuild(file, @after, sweep, @share)
+    return
+  }
+
+  step = max(@share / spans_per_share / file.shape.size, 1)
+  spans = crowding.spans_between(file.header, @breaks, step)
+  file.commit_long(
+    @after.records,
+    spans.chunks(spans_per_share).list(),
+    (source, share, commit) => { log_share(source, sweep, share, commit) },
+  )
+}
+
+// Shifts the records of some spans in memory, and returns the log of that.
+fn log_share(file: PageFile, sweep: Sweep, spans: [Span], commit: u64) -> List<u8> {
+  var window = Window.new(file), piece = patches.Piece.new()
+  for span in spans {
+    changes = sweep.changes(span, file.header.homes)
+    if changes.is_empty() { continue }
+
+    window.read(file, span)
+    var shifts = Shifts.new(window)
+    for change in changes {
+      if not change.stores {
+        window.delete(change.entry.hash(), change.entry.key(), edit shifts)
+      }
+    }
+
+    for change in changes {
+      if change.stores { window.put(change.entry.record(), edit shifts) }
+    }
+
+    window.log(shifts, commit, edit piece)
+  }
+
+  piece.into_bytes()
+}
