@@ -8,6 +8,7 @@ import cores
 import io
 import ./hash_file { HashFile, Misfit }
 import ./headers { Damage, Header }
+import ./inputs { Input }
 import ./intake { Sizes }
 import ./page_file { Access, PageFile }
 import ./parcels { Parcel }
@@ -20,12 +21,8 @@ import ./updates { Update }
 const max_turn_input = 16 << 20
 const max_turn_memory = 256 << 20
 
-// A sweep needs this many lines to repay starting the cores, and a line for every few pages.
-const min_sweep_lines = 1000
+// A sweep reads every page, so it needs a line for every few of them.
 const max_pages_per_line = 6
-
-// With less input than this, its sender is likely to be waiting, so the turn begins at once.
-const min_stream_input = 4096
 
 pub type Problem = mistake(Mistake) | misfit(Misfit)
 
@@ -48,13 +45,10 @@ pub fn run(path: Path, sizes: Sizes = Sizes {}) {
   // Even with no requests, a file that can't be used is reported.
   var header = PageFile.open(path, :reader).header
 
-  var input = io.stdin(), lines = 0
-  while intake.wait_for_line(edit input) {
-    if input.buffered().size >= min_stream_input { intake.fill_parcel(edit input, sizes) }
-
-    text = input.buffered()
-    if text.size < sizes.parcel_input and text.count(byte => byte == '\n') < min_sweep_lines {
-      input.skip(answer_one_by_one(path, text, edit lines))
+  var input = Input.new(), lines = 0
+  while intake.wait_for_lines(edit input, sizes) {
+    if not intake.is_long_run(input, sizes) {
+      input.skip(answer_one_by_one(path, input.buffered(), edit lines))
     } else {
       cores.use_huge_pages()
       (gathered, rest) = intake.gather(input, header, sizes)

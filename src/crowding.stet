@@ -7,6 +7,7 @@ import ./placement { home_of, rebuilt_slot }
 import ./windows { Span }
 
 const lanes = 16
+const ones_then_zeros = List.filled_by(2 * lanes, at => u16(at <= lanes))
 
 // A home's depth is the number of slots from it to the last record whose home is no later, or 0 if
 // that record lies before it. If any record has the home, that's the longest search for one.
@@ -55,19 +56,21 @@ simd fn Crowding.add_all(edit self, homes: [Int]) {
   for home in homes { _ = @add(home) }
 }
 
-// Returns the longest search among the records that this moves and some of their neighbors. Once
-// that has been over the header's limit, nothing more may be added.
-pub inline fn Crowding.add(edit self, home: Size) -> u16 {
+// Returns false if that makes some search longer than the header's limit. Nothing more may be added
+// after that.
+pub inline fn Crowding.add(edit self, home: Size) -> Bool {
   // The run moves on as far as the first empty slot, which is the first with no depth.
-  var at = home, longest: u16 = 0
+  limit = u16(@header.settings.max_search)
+  var at = home
   loop {
     edit block = @depths[at..][..lanes]
-    gap = u16(masks.bitmask_x16(k => block[k] == 0).trailing_zeros())
+    gap = masks.bitmask_x16(k => block[k] == 0).trailing_zeros()
+    step = ones_then_zeros[lanes - gap..][..lanes]
     var deeper = [u16(0); lanes]
-    for k in 0..lanes { deeper[k] = block[k] +% u16(u16(k) <= gap) }
+    for k in 0..lanes { deeper[k] = block[k] +% step[k] }
     for k in 0..lanes { block[k] = deeper[k] }
-    for k in 0..lanes { longest = max(longest, deeper[k]) }
-    if gap < lanes { return longest }
+    if masks.bitmask_x16(k => deeper[k] > limit) != 0 { return false }
+    if gap < lanes { return true }
     at += lanes
   }
 }

@@ -1,6 +1,8 @@
+const max_search = 36
+
 // Four slots to a page.
 fn roomy_header() -> Header {
-  settings = headers.Settings { key_size: 1, value_size: 1000, max_fill: 100, max_search: 64 }
+  settings = headers.Settings { key_size: 1, value_size: 1000, max_fill: 100, max_search }
   Header { settings, seed: [0; 16], homes: 40 }
 }
 
@@ -12,7 +14,7 @@ fn plain_slots(homes: [Int]) -> List<Int> {
 }
 
 test "it agrees with placing every record" (changes: List<(u8, u8)>, spread: u8, step: u8) {
-  var crowding = Crowding.empty(roomy_header()), homes = List<Int>(), longest_so_far = 0
+  var crowding = Crowding.empty(roomy_header()), homes = List<Int>()
   for (draw, kind) in changes.first_items(60) {
     if kind % 4 == 3 and not homes.is_empty() {
       crowding.remove(homes.remove(Int(draw) % homes.size))
@@ -24,9 +26,8 @@ test "it agrees with placing every record" (changes: List<(u8, u8)>, spread: u8,
     homes.sort()
     slots = plain_slots(homes)
     longest = List.filled_by(homes.size, n => slots[n] - homes[n] + 1).max() else 0
-    reported = crowding.add(home)
-    expect reported <= longest and (reported == longest or longest <= longest_so_far)
-    longest_so_far = max(longest_so_far, longest)
+    expect crowding.add(home) == (longest <= max_search)
+    if longest > max_search { return }
   }
 
   slots = plain_slots(homes)

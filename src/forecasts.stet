@@ -65,19 +65,20 @@ fn total_and_peak(runs: [Run]) -> (Int, Int) {
 
 // Stops at the first insertion that the file would have to grow for, and returns why.
 simd fn play(edit layout: Crowding, records_before: Size, runs: [Run]) -> Reason? {
-  header = layout.header
+  (header, homes) = (layout.header, layout.header.homes)
   var records: Int = records_before
   for run in runs {
-    for at, gain in run.gains {
-      if run.hashes.get(at + 24) is some(later) { layout.prefetch(home_of(later, header.homes)) }
+    (hashes, gains) = (run.hashes, run.gains[..run.hashes.size])
+    for at, hash in hashes {
+      if at + 32 < hashes.size { layout.prefetch(home_of(hashes[at + 32], homes)) }
 
-      home = home_of(run.hashes[at], header.homes)
-      records += gain
-      if gain > 0 {
-        reason = growth.reason_to_grow(header, max(records, 0), layout.add(home))
+      records += gains[at]
+      if gains[at] > 0 {
+        longest = header.settings.max_search + Int(not layout.add(home_of(hash, homes)))
+        reason = growth.reason_to_grow(header, max(records, 0), longest)
         if reason is not none { return reason }
-      } else if gain < 0 {
-        layout.remove(home)
+      } else if gains[at] < 0 {
+        layout.remove(home_of(hash, homes))
       }
     }
   }

@@ -1,15 +1,16 @@
 // Decides how much of standard input goes into a turn, and makes a long one's lines into parcels.
 import cores
-import io
-import tasks
 import ./headers { Header }
+import ./inputs { Input }
 import ./parcels { BucketBits, Parcel }
-import ./requests { max_line_size }
 import ./windows
 
 // Tests make these small.
 pub data Sizes {
-  parcel_input: Size = 512 << 10,
+  min_lines: Size = 1000,  // With fewer, a sweep doesn't repay starting the cores.
+
+  // A parcel is a little larger than its lines, and wastes least if it's just under a power of two.
+  parcel_input: Size = 464 << 10,
   bucket_bits: BucketBits = 10,
   share: Size = windows.usual_share,
 
@@ -27,35 +28,25 @@ const max_pause = 100ms
 const max_wait_for_parcel = 100ms
 const max_wait = 2s
 
-// Returns false if the input ends first, or the line is too long to be a request.
-pub fn wait_for_line(edit input: io.Reader) -> Bool {
-  var searched = 0
-  while not input.buffered()[searched..].has('\n') {
-    searched = input.buffered().size
-    if searched > max_line_size or input.fill(searched + 1) == searched { return false }
+// With less input than this, its sender is likely to be waiting, so the turn begins at once.
+const min_stream_input = 4096
+
+// Waits for a whole line, and for any more that closely follow it, up to a parcel's worth. Returns
+// false if there's none.
+pub fn wait_for_lines(edit input: Input, sizes: Sizes) -> Bool {
+  least_read = min(min_stream_input, sizes.parcel_input)
+  if not input.wait_for_line(least_read) { return false }
+  if input.buffered().size >= least_read {
+    input.fill(sizes.parcel_input, first_pause, max_wait_for_parcel)
   }
 
   true
 }
 
-// Reads on until there's a parcel's worth. It stops early at a pause, or if that takes too long.
-pub fn fill_parcel(edit input: io.Reader, sizes: Sizes, pause: Duration = first_pause) {
-  if input.size() is not none {
-    _ = input.fill(sizes.parcel_input)
-    return
-  }
-
-  end = Clock.monotonic() + max_wait_for_parcel
-  loop {
-    before = input.buffered().size
-    _ = tasks.limit_waits(pause, () => input.fill(sizes.parcel_input)) catch io.Error {
-      reason: :busy | :canceled,
-      ..,
-    } {}
-
-    size = input.buffered().size
-    if size == before or size >= sizes.parcel_input or Clock.monotonic() >= end { return }
-  }
+// Whether the lines that have come are worth making into parcels, along with any that follow.
+pub fn is_long_run(input: Input, sizes: Sizes) -> Bool {
+  text = input.buffered()
+  text.size >= sizes.parcel_input or text.count(byte => byte == '\n') >= sizes.min_lines
 }
 
 // What the parcels so far come to. The core that reads the input asks, and the others add to it.
@@ -71,7 +62,7 @@ fn Total.add(edit self, memory: Int, has_bad_line: Bool) {
 fn Total.is_enough(self, limit: Size) -> Bool { @has_bad_line or @memory >= limit }
 
 type Source {
-  input: io.Reader,
+  input: Input,
   sizes: Sizes,
   end: MonotonicTime,
   taken: Size = 0,
@@ -82,26 +73,19 @@ type Source {
 fn Source.next(edit self) -> List<u8>? {
   if @is_over or Gathered.is_enough(@sizes.memory) { return none }
   if @taken > 0 {
-    fill_parcel(
-      edit @input,
-      @sizes,
-      min(first_pause + pause_per_megabyte * (@taken >> 20), max_pause),
-    )
+    pause = min(first_pause + pause_per_megabyte * (@taken >> 20), max_pause)
+    @input.fill(@sizes.parcel_input, pause, max_wait_for_parcel)
   }
 
   buffered = @input.buffered()
   @is_over = buffered.size < @sizes.parcel_input or Clock.monotonic() >= @end
   size = try buffered.find_last('\n') + 1
-  var text = List<u8>()
-  text.reserve_exact(size + 2 * parcels.slack)
-  text.extend(buffered[..size])
-  @input.skip(size)
   @taken += size
-  text
+  @input.take_start(size)
 }
 
 // Returns the input too, with whatever is left of it.
-pub fn gather(take input: io.Reader, header: Header, sizes: Sizes) -> (List<Parcel>, io.Reader) {
+pub fn gather(take input: Input, header: Header, sizes: Sizes) -> (List<Parcel>, Input) {
   with Gathered = Total {} {
     (gathered, source) = cores.fold_stream(
       Source { input, sizes, end: Clock.monotonic() + max_wait },

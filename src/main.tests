@@ -197,12 +197,13 @@ test "a dump that's too long to hold back is printed whole" with scenarios {
 }
 
 // A batch on f whose parcels have a few lines each, so that even a short input is swept.
-fn swept_batch(memory: Size) -> u8 {
-  sizes = intake.Sizes { parcel_input: 30, bucket_bits: 3, share: 8 * 4096, memory }
+fn swept_batch(memory: Size, parcel_input: Size = 30) -> u8 {
+  sizes = intake.Sizes { min_lines: 1, parcel_input, bucket_bits: 3, share: 8 * 4096, memory }
   exit_code_of(() => batch.run("f", sizes))
 }
 
 fn with_sweeps(options: Str, scene: fn()) {
+  sim.set_max_delay(0ms)  // A slow read would end each turn after its first parcel.
   scenarios.run(
     main,
     autostart: false,
@@ -318,5 +319,5 @@ test "whatever fails, a sweep's changes happen together or not at all" with scen
 }
 
 fn sweeping_main() -> u8 {
-  if Env.args().size == 1 { swept_batch(1 << 20) } else { main() }
+  if Env.args().size == 1 { swept_batch(1 << 20, 4096) } else { main() }
 }

@@ -34,7 +34,8 @@ pub type Parcel {
   pub readonly entries: List<u8>,  // By bucket, and then in the order of their lines.
   pub readonly starts: List<u32>,  // Where each bucket's entries start, and where the last's end.
   pub readonly changes: Size,      // How many are puts or deletes.
-  pub readonly memory: Int,        // The most bytes that this and its replies take.
+  pub readonly puts: Size,
+  pub readonly memory: Int,  // The most bytes that this and its replies take.
 
   // The lines that follow these, from one that's malformed or doesn't fit the file.
   pub readonly rest: List<u8> = [],
@@ -191,12 +192,13 @@ simd fn pack(text: [u8], lines: [Line], header: Header, bits: BucketBits) -> Par
     (Int(lines[n].key_at), Int(lines[n].key_size))
   })
 
-  var starts = List.filled((1 << bits) + 1, u32(0)), places = copy starts, gets = 0
+  var starts = List.filled((1 << bits) + 1, u32(0)), places = copy starts, gets = 0, puts = 0
   for n, line in lines {
     after = bucket_of(hashes[n], bits) + 1
     starts[after] += entry_head_size + u32(line.key_size) + u32(line.value_size)
     places[after] += 1
     gets += Int(line.verb is :get)
+    puts += Int(line.verb is :put)
   }
 
   for bucket in 1..starts.size {
@@ -213,14 +215,22 @@ simd fn pack(text: [u8], lines: [Line], header: Header, bits: BucketBits) -> Par
 
   var entries = List<u8>()
   entries.reserve_exact(starts[starts.size - 1] + slack)
-  for n in order {
+  for done, n in order {
+    if order.get(done + 16) is some(later) {
+      lines.prefetch(later)
+      hashes.prefetch(later)
+    }
+
+    if order.get(done + 8) is some(later) {
+      text.prefetch(lines[later].key_at)
+      text.prefetch(Int(lines[later].value_at) + Int(lines[later].value_size))
+    }
+
     line = lines[n]
-    var head = [u8(0); entry_head_size]
-    head[..].store_le64(0, hashes[n])
-    head[8] = u8(Int(line.verb))
-    head[..].store_le16(9, line.key_size)
-    head[..].store_le16(11, line.value_size)
-    entries.extend(head)
+    end = entries.size + entry_head_size
+    entries.put_le64(hashes[n])
+    entries.put_le64(u64(Int(line.verb)) | (u64(line.key_size) << 8) | (u64(line.value_size) << 24))
+    entries.truncate(end)
     add_field(edit entries, text[line.key_at..], line.key_size)
     add_field(edit entries, text[line.value_at..], line.value_size)
   }
@@ -228,7 +238,7 @@ simd fn pack(text: [u8], lines: [Line], header: Header, bits: BucketBits) -> Par
   entries.grow_by(slack, 0)
   replies = gets * (reply_head_size + header.settings.value_size) + lines.size
   memory = entries.size + 8 * hashes.size + 8 * starts.size + replies
-  Parcel { bits, hashes, entries, starts, changes: lines.size - gets, memory }
+  Parcel { bits, hashes, entries, starts, changes: lines.size - gets, puts, memory }
 }
 
 // Adds lines that ask for the same as those that it was made from.

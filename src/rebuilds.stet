@@ -2,30 +2,25 @@
 import cores
 import ./crowding { Crowding }
 import ./forecasts { Forecast }
-import ./page_file { Draft, PageFile }
+import ./page_file { PageFile }
 import ./pages { Page, Shape }
 import ./placement { home_of }
 import ./sweeps { Sweep }
 import ./windows { Span, Window }
 
-const spans_per_share = 4
-
 // The pages of one span of the new file, as they're filled.
 type Sheet {
   shape: Shape,
-  empty_page: Page,
-  span: Span = Span { first: 0, end: 0 },
-  bytes: List<u8> = [],
-  by_home: List<u16> = [],  // How many records of each home have been placed.
+  span: Span,
+  bytes: List<u8>,
+  by_home: List<u16>,  // How many records of each home have been placed.
   records: Size = 0,
 }
 
-fn Sheet.begin(edit self, span: Span) {
-  @span = span
-  @bytes.clear()
-  for _ in span.first..span.end by @shape.slots { @bytes.extend(@empty_page.bytes) }
-  @by_home.clear()
-  @by_home.grow_by(span.end - span.first, 0)
+fn Sheet.new(shape: Shape, span: Span) -> Sheet {
+  size = span.end - span.first
+  bytes = Page.empty(shape).bytes.repeat(size.ceil_div(shape.slots))
+  Sheet { shape, span, bytes, by_home: List.filled(size, u16(0)) }
 }
 
 // Gives a record the next of its home's slots, and returns where the slot's cell starts.
@@ -76,13 +71,29 @@ simd fn Sheet.make_changes(
   is_dropped
 }
 
-fn Sheet.write(edit self, draft: Draft) {
-  first = @span.first / @shape.slots
-  for done in 0..@bytes.size / @shape.size {
-    pages.seal(edit @bytes[done * @shape.size..][..@shape.size], first + done, 0)
+// Returns the span's pages, ready to be written.
+fn fill_sheet(file: PageFile, layout: Crowding, sweep: Sweep?, span: Span) -> Sheet {
+  var sheet = Sheet.new(file.shape, span)
+  if span.first < layout.header.homes {
+    factor = layout.header.homes / file.header.homes
+    var window = Window.new(file)
+    end = min(span.end.ceil_div(factor), file.header.homes)
+    window.read(file, Span { first: span.first / factor, end })
+    is_dropped = if sweep is some(changes) {
+      sheet.make_changes(layout, window, changes)
+    } else {
+      List.filled(window.homes.size, false)
+    }
+
+    sheet.copy_records(layout, window, is_dropped)
   }
 
-  draft.write_pages(first, @bytes)
+  size = file.shape.size
+  for done in 0..sheet.bytes.size / size {
+    pages.seal(edit sheet.bytes[done * size..][..size], span.first / file.shape.slots + done, 0)
+  }
+
+  sheet
 }
 
 // Makes the sweep's changes, if there is one, as it goes. Returns the new file.
@@ -92,44 +103,21 @@ pub fn rebuild(
   sweep: Sweep?,
   share: Size = windows.usual_share,
 ) -> PageFile {
-  step = max(share / spans_per_share / file.shape.size, 1)
-  spans = crowding.spans_between(after.header, after.layout.breaks(), step)
+  spans =
+    crowding.spans_between(after.header, after.layout.breaks(), max(share / 4 / file.shape.size, 1))
   file.replace(after.header, after.records, draft => {
-    counts = cores.map(spans.chunks(spans_per_share).list(), some_spans => {
-      write_spans(file, after.layout, sweep, some_spans, draft)
-    })
+    // The system takes one write to a file at a time, and lays it out best if they come in order.
+    records = cores.fold(
+      spans,
+      :in_order,
+      0,
+      span => fill_sheet(file, after.layout, sweep, span),
+      (edit count, take sheet) => {
+        draft.write_pages(sheet.span.first / sheet.shape.slots, sheet.bytes)
+        count += sheet.records
+      },
+    )
 
-    if counts.sum() != after.records { panic("a rebuild lost or doubled a record") }
+    if records != after.records { panic("a rebuild lost or doubled a record") }
   })
-}
-
-// Returns how many records it wrote.
-fn write_spans(
-  file: PageFile,
-  layout: Crowding,
-  sweep: Sweep?,
-  spans: [Span],
-  draft: Draft,
-) -> Size {
-  factor = layout.header.homes / file.header.homes
-  var sheet = Sheet { shape: file.shape, empty_page: Page.empty(file.shape) }
-  var window = Window.new(file)
-  for span in spans {
-    sheet.begin(span)
-    if span.first < layout.header.homes {
-      end = min(span.end.ceil_div(factor), file.header.homes)
-      window.read(file, Span { first: span.first / factor, end })
-      is_dropped = if sweep is some(changes) {
-        sheet.make_changes(layout, window, changes)
-      } else {
-        List.filled(window.homes.size, false)
-      }
-
-      sheet.copy_records(layout, window, is_dropped)
-    }
-
-    sheet.write(draft)
-  }
-
-  sheet.records
 }

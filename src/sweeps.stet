@@ -25,7 +25,7 @@ const stores: u8 = 16
 // A core takes this many buckets at a time.
 const buckets_per_share = 8
 
-// The replies to one bucket's requests, in order, and where those to each parcel's start.
+// The replies to one bucket's requests, in order, and where those to each parcel's start and end.
 data Replies { bytes: List<u8>, starts: List<u32> }
 
 pub type Sweep { pub readonly parcels: [Parcel], bits: BucketBits, buckets: List<Replies> }
@@ -157,6 +157,7 @@ simd fn answer_bucket(
     }
   }
 
+  replies.starts.push(u32(out.size))
   out.grow_by(slack, 0)
 }
 
@@ -279,8 +280,12 @@ pub fn Sweep.print(self) {
 }
 
 simd fn Sweep.lines_for(self, number: Size) -> List<u8> {
+  count = @parcels[number].hashes.size
+  if @parcels[number].puts == count { return "ok\n".repeat(count).into_bytes() }
+
   var lines = List<u8>()
-  lines.reserve(@parcels[number].hashes.size * 8)
+  size = @buckets.sum(replies => Int(replies.starts[number + 1] - replies.starts[number]))
+  lines.reserve_exact(size + 7 * count + slack)
   @each_reply(number, reply => {
     if reply[0] == value {
       lines.extend("value ")

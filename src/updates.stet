@@ -47,7 +47,7 @@ pub fn Update.save(self, take file: PageFile, sweep: Sweep) {
 }
 
 // Shifts the records of some spans in memory, and returns the log of that.
-fn log_share(file: PageFile, sweep: Sweep, spans: [Span], commit: u64) -> List<u8> {
+simd fn log_share(file: PageFile, sweep: Sweep, spans: [Span], commit: u64) -> List<u8> {
   var window = Window.new(file), piece = patches.Piece.new()
   for span in spans {
     changes = sweep.changes(span, file.header.homes)

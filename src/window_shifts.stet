@@ -13,9 +13,10 @@ pub fn Shifts.new(window: Window) -> Shifts {
 }
 
 // Adds the record, or replaces the value that its key has.
-pub fn Window.put(edit self, record: Record, edit shifts: Shifts) {
+pub inline fn Window.put(edit self, record: Record, edit shifts: Shifts) {
   slot =
     @find(record.hash, record.key) else @make_room(home_of(record.hash, @header.homes), edit shifts)
+  @tags[slot] = u16.wrap(record.hash)
   cell = @cells[slot]
   @bytes[cell..][..@shape.cell_size].fill(0)
   @shape.write_cell(edit @bytes[cell..], record)
@@ -35,7 +36,7 @@ fn Window.make_room(edit self, home: Size, edit shifts: Shifts) -> Size {
   start
 }
 
-pub fn Window.delete(edit self, hash: u64, key: [u8], edit shifts: Shifts) {
+pub inline fn Window.delete(edit self, hash: u64, key: [u8], edit shifts: Shifts) {
   var slot = @find(hash, key) else return
   while @homes[slot + 1] < @base + slot + 1 {
     @move(slot + 1, slot, edit shifts)
@@ -51,6 +52,7 @@ pub fn Window.delete(edit self, hash: u64, key: [u8], edit shifts: Shifts) {
 // Within a page only the order changes, but between pages the cell is copied.
 inline fn Window.move(edit self, from: Size, to: Size, edit shifts: Shifts) {
   @homes[to] = @homes[from]
+  @tags[to] = @tags[from]
   later = max(from, to)
   (page, index) = (later / @shape.slots, later % @shape.slots)
   if index == 0 {

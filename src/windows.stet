@@ -15,6 +15,8 @@ part window_shifts
 pub const usual_share = 2 << 20
 const windows_per_share = 8
 
+const lanes = 16
+
 // The home of an empty slot. Like a later home, it ends a search.
 pub const vacant = Int.max_value()
 
@@ -24,8 +26,8 @@ pub data Span { first: Size, end: Size }
 // A record's hash, and its slot counted from a window's base.
 pub data Placed { hash: u64, slot: Int }
 
-// It has the pages that the records of a span's homes are in. `homes` and `cells` have an item for
-// each of their slots, starting with the slot `base`. Its lists may be longer than that.
+// It has the pages that the records of a span's homes are in. `homes`, `tags` and `cells` have an
+// item for each of their slots, starting with the slot `base`. Its lists may be longer than that.
 pub type Window {
   pub readonly header: Header,
   pub readonly shape: Shape,
@@ -34,6 +36,7 @@ pub type Window {
   pub readonly page_count: Size = 0,
   pub readonly bytes: List<u8> = [],
   pub readonly homes: List<Int> = [],
+  tags: List<u16> = [],  // The low bits of each slot's hash, which are searched a vector at a time.
   pub readonly cells: List<Int> = [],  // Where in `bytes` each slot's cell starts.
 }
 
@@ -79,6 +82,7 @@ fn Window.add_pages(edit self, file: PageFile, count: Size) {
   if @homes.size < @page_count * slots {
     @bytes.grow_to(@page_count * @shape.size + slack, 0)
     @homes.grow_to(@page_count * slots, 0)
+    @tags.grow_to(@page_count * slots + lanes, 0)
     @cells.grow_to(@page_count * slots, 0)
   }
 
@@ -93,6 +97,7 @@ fn Window.add_pages(edit self, file: PageFile, count: Size) {
         page,
         at,
         edit @homes[slot..][..slots],
+        edit @tags[slot..][..slots],
         edit @cells[slot..][..slots],
       )
 
@@ -118,9 +123,13 @@ fn index_page(
   page: [u8],
   at: Size,
   edit homes: [Int],
+  edit tags: [u16],
   edit cells: [Int],
 ) -> Bool {
-  require homes.size == shape.slots, cells.size == shape.slots, page.size == shape.size
+  require homes.size == shape.slots,
+    tags.size == shape.slots,
+    cells.size == shape.slots,
+    page.size == shape.size
 
   var is_used = [false; 256]
   for slot, index in page[..shape.slots] {
@@ -134,6 +143,7 @@ fn index_page(
 
     // Whether a slot is empty can't be predicted, so this has no branch.
     homes[slot] = max(home_of(head.load_le64(0), home_count), Int(key_size == 0) * vacant)
+    tags[slot] = head.load_le16(0)
     cells[slot] = at + cell
   }
 
@@ -174,23 +184,31 @@ fn Window.start_of(self, home: Size) -> Size {
 // Returns the slot that has the key, counting from `base`. The key's home has to be in the span.
 pub inline fn Window.find(self, hash: u64, key: [u8]) -> Size? {
   home = home_of(hash, @header.homes)
-  var at = home - @base
-  while @homes[at] <= home {
-    cell = @from_cell(at)
-    if cell.load_le64(0) == hash and cell[cell_head_size..][..cell.load_le16(8)] == key {
-      return at
+  (tag, end) = (u16.wrap(hash), @page_count * @shape.slots)
+  var first = home - @base
+  loop {
+    tags = @tags[first..][..lanes]
+    var matches = u64(masks.bitmask_x16(k => tags[k] == tag))
+    while matches != 0 {
+      at = first + masks.first_set_bit(matches)
+      matches = masks.clear_first_set_bit(matches)
+      if at < end {
+        cell = @from_cell(at)
+        if cell.load_le64(0) == hash and cell[cell_head_size..][..cell.load_le16(8)] == key {
+          return if key.is_empty() { none } else { at }  // An empty key marks an empty cell.
+        }
+      }
     }
 
-    at += 1
+    first += lanes
+    if first >= end or @homes[first - 1] > home { return none }
   }
-
-  none
 }
 
 // A slot's cell, and at least `slack` bytes that follow it.
 pub inline fn Window.from_cell(self, at: Size) -> [u8] { @bytes[@cells[at]..] }
 
-pub fn Window.record(self, at: Size) -> Record {
+pub inline fn Window.record(self, at: Size) -> Record {
   @shape.record_in(@from_cell(at)) else panic("the slot is in use")
 }
 

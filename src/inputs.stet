@@ -1,0 +1,91 @@
+// Standard input, read straight into a buffer that can then be handed on.
+import io
+import tasks
+import ./parcels
+import ./requests { max_line_size }
+
+pub type Input {
+  buffer: List<u8> = [],
+  size: Size = 0,
+  file_left: Size?,  // A file is only read as far as it went at the start, so that the input ends.
+  is_closed: Bool = false,
+} where size <= buffer.size
+
+pub fn Input.new() -> Input {
+  Input {
+    file_left: if Stdin.stat_file() is :ok(stat) and stat.size > 0 {
+      Size.of(stat.size)
+    } else {
+      none
+    },
+  }
+}
+
+pub fn Input.buffered(self) -> [u8] { @buffer[..@size] }
+
+pub fn Input.skip(edit self, count: Size) {
+  require count <= @size
+
+  @buffer.copy_items(count, 0, @size - count)
+  @size -= count
+}
+
+// Removes the first `count` bytes and returns them, with room for the slack that parsing adds.
+pub fn Input.take_start(edit self, count: Size) -> List<u8> {
+  require count <= @size
+
+  rest = copy @buffer[count..@size]
+  @size = rest.size
+  var start = replace(edit @buffer, rest)
+  start.truncate(count)
+  start
+}
+
+// Reads once, up to a total of `limit` bytes. Returns false at the end, or if a time limit passes.
+fn Input.read(edit self, limit: Size) -> Bool {
+  require @size < limit
+
+  if @is_closed or @file_left == 0 { return false }
+
+  end = min(limit, @size + (@file_left else limit))
+  if @buffer.size < end {
+    @buffer.reserve_exact(end + 2 * parcels.slack - @buffer.size)
+    @buffer.grow_to(end, 0)
+  }
+
+  match Stdin.read_into(edit @buffer[@size..end]) {
+    :ok(count) => {
+      @size += count
+      @file_left = @file_left.map(left => left - count)
+      return true
+    }
+    :closed => @is_closed = true
+    :failed(reason) => fail io.Error { path: "standard input", reason }
+    :malformed => fail io.Error { path: "standard input", reason: :other }
+    :timed_out | :canceled => {}
+  }
+
+  false
+}
+
+// Returns false if the input ends first, or the line is too long to be a request.
+pub fn Input.wait_for_line(edit self, least_read: Size) -> Bool {
+  var searched = 0
+  while not @buffered()[searched..].has('\n') {
+    searched = @size
+    if searched > max_line_size or not @read(max(2 * searched, least_read)) { return false }
+  }
+
+  true
+}
+
+// Reads on until there are `size` bytes. It stops early at a pause, or if that takes too long.
+pub fn Input.fill(edit self, size: Size, pause: Duration, max_wait: Duration) {
+  if @file_left is not none {
+    while @size < size and @read(size) {}
+    return
+  }
+
+  end = Clock.monotonic() + max_wait
+  while @size < size and tasks.limit_waits(pause, () => @read(size)) and Clock.monotonic() < end {}
+}
