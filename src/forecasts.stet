@@ -75,7 +75,7 @@ simd fn play(edit layout: Crowding, records_before: Size, runs: [Run]) -> Reason
       records += gains[at]
       if gains[at] > 0 {
         longest = header.settings.max_search + Int(not layout.add(home_of(hash, homes)))
-        reason = growth.reason_to_grow(header, max(records, 0), longest)
+        reason = growth.reason_to_grow(header, Size.of(records) else fail Damage.count, longest)
         if reason is not none { return reason }
       } else if gains[at] < 0 {
         layout.remove(home_of(hash, homes))

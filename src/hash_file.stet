@@ -117,7 +117,8 @@ fn HashFile.grow(edit self, reason: growth.Reason) {
   header = growth.grown(@file.header, reason) else fail @file.error(:too_large)
   @commit()
   after = Forecast { header, layout: Crowding.of(@file, header), records: @file.tally.records }
-  @file = rebuilds.rebuild(@file, after, none)
+  rebuilds.rebuild(@file, after, none)
+  @file = @file.reopen()
 }
 
 // Returns false if the key wasn't there.

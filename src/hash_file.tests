@@ -1,4 +1,5 @@
 import io
+import sim
 import system { FakeDisk }
 
 with Fs, Disk, FileInfo, FileControl = FakeDisk.new()
@@ -159,7 +160,8 @@ test "a rebuild in shares of any size keeps every value" (
   header = Header { ..table.file.header, homes: table.file.header.homes << (doublings % 3) }
   layout = Crowding.of(table.file, header, share)
   after = Forecast { header, layout, records: table.file.tally.records }
-  table.file = rebuilds.rebuild(table.file, after, none, share)
+  rebuilds.rebuild(table.file, after, none, share)
+  table.file = table.file.reopen()
   for key in keys.first_items(30) { expect table.get([key]) == List.filled(2, key) }
   expect table.check() == Set.of(keys.first_items(30)).size
 }
@@ -273,4 +275,19 @@ test "windows of any size see what a plain reading does, even if a record is ast
   if stray is none {
     expect surveys.check(table.file, share) == table.file.tally.records
   }
+}
+
+test "what a reader sees of a rebuilt file stays, even if the rebuild never synced its name" {
+  var table = small_file(1, 100, 8)
+  table.put("k", "v")
+  table.commit()
+  sim.set_max_delay(0ms)  // So the new file is synced just once, before its name is.
+  Disk.syncs_before_failure = 1
+  expect table.grow(:fullness) fails io.Error { .. }
+  Disk.syncs_before_failure = none
+  _ = take table
+
+  expect HashFile.open("f", :reader).file.header.homes == 8
+  Disk.restart(each(0..4))
+  expect HashFile.open("f", :reader).file.header.homes == 8
 }

@@ -55,7 +55,7 @@ type Total { memory: Int = 0, has_bad_line: Bool = false }
 locked port Gathered = Total { add, is_enough }
 
 fn Total.add(edit self, memory: Int, has_bad_line: Bool) {
-  @memory = @memory.saturating_add(memory)
+  @memory += memory
   @has_bad_line = @has_bad_line or has_bad_line
 }
 

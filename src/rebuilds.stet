@@ -96,13 +96,8 @@ fn fill_sheet(file: PageFile, layout: Crowding, sweep: Sweep?, span: Span) -> Sh
   sheet
 }
 
-// Makes the sweep's changes, if there is one, as it goes. Returns the new file.
-pub fn rebuild(
-  file: PageFile,
-  after: Forecast,
-  sweep: Sweep?,
-  share: Size = windows.usual_share,
-) -> PageFile {
+// Makes the sweep's changes, if there is one, as it goes.
+pub fn rebuild(file: PageFile, after: Forecast, sweep: Sweep?, share: Size = windows.usual_share) {
   spans =
     crowding.spans_between(after.header, after.layout.breaks(), max(share / 4 / file.shape.size, 1))
   file.replace(after.header, after.records, draft => {

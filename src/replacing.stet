@@ -11,15 +11,18 @@ pub fn Draft.write_pages(self, first: Size, pages: [u8]) {
   @file.write_at(@header.page_at(first), pages)
 }
 
-// Has `fill` write every page of a file with this header and this many records, gives that this
-// one's name, and then waits for a turn at it. After a crash, the name has the whole of either
-// file.
+// Has `fill` write every page of a file with this header and this many records, and gives that this
+// one's name. After a crash, the name has the whole of either file.
 pub fn PageFile.replace<E>(
   self,
   header: Header,
   records: Size,
   fill: fn(Draft) fails E | io.Error,
-) -> PageFile {
+) {
+  claim if succeeds {
+    after publish(_, _, _) returned _ { io.sync_parent returned _ }
+  }
+
   require @access is :writer, @unsaved.is_empty()
 
   target = file_details.resolve_link(@path)
@@ -39,16 +42,20 @@ pub fn PageFile.replace<E>(
     fail failure
   }
 
-  // This syncs the new name, and then drops the log.
-  PageFile.open(@path, :writer)
+  io.sync_parent(target)
+  drop_log(draft.file, header, keeps_block: false)
 }
+
+// Waits for a turn at the file that now has this one's name.
+pub fn PageFile.reopen(self) -> PageFile { PageFile.open(@path, @access) }
 
 fn publish<E>(draft: Draft, tally: Tally, fill: fn(Draft) fails E | io.Error) {
   // The name is given only to a file that's whole, and on the disk.
   claim before Disk.publish(_, _, _) { write_draft returned _ }
 
   write_draft(draft, tally, fill)
-  match Disk.publish(draft.file.handle, false, false) {
+  draft.file.lock()
+  match Disk.publish(draft.file.handle, even_if_canceled: false, stays_open: true) {
     :done => {}
     :failed(reason) => fail draft.file.error(reason)
     else => fail draft.file.error(:busy)
@@ -63,8 +70,8 @@ fn write_draft<E>(draft: Draft, tally: Tally, fill: fn(Draft) fails E | io.Error
   draft.file.write_at(0, concat([draft.header.block(), tally.block()]))
   syncing_meanwhile(draft.file, () => fill(draft))
 
-  // With a log there, even a reader begins as a writer does, by syncing the file's name. So nobody
-  // sees a record that a power cut could still take back.
+  // If this is killed before the file's name is synced, an empty log makes even a reader sync it,
+  // as a writer does. So nobody sees a record that a power cut could still take back.
   draft.file.write_at(
     draft.header.log_at(),
     frames.wrap(bytes.encode(CommitLog { tally, pages: [] })),

@@ -32,10 +32,7 @@ pub fn Update.save(self, take file: PageFile, sweep: Sweep) {
     rebuilds.rebuild returned _ or PageFile.commit_long returned _
   }
 
-  if @after.header != file.header {
-    _ = rebuilds.rebuild(file, @after, sweep, @share)
-    return
-  }
+  if @after.header != file.header { return rebuilds.rebuild(file, @after, sweep, @share) }
 
   step = max(@share / spans_per_share / file.shape.size, 1)
   spans = crowding.spans_between(file.header, @breaks, step)
