@@ -132,6 +132,11 @@ fn sweep(
 ) -> Sweep? {
   from turn
 
+  // No reply leaves here until the changes are saved.
+  claim if succeeds {
+    after Update.plan(_, _, _, _) returned _ { Update.save returned _ }
+  }
+
   access: Access = if turn.any(parcel => parcel.changes > 0) { :writer } else { :reader }
   file = PageFile.open(path, access)
   latest = file.header

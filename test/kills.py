@@ -44,10 +44,11 @@ def kill_in_a_change():
 run("create", "f", "--key-size", "8", "--value-size", "1000", "--max-fill", "100")
 model = {}
 recoveries = 0
-for turn in range(80):
+for turn in range(160):
+    # Half of the batches are long enough to be swept, and half are done line by line.
     changes = [
-        (f"k{rng.randrange(200 + 100 * turn)}", None if rng.random() < 0.3 else f"{turn}-{n}")
-        for n in range(1500)
+        (f"k{rng.randrange(200 + 50 * turn)}", None if rng.random() < 0.3 else f"{turn}-{n}")
+        for n in range(1500 if turn % 2 else 900)
     ]
     with open("requests", "w") as requests:
         for key, value in changes:
