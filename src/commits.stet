@@ -80,7 +80,17 @@ fn write_pages(file: io.File, header: Header, log: CommitLog, changed: Map<Size,
   }
 
   file.write_at(start, run)
-  file.write_at(headers.tally_at, log.tally.block())
+  write_tally(file, log.tally)
+}
+
+// This syncs the pages too, so it comes after them.
+fn write_tally(file: io.File, tally: Tally) {
+  claim if succeeds { io.File.write_at called }
+  claim if succeeds {
+    after io.File.write_at(_, _, _) returned _ { io.File.sync returned _ }
+  }
+
+  file.write_at(headers.tally_at, tally.block())
   file.sync()
 }
 

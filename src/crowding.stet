@@ -103,6 +103,9 @@ pub fn Crowding.breaks(self) -> List<Bool> {
   List.filled_by(@header.page_count(), page => page == 0 or @depths[page * slots - 1] <= 1)
 }
 
+// A span between breaks is held whole, so it's best a fraction of a core's share.
+pub const spans_per_share = 4
+
 // Divides a file at the first break after every `step` pages. Each span's records then lie in its
 // own pages.
 pub fn spans_between(header: Header, breaks: [Bool], step: Size) -> List<Span> {

@@ -39,44 +39,52 @@ fn write_long_log<T: Any>(
   shares: [T],
   plan: concurrent fn(PageFile, T, u64) -> List<u8> fails Damage | io.Error,
 ) -> LongLog {
+  // The head is written last, and then all of it is synced.
+  claim if succeeds { write_log returned _ }
   claim if succeeds {
-    after syncing_meanwhile(_, _) returned _ { io.File.sync returned _ }
+    after syncing_meanwhile(_, _) returned _ { write_log returned _ }
   }
 
-  (file, log_at) = (source.file, source.header.log_at())
-  (pieces, end) = syncing_meanwhile(
-    file,
-    () => cores.fold(
-      shares,
-      :in_order,
-      (List<Piece>(), log_at + long_head_size),
-      share => plan(source, share, tally.commits),
-      (edit written, take piece) => {
-        file.write_at(written.1, piece)
-        written.0.push(Piece { at: written.1, size: piece.size, checksum: crc.crc32c(0, piece) })
-        written.1 += piece.size
-      },
-    ),
-  )
-
-  log = LongLog { tally, pieces }
-  file.write_at(end, frames.wrap(bytes.encode(log)))
-  file.write_at(log_at, concat([long_mark, u64(end).le_bytes()]))
-  file.sync()
+  (log, index_at) = syncing_meanwhile(source.file, () => write_pieces(source, tally, shares, plan))
+  write_log(source.file, source.header, concat([long_mark, u64(index_at).le_bytes()]))
   log
 }
 
+// Writes their index too, and returns where that is.
+fn write_pieces<T: Any>(
+  source: PageFile,
+  tally: Tally,
+  shares: [T],
+  plan: concurrent fn(PageFile, T, u64) -> List<u8> fails Damage | io.Error,
+) -> (LongLog, Int) {
+  (pieces, end) = cores.fold(
+    shares,
+    :in_order,
+    (List<Piece>(), source.header.log_at() + long_head_size),
+    share => plan(source, share, tally.commits),
+    (edit written, take piece) => {
+      source.file.write_at(written.1, piece)
+      written.0.push(Piece { at: written.1, size: piece.size, checksum: crc.crc32c(0, piece) })
+      written.1 += piece.size
+    },
+  )
+
+  log = LongLog { tally, pieces }
+  source.file.write_at(end, frames.wrap(bytes.encode(log)))
+  (log, end)
+}
+
 fn replay_long_log(file: io.File, header: Header, log: LongLog) {
+  claim if succeeds { write_tally returned _ }
   claim if succeeds {
-    after syncing_meanwhile(_, _) returned _ { io.File.sync returned _ }
+    after syncing_meanwhile(_, _) returned _ { write_tally returned _ }
   }
 
   _ = syncing_meanwhile(file, () => cores.map(log.pieces, piece => {
     replay_piece(file, header, read_piece(file, piece) else fail Damage.log, log.tally.commits)
   }))
 
-  file.write_at(headers.tally_at, log.tally.block())
-  file.sync()
+  write_tally(file, log.tally)
 }
 
 // Returns none if it's torn or damaged.

@@ -1,6 +1,6 @@
 // Writes a file again with more homes. Each core writes a stretch that no run crosses the ends of.
 import cores
-import ./crowding { Crowding }
+import ./crowding { Crowding, spans_per_share }
 import ./forecasts { Forecast }
 import ./page_file { PageFile }
 import ./pages { Page, Shape }
@@ -98,8 +98,8 @@ fn fill_sheet(file: PageFile, layout: Crowding, sweep: Sweep?, span: Span) -> Sh
 
 // Makes the sweep's changes, if there is one, as it goes.
 pub fn rebuild(file: PageFile, after: Forecast, sweep: Sweep?, share: Size = windows.usual_share) {
-  spans =
-    crowding.spans_between(after.header, after.layout.breaks(), max(share / 4 / file.shape.size, 1))
+  step = max(share / spans_per_share / file.shape.size, 1)
+  spans = crowding.spans_between(after.header, after.layout.breaks(), step)
   file.replace(after.header, after.records, draft => {
     // The system takes one write to a file at a time, and lays it out best if they come in order.
     records = cores.fold(

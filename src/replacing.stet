@@ -63,8 +63,9 @@ fn publish<E>(draft: Draft, tally: Tally, fill: fn(Draft) fails E | io.Error) {
 }
 
 fn write_draft<E>(draft: Draft, tally: Tally, fill: fn(Draft) fails E | io.Error) {
+  claim if succeeds { write_log returned _ }
   claim if succeeds {
-    after syncing_meanwhile(_, _) returned _ { io.File.sync returned _ }
+    after syncing_meanwhile(_, _) returned _ { write_log returned _ }
   }
 
   draft.file.write_at(0, concat([draft.header.block(), tally.block()]))
@@ -72,11 +73,7 @@ fn write_draft<E>(draft: Draft, tally: Tally, fill: fn(Draft) fails E | io.Error
 
   // If this is killed before the file's name is synced, an empty log makes even a reader sync it,
   // as a writer does. So nobody sees a record that a power cut could still take back.
-  draft.file.write_at(
-    draft.header.log_at(),
-    frames.wrap(bytes.encode(CommitLog { tally, pages: [] })),
-  )
-  draft.file.sync()
+  write_log(draft.file, draft.header, frames.wrap(bytes.encode(CommitLog { tally, pages: [] })))
 }
 
 // Keeps the disk busy with what `write` has written so far, so that the sync which has to follow

@@ -1,13 +1,11 @@
 // Makes a sweep's changes to the file, in place if it needn't grow.
-import ./crowding { Crowding }
+import ./crowding { Crowding, spans_per_share }
 import ./forecasts { Forecast, Run }
 import ./page_file { PageFile }
 import ./patches
 import ./rebuilds
 import ./sweeps { Change, Sweep }
 import ./windows { Shifts, Span, Window }
-
-const spans_per_share = 4
 
 // `breaks` says which pages no record strays into, either before the changes or after them.
 pub type Update { after: Forecast, breaks: List<Bool>, share: Size }
