@@ -1,6 +1,5 @@
 // A run of a batch's lines, parsed and sorted into buckets by the top bits of their keys' hashes.
 // A bucket's requests all concern one stretch of the file, however large that is.
-import hint
 import masks
 import ./hashing
 import ./headers { Header, Settings }
@@ -162,7 +161,6 @@ inline fn space_or_end(text: [u8], from: Size, end: Size) -> Int {
 
 // Returns none, and changes nothing, if the line is malformed or is a put that doesn't fit.
 fn scan_any(edit text: [u8], start: Size, newline: Size, settings: Settings) -> Line? {
-  hint.no_inline()
   request = requests.parse(text[start..newline]) catch _ { return none }
   (verb, key, value) = match take request {
     :put(key, value) => (Verb.put, key, value)
