@@ -32,10 +32,16 @@
   A commit that hadn't reached any page is forgotten, and any other is finished.
 - A batch isn't one transaction. Other commands may run between its lines, and a crash keeps some
   first part of it, which includes every line that was answered.
+- A batch answers a lone request at once. While lines keep coming, it gathers them for up to two
+  seconds, or until they and their answers could take 512 MB, before it answers any.
+- A commit needs room at the end of the file for its log. After a short one, the file keeps that
+  4 KB for the next.
 - A batch stops at its first bad line, and keeps the lines before it. A last line with no newline is
   bad, since it may have been cut short. A `missing` answer doesn't change the exit code.
-- A dump shows the file at one moment. One of over 256 MB holds its turn while it prints, so save it
-  before you feed it to a batch that changes the same file, or each would wait for the other.
+- A dump shows the file at one moment, and prints nothing if a page is damaged. It holds its turn
+  for as long as its reader takes about 300 MB a second or more. For a slower one it keeps the rest
+  in memory and lets go, unless that's over 256 MB. So save such a dump before you feed it to a
+  batch that changes the same file, or each would wait for the other.
 - Damage is never repaired. A command that meets it stops, and keys in other pages can still be read,
   unless it's in the header or keeps a cut-off commit from being settled.
 - A power cut is assumed to leave each byte that was being written old or new. If a disk garbles a
