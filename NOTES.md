@@ -35,7 +35,7 @@
 - A batch answers a lone request at once. While lines keep coming, it gathers them for up to two
   seconds, or until they and their answers could take 512 MB, before it answers any.
 - A commit needs room at the end of the file for its log. After a short one, the file keeps that
-  4 KB for the next.
+  4 KB for the next. They hold no data, so damage there is harmless and isn't reported.
 - A batch stops at its first bad line, and keeps the lines before it. A last line with no newline is
   bad, since it may have been cut short. A `missing` answer doesn't change the exit code.
 - A dump shows the file at one moment, and prints nothing if a page is damaged. It holds its turn

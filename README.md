@@ -42,10 +42,10 @@ byte for each record that moved, and one record for each page. A commit adds the
 the file, syncs, writes the pages in place, syncs, and drops the log. Replaying the log gives the
 same bytes however much of each page had been written.
 
-A batch does a few lines one by one, and many in a *sweep*, which has the same outcome. It sorts them
-by hash, and answers them in one pass over the file on all cores. From the hashes alone, it works out
-whether the file would have grown along the way. If so, it writes the final file once. If not, it
-divides the file where no run crosses, logs each part's shifts, and then replays that log.
+A batch does a few lines one by one, and many in a *sweep*, which has the same outcome. It sorts
+them by hash, and answers them in one pass over the file on all cores. From the hashes alone, it
+works out whether the file would have grown along the way. If so, it writes the final file once. If
+not, it divides the file where no run crosses, logs each part's shifts, and then replays that log.
 
 | In src/ | |
 |-|-|
@@ -77,8 +77,8 @@ Proved:
 - The rule for growth asks for it exactly when the count or the search length that it's given is
   over the file's limit. Measuring those is only tested.
 
-Checked as it runs: each page's checksum, and that a rebuild wrote as many records as the file should
-have, before it replaces the file.
+Checked as it runs: each page's checksum, and that a rebuild wrote as many records as the file
+should have, before it replaces the file.
 
 Only tested:
 - That a kill, a power cut or a failing disk never loses or doubles a record, or undoes a change

@@ -60,6 +60,21 @@ test "stats and check" with scenarios {
   })
 }
 
+// The nine pages of a new file end here. The block that's kept for a log follows, and has no data.
+const kept_block_at = (2 + 9) * 4096
+
+test "a changed byte in the kept block does no harm" with scenarios {
+  with_records(3, () => {
+    var contents = read_file_bytes("f") else panic("f was made")
+    expect contents.size == kept_block_at + 4096
+    contents[kept_block_at + each(0, 4095)] ^= 1
+    write_file("f", contents)
+    expect run_command("check f") == prints("ok: 3 records\n")
+    expect run_command("put f k1 other") == prints("")
+    expect run_command("get f k1") == prints("other\n")
+  })
+}
+
 test "a changed byte is reported, or else changes no answer" (position: u16, flip: u8)
     with scenarios {
   with_records(3, () => {
@@ -69,7 +84,12 @@ test "a changed byte is reported, or else changes no answer" (position: u16, fli
     write_file("f", contents)
 
     is_reported = run_command("check f").exit_code == 4
-    expect is_reported or flip == 0 or at < 2 * 4096
+    if at < kept_block_at {
+      expect is_reported or flip == 0 or at < 2 * 4096
+    } else {
+      expect not is_reported
+    }
+
     for n in 0..3 {
       answer = run_command("get f k{n}")
       expect answer == prints("v{n}\n") or (is_reported and answer.exit_code == 4)
