@@ -33,7 +33,8 @@
 - A batch isn't one transaction. Other commands may run between its lines, and a crash keeps some
   first part of it, which includes every line that was answered.
 - A batch answers a lone request at once. While lines keep coming, it gathers them for up to two
-  seconds, or until they and their answers could take 512 MB, before it answers any.
+  seconds, or until answering and printing them could take 512 MB, before it answers any. One that
+  changes the file also maps it, in up to 4 bytes a slot, which adds to that if the file is huge.
 - A commit needs room at the end of the file for its log. After a short one, the file keeps that
   4 KB for the next. They hold no data, so damage there is harmless and isn't reported.
 - A batch stops at its first bad line, and keeps the lines before it. A last line with no newline is

@@ -21,6 +21,9 @@ import ./updates { Update }
 const max_turn_input = 16 << 20
 const max_turn_memory = 256 << 20
 
+// It has this much instead while many parcels wait for it.
+const max_crowded_turn_memory = 32 << 20
+
 // A sweep reads every page, so it needs a line for every few of them.
 const max_pages_per_line = 6
 
@@ -48,7 +51,7 @@ pub fn run(path: Path, sizes: Sizes = Sizes {}) {
   var input = Input.new(), lines = 0
   while intake.wait_for_lines(edit input, sizes) {
     if not intake.is_long_run(input, sizes) {
-      input.skip(answer_one_by_one(path, input.buffered(), edit lines))
+      input.skip(answer_one_by_one(path, input.buffered(), max_turn_memory, edit lines))
     } else {
       cores.use_huge_pages()
       (gathered, rest) = intake.gather(input, header, sizes)
@@ -65,10 +68,10 @@ pub fn run(path: Path, sizes: Sizes = Sizes {}) {
 }
 
 // Answers all the whole lines, and adds to the count of them. Returns how many bytes they took.
-fn answer_one_by_one(path: Path, text: [u8], edit lines: Int) -> Size {
+fn answer_one_by_one(path: Path, text: [u8], max_memory: Size, edit lines: Int) -> Size {
   var done = 0
   while text[done..].has('\n') {
-    turn = take_turn(path, text[done..], max_turn_memory)
+    turn = take_turn(path, text[done..], max_memory)
     io.write_stdout(turn.replies)
     done += turn.input_size
     lines += turn.lines
@@ -86,10 +89,12 @@ fn answer_parcels(
   sizes: Sizes,
   edit lines: Int,
 ) -> Header {
+  is_crowded = all.sum(parcel => parcel.entries.size) > sizes.memory / 8
+  max_memory = if is_crowded { max_crowded_turn_memory } else { max_turn_memory }
   var unanswered = all, latest = header
   while not unanswered.is_empty() {
     // Gathering can overshoot its limit a little, which isn't worth another sweep.
-    turn = unanswered[..parcels_in_turn(unanswered, sizes.memory + sizes.memory / 8)]
+    turn = unanswered[..parcels_in_turn(unanswered, sizes.gathered_memory() / 16 * 17)]
     unanswered = unanswered[turn.size..]
 
     var text = List<u8>()
@@ -100,11 +105,13 @@ fn answer_parcels(
     } else {
       for parcel in turn {
         parcel.add_lines(edit text)
-        if text.size >= max_turn_input { _ = answer_one_by_one(path, text.take(), edit lines) }
+        if text.size >= max_turn_input {
+          _ = answer_one_by_one(path, text.take(), max_memory, edit lines)
+        }
       }
     }
 
-    _ = answer_one_by_one(path, text, edit lines)
+    _ = answer_one_by_one(path, text, max_memory, edit lines)
   }
 
   latest

@@ -14,11 +14,17 @@ pub data Sizes {
   bucket_bits: BucketBits = 10,
   share: Size = windows.usual_share,
 
-  // Gathering ends when the parcels and their replies could take this many bytes. A turn that
-  // changes most pages has to write the whole file, however few lines it has, so it pays to be
-  // long.
+  // The most bytes that a batch may take. A turn that changes most pages has to write the whole
+  // file, however few lines it has, so it pays to be long.
   memory: Size = 512 << 20,
 }
+
+// Gathering ends when the parcels and their replies could take this many bytes. The rest of the
+// memory is for answering them, and for the lines that wait to be printed.
+pub fn Sizes.gathered_memory(self) -> Size { @memory / 8 * 5 }
+
+// Each core may hold four parcels' replies as lines, which escapes can make three times as long.
+fn Sizes.parcel_replies(self) -> Size { @memory / 128 / cores.count() }
 
 // A turn begins when the input pauses, or after a time. The more has come, the more a turn costs,
 // and so the longer both are.
@@ -71,7 +77,7 @@ type Source {
 
 // Returns the next run of whole lines.
 fn Source.next(edit self) -> List<u8>? {
-  if @is_over or Gathered.is_enough(@sizes.memory) { return none }
+  if @is_over or Gathered.is_enough(@sizes.gathered_memory()) { return none }
   if @taken > 0 {
     pause = min(first_pause + pause_per_megabyte * (@taken >> 20), max_pause)
     @input.fill(@sizes.parcel_input, pause, max_wait_for_parcel)
@@ -86,6 +92,7 @@ fn Source.next(edit self) -> List<u8>? {
 
 // Returns the input too, with whatever is left of it.
 pub fn gather(take input: Input, header: Header, sizes: Sizes) -> (List<Parcel>, Input) {
+  max_replies = sizes.parcel_replies()
   with Gathered = Total {} {
     (gathered, source) = cores.fold_stream(
       Source { input, sizes, end: Clock.monotonic() + max_wait },
@@ -93,7 +100,7 @@ pub fn gather(take input: Input, header: Header, sizes: Sizes) -> (List<Parcel>,
       :in_order,
       List<Parcel>(),
       text => {
-        made = parcels.parse(text, header, sizes.bucket_bits, sizes.memory / 16)
+        made = parcels.parse(text, header, sizes.bucket_bits, max_replies)
         for parcel in made { Gathered.add(parcel.memory, not parcel.rest.is_empty()) }
         made
       },

@@ -166,9 +166,10 @@ pub fn PageFile.shift(edit self, direction: Direction, first: Size, last: Size, 
   @tally.records = Size.of(records) else fail Damage.count
 }
 
-// Roughly how many bytes the pages that were read and the unsaved steps take.
+// Roughly how many bytes the pages that were read and the unsaved steps take, by the time that a
+// commit has encoded the steps and framed them.
 pub fn PageFile.memory_used(self) -> Int {
-  @cache.size * @shape.size + @unsaved_steps * (@shape.cell_size + step_overhead)
+  @cache.size * @shape.size + @unsaved_steps * (3 * @shape.cell_size + step_overhead)
 }
 
 // Ends a reader's turn early. Nothing may be read after this.

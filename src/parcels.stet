@@ -16,6 +16,9 @@ pub const entry_head_size = 13
 // A get's reply is kept with a code and a length.
 const reply_head_size = 3
 
+// Roughly how many bytes it takes to work out what a put or a delete does to the file's size.
+const change_overhead = 6
+
 pub table Verb | word: Str {
   get          | "get "
   put          | "put "
@@ -235,8 +238,9 @@ simd fn pack(text: [u8], lines: [Line], header: Header, bits: BucketBits) -> Par
 
   entries.grow_by(slack, 0)
   replies = gets * (reply_head_size + header.settings.value_size) + lines.size
-  memory = entries.size + 8 * hashes.size + 8 * starts.size + replies
-  Parcel { bits, hashes, entries, starts, changes: lines.size - gets, puts, memory }
+  changes = lines.size - gets
+  memory = entries.size + 8 * hashes.size + 8 * starts.size + replies + changes * change_overhead
+  Parcel { bits, hashes, entries, starts, changes, puts, memory }
 }
 
 // Adds lines that ask for the same as those that it was made from.

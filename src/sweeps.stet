@@ -25,8 +25,17 @@ const stores: u8 = 16
 // A core takes this many buckets at a time.
 const buckets_per_share = 8
 
+const max_copied_replies = 2 << 20
+
 // The replies to one bucket's requests, in order, and where those to each parcel's start and end.
 data Replies { bytes: List<u8>, starts: List<u32> }
+
+// A copy wastes no room, and leaves a buffer that's in the cache for the next bucket. But a key
+// that's asked for often can put most of a turn's memory in one bucket, and that isn't copied.
+fn Replies.hand_over(edit self) -> Replies {
+  if @bytes.size <= max_copied_replies { return copy self }
+  Replies { bytes: @bytes.take(), starts: @starts.take() }
+}
 
 pub type Sweep { pub readonly parcels: [Parcel], bits: BucketBits, buckets: List<Replies> }
 
@@ -78,7 +87,7 @@ fn answer_share(
     if span != window.span { window.read(file, span) }
 
     answer_bucket(window, parcels, bucket, changes >> bits, edit replies)
-    answered.buckets.push(replies)
+    answered.buckets.push(replies.hand_over())
     if changes > 0 { window.add_depths(end, edit answered.depths) }
   }
 
