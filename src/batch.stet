@@ -140,9 +140,18 @@ fn sweep(
   from turn
 
   // No reply leaves here until the changes are saved.
+  claim if succeeds and result is not none and turn.any(parcel => parcel.changes > 0) {
+    Update.save returned _
+  }
+
   claim if succeeds {
     after Update.plan(_, _, _, _) returned _ { Update.save returned _ }
   }
+
+  // Lines that are left to be done one by one haven't been done here too.
+  claim if succeeds and result is none { Update.save never called }
+  claim never uses files except [files.read, PageFile.open, Update.save]
+  claim never uses Stdout
 
   access: Access = if turn.any(parcel => parcel.changes > 0) { :writer } else { :reader }
   file = PageFile.open(path, access)
@@ -156,8 +165,9 @@ fn sweep(
 
   // Damage only stops a request that needs the damaged page.
   (answered, layout) = Sweep.run(file, turn, sizes.bucket_bits) catch Damage(_) { return none }
-  now = layout else return answered
+  if access is :reader { return answered }
 
+  now = layout else panic("a sweep with changes maps the file")
   update = Update.plan(file, answered, now, sizes.share) catch Damage(_) { return none }
   update.save(file, answered)
   answered

@@ -52,6 +52,7 @@ pub fn PageFile.commit(edit self) {
 }
 
 fn write_log(file: io.File, header: Header, frame: [u8]) {
+  claim before io.File.write_at(_, at, _) { at == header.log_at() }
   claim if succeeds { io.File.write_at called }
   claim if succeeds {
     after io.File.write_at(_, _, _) returned _ { io.File.sync returned _ }

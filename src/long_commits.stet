@@ -25,6 +25,7 @@ pub fn PageFile.commit_long<T: Any>(
   // No page is touched until the log is on the disk, and the log stays until the pages are.
   claim before replay_long_log(_, _, _) { write_long_log returned _ }
   claim before drop_log(_, _, _) { replay_long_log returned _ }
+  claim never uses files except [files.read, write_long_log, replay_long_log, drop_log]
   claim if succeeds { replay_long_log returned _ }
   require @access is :writer, @unsaved.is_empty()
 
@@ -39,6 +40,9 @@ fn write_long_log<T: Any>(
   shares: [T],
   plan: concurrent fn(PageFile, T, u64) -> List<u8> fails Damage | io.Error,
 ) -> LongLog {
+  // Neither this nor `plan` writes anywhere but past the last page.
+  claim never uses files except [files.read, write_in_log, write_log, io.File.sync]
+
   // The head is written last, and then all of it is synced.
   claim if succeeds { write_log returned _ }
   claim if succeeds {
@@ -63,15 +67,23 @@ fn write_pieces<T: Any>(
     (List<Piece>(), source.header.log_at() + long_head_size),
     share => plan(source, share, tally.commits),
     (edit written, take piece) => {
-      source.file.write_at(written.1, piece)
+      write_in_log(source.file, source.header, written.1, piece)
       written.0.push(Piece { at: written.1, size: piece.size, checksum: crc.crc32c(0, piece) })
       written.1 += piece.size
     },
   )
 
   log = LongLog { tally, pieces }
-  source.file.write_at(end, frames.wrap(bytes.encode(log)))
+  write_in_log(source.file, source.header, end, frames.wrap(bytes.encode(log)))
   (log, end)
+}
+
+fn write_in_log(file: io.File, header: Header, at: Int, contents: [u8]) {
+  require at >= header.log_at()
+
+  claim before io.File.write_at(_, start, _) { start >= header.log_at() }
+
+  file.write_at(at, contents)
 }
 
 fn replay_long_log(file: io.File, header: Header, log: LongLog) {

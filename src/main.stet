@@ -6,6 +6,7 @@ import ./batch { BadLine }
 import ./dumps
 import ./hash_file { HashFile, Misfit }
 import ./headers { Damage }
+import ./page_file { Draft, PageFile }
 import ./pages
 
 // Keeps fixed-size records in one flat hash file.
@@ -34,6 +35,18 @@ Create is cli.Cli {
   max_fill as "--max-fill PERCENT"
   max_search as "--max-search SLOTS"
 }
+
+// A file is only ever changed by being created, recovered as it's opened, committed or replaced.
+claim never uses files except [
+  files.read,
+  page_file.create,
+  PageFile.open,
+  PageFile.let_go,
+  PageFile.commit,
+  PageFile.commit_long,
+  PageFile.replace,
+  Draft.write_pages,
+]
 
 const max_held_dump = 256 << 20
 

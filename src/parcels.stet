@@ -189,6 +189,8 @@ fn scan_any(edit text: [u8], start: Size, newline: Size, settings: Settings) -> 
 
 // A counting sort.
 simd fn pack(text: [u8], lines: [Line], header: Header, bits: BucketBits) -> Parcel {
+  claim result.changes == lines.count(line => line.verb is not :get)
+
   hashes = hashing.hash_all(header.seed, text, lines.size, n => {
     (Int(lines[n].key_at), Int(lines[n].key_size))
   })

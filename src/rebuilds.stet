@@ -2,7 +2,7 @@
 import cores
 import ./crowding { Crowding, spans_per_share }
 import ./forecasts { Forecast }
-import ./page_file { PageFile }
+import ./page_file { Draft, PageFile }
 import ./pages { Page, Shape }
 import ./placement { home_of }
 import ./sweeps { Sweep }
@@ -98,6 +98,9 @@ fn fill_sheet(file: PageFile, layout: Crowding, sweep: Sweep?, span: Span) -> Sh
 
 // Makes the sweep's changes, if there is one, as it goes.
 pub fn rebuild(file: PageFile, after: Forecast, sweep: Sweep?, share: Size = windows.usual_share) {
+  claim never uses files except [files.read, PageFile.replace, Draft.write_pages]
+  claim if succeeds { PageFile.replace returned _ }
+
   step = max(share / spans_per_share / file.shape.size, 1)
   spans = crowding.spans_between(after.header, after.layout.breaks(), step)
   file.replace(after.header, after.records, draft => {

@@ -6,6 +6,10 @@ const time_between_syncs = 2ms
 // The file that's being written.
 pub type Draft { file: io.File, header: Header }
 
+fn Draft.write_head(self, tally: Tally) {
+  @file.write_at(0, concat([@header.block(), tally.block()]))
+}
+
 // The pages lie side by side, and have been sealed.
 pub fn Draft.write_pages(self, first: Size, pages: [u8]) {
   @file.write_at(@header.page_at(first), pages)
@@ -19,6 +23,21 @@ pub fn PageFile.replace<E>(
   records: Size,
   fill: fn(Draft) fails E | io.Error,
 ) {
+  // It makes a draft, publishes or removes that, and touches nothing else.
+  claim never uses files except [
+    files.read,
+    Disk.open_to_change,
+    Disk.draft,
+    publish,
+    fill,
+    Disk.unlink,
+    io.sync_parent,
+    drop_log,
+  ]
+
+  claim before Disk.unlink(_) { publish failed _ }
+  claim before drop_log(_, _, _) { io.sync_parent returned _ }
+  claim if succeeds { publish returned _ }
   claim if succeeds {
     after publish(_, _, _) returned _ { io.sync_parent returned _ }
   }
@@ -52,6 +71,8 @@ pub fn PageFile.reopen(self) -> PageFile { PageFile.open(@path, @access) }
 fn publish<E>(draft: Draft, tally: Tally, fill: fn(Draft) fails E | io.Error) {
   // The name is given only to a file that's whole, and on the disk.
   claim before Disk.publish(_, _, _) { write_draft returned _ }
+  claim never uses files except [write_draft, fill, io.File.lock, Disk.publish]
+  claim if succeeds { Disk.publish returned :done }
 
   write_draft(draft, tally, fill)
   draft.file.lock()
@@ -63,12 +84,20 @@ fn publish<E>(draft: Draft, tally: Tally, fill: fn(Draft) fails E | io.Error) {
 }
 
 fn write_draft<E>(draft: Draft, tally: Tally, fill: fn(Draft) fails E | io.Error) {
+  // All that `fill` can write is a draft's pages.
+  claim never uses files except [
+    files.read,
+    Draft.write_head,
+    Draft.write_pages,
+    write_log,
+    io.File.sync,
+  ]
   claim if succeeds { write_log returned _ }
   claim if succeeds {
     after syncing_meanwhile(_, _) returned _ { write_log returned _ }
   }
 
-  draft.file.write_at(0, concat([draft.header.block(), tally.block()]))
+  draft.write_head(tally)
   syncing_meanwhile(draft.file, () => fill(draft))
 
   // If this is killed before the file's name is synced, an empty log makes even a reader sync it,
