@@ -20,6 +20,12 @@ fn HashFile.keys_by_slot(edit self, count: Size) -> List<List<u8>> {
   List.filled_by(count, slot => @file.inspect(slot, record => copy (record?.key else [])))
 }
 
+// Stores the record in the slot, whether or not it belongs there.
+fn HashFile.force(edit self, slot: Size, record: Record) {
+  _ = @resident(slot)
+  @file.shift(:forward, slot, slot, record)
+}
+
 test "a newcomer displaces only a record that's closer to home, and a deletion undoes that" {
   var table = small_file(1, 100, 8)
   (early, late) = (table.keys_at(2, 2), table.keys_at(3, 2))
@@ -168,7 +174,7 @@ test "a rebuild in shares of any size keeps every value" (
 
 test "a damaged file isn't rebuilt" {
   var table = roomy_file()
-  table.file.shift(:forward, 9, 9, Record { hash: 0, key: "k", value: "v" })
+  table.force(9, Record { hash: 0, key: "k", value: "v" })
   table.commit()
   before = copy Fs.files["f"]
   expect table.grow(:fullness) fails Damage.misplaced(9)
@@ -212,7 +218,7 @@ test "check finds a record that shouldn't be there" {
 
   key = keys[if fault.is_same_key { 0 } else { 1 }]
   hash = table.hash(keys[if fault.is_same_hash { 0 } else { 1 }])
-  table.file.shift(:forward, fault.slot, fault.slot, Record { hash, key, value: "v" })
+  table.force(fault.slot, Record { hash, key, value: "v" })
   table.commit()
   _ = table.check() catch Damage(found) {
     expect found == fault.damage
@@ -264,9 +270,7 @@ test "windows of any size see what a plain reading does, even if a record is ast
 ) {
   var table = roomy_file()
   for key in keys.first_items(40) { table.put([key], "v") }
-  if stray is some((slot, hash)) {
-    table.file.shift(:forward, slot, slot, Record { hash, key: "xx", value: "" })
-  }
+  if stray is some((slot, hash)) { table.force(slot, Record { hash, key: "xx", value: "" }) }
 
   table.commit()
   share = 4096 * (1 + Int(pages) % 20)

@@ -13,7 +13,7 @@ import ./pages { Direction, Page, Record, Shape, block_size }
 import ./patches
 import ./steps { Step }
 
-part commits, long_commits, replacing
+part page_shifts, commits, long_commits, replacing
 
 const step_overhead = 128
 
@@ -31,6 +31,8 @@ pub type PageFile {
   unsaved: Map<Size, List<Step>> = Map(),  // What has been done to each page since the last commit.
   unsaved_steps: Size = 0,
 }
+  claim @shape == @header.shape()
+  claim every _, page in @cache { page.shape == @shape }
 
 // Fails with `exists` if anything has that name.
 pub fn create(path: Path, header: Header) {
@@ -94,6 +96,8 @@ fn read_tally(file: io.File) -> Tally? {
 }
 
 fn PageFile.read_page(self, number: Size) -> Page {
+  claim if succeeds { result.shape == @shape and number < @header.page_count() }
+
   // The last slot is always empty, so only a run in a damaged page can lead past it.
   last = @header.page_count() - 1
   if number > last { fail Damage.page(last) }
@@ -120,6 +124,8 @@ fn read_stored_bytes(file: io.File, header: Header, number: Size) -> List<u8> {
 }
 
 fn read_saved_page(file: io.File, header: Header, tally: Tally, number: Size) -> Page {
+  claim if succeeds { result.shape == header.shape() }
+
   page = Page.parse(header.shape(), number, read_stored_bytes(file, header, number))
     else fail Damage.page(number)
 
@@ -128,42 +134,36 @@ fn read_saved_page(file: io.File, header: Header, tally: Tally, number: Size) ->
   page
 }
 
-fn PageFile.load(edit self, number: Size) {
+// Whether the slot's page is in memory.
+pub spec fn PageFile.has(self, slot: Int) -> Bool { slot >= 0 and @cache.has(slot / @shape.slots) }
+
+pub spec fn PageFile.cell(self, slot: Int) -> [u8] {
+  opaque
+  if @has(slot) { @cache[slot / @shape.slots].cell_at(slot % @shape.slots) } else { [] }
+}
+
+// Whether this has all that `earlier` had in memory, unchanged.
+pub spec fn PageFile.extends(self, earlier: PageFile) -> Bool {
+  @header == earlier.header
+    and @shape == earlier.shape
+    and @tally == earlier.tally
+    and every slot: Size {
+      if earlier.has(slot) { @has(slot) and @cell(slot) == earlier.cell(slot) }
+    }
+}
+
+fn PageFile.load(edit self, slot: Size) {
+  claim @extends(old self)
+  claim if succeeds { @has(slot) }
+
+  number = slot / @shape.slots
   if not @cache.has(number) { @cache[number] = @read_page(number) }
 }
 
 // Returns what `look` makes of the slot's record, which is none if the slot is empty.
 pub fn PageFile.inspect<T: Owned>(edit self, slot: Size, look: fn(Record?) -> T) -> T {
-  number = slot / @shape.slots
-  @load(number)
-  look(@cache[number].record(slot % @shape.slots))
-}
-
-// Moves the records in the slots `first..=last` along by one. The one at the leading end drops out,
-// and `arrival` fills the slot that's freed at the other.
-pub fn PageFile.shift(edit self, direction: Direction, first: Size, last: Size, arrival: Record?) {
-  require @access is :writer, first <= last
-
-  slots = @shape.slots
-  (first_page, last_page) = (first / slots, last / slots)
-
-  // Everything that can fail comes first, so that a shift is never left half made.
-  for number in first_page..=last_page { @load(number) }
-
-  var carried = if arrival is some(record) { @shape.cell_of(record) } else { @shape.empty_cell() }
-  var records = @tally.records + Int(arrival is not none)
-  for done in 0..=last_page - first_page {
-    number = if direction is :forward { first_page + done } else { last_page - done }
-    (low, high) = (max(first - number * slots, 0), min(last - number * slots, slots - 1))
-    edit page = @cache[number]
-    leaver = copy page.cell(if direction is :forward { high } else { low })
-    step = page.shift(direction, low, high, replace(edit carried, leaver))
-    @unsaved.get_or_insert(number, []).push(step)
-    @unsaved_steps += 1
-  }
-
-  if @shape.record_in(carried) is not none { records -= 1 }
-  @tally.records = Size.of(records) else fail Damage.count
+  @load(slot)
+  look(@cache[slot / @shape.slots].record(slot % @shape.slots))
 }
 
 // Roughly how many bytes the pages that were read and the unsaved steps take, by the time that a

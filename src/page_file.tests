@@ -57,6 +57,7 @@ test "damage is reported where it's met" {
 }
 
 fn PageFile.arrive(edit self, direction: Direction, first: Size, last: Size, key: u8?) {
+  for slot in first..=last { @load(slot) }
   byte = key else return @shift(direction, first, last, none)
   @shift(direction, first, last, Record { hash: 0, key: [byte], value: List.filled(1000, byte) })
 }

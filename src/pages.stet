@@ -28,7 +28,7 @@ pub type Shape {
   pub readonly cell_size: Size,
   pub readonly slots: Size,
   pub readonly size: Size,
-} where slots <= max_slots, slots + slots * cell_size + trailer_size <= size
+} where 1 <= slots <= max_slots, slots + slots * cell_size + trailer_size <= size
 
 // A page is the fewest blocks that hold `min_slots` records.
 pub fn Shape.new(key_size: KeySize, value_size: ValueSize) -> Shape {
@@ -49,6 +49,10 @@ pub fn Shape.cell_of(self, record: Record) -> List<u8> {
   var cell = @empty_cell()
   @write_cell(edit cell, record)
   cell
+}
+
+pub fn Shape.cell_or_empty(self, record: Record?) -> List<u8> {
+  if record is some(stored) { @cell_of(stored) } else { @empty_cell() }
 }
 
 // The cell has to be empty.
@@ -153,6 +157,31 @@ pub fn Page.record(self, slot: Size) -> Record? { @shape.record_in(@cell(slot)) 
 
 pub type Direction = forward | back
 
+// A slot's cell, for proofs that needn't know where in the page that is.
+pub spec fn Page.cell_at(self, slot: Int) -> [u8] {
+  opaque
+  if 0 <= slot < @shape.slots { @cell(slot) } else { [] }
+}
+
+pub spec fn Page.is_shifted(
+  self,
+  before: Page,
+  direction: Direction,
+  first: Int,
+  last: Int,
+  arrival: [u8],
+) -> Bool {
+  @shape == before.shape and every slot in 0..@shape.slots {
+    @cell_at(slot) == match direction {
+      :forward if slot == first => arrival
+      :forward if first < slot <= last => before.cell_at(slot - 1)
+      :back if slot == last => arrival
+      :back if first <= slot < last => before.cell_at(slot + 1)
+      else => before.cell_at(slot)
+    }
+  }
+}
+
 // Moves the records in `first..=last` along by one slot. The one at the leading end drops out, and
 // `arrival` fills the slot that's freed at the other. Returns the step that repeats this.
 pub fn Page.shift(
@@ -165,16 +194,7 @@ pub fn Page.shift(
   require first <= last < @shape.slots, arrival.size == @shape.cell_size
 
   // No record is lost, doubled or altered, other than the one that drops out.
-  claim @shape == old @shape
-  claim every slot in 0..@shape.slots {
-    @cell(slot) == match direction {
-      :forward if slot == first => (old arrival)[..]
-      :forward if first < slot <= last => (old self).cell(slot - 1)
-      :back if slot == last => (old arrival)[..]
-      :back if first <= slot < last => (old self).cell(slot + 1)
-      else => (old self).cell(slot)
-    }
-  }
+  claim @is_shifted(old self, direction, first, last, old arrival)
 
   // The step that's logged does just what was done here.
   claim every at in 0..@bytes.size { @bytes[at] == steps.replayed([result], at, (old @bytes)[at]) }
