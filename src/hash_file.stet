@@ -4,6 +4,7 @@ import ./crowding { Crowding }
 import ./forecasts { Forecast }
 import ./growth
 import ./headers { Damage, Header, Settings }
+import ./models { Cell, has_key, has_value, lacks_key }
 import ./page_file { Access, PageFile }
 import ./pages { Record }
 import ./placement { ends_search, home_of, search_length, slides_back }
@@ -47,37 +48,74 @@ fn HashFile.home(self, hash: u64) -> Size { home_of(hash, @file.header.homes) }
 
 // The home of the slot's record, or none if it's empty.
 fn HashFile.resident(edit self, slot: Size) -> Size? {
-  @file.inspect(slot, record => record.map(found => found.hash)).map(hash => @home(hash))
+  claim @file.extends(old @file)
+  claim if succeeds { @file.has(slot) and result == @file.resident(slot) }
+
+  @file.load(slot)
+  @file.record(slot).map(record => @home(record.hash))
 }
 
 // Where the key is, or else where it belongs.
 type Search = found(Size) | absent(Size)
 
 fn HashFile.search(edit self, hash: u64, key: [u8]) -> Search {
-  homes = @file.header.homes
+  claim @file.extends(old @file)
+  claim if succeeds and result is :found(slot) {
+    @file.has(slot) and has_key(@file.cell(slot), hash, key)
+  }
+
+  claim if succeeds and result is :absent(slot) { @file.ends_search_at(@home(hash), slot) }
+
+  // It gives up only if the key is nowhere in the file.
+  claim every cells: List<Cell> {
+    if succeeds and result is :absent(_) and @file.shows_in_order(cells) {
+      lacks_key(cells, hash, key)
+    }
+  }
+
   home = @home(hash)
   var slot = home
   loop {
-    outcome = @file.inspect(slot, record => {
-      if ends_search(record.map(other => home_of(other.hash, homes)), home) {
-        return some(Search.absent(slot))
+    invariant @file.extends(old @file) and home <= slot
+    invariant every at in home..slot {
+      @file.has(at)
+        and not ends_search(@file.resident(at), home)
+        and not has_key(@file.cell(at), hash, key)
+    }
+
+    if ends_search(@resident(slot), home) {
+      prove every cells: List<Cell> {
+        if @file.shows_in_order(cells) { lacks_key(cells, hash, key) }
+      } by {
+        models.search_is_complete(cells, @file.header.homes, hash, key, slot)
       }
 
-      if record is some(other) and other.hash == hash and other.key == key {
-        :found(slot)
-      } else {
-        none
-      }
-    })
+      return :absent(slot)
+    }
 
-    if outcome is some(end) { return end }
+    if @file.record(slot) is some(other) and other.hash == hash and other.key == key {
+      return :found(slot)
+    }
+
     slot += 1
   }
 }
 
 pub fn HashFile.get(edit self, key: [u8]) -> List<u8>? {
+  // It returns the value that's stored with the key, and misses no key that's there.
+  claim every cells: List<Cell> {
+    if succeeds and @file.shows_in_order(cells) {
+      match result {
+        some(value) => any cell in cells {
+          has_key(cell, @hash(key), key) and has_value(@file.shape, cell, value)
+        }
+        none => lacks_key(cells, @hash(key), key)
+      }
+    }
+  }
+
   :found(slot) = @search(@hash(key), key) else return none
-  @file.inspect(slot, record => record.map(found => copy found.value))
+  @file.record(slot).map(found => copy found.value)
 }
 
 // Adds the record, or replaces the value that its key has. If the file has to grow first, that

@@ -17,12 +17,15 @@ fn HashFile.keys_at(self, home: Size, count: Size) -> List<List<u8>> {
 }
 
 fn HashFile.keys_by_slot(edit self, count: Size) -> List<List<u8>> {
-  List.filled_by(count, slot => @file.inspect(slot, record => copy (record?.key else [])))
+  List.filled_by(count, slot => {
+    @file.load(slot)
+    copy (@file.record(slot)?.key else [])
+  })
 }
 
 // Stores the record in the slot, whether or not it belongs there.
 fn HashFile.force(edit self, slot: Size, record: Record) {
-  _ = @resident(slot)
+  @file.load(slot)
   @file.shift(:forward, slot, slot, record)
 }
 

@@ -9,8 +9,10 @@ import system
 import tasks
 import ./frames
 import ./headers { Damage, Header, Tally }
+import ./models { Cell }
 import ./pages { Direction, Page, Record, Shape, block_size }
 import ./patches
+import ./placement { shifted }
 import ./steps { Step }
 
 part page_shifts, commits, long_commits, replacing
@@ -142,6 +144,29 @@ pub spec fn PageFile.cell(self, slot: Int) -> [u8] {
   if @has(slot) { @cache[slot / @shape.slots].cell_at(slot % @shape.slots) } else { [] }
 }
 
+pub spec fn PageFile.resident(self, slot: Int) -> Size? {
+  models.resident_of(@cell(slot), @header.homes)
+}
+
+// Whether a search from `home` ends at `stop`, and the slots that show that are in memory.
+pub spec fn PageFile.ends_search_at(self, home: Size, stop: Int) -> Bool {
+  home <= stop and every at in home..stop + 1 {
+    @has(at) and placement.ends_search(@resident(at), home) == (at == stop)
+  }
+}
+
+// Whether the pages in memory are those of a file with these cells.
+pub spec fn PageFile.shows(self, cells: [Cell]) -> Bool {
+  every slot: Size {
+    if @has(slot) { slot < cells.size and cells[slot] == @cell(slot) }
+  }
+}
+
+// The same, of a file whose records are in Robin Hood order.
+pub spec fn PageFile.shows_in_order(self, cells: [Cell]) -> Bool {
+  @shows(cells) and models.is_in_order(cells, @header.homes)
+}
+
 // Whether this has all that `earlier` had in memory, unchanged.
 pub spec fn PageFile.extends(self, earlier: PageFile) -> Bool {
   @header == earlier.header
@@ -152,7 +177,8 @@ pub spec fn PageFile.extends(self, earlier: PageFile) -> Bool {
     }
 }
 
-fn PageFile.load(edit self, slot: Size) {
+// Reads the slot's page, unless it's in memory.
+pub fn PageFile.load(edit self, slot: Size) {
   claim @extends(old self)
   claim if succeeds { @has(slot) }
 
@@ -160,10 +186,12 @@ fn PageFile.load(edit self, slot: Size) {
   if not @cache.has(number) { @cache[number] = @read_page(number) }
 }
 
-// Returns what `look` makes of the slot's record, which is none if the slot is empty.
-pub fn PageFile.inspect<T: Owned>(edit self, slot: Size, look: fn(Record?) -> T) -> T {
-  @load(slot)
-  look(@cache[slot / @shape.slots].record(slot % @shape.slots))
+// Returns none if the slot is empty.
+pub fn PageFile.record(self, slot: Size) -> Record? {
+  proved require @has(slot)
+  claim models.holds(@shape, @cell(slot), result)
+
+  @cache[slot / @shape.slots].record(slot % @shape.slots)
 }
 
 // Roughly how many bytes the pages that were read and the unsaved steps take, by the time that a

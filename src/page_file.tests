@@ -9,7 +9,8 @@ fn create_small() {
 }
 
 fn PageFile.key_at(edit self, slot: Size) -> u8? {
-  @inspect(slot, record => record.map(found => found.key[0]))
+  @load(slot)
+  @record(slot).map(found => found.key[0])
 }
 
 // Visits every record in order of slot.

@@ -9,6 +9,7 @@
 // with the one that arrives. So it can be logged in a byte for each record that moves, plus one
 // record for each page.
 import crc
+import ./models { holds }
 import ./steps { Patch, Step }
 
 pub const block_size = 4096
@@ -28,7 +29,10 @@ pub type Shape {
   pub readonly cell_size: Size,
   pub readonly slots: Size,
   pub readonly size: Size,
-} where 1 <= slots <= max_slots, slots + slots * cell_size + trailer_size <= size
+}
+  where cell_size == cell_head_size + key_size + value_size,
+    1 <= slots <= max_slots,
+    slots + slots * cell_size + trailer_size <= size
 
 // A page is the fewest blocks that hold `min_slots` records.
 pub fn Shape.new(key_size: KeySize, value_size: ValueSize) -> Shape {
@@ -46,18 +50,24 @@ pub fn Shape.value_at(self) -> Size { cell_head_size + @key_size }
 pub fn Shape.empty_cell(self) -> List<u8> { List.filled(@cell_size, u8(0)) }
 
 pub fn Shape.cell_of(self, record: Record) -> List<u8> {
+  claim holds(self, result, record)
+
   var cell = @empty_cell()
   @write_cell(edit cell, record)
   cell
 }
 
 pub fn Shape.cell_or_empty(self, record: Record?) -> List<u8> {
+  claim holds(self, result, record)
+
   if record is some(stored) { @cell_of(stored) } else { @empty_cell() }
 }
 
 // The cell has to be empty.
 pub inline fn Shape.write_cell(self, edit cell: [u8], record: Record) {
   require 1 <= record.key.size <= @key_size, record.value.size <= @value_size
+  proved require cell.size == @cell_size
+  claim holds(self, cell, record)
 
   cell.store_le64(0, record.hash)
   cell.store_le16(8, u16(record.key.size))
@@ -67,6 +77,8 @@ pub inline fn Shape.write_cell(self, edit cell: [u8], record: Record) {
 }
 
 pub fn Shape.record_in(self, cell: [u8]) -> Record? {
+  claim if cell.size == @cell_size { holds(self, cell, result) }
+
   key_size = cell.load_le16(8)
   if key_size == 0 { return none }
   Record {

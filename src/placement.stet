@@ -2,6 +2,10 @@
 //
 // Slots are numbered from 0 and don't wrap around: spare slots follow the last home. All that these
 // rules need to know of a slot is its resident's home, which is none if the slot is empty.
+import ./pages { Direction }
+
+// No file has more, and no list can.
+pub const max_slots = 1 << 48
 
 // Scales the hash down to a home slot. Homes rise with hashes, so that a larger file can be written
 // in one pass over a smaller one.
@@ -39,6 +43,60 @@ pub spec fn is_ordered(slots: [Size?]) -> Bool {
       home <= at and every between in home..at { slots[between] is some(other) and other <= home }
     }
   }
+}
+
+// No record takes more than `limit` slots to find.
+pub spec fn is_within(slots: [Size?], limit: Int) -> Bool {
+  every at in 0..slots.size {
+    if slots[at] is some(home) { at - home < limit }
+  }
+}
+
+// The items in `first..=last` move along by one. The one at the leading end drops out, and
+// `arrival` fills the place that's freed at the other.
+pub spec fn shifted<T: Exact>(
+  items: [T],
+  direction: Direction,
+  first: Int,
+  last: Int,
+  arrival: T,
+) -> [T] {
+  opaque
+
+  require 0 <= first <= last < items.size
+
+  claim result.size == items.size
+  claim every at in 0..items.size {
+    result[at] == match direction {
+      :forward if at == first => arrival
+      :forward if first < at <= last => items[at - 1]
+      :back if at == last => arrival
+      :back if first <= at < last => items[at + 1]
+      else => items[at]
+    }
+  }
+
+  match direction {
+    :forward => items[..first] + [arrival] + items[first..last] + items[last + 1..]
+    :back => items[..first] + items[first + 1..last + 1] + [arrival] + items[last + 1..]
+  }
+}
+
+// A search from `home` ends at `stop`, and the first empty slot from there on is `gap`.
+pub spec fn is_insertion(slots: [Size?], home: Size, stop: Int, gap: Int) -> Bool {
+  home <= stop <= gap < slots.size
+    and (every at in home..stop { not ends_search(slots[at], home) })
+    and ends_search(slots[stop], home)
+    and (every at in stop..gap { slots[at] is not none })
+    and slots[gap] is none
+}
+
+// The records after the one in `deleted` slide back, as far as the one in `last`.
+pub spec fn is_deletion(slots: [Size?], deleted: Int, last: Int) -> Bool {
+  0 <= deleted <= last < slots.size - 1 < max_slots
+    and slots[deleted] is not none
+    and (every at in deleted + 1..last + 1 { slides_back(slots[at], at) })
+    and not slides_back(slots[last + 1], last + 1)
 }
 
 // A search gives up only when no record with the key's home lies there or further on.

@@ -64,7 +64,7 @@ simd fn Sheet.make_changes(
 
     if change.stores {
       cell = @place(layout, home_of(entry.hash(), layout.header.homes))
-      @shape.write_cell(edit @bytes[cell..], entry.record())
+      @shape.write_cell(edit @bytes[cell..][..@shape.cell_size], entry.record())
     }
   }
 

@@ -19,7 +19,7 @@ pub inline fn Window.put(edit self, record: Record, edit shifts: Shifts) {
   @tags[slot] = u16.wrap(record.hash)
   cell = @cells[slot]
   @bytes[cell..][..@shape.cell_size].fill(0)
-  @shape.write_cell(edit @bytes[cell..], record)
+  @shape.write_cell(edit @bytes[cell..][..@shape.cell_size], record)
   @touch_cell(slot, edit shifts)
 }
 
