@@ -4,10 +4,10 @@ import ./crowding { Crowding }
 import ./forecasts { Forecast }
 import ./growth
 import ./headers { Damage, Header, Settings }
-import ./models { Cell, has_key, has_value, lacks_key }
+import ./models { Cell, has_key, has_value, lacks_key, residents }
 import ./page_file { Access, PageFile }
 import ./pages { Record }
-import ./placement { ends_search, home_of, search_length, slides_back }
+import ./placement { ends_search, home_of, is_insertion, search_length, slides_back }
 import ./rebuilds
 import ./stats { Stats }
 import ./surveys
@@ -121,16 +121,30 @@ pub fn HashFile.get(edit self, key: [u8]) -> List<u8>? {
 // Adds the record, or replaces the value that its key has. If the file has to grow first, that
 // commits the earlier changes, and another writer may get a turn.
 pub fn HashFile.put(edit self, key: [u8], value: [u8]) {
-  if key.is_empty() { fail Misfit.empty_key }
-  if key.size > @file.shape.key_size { fail Misfit.long_key(@file.shape.key_size) }
-  if value.size > @file.shape.value_size { fail Misfit.long_value(@file.shape.value_size) }
+  claim before HashFile.try_put(table, record) {
+    record == Record { hash: table.hash(key), key, value }
+  }
 
-  record = Record { hash: @hash(key), key, value }
-  while @try_put(record) is some(reason) { @grow(reason) }
+  claim if succeeds { last HashFile.try_put returned none }
+
+  // After growth, the name may lead to a file with another seed or other sizes.
+  loop {
+    if key.is_empty() { fail Misfit.empty_key }
+    if key.size > @file.shape.key_size { fail Misfit.long_key(@file.shape.key_size) }
+    if value.size > @file.shape.value_size { fail Misfit.long_value(@file.shape.value_size) }
+
+    reason = @try_put(Record { hash: @hash(key), key, value }) else return
+    @grow(reason)
+  }
 }
 
 // Returns why the file has to grow first, if it does, and then changes nothing.
 fn HashFile.try_put(edit self, record: Record) -> growth.Reason? {
+  // It stores the record with one shift, which drops an empty cell or the key's earlier record.
+  claim before PageFile.shift(_, _, _, _, arrival) { arrival == record }
+  claim if succeeds { PageFile.shift.calls.size == Int(result is none) }
+  claim if succeeds and result is not none { @file.extends(old @file) }
+
   start = match @search(record.hash, record.key) {
     :found(slot) => {
       @file.shift(:forward, slot, slot, record)
@@ -139,16 +153,38 @@ fn HashFile.try_put(edit self, record: Record) -> growth.Reason? {
     :absent(slot) => slot
   }
 
-  var gap = start, longest = search_length(@home(record.hash), start)
-  while @resident(gap) is some(home) {
-    if home > gap { fail Damage.misplaced(gap) }
-    gap += 1
-    longest = max(longest, search_length(home, gap))
-  }
-
+  (gap, longest) = @measure_insertion(@home(record.hash), start)
   reason = growth.reason_to_grow(@file.header, @file.tally.records + 1, longest)
   if reason is none { @file.shift(:forward, start, gap, record) }
   reason
+}
+
+// Returns the first empty slot from `start` on, and the longest search that there would be for a
+// newcomer there or a record that it displaced.
+fn HashFile.measure_insertion(edit self, home: Size, start: Size) -> (Size, Size) {
+  proved require @file.ends_search_at(home, start)
+  claim @file.extends(old @file)
+  claim if succeeds {
+    start <= result.0 and every slot in start..result.0 + 1 { @file.has(slot) }
+  }
+
+  claim every cells: List<Cell> {
+    if succeeds and @file.shows(cells) {
+      is_insertion(residents(cells, @file.header.homes), home, start, result.0)
+    }
+  }
+
+  var gap = start, longest = search_length(home, start)
+  while @resident(gap) is some(displaced) {
+    invariant @file.extends(old @file) and start <= gap
+    invariant every slot in start..gap { @file.has(slot) and @file.resident(slot) is not none }
+
+    if displaced > gap { fail Damage.misplaced(gap) }
+    gap += 1
+    longest = max(longest, search_length(displaced, gap))
+  }
+
+  (gap, longest)
 }
 
 fn HashFile.grow(edit self, reason: growth.Reason) {
@@ -161,9 +197,30 @@ fn HashFile.grow(edit self, reason: growth.Reason) {
 
 // Returns false if the key wasn't there.
 pub fn HashFile.delete(edit self, key: [u8]) -> Bool {
-  :found(slot) = @search(@hash(key), key) else return false
+  // It drops the key's record with one shift, and misses no key that's there.
+  claim before PageFile.shift(file, _, first, _, arrival) {
+    arrival is none and has_key(file.cell(first), (old self).hash(key), key)
+  }
+
+  claim if succeeds { PageFile.shift.calls.size == Int(result) }
+  claim every cells: List<Cell> {
+    if succeeds and not result and @file.shows_in_order(cells) { lacks_key(cells, @hash(key), key) }
+  }
+
+  hash = @hash(key)
+  :found(slot) = @search(hash, key) else return false
+  spec found = @file
   var last = slot
-  while slides_back(@resident(last + 1), last + 1) { last += 1 }
+  while slides_back(@resident(last + 1), last + 1) {
+    invariant @file.extends(found) and slot <= last
+    invariant every at in slot + 1..last + 1 {
+      @file.has(at) and slides_back(@file.resident(at), at)
+    }
+
+    last += 1
+  }
+
+  proof models.key_gives_home(@file.cell(slot), hash, key, @file.header.homes)
   @file.shift(:back, slot, last, none)
   true
 }

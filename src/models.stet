@@ -1,6 +1,6 @@
 // What the claims mean by a whole file: a list that has each slot's cell. The engine only ever
 // holds part of a file, so its claims are about every such list that agrees with that part.
-import ./headers { Homes }
+import ./headers { Header, Homes }
 import ./pages { Direction, Record, Shape, cell_head_size }
 import ./placement { ends_search, home_of, is_deletion, is_insertion, is_ordered, shifted }
 
@@ -75,49 +75,58 @@ pub proof fn shift_moves_residents(
     == shifted(residents(cells, homes), direction, first, last, resident_of(arrival, homes))
 }
 
-// Whether a shift is one that the rules ask for: a record takes the place of one with the same
-// home, a newcomer takes the slot where its search ended, or a run slides back over a deleted
-// record.
-pub spec fn follows_rules(
-  slots: [Size?],
-  direction: Direction,
-  first: Int,
-  last: Int,
-  arrival: Size?,
-) -> Bool {
-  match direction {
-    :forward => arrival is some(home)
-      and (is_insertion(slots, home, first, last)
-        or (first == last and 0 <= last < slots.size and slots[first] == home))
-    :back => arrival is none and is_deletion(slots, first, last)
-  }
-}
-
-pub proof fn rules_keep_order(
+// Whether a shift is one that the rules ask for, and leaves no key in two slots. A record replaces
+// the one with its key, a new key takes the slot where its search ends, or a run slides back over a
+// deleted record.
+pub spec fn is_sound_shift(
   cells: [Cell],
-  homes: Homes,
+  header: Header,
   direction: Direction,
   first: Size,
   last: Size,
-  arrival: Cell,
-) {
-  spec before = residents(cells, homes)
-
-  require is_in_order(cells, homes)
-  require follows_rules(before, direction, first, last, resident_of(arrival, homes))
-
-  claim is_in_order(shifted(cells, direction, first, last, arrival), homes)
-
-  prove cells.size <= placement.max_slots and is_ordered(before)
-  shift_moves_residents(cells, homes, direction, first, last, arrival)
-  spec after = shifted(before, direction, first, last, resident_of(arrival, homes))
-  if resident_of(arrival, homes) is some(home) {
-    if before[last] is none {
-      placement.insertion_keeps_order(before, after, home, first, last)
+  arrival: Record?,
+) -> Bool {
+  slots = residents(cells, header.homes)
+  record = arrival else return direction is :back and is_deletion(slots, first, last)
+  direction is :forward
+    and first <= last < cells.size
+    and if lacks_key(cells, record.hash, record.key) {
+      is_insertion(slots, home_of(record.hash, header.homes), first, last)
     } else {
+      first == last and has_key(cells[first], record.hash, record.key)
+    }
+}
+
+pub proof fn sound_shift_keeps_order(
+  cells: [Cell],
+  header: Header,
+  direction: Direction,
+  first: Size,
+  last: Size,
+  arrival: Record?,
+  arrived: Cell,
+) {
+  spec homes = header.homes
+
+  require is_in_order(cells, homes), is_sound_shift(cells, header, direction, first, last, arrival)
+  require holds(header.shape(), arrived, arrival)
+
+  claim is_in_order(shifted(cells, direction, first, last, arrived), homes)
+
+  spec before = residents(cells, homes)
+  prove cells.size <= placement.max_slots and is_ordered(before)
+  shift_moves_residents(cells, homes, direction, first, last, arrived)
+  spec after = shifted(before, direction, first, last, resident_of(arrived, homes))
+  if arrival is some(record) {
+    key_gives_home(arrived, record.hash, record.key, homes)
+    if lacks_key(cells, record.hash, record.key) {
+      placement.insertion_keeps_order(before, after, home_of(record.hash, homes), first, last)
+    } else {
+      key_gives_home(cells[first], record.hash, record.key, homes)
       prove after == before
     }
   } else {
+    prove resident_of(arrived, homes) is none
     placement.deletion_keeps_order(before, after, first, last)
   }
 }

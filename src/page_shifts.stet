@@ -29,13 +29,35 @@ pub spec fn PageFile.is_shifted(
 pub fn PageFile.shift(edit self, direction: Direction, first: Size, last: Size, arrival: Record?) {
   require @access is :writer, first <= last
   proved require every slot in first..last + 1 { @has(slot) }
+  proved require every cells: List<Cell> {
+    if @shows_in_order(cells) {
+      models.is_sound_shift(cells, @header, direction, first, last, arrival)
+    }
+  }
 
   // No record is lost, doubled or altered, however many pages the run crosses.
   claim @is_shifted(old self, direction, first, last, @shape.cell_or_empty(arrival))
 
+  // The file stays in order.
+  claim every cells: List<Cell> {
+    if (old self).shows_in_order(cells) {
+      @shows_in_order(shifted(cells, direction, first, last, @shape.cell_or_empty(arrival)))
+    }
+  }
+
+  spec before = self
+  cell = @shape.cell_or_empty(arrival)
   leaver = match direction {
-    :forward => @carry_forward(first, last, @shape.cell_or_empty(arrival))
-    :back => @carry_back(first, last, @shape.cell_or_empty(arrival))
+    :forward => @carry_forward(first, last, cell)
+    :back => @carry_back(first, last, cell)
+  }
+
+  prove every cells: List<Cell> {
+    if before.shows_in_order(cells) {
+      @shows_in_order(shifted(cells, direction, first, last, cell))
+    }
+  } by {
+    models.sound_shift_keeps_order(cells, @header, direction, first, last, arrival, cell)
   }
 
   gain = Int(arrival is not none) - Int(@shape.record_in(leaver) is not none)
