@@ -1,7 +1,16 @@
 // When a file grows, and what it grows into.
 import ./headers { Header, Homes }
+import ./placement { inserted, is_within }
 
 pub type Reason = fullness | long_search
+
+// Why a file whose records have these homes has to grow before it takes one with `home`, which
+// would bring it to `records`.
+pub spec fn true_reason(header: Header, records: Int, slots: [Size?], home: Size) -> Reason? {
+  if 100 * records > header.settings.max_fill * header.homes { return :fullness }
+  if not is_within(inserted(slots, home), header.settings.max_search) { return :long_search }
+  none
+}
 
 // Judges the file as it would be after an insertion. `longest_search` is the most slots that it
 // would take to find the newcomer or any record that it displaced.
@@ -9,6 +18,8 @@ pub fn reason_to_grow(header: Header, records: Size, longest_search: Size) -> Re
   claim (result is none)
     == (100 * records <= header.settings.max_fill * header.homes
       and longest_search <= header.settings.max_search)
+
+  claim (result == :fullness) == (100 * records > header.settings.max_fill * header.homes)
 
   // The file never takes more records than it has homes.
   claim if result is none { records <= header.homes }

@@ -7,7 +7,9 @@ import ./headers { Damage, Header, Settings }
 import ./models { Cell, has_key, has_value, lacks_key, residents }
 import ./page_file { Access, PageFile }
 import ./pages { Record }
-import ./placement { ends_search, home_of, is_insertion, search_length, slides_back }
+import ./placement {
+  ends_search, home_of, inserted, is_insertion, is_within, search_length, slides_back,
+}
 import ./rebuilds
 import ./stats { Stats }
 import ./surveys
@@ -138,12 +140,37 @@ pub fn HashFile.put(edit self, key: [u8], value: [u8]) {
   }
 }
 
+spec fn true_reason(file: PageFile, cells: [Cell], record: Record) -> growth.Reason? {
+  if not lacks_key(cells, record.hash, record.key) { return none }
+  homes = file.header.homes
+  growth.true_reason(
+    file.header,
+    file.tally.records + 1,
+    residents(cells, homes),
+    home_of(record.hash, homes),
+  )
+}
+
 // Returns why the file has to grow first, if it does, and then changes nothing.
 fn HashFile.try_put(edit self, record: Record) -> growth.Reason? {
   // It stores the record with one shift, which drops an empty cell or the key's earlier record.
   claim before PageFile.shift(_, _, _, _, arrival) { arrival == record }
   claim if succeeds { PageFile.shift.calls.size == Int(result is none) }
   claim if succeeds and result is not none { @file.extends(old @file) }
+
+  // It asks for growth exactly when the key is new, and would make the file too full or some search
+  // too long.
+  claim every cells: List<Cell> {
+    if succeeds and result is not none and @file.shows_within_limit(cells) {
+      result == true_reason(@file, cells, record)
+    }
+  }
+
+  claim before PageFile.shift(file, _, _, _, _) {
+    every cells: List<Cell> {
+      if file.shows_within_limit(cells) { true_reason(file, cells, record) is none }
+    }
+  }
 
   start = match @search(record.hash, record.key) {
     :found(slot) => {
@@ -174,14 +201,36 @@ fn HashFile.measure_insertion(edit self, home: Size, start: Size) -> (Size, Size
     }
   }
 
+  // The length is over the file's limit exactly when some search would be.
+  spec limit = (old @file).header.settings.max_search
+  claim every cells: List<Cell> {
+    if succeeds and @file.shows_within_limit(cells) {
+      (result.1 <= limit) == is_within(inserted(residents(cells, @file.header.homes), home), limit)
+    }
+  }
+
   var gap = start, longest = search_length(home, start)
   while @resident(gap) is some(displaced) {
     invariant @file.extends(old @file) and start <= gap
     invariant every slot in start..gap { @file.has(slot) and @file.resident(slot) is not none }
+    invariant (longest <= limit)
+      == (start - home < limit and every slot in start..gap {
+        @file.resident(slot) is some(other) and slot + 1 - other < limit
+      })
 
     if displaced > gap { fail Damage.misplaced(gap) }
     gap += 1
     longest = max(longest, search_length(displaced, gap))
+  }
+
+  prove every cells: List<Cell> {
+    if @file.shows_within_limit(cells) {
+      (longest <= limit) == is_within(inserted(residents(cells, @file.header.homes), home), limit)
+    }
+  } by {
+    spec slots = residents(cells, @file.header.homes)
+    prove every slot in start..gap { slots[slot] == @file.resident(slot) }
+    placement.insertion_lengthens(slots, home, start, gap, limit)
   }
 
   (gap, longest)

@@ -167,6 +167,12 @@ pub spec fn PageFile.shows_in_order(self, cells: [Cell]) -> Bool {
   @shows(cells) and models.is_in_order(cells, @header.homes)
 }
 
+// The same, if none of its searches is over the file's limit either.
+pub spec fn PageFile.shows_within_limit(self, cells: [Cell]) -> Bool {
+  @shows_in_order(cells)
+    and placement.is_within(models.residents(cells, @header.homes), @header.settings.max_search)
+}
+
 // Whether this has all that `earlier` had in memory, unchanged.
 pub spec fn PageFile.extends(self, earlier: PageFile) -> Bool {
   @header == earlier.header

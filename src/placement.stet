@@ -99,6 +99,64 @@ pub spec fn is_deletion(slots: [Size?], deleted: Int, last: Int) -> Bool {
     and not slides_back(slots[last + 1], last + 1)
 }
 
+// The first slot from `from` on that ends a search from `home`.
+spec fn stop_of(slots: [Size?], home: Size, from: Int) -> Int {
+  require from >= 0
+  decreases slots.size - from
+
+  claim from <= result
+    and every at in from..result { at < slots.size and not ends_search(slots[at], home) }
+  claim result >= slots.size or ends_search(slots[result], home)
+
+  if from >= slots.size or ends_search(slots[from], home) {
+    from
+  } else {
+    stop_of(slots, home, from + 1)
+  }
+}
+
+// The first empty slot from `from` on.
+spec fn gap_of(slots: [Size?], from: Int) -> Int {
+  require from >= 0
+  decreases slots.size - from
+
+  claim from <= result and every at in from..result { at < slots.size and slots[at] is not none }
+  claim result >= slots.size or slots[result] is none
+
+  if from >= slots.size or slots[from] is none { from } else { gap_of(slots, from + 1) }
+}
+
+// The slots once a new record with this home has been inserted, if there's room for it.
+pub spec fn inserted(slots: [Size?], home: Size) -> [Size?] {
+  opaque
+  stop = stop_of(slots, home, home)
+  gap = gap_of(slots, stop)
+  if gap < slots.size { shifted(slots, :forward, stop, gap, some(home)) } else { slots }
+}
+
+pub proof fn insertion_is_unique(slots: [Size?], home: Size, stop: Size, gap: Size) {
+  require is_insertion(slots, home, stop, gap)
+
+  claim inserted(slots, home) == shifted(slots, :forward, stop, gap, some(home))
+
+  prove stop_of(slots, home, home) == stop
+  prove gap_of(slots, stop) == gap
+}
+
+// An insertion only lengthens the searches for the newcomer and for the records that it displaces.
+pub proof fn insertion_lengthens(slots: [Size?], home: Size, stop: Size, gap: Size, limit: Int) {
+  require is_insertion(slots, home, stop, gap), is_within(slots, limit)
+
+  claim is_within(inserted(slots, home), limit)
+    == (stop - home < limit
+      and every at in stop..gap { slots[at] is some(other) and at + 1 - other < limit })
+
+  insertion_is_unique(slots, home, stop, gap)
+  spec after = shifted(slots, :forward, stop, gap, some(home))
+  prove after[stop] == home
+  prove every at in stop..gap { after[at + 1] == slots[at] }
+}
+
 // A search gives up only when no record with the key's home lies there or further on.
 pub proof fn search_misses_nothing(slots: [Size?], home: Size, stop: Size) {
   require is_ordered(slots), home <= stop < slots.size, ends_search(slots[stop], home)
