@@ -7,7 +7,7 @@ import ./crowding { Crowding }
 import ./growth { Reason }
 import ./headers { Damage, Header }
 import ./page_file { PageFile }
-import ./placement { home_of }
+import ./placement { home_of, inserted }
 
 // Some requests, in order. Each adds 1, 0 or -1 to the number of records.
 pub data Run { hashes: [u64], gains: [i8] }
@@ -65,7 +65,7 @@ fn total_and_peak(runs: [Run]) -> (Int, Int) {
 
 // Stops at the first insertion that the file would have to grow for, and returns why.
 simd fn play(edit layout: Crowding, records_before: Size, runs: [Run]) -> Reason? {
-  (header, homes) = (layout.header, layout.header.homes)
+  homes = layout.header.homes
   var records: Int = records_before
   for run in runs {
     (hashes, gains) = (run.hashes, run.gains[..run.hashes.size])
@@ -74,8 +74,7 @@ simd fn play(edit layout: Crowding, records_before: Size, runs: [Run]) -> Reason
 
       records += gains[at]
       if gains[at] > 0 {
-        longest = header.settings.max_search + Int(not layout.add(home_of(hash, homes)))
-        reason = growth.reason_to_grow(header, Size.of(records) else fail Damage.count, longest)
+        reason = admit(edit layout, Size.of(records) else fail Damage.count, home_of(hash, homes))
         if reason is not none { return reason }
       } else if gains[at] < 0 {
         layout.remove(home_of(hash, homes))
@@ -84,4 +83,22 @@ simd fn play(edit layout: Crowding, records_before: Size, runs: [Run]) -> Reason
   }
 
   none
+}
+
+// Adds a record, which brings the file to `records`. Returns why it has to grow first, if it does.
+inline fn admit(edit layout: Crowding, records: Size, home: Size) -> Reason? {
+  proved require home < layout.header.homes
+  claim layout.header == old layout.header
+
+  // That's the reason that a put of the same record would find.
+  claim every slots: List<Size?> {
+    if (old layout).describes(slots) {
+      result == growth.true_reason(layout.header, records, slots, home)
+        and if result is none { layout.describes(inserted(slots, home)) }
+    }
+  }
+
+  // The rule only asks whether the longest search is over the limit.
+  longest = layout.header.settings.max_search + Int(not layout.add(home))
+  growth.reason_to_grow(layout.header, records, longest)
 }

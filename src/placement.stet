@@ -100,7 +100,7 @@ pub spec fn is_deletion(slots: [Size?], deleted: Int, last: Int) -> Bool {
 }
 
 // The first slot from `from` on that ends a search from `home`.
-spec fn stop_of(slots: [Size?], home: Size, from: Int) -> Int {
+pub spec fn stop_of(slots: [Size?], home: Size, from: Int) -> Int {
   require from >= 0
   decreases slots.size - from
 
@@ -116,7 +116,7 @@ spec fn stop_of(slots: [Size?], home: Size, from: Int) -> Int {
 }
 
 // The first empty slot from `from` on.
-spec fn gap_of(slots: [Size?], from: Int) -> Int {
+pub spec fn gap_of(slots: [Size?], from: Int) -> Int {
   require from >= 0
   decreases slots.size - from
 
@@ -132,6 +132,29 @@ pub spec fn inserted(slots: [Size?], home: Size) -> [Size?] {
   stop = stop_of(slots, home, home)
   gap = gap_of(slots, stop)
   if gap < slots.size { shifted(slots, :forward, stop, gap, some(home)) } else { slots }
+}
+
+// The last of the records that slide back if the one in `slot` is deleted, or else that slot.
+pub spec fn slide_end(slots: [Size?], slot: Int) -> Int {
+  require 0 <= slot < slots.size <= max_slots
+  decreases slots.size - slot
+
+  claim slot <= result < slots.size
+    and every at in slot + 1..result + 1 { slides_back(slots[at], at) }
+  claim result + 1 == slots.size or not slides_back(slots[result + 1], result + 1)
+
+  if slot + 1 < slots.size and slides_back(slots[slot + 1], slot + 1) {
+    slide_end(slots, slot + 1)
+  } else {
+    slot
+  }
+}
+
+// The slots once the record in `slot` has been deleted.
+pub spec fn removed(slots: [Size?], slot: Int) -> [Size?] {
+  require 0 <= slot < slots.size <= max_slots
+
+  shifted(slots, :back, slot, slide_end(slots, slot), none)
 }
 
 pub proof fn insertion_is_unique(slots: [Size?], home: Size, stop: Size, gap: Size) {

@@ -1,0 +1,173 @@
+// What a Crowding's depths mean, and how the rules of placement change them.
+import ./headers { Header }
+import ./placement {
+  ends_search, gap_of, inserted, is_deletion, is_insertion, is_ordered, is_within, shifted, stop_of,
+}
+
+// How many slots a search from this home passes before it ends.
+pub spec fn depth_of(slots: [Size?], home: Size) -> Int {
+  opaque
+
+  claim result >= 0
+
+  stop_of(slots, home, home) - home
+}
+
+// Whether a file with this header could have records with these homes in these slots.
+pub spec fn suits(slots: [Size?], header: Header) -> Bool {
+  header.homes + header.settings.max_search <= slots.size <= placement.max_slots
+    and is_ordered(slots)
+    and is_within(slots, header.settings.max_search)
+    and every at in 0..slots.size {
+      if slots[at] is some(home) { home < header.homes }
+    }
+}
+
+// The records whose homes are no later than this one are those that its search passes, or earlier.
+pub proof fn depth_covers(slots: [Size?], home: Size) {
+  require is_ordered(slots)
+
+  claim depth_of(slots, home) == 0 or home + depth_of(slots, home) <= slots.size
+  claim every at in home..slots.size {
+    ends_search(slots[at], home) == (at >= home + depth_of(slots, home))
+  }
+}
+
+proof fn depth_is(slots: [Size?], home: Size, stop: Int) {
+  require home <= stop,
+    every at in home..stop { at < slots.size and not ends_search(slots[at], home) }
+  require stop >= slots.size or ends_search(slots[stop], home)
+
+  claim depth_of(slots, home) == stop - home
+}
+
+pub proof fn depths_bound_searches(slots: [Size?], limit: Size) {
+  require is_ordered(slots), slots.size <= placement.max_slots
+
+  claim is_within(slots, limit) == every home in 0..slots.size { depth_of(slots, home) <= limit }
+
+  if is_within(slots, limit) {
+    prove every home in 0..slots.size { depth_of(slots, home) <= limit } by {
+      depth_covers(slots, home)
+      prove home + limit >= slots.size or ends_search(slots[home + limit], home)
+    }
+  } else if every home in 0..slots.size { depth_of(slots, home) <= limit } {
+    prove every at in 0..slots.size {
+      if slots[at] is some(home) { at - home < limit }
+    } by {
+      if slots[at] is some(home) { depth_covers(slots, home) }
+    }
+  }
+}
+
+// An insertion deepens each home from its own to the first that has no depth, and no other.
+pub proof fn insertion_deepens(slots: [Size?], header: Header, home: Size) {
+  require suits(slots, header), home < header.homes
+
+  spec gap = gap_of(slots, stop_of(slots, home, home))
+  spec after = inserted(slots, home)
+  claim home <= gap < slots.size and depth_of(slots, gap) == 0
+  claim every other in home..gap { depth_of(slots, other) > 0 }
+  claim after.size == slots.size and is_ordered(after)
+  claim suits(after, header) == is_within(after, header.settings.max_search)
+  claim every other: Size {
+    depth_of(after, other) == depth_of(slots, other) + Int(home <= other <= gap)
+  }
+
+  spec stop = stop_of(slots, home, home)
+  prove slots[slots.size - 1] is none
+  prove is_insertion(slots, home, stop, gap)
+  placement.insertion_is_unique(slots, home, stop, gap)
+  placement.insertion_keeps_order(slots, after, home, stop, gap)
+  depth_covers(slots, gap)
+  prove every other in home..gap { depth_of(slots, other) > 0 } by { depth_covers(slots, other) }
+  prove every other: Size {
+    depth_of(after, other) == depth_of(slots, other) + Int(home <= other <= gap)
+  } by {
+    insertion_deepens_one(slots, after, home, stop, gap, other)
+  }
+}
+
+proof fn insertion_deepens_one(
+  slots: [Size?],
+  after: [Size?],
+  home: Size,
+  stop: Size,
+  gap: Size,
+  other: Size,
+) {
+  require is_ordered(slots), is_insertion(slots, home, stop, gap)
+  require after == shifted(slots, :forward, stop, gap, some(home))
+
+  claim depth_of(after, other) == depth_of(slots, other) + Int(home <= other <= gap)
+
+  depth_covers(slots, other)
+  spec end = other + depth_of(slots, other)
+  if home <= other <= gap {
+    prove stop <= end <= gap
+    depth_is(after, other, end + 1)
+  } else if other < home {
+    prove end <= stop
+    depth_is(after, other, end)
+  } else {
+    depth_is(after, other, end)
+  }
+}
+
+// A deletion takes one from the depth of each home from its own to the first that's left with none.
+pub proof fn deletion_shallows(slots: [Size?], header: Header, home: Size, deleted: Size) {
+  require suits(slots, header), deleted < slots.size, slots[deleted] == home
+
+  spec last = placement.slide_end(slots, deleted)
+  spec after = placement.removed(slots, deleted)
+  claim after.size == slots.size
+  claim home <= last < slots.size and depth_of(slots, last) == 1
+  claim every other in home..last { depth_of(slots, other) > 1 }
+  claim suits(after, header)
+  claim every other: Size {
+    depth_of(after, other) == depth_of(slots, other) - Int(home <= other <= last)
+  }
+
+  prove slots[slots.size - 1] is none
+  prove is_deletion(slots, deleted, last)
+  placement.deletion_keeps_order(slots, after, deleted, last)
+  depth_is(slots, last, last + 1)
+  prove every other in home..last { depth_of(slots, other) > 1 } by {
+    depth_covers(slots, other)
+    prove not ends_search(slots[other + 1], other)
+  }
+
+  prove every other: Size {
+    depth_of(after, other) == depth_of(slots, other) - Int(home <= other <= last)
+  } by {
+    deletion_shallows_one(slots, after, home, deleted, last, other)
+  }
+}
+
+proof fn deletion_shallows_one(
+  slots: [Size?],
+  after: [Size?],
+  home: Size,
+  deleted: Size,
+  last: Size,
+  other: Size,
+) {
+  require is_ordered(slots), is_deletion(slots, deleted, last), slots[deleted] == home
+  require after == shifted(slots, :back, deleted, last, none)
+
+  claim depth_of(after, other) == depth_of(slots, other) - Int(home <= other <= last)
+
+  depth_covers(slots, other)
+  spec end = other + depth_of(slots, other)
+  if home <= other <= last {
+    prove not ends_search(slots[max(other, deleted)], other)
+    prove ends_search(slots[last + 1], other)
+    prove deleted < end <= last + 1
+    depth_is(after, other, end - 1)
+  } else if other < home {
+    prove end <= deleted
+    depth_is(after, other, end)
+  } else {
+    depth_is(after, other, end)
+  }
+}
