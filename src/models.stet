@@ -100,6 +100,7 @@ pub spec fn is_sound_shift(
 pub proof fn sound_shift_keeps_order(
   cells: [Cell],
   header: Header,
+  shape: Shape,
   direction: Direction,
   first: Size,
   last: Size,
@@ -109,7 +110,7 @@ pub proof fn sound_shift_keeps_order(
   spec homes = header.homes
 
   require is_in_order(cells, homes), is_sound_shift(cells, header, direction, first, last, arrival)
-  require holds(header.shape(), arrived, arrival)
+  require holds(shape, arrived, arrival)
 
   claim is_in_order(shifted(cells, direction, first, last, arrived), homes)
 

@@ -57,7 +57,7 @@ pub fn PageFile.shift(edit self, direction: Direction, first: Size, last: Size, 
       @shows_in_order(shifted(cells, direction, first, last, cell))
     }
   } by {
-    models.sound_shift_keeps_order(cells, @header, direction, first, last, arrival, cell)
+    models.sound_shift_keeps_order(cells, @header, @shape, direction, first, last, arrival, cell)
   }
 
   gain = Int(arrival is not none) - Int(@shape.record_in(leaver) is not none)

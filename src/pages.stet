@@ -14,7 +14,7 @@ import ./steps { Patch, Step }
 
 pub const block_size = 4096
 pub const cell_head_size = 12
-const trailer_size = 12
+pub const trailer_size = 12
 const min_slots = 4
 const max_slots = 256  // The order names a cell in one byte.
 

@@ -55,6 +55,8 @@ simd fn Sheet.make_changes(
   window: Window,
   sweep: Sweep,
 ) -> List<Bool> {
+  proved require window.is_indexed()
+
   var is_dropped = List.filled(window.homes.size, false)
   for change in sweep.changes(@span, layout.header.homes) {
     entry = change.entry

@@ -81,6 +81,8 @@ fn answer_share(
   var answered = AnsweredShare { buckets: [], first_home: (share[0] * homes) >> bits, depths: [] }
   var window = Window.new(file), replies = Replies { bytes: [], starts: [] }
   for bucket in share {
+    invariant window.is_indexed()
+
     // Where buckets don't end with a home, they share it.
     (first, end) = ((bucket * homes) >> bits, ((bucket + 1) * homes) >> bits)
     span = Span { first, end: ((bucket + 1) * homes).ceil_div(1 << bits) }
@@ -119,6 +121,8 @@ simd fn answer_bucket(
   likely_changes: Size,
   edit replies: Replies,
 ) {
+  proved require window.is_indexed()
+
   nothing = Latest { hash: 0, entry: Entry { bytes: [] }, code_at: 0, next: 0, was_stored: false }
   var changed = Changed {
     chains: List.filled(4 << likely_changes.bit_width(), u32(0)),

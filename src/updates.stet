@@ -51,12 +51,16 @@ simd fn log_share(file: PageFile, sweep: Sweep, spans: [Span], commit: u64) -> L
     window.read(file, span)
     var shifts = Shifts.new(window)
     for change in changes {
+      invariant window.is_indexed()
+
       if not change.stores {
         window.delete(change.entry.hash(), change.entry.key(), edit shifts)
       }
     }
 
     for change in changes {
+      invariant window.is_indexed()
+
       if change.stores { window.put(change.entry.record(), edit shifts) }
     }
 

@@ -2,13 +2,14 @@
 // windows, which the cores share out.
 import masks
 import ./headers { Damage, Header, SearchLimit }
+import ./models { Cell, has_key, holds, is_sound_shift, lacks_key, resident_of, residents }
 import ./page_file { PageFile }
-import ./pages { Record, Shape, cell_head_size }
+import ./pages { Direction, Record, Shape, cell_head_size }
 import ./parcels { slack }
 import ./patches
-import ./placement { home_of }
+import ./placement { ends_search, home_of, is_insertion, shifted, slides_back }
 
-part window_shifts
+part window_tables, window_shifts
 
 // A core takes this many bytes of the file at a time. It reads them as several windows, which stay
 // in its own cache and share their memory.
@@ -40,7 +41,11 @@ pub type Window {
   pub readonly cells: List<Int> = [],  // Where in `bytes` each slot's cell starts.
 }
 
-pub fn Window.new(file: PageFile) -> Window { Window { header: file.header, shape: file.shape } }
+pub fn Window.new(file: PageFile) -> Window {
+  claim result.is_indexed()
+
+  Window { header: file.header, shape: file.shape }
+}
 
 // Divides the file into spans of whole pages, which take about `size` bytes. The spare slots count
 // as homes that no record has, so that their pages are read too. The very last is always empty.
@@ -68,41 +73,38 @@ pub inline fn each<E>(file: PageFile, share: Span, visit: fn(Window) fails E) {
 
 // Fails at a damaged page, and at a record that a search would miss or take too long to find.
 pub fn Window.read(edit self, file: PageFile, span: Span) {
+  claim if succeeds { @is_indexed() }
+  claim @header == old @header and @shape == old @shape
+
   slots = @shape.slots
   (@span, @base, @page_count) = (span, span.first / slots * slots, 0)
   @add_pages(file, span.end / slots + 1 - span.first / slots)
 
   // The last run may go further. It ends in the file, or its last record is too far from home.
-  while @homes[@page_count * slots - 1] < span.end { @add_pages(file, 1) }
+  while @homes[@page_count * slots - 1] < span.end {
+    invariant @is_indexed()
+
+    @add_pages(file, 1)
+  }
 }
 
 fn Window.add_pages(edit self, file: PageFile, count: Size) {
-  (slots, first_page, had) = (@shape.slots, @base / @shape.slots, @page_count)
-  @page_count += count
-  if @homes.size < @page_count * slots {
-    @bytes.grow_to(@page_count * @shape.size + slack, 0)
-    @homes.grow_to(@page_count * slots, 0)
-    @tags.grow_to(@page_count * slots + lanes, 0)
-    @cells.grow_to(@page_count * slots, 0)
-  }
+  proved require @is_indexed()
+  claim if succeeds { @is_indexed() }
+  claim @header == old @header and @shape == old @shape
 
-  file.read_pages(first_page + had, edit @bytes[had * @shape.size..@page_count * @shape.size])
-  for index in had..@page_count {
-    (number, at, slot) = (first_page + index, index * @shape.size, index * slots)
-    page = @bytes[at..][..@shape.size]
-    is_sound = pages.is_sealed(page, number)
-      and index_page(
-        @shape,
-        @header.homes,
-        page,
-        at,
-        edit @homes[slot..][..slots],
-        edit @tags[slot..][..slots],
-        edit @cells[slot..][..slots],
-      )
+  (slots, had, wanted) = (@shape.slots, @page_count, @page_count + count)
+  @read_ahead(file, wanted)
+  for _ in 0..count {
+    invariant @is_indexed() and @header == old @header and @shape == old @shape
 
-    if not is_sound { fail Damage.page(number) }
-    if pages.commit_of(page) > file.tally.commits { fail Damage.log }
+    number = @base / slots + @page_count
+    page_at = @page_count * @shape.size
+    if not (pages.is_sealed(@bytes[page_at..][..@shape.size], number) and @index_next_page()) {
+      fail Damage.page(number)
+    }
+
+    if pages.commit_of(@bytes[page_at..][..@shape.size]) > file.tally.commits { fail Damage.log }
   }
 
   // What precedes the very first slot is checked by the window before, which has that slot too.
@@ -113,6 +115,53 @@ fn Window.add_pages(edit self, file: PageFile, count: Size) {
   if first_misplaced(@homes[from..@page_count * slots], @base + from, max_search) is some(slot) {
     fail Damage.misplaced(slot)
   }
+}
+
+// Reads the bytes of the pages that follow, to make `count` in all, and makes room in the tables.
+fn Window.read_ahead(edit self, file: PageFile, count: Size) {
+  proved require @is_indexed()
+  claim if succeeds { @is_indexed() }
+  claim @header == old @header and @shape == old @shape
+
+  spec before = self
+  if @homes.size < count * @shape.slots {
+    @bytes.grow_to(count * @shape.size + slack, 0)
+    @homes.grow_to(count * @shape.slots, 0)
+    @tags.grow_to(count * @shape.slots + lanes, 0)
+    @cells.grow_to(count * @shape.slots, 0)
+  }
+
+  file.read_pages(
+    @base / @shape.slots + @page_count,
+    edit @bytes[@page_count * @shape.size..count * @shape.size],
+  )
+  proof spare_room_is_ignored(before, self)
+}
+
+// Adds a page that has been read, unless `index_page` refuses it.
+fn Window.index_next_page(edit self) -> Bool {
+  proved require @is_indexed()
+  claim if result { @is_indexed() }
+  claim @header == old @header and @shape == old @shape
+
+  spec before = self
+  (at, first) = (@page_count * @shape.size, @page_count * @shape.slots)
+  end = first + @shape.slots
+  is_sound = index_page(
+    @shape,
+    @header.homes,
+    @bytes[at..at + @shape.size],
+    at,
+    edit @homes[first..end],
+    edit @tags[first..end],
+    edit @cells[first..end],
+  )
+
+  if not is_sound { return false }
+
+  @page_count += 1
+  proof page_is_added(before, self)
+  true
 }
 
 // Fills in the tables for a page that starts at `at`. Returns false if two slots share a cell, or
@@ -131,8 +180,15 @@ fn index_page(
     cells.size == shape.slots,
     page.size == shape.size
 
+  claim if result {
+    is_page_indexed(shape, home_count, page, at, homes, tags, cells, shape.slots)
+  }
+
   var is_used = [false; 256]
   for slot, index in page[..shape.slots] {
+    invariant is_page_indexed(shape, home_count, page, at, homes, tags, cells, slot)
+    invariant every earlier in 0..slot { is_used[page[earlier]] }
+
     if index >= shape.slots or is_used[index] { return false }
     is_used[index] = true
 
@@ -145,6 +201,7 @@ fn index_page(
     homes[slot] = max(home_of(head.load_le64(0), home_count), Int(key_size == 0) * vacant)
     tags[slot] = head.load_le16(0)
     cells[slot] = at + cell
+    proof head_describes_cell(shape, home_count, page, index)
   }
 
   true
@@ -181,28 +238,95 @@ fn Window.start_of(self, home: Size) -> Size {
   at
 }
 
+// The home of the slot's record, or none if it's empty.
+inline fn Window.resident(self, at: Size) -> Size? {
+  require at < @page_count * @shape.slots
+  proved require @is_indexed()
+  claim result == resident_of(@cell(at), @header.homes)
+
+  Size.of(@homes[at])
+}
+
 // Returns the slot that has the key, counting from `base`. The key's home has to be in the span.
 pub inline fn Window.find(self, hash: u64, key: [u8]) -> Size? {
+  proved require @is_indexed()
+  claim if result is some(at) { at < @slot_count() and has_key(@cell(at), hash, key) }
+
+  // It gives up only if the key is nowhere in the file.
+  claim every cells: List<Cell> {
+    if result is none and @shows_in_order(cells) { lacks_key(cells, hash, key) }
+  }
+
   home = home_of(hash, @header.homes)
-  (tag, end) = (u16.wrap(hash), @page_count * @shape.slots)
-  var first = home - @base
+  (start, end) = (Size(home - @base), @page_count * @shape.slots)
+  if start >= end { panic("the key's home is past the window") }
+
+  var first = start
   loop {
-    tags = @tags[first..][..lanes]
-    var matches = u64(masks.bitmask_x16(k => tags[k] == tag))
-    while matches != 0 {
-      at = first + masks.first_set_bit(matches)
-      matches = masks.clear_first_set_bit(matches)
-      if at < end {
-        cell = @from_cell(at)
-        if cell.load_le64(0) == hash and cell[cell_head_size..][..cell.load_le16(8)] == key {
-          return if key.is_empty() { none } else { at }  // An empty key marks an empty cell.
-        }
+    invariant start <= first < end
+      and every at in start..first { not has_key(@cell(at), hash, key) }
+
+    if @find_in_block(first, hash, key) is some(at) { return at }
+
+    last = min(first + lanes, end) - 1
+    if ends_search(@resident(last), home) {
+      prove every cells: List<Cell> {
+        if @shows_in_order(cells) { lacks_key(cells, hash, key) }
+      } by {
+        prove every at in home..@base + last { cells[at] == @cell(at - @base) }
+        models.search_is_complete(cells, @header.homes, hash, key, @base + last)
       }
+
+      return none
     }
 
     first += lanes
-    if first >= end or @homes[first - 1] > home { return none }
+    if first >= end { panic("a run goes past the window") }
   }
+}
+
+// Looks in the slots whose tags fit in one vector.
+inline fn Window.find_in_block(self, first: Size, hash: u64, key: [u8]) -> Size? {
+  proved require @is_indexed()
+  claim if result is some(at) { at < @slot_count() and has_key(@cell(at), hash, key) }
+  claim if result is none {
+    every at in first..min(first + lanes, @slot_count()) { not has_key(@cell(at), hash, key) }
+  }
+
+  (tags, tag) = (@tags[first..][..lanes], u16.wrap(hash))
+  var matches = u64(masks.bitmask_x16(k => tags[k] == tag))
+  prove every at in first..min(first + lanes, @slot_count()) {
+    if has_key(@cell(at), hash, key) { tags[at - first] == tag }
+  } by {
+    prove is_described(@cell(at), @header.homes, @homes[at], @tags[at])
+    models.key_gives_home(@cell(at), hash, key, @header.homes)
+  }
+
+  while matches != 0 {
+    invariant every at in first..min(first + lanes, @slot_count()) {
+      if has_key(@cell(at), hash, key) { has_bit(matches, at - first) }
+    }
+
+    at = first + masks.first_set_bit(matches)
+    matches = masks.clear_first_set_bit(matches)
+    if at < @page_count * @shape.slots and @has_key_at(at, hash, key) { return at }
+  }
+
+  none
+}
+
+inline fn Window.has_key_at(self, at: Size, hash: u64, key: [u8]) -> Bool {
+  proved require @is_indexed() and at < @slot_count()
+  claim result == has_key(@cell(at), hash, key)
+
+  prove @is_located(at)
+  cell = @from_cell(at)[..@shape.cell_size]
+  prove cell == @cell(at)
+
+  // An empty key marks an empty cell.
+  cell.load_le64(0) == hash
+    and cell[cell_head_size..][..cell.load_le16(8)] == key
+    and not key.is_empty()
 }
 
 // A slot's cell, and at least `slack` bytes that follow it.

@@ -1,0 +1,359 @@
+// What a window's tables say about its bytes, for the proofs of its searches and shifts.
+part of windows
+
+// Where the byte is that names a slot's cell, in pages that lie side by side.
+spec fn order_at(shape: Shape, at: Int) -> Int {
+  opaque
+  at / shape.slots * shape.size + at % shape.slots
+}
+
+// Where the cell with this index starts, in the page that has the slot `at`.
+spec fn cell_start(shape: Shape, at: Int, index: Int) -> Int {
+  opaque
+  at / shape.slots * shape.size + shape.slots + index * shape.cell_size
+}
+
+pub spec fn Window.slot_count(self) -> Int { @page_count * @shape.slots }
+
+pub spec fn Window.cell(self, at: Int) -> [u8] {
+  opaque
+  start = @cells.get(at) else return []
+  if 0 <= start <= @bytes.size - @shape.cell_size {
+    @bytes[start..start + @shape.cell_size]
+  } else {
+    []
+  }
+}
+
+// Whether `cells` has the cell that the page's order names for this slot.
+spec fn Window.is_located(self, at: Int) -> Bool {
+  0 <= at < @cells.size
+    and 0 <= order_at(@shape, at) < @bytes.size
+    and @bytes[order_at(@shape, at)] < @shape.slots
+    and @cells[at] == cell_start(@shape, at, @bytes[order_at(@shape, at)])
+    and 0 <= @cells[at] <= @bytes.size - @shape.cell_size
+}
+
+// Whether `home` and `tag` are those of the cell's record.
+spec fn is_described(cell: [u8], homes: headers.Homes, home: Int, tag: u16) -> Bool {
+  opaque
+  cell.size >= cell_head_size and match resident_of(cell, homes) {
+    some(resident) => home == resident and tag == u16.wrap(cell.load_le64(0))
+    none => home == vacant
+  }
+}
+
+// Whether no two slots share a cell, and `cells` says which each has.
+spec fn Window.is_laid_out(self) -> Bool {
+  opaque
+  every at in 0..@slot_count() {
+    @is_located(at) and every earlier in 0..at { @cells[earlier] != @cells[at] }
+  }
+}
+
+// Whether the tables agree with the bytes.
+pub spec fn Window.is_indexed(self) -> Bool {
+  @is_laid_out()
+    and @slot_count() <= min(@homes.size, @tags.size)
+    and every at in 0..@slot_count() {
+      is_described(@cell(at), @header.homes, @homes[at], @tags[at])
+    }
+}
+
+// Whether its pages are those of a file with these cells, whose records are in Robin Hood order.
+pub spec fn Window.shows_in_order(self, cells: [Cell]) -> Bool {
+  models.is_in_order(cells, @header.homes)
+    and @base + @slot_count() <= cells.size
+    and every at in 0..@slot_count() { cells[@base + at] == @cell(at) }
+}
+
+proof fn parts_are_in_page(shape: Shape, at: Size, index: Size) {
+  require index < shape.slots
+
+  spec page = at / shape.slots
+  claim 0
+    <= page * shape.size
+    <= order_at(shape, at)
+    < page * shape.size + shape.slots
+    <= cell_start(shape, at, index)
+  claim cell_start(shape, at, index) + shape.cell_size + pages.trailer_size
+    <= (page + 1) * shape.size
+
+  prove (index + 1) * shape.cell_size <= shape.slots * shape.cell_size
+}
+
+// No cell overlaps another, or any page's order.
+proof fn parts_are_apart(shape: Shape, a: Size, i: Size, b: Size, j: Size) {
+  require i < shape.slots, j < shape.slots
+
+  spec first = cell_start(shape, a, i)
+  spec second = cell_start(shape, b, j)
+  claim a == b or order_at(shape, a) != order_at(shape, b)
+  claim not (first <= order_at(shape, b) < first + shape.cell_size)
+  claim if a / shape.slots == b / shape.slots and i == j {
+    first == second
+  } else {
+    first + shape.cell_size <= second or second + shape.cell_size <= first
+  }
+
+  parts_are_in_page(shape, a, i)
+  parts_are_in_page(shape, b, j)
+  if a / shape.slots < b / shape.slots {
+    prove (a / shape.slots + 1) * shape.size <= b / shape.slots * shape.size
+  } else if b / shape.slots < a / shape.slots {
+    prove (b / shape.slots + 1) * shape.size <= a / shape.slots * shape.size
+  } else if i < j {
+    prove (i + 1) * shape.cell_size <= j * shape.cell_size
+  } else if j < i {
+    prove (j + 1) * shape.cell_size <= i * shape.cell_size
+  }
+}
+
+// The window's slots depend only on its pages, and on its tables' items for them.
+proof fn spare_room_is_ignored(before: Window, after: Window) {
+  spec count = before.slot_count()
+  spec size = before.page_count * before.shape.size
+
+  require before.is_indexed(), after.shape == before.shape, after.header == before.header
+  require count <= min(min(after.homes.size, after.tags.size), after.cells.size),
+    after.bytes.size >= before.bytes.size
+  require every at in 0..count {
+    after.homes[at] == before.homes[at]
+      and after.tags[at] == before.tags[at]
+      and after.cells[at] == before.cells.get(at)
+  }
+
+  require every at in 0..min(size, before.bytes.size) { after.bytes[at] == before.bytes[at] }
+
+  claim every at in 0..count {
+    after.is_located(at) and after.cell(at) == before.cell(at) and after.cells[at] < size
+  }
+
+  claim if after.page_count == before.page_count { after.is_indexed() }
+
+  prove every at in 0..count {
+    after.is_located(at) and after.cell(at) == before.cell(at) and after.cells[at] < size
+  } by {
+    prove before.is_located(at)
+    parts_are_in_page(before.shape, at, before.bytes[order_at(before.shape, at)])
+    quotient_bound(at, before.shape.slots, before.page_count)
+    prove (at / before.shape.slots + 1) * before.shape.size <= size
+  }
+}
+
+// Whether these are the tables of one page, which starts at `at`.
+spec fn is_page_indexed(
+  shape: Shape,
+  home_count: headers.Homes,
+  page: [u8],
+  at: Int,
+  homes: [Int],
+  tags: [u16],
+  cells: [Int],
+  count: Int,
+) -> Bool {
+  page.size == shape.size
+    and count <= shape.slots
+    and count <= homes.size
+    and count <= tags.size
+    and count <= cells.size
+    and every slot in 0..count {
+      page[slot] < shape.slots
+        and (every earlier in 0..slot { page[earlier] != page[slot] })
+        and cells[slot] == at + shape.slots + page[slot] * shape.cell_size
+        and is_described(cell_in(shape, page, page[slot]), home_count, homes[slot], tags[slot])
+    }
+}
+
+spec fn cell_in(shape: Shape, page: [u8], index: Int) -> [u8] {
+  opaque
+  start = shape.slots + index * shape.cell_size
+  if 0 <= start <= page.size - shape.cell_size { page[start..start + shape.cell_size] } else { [] }
+}
+
+proof fn page_is_added(before: Window, after: Window) {
+  spec shape = before.shape
+  spec count = before.slot_count()
+  spec start = before.page_count * shape.size
+
+  require before.is_indexed(), after.shape == shape, after.header == before.header
+  require after.page_count == before.page_count + 1,
+    after.bytes == before.bytes,
+    start + shape.size <= after.bytes.size
+  require count + shape.slots <= min(min(after.homes.size, after.tags.size), after.cells.size)
+  require every at in 0..count {
+    after.homes[at] == before.homes[at]
+      and after.tags[at] == before.tags[at]
+      and after.cells[at] == before.cells.get(at)
+  }
+
+  spec page = after.bytes[start..start + shape.size]
+
+  require is_page_indexed(
+    shape,
+    after.header.homes,
+    page,
+    start,
+    after.homes[count..count + shape.slots],
+    after.tags[count..count + shape.slots],
+    after.cells[count..count + shape.slots],
+    shape.slots,
+  )
+
+  claim after.is_indexed()
+
+  spare_room_is_ignored(before, after)
+  prove after.slot_count() == count + shape.slots
+  prove every at in count..count + shape.slots {
+    after.is_located(at)
+      and after.cells[at] >= start
+      and after.cells[at] == start + shape.slots + page[at - count] * shape.cell_size
+      and after.cell(at) == cell_in(shape, page, page[at - count])
+  } by {
+    index_splits(before.page_count, at - count, shape.slots)
+    prove after.cells[count..count + shape.slots][at - count] == after.cells[at]
+    prove order_at(shape, at) == start + at - count
+    parts_are_in_page(shape, at, page[at - count])
+  }
+
+  prove after.is_laid_out() by {
+    prove every at in count..count + shape.slots {
+      every earlier in count..at { after.cells[earlier] != after.cells[at] }
+    } by {
+      prove page[earlier - count] != page[at - count]
+    }
+  }
+
+  prove every at in count..count + shape.slots {
+    is_described(after.cell(at), after.header.homes, after.homes[at], after.tags[at])
+  } by {
+    prove after.homes[count..count + shape.slots][at - count] == after.homes[at]
+    prove after.tags[count..count + shape.slots][at - count] == after.tags[at]
+  }
+}
+
+proof fn head_describes_cell(shape: Shape, homes: headers.Homes, page: [u8], index: Size) {
+  spec start = shape.slots + index * shape.cell_size
+
+  require index < shape.slots, page.size == shape.size, 0 <= start <= page.size - cell_head_size
+
+  spec head = page[start..][..cell_head_size]
+  claim is_described(
+    cell_in(shape, page, index),
+    homes,
+    if head.load_le16(8) == 0 { vacant } else { home_of(head.load_le64(0), homes) },
+    head.load_le16(0),
+  )
+
+  prove (index + 1) * shape.cell_size <= shape.slots * shape.cell_size
+  spec cell = page[start..start + shape.cell_size]
+  prove cell_in(shape, page, index) == cell
+  prove cell.load_le64(0) == head.load_le64(0) and cell.load_le16(8) == head.load_le16(8)
+  prove head.load_le16(0) == u16.wrap(head.load_le64(0))
+}
+
+spec fn Window.is_vacant(self, at: Int) -> Bool { resident_of(@cell(at), @header.homes) is none }
+
+// Whether this has the same pages of the same file as `before`, and tables that agree with them.
+spec fn Window.is_like(self, before: Window) -> Bool {
+  @is_indexed()
+    and @header == before.header
+    and @shape == before.shape
+    and @base == before.base
+    and @page_count == before.page_count
+}
+
+spec fn Window.differs_only_in(self, before: Window, a: Int, b: Int) -> Bool {
+  @is_like(before)
+    and every at in 0..@slot_count() { at == a or at == b or @cell(at) == before.cell(at) }
+}
+
+proof fn cell_is_replaced(before: Window, after: Window, slot: Size) {
+  spec shape = before.shape
+
+  require before.is_indexed(), slot < before.slot_count(), before.is_located(slot)
+  require after.header == before.header,
+    after.shape == shape,
+    after.base == before.base,
+    after.page_count == before.page_count
+  require after.cells == before.cells,
+    after.bytes.size == before.bytes.size,
+    after.homes.size == before.homes.size,
+    after.tags.size == before.tags.size
+
+  spec start = before.cells[slot]
+
+  require every at in 0..after.bytes.size {
+    start <= at < start + shape.cell_size or after.bytes[at] == before.bytes[at]
+  }
+
+  require every at in 0..before.slot_count() {
+    at == slot or (after.homes[at] == before.homes[at] and after.tags[at] == before.tags[at])
+  }
+
+  require is_described(after.cell(slot), after.header.homes, after.homes[slot], after.tags[slot])
+
+  claim after.differs_only_in(before, slot, slot)
+
+  prove every at in 0..before.slot_count() {
+    after.is_located(at) and (at == slot or after.cell(at) == before.cell(at))
+  } by {
+    prove before.is_located(at) and (at == slot or before.cells[at] != start)
+    parts_are_apart(
+      shape,
+      slot,
+      before.bytes[order_at(shape, slot)],
+      at,
+      before.bytes[order_at(shape, at)],
+    )
+  }
+
+  prove after.is_laid_out()
+}
+
+proof fn slots_are_swapped(before: Window, after: Window, a: Size, b: Size) {
+  spec shape = before.shape
+
+  require before.is_indexed(),
+    a < b < before.slot_count(),
+    a / shape.slots == b / shape.slots,
+    before.is_located(a),
+    before.is_located(b)
+  require after.header == before.header,
+    after.shape == shape,
+    after.base == before.base,
+    after.page_count == before.page_count
+  require after.homes == swapped(before.homes, a, b),
+    after.tags == swapped(before.tags, a, b),
+    after.cells == swapped(before.cells, a, b)
+  require after.bytes == swapped(before.bytes, order_at(shape, a), order_at(shape, b))
+
+  claim after.differs_only_in(before, a, b)
+    and after.cell(a) == before.cell(b)
+    and after.cell(b) == before.cell(a)
+
+  prove every at in 0..before.slot_count() {
+    after.is_located(at)
+      and after.cell(at) == before.cell(if at == a { b } else if at == b { a } else { at })
+  } by {
+    spec from = if at == a { b } else if at == b { a } else { at }
+    prove before.is_located(from)
+    spec index = before.bytes[order_at(shape, from)]
+    parts_are_apart(shape, from, index, a, index)
+    parts_are_apart(shape, from, index, b, index)
+    prove after.cells[at] == before.cells[from] and after.bytes[order_at(shape, at)] == index
+    prove cell_start(shape, at, index) == cell_start(shape, from, index)
+  }
+
+  prove after.is_laid_out() by {
+    prove every x in 0..before.slot_count() {
+      every y in 0..before.slot_count() { x == y or before.cells[x] != before.cells[y] }
+    }
+  }
+}
+
+spec fn swapped<T: Exact>(items: [T], a: Int, b: Int) -> [T] {
+  require 0 <= a < items.size, 0 <= b < items.size
+
+  items.with_item_at(a, items[b]).with_item_at(b, items[a])
+}
