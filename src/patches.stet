@@ -10,6 +10,69 @@ const entry_head_size = 16
 const patch_head_size = 8
 const zeros_bit: u32 = 1 << 31
 
+// How many bytes the first of these patches takes in the log.
+spec fn size_of_first(patches: [u8]) -> Int {
+  require patches.size >= patch_head_size
+  claim result >= patch_head_size
+
+  patch_head_size + if patches.load_le32(4) >= zeros_bit { 0 } else { Int(patches.load_le32(4)) }
+}
+
+// Whether these bytes are a whole number of patches.
+pub spec fn are_whole(patches: [u8]) -> Bool {
+  decreases patches.size
+
+  patches.size == 0
+    or (patches.size >= patch_head_size
+      and size_of_first(patches) <= patches.size
+      and are_whole(patches[size_of_first(patches)..]))
+}
+
+// What a page's byte at `at` is after the first patch, if it was `byte` before.
+spec fn after_first(patches: [u8], at: Int, byte: u8) -> u8 {
+  require patches.size >= patch_head_size and size_of_first(patches) <= patches.size
+
+  (start, size) = (Int(patches.load_le32(0)), Int(patches.load_le32(4)))
+  if size >= zeros_bit {
+    return if start <= at < start + size - zeros_bit { 0 } else { byte }
+  }
+
+  if start <= at < start + size { patches[patch_head_size + at - start] } else { byte }
+}
+
+// What it is after all of them.
+pub spec fn patched(patches: [u8], at: Int, byte: u8) -> u8 {
+  decreases patches.size
+
+  if patches.size < patch_head_size or size_of_first(patches) > patches.size { return byte }
+  patched(patches[size_of_first(patches)..], at, after_first(patches, at, byte))
+}
+
+// A write that's cut off leaves each byte old or new. Replaying the patches makes it new either
+// way.
+pub proof fn replay_finishes_a_torn_page(patches: [u8], at: Int, before: u8, torn: u8) {
+  require torn == before or torn == patched(patches, at, before)
+
+  claim patched(patches, at, torn) == patched(patches, at, before)
+
+  sets_or_keeps(patches, at, before, torn)
+}
+
+proof fn sets_or_keeps(patches: [u8], at: Int, a: u8, b: u8) {
+  decreases patches.size
+  claim patched(patches, at, a) == patched(patches, at, b)
+    or (patched(patches, at, a) == a and patched(patches, at, b) == b)
+
+  if patches.size >= patch_head_size and size_of_first(patches) <= patches.size {
+    sets_or_keeps(
+      patches[size_of_first(patches)..],
+      at,
+      after_first(patches, at, a),
+      after_first(patches, at, b),
+    )
+  }
+}
+
 pub type Piece { bytes: List<u8> = [], entry_at: Size = 0 }
 
 pub fn Piece.new() -> Piece { Piece {} }
@@ -62,8 +125,18 @@ pub fn parse(piece: [u8], page_count: Size) -> List<Entry>? {
 
 // Returns false if a patch is malformed, or doesn't fit in the page.
 pub fn Entry.replay(self, edit page: [u8]) -> Bool {
+  claim if result {
+    every at in 0..page.size { page[at] == patched(@patches, at, (old page)[at]) }
+  }
+
   var rest = @patches
   while not rest.is_empty() {
+    invariant every at in 0..page.size {
+      patched(rest, at, page[at]) == patched(@patches, at, (old page)[at])
+    }
+
+    spec unread = rest
+    spec before = copy page
     flagged_size = rest.le32(4) else return false
     (at, size) = (Int(rest.load_le32(0)), Int(flagged_size & ~zeros_bit))
     rest = rest[patch_head_size..]
@@ -76,6 +149,9 @@ pub fn Entry.replay(self, edit page: [u8]) -> Bool {
       page[at..at + size].copy_from(rest[..size])
       rest = rest[size..]
     }
+
+    prove size_of_first(unread) <= unread.size and rest == unread[size_of_first(unread)..]
+    prove every byte in 0..page.size { page[byte] == after_first(unread, byte, before[byte]) }
   }
 
   true
