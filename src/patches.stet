@@ -77,23 +77,94 @@ pub type Piece { bytes: List<u8> = [], entry_at: Size = 0 }
 
 pub fn Piece.new() -> Piece { Piece {} }
 
+// The patches so far of the page that was begun last.
+pub spec fn Piece.patches(self) -> [u8] { @bytes[min(@entry_at + entry_head_size, @bytes.size)..] }
+
+// Whether a page has been begun, and can take more patches.
+pub spec fn Piece.is_open(self) -> Bool {
+  @entry_at + entry_head_size <= @bytes.size and are_whole(@patches())
+}
+
 // The page's patches follow, and then `end_page`.
 pub fn Piece.begin_page(edit self, number: Size, checksum: u32) {
+  claim @is_open() and @patches().size == 0
+
   @entry_at = @bytes.size
   @bytes.put_le64(u64(number))
   @bytes.put_le32(checksum)
   @bytes.put_le32(0)
 }
 
-pub fn Piece.add_bytes(edit self, at: Size, bytes: [u8]) {
-  @bytes.put_le32(u32(at))
+pub fn Piece.add_bytes(edit self, start: Size, bytes: [u8]) {
+  require bytes.size < zeros_bit
+  proved require @is_open()
+  claim @is_open()
+  claim every at: Size {
+    every byte: u8 {
+      patched(@patches(), at, byte)
+        == if start <= at < start + bytes.size {
+          bytes[at - start]
+        } else {
+          patched((old self).patches(), at, byte)
+        }
+    }
+  }
+
+  spec before = @patches()
+  @bytes.put_le32(u32(start))
   @bytes.put_le32(u32(bytes.size))
   @bytes.extend(bytes)
+  spec added = @patches()[before.size..]
+  prove @patches() == before + added and added.size == patch_head_size + bytes.size
+  prove added.load_le32(0) == start
+    and added.load_le32(4) == bytes.size
+    and added[patch_head_size..] == bytes
+  proof patch_is_added(before, added)
 }
 
-pub fn Piece.add_zeros(edit self, at: Size, size: Size) {
-  @bytes.put_le32(u32(at))
-  @bytes.put_le32(u32(size) | zeros_bit)
+pub fn Piece.add_zeros(edit self, start: Size, size: Size) {
+  require size < zeros_bit
+  proved require @is_open()
+  claim @is_open()
+  claim every at: Size {
+    every byte: u8 {
+      patched(@patches(), at, byte)
+        == if start <= at < start + size { 0 } else { patched((old self).patches(), at, byte) }
+    }
+  }
+
+  spec before = @patches()
+  @bytes.put_le32(u32(start))
+  @bytes.put_le32(u32(size) + zeros_bit)
+  spec added = @patches()[before.size..]
+  prove @patches() == before + added and added.size == patch_head_size
+  prove added.load_le32(0) == start and added.load_le32(4) == size + zeros_bit
+  proof patch_is_added(before, added)
+}
+
+proof fn patch_is_added(patches: [u8], added: [u8]) {
+  require are_whole(patches), added.size >= patch_head_size, size_of_first(added) == added.size
+  decreases patches.size
+
+  claim are_whole(patches + added)
+  claim every at: Size {
+    every byte: u8 {
+      patched(patches + added, at, byte) == after_first(added, at, patched(patches, at, byte))
+    }
+  }
+
+  spec all = patches + added
+  if patches.size == 0 {
+    prove all == added
+  } else {
+    spec size = size_of_first(patches)
+    patch_is_added(patches[size..], added)
+    prove all.load_le32(0) == patches.load_le32(0) and all.load_le32(4) == patches.load_le32(4)
+    prove size_of_first(all) == size and all[size..] == patches[size..] + added
+    prove every at: Size {
+      every byte: u8 { after_first(all, at, byte) == after_first(patches, at, byte) }
+    }
+  }
 }
 
 pub fn Piece.end_page(edit self) {

@@ -51,7 +51,7 @@ simd fn log_share(file: PageFile, sweep: Sweep, spans: [Span], commit: u64) -> L
     window.read(file, span)
     var shifts = Shifts.new(window)
     for change in changes {
-      invariant window.is_indexed()
+      invariant window.is_indexed() and shifts.tracks(window)
 
       if not change.stores {
         window.delete(change.entry.hash(), change.entry.key(), edit shifts)
@@ -59,7 +59,7 @@ simd fn log_share(file: PageFile, sweep: Sweep, spans: [Span], commit: u64) -> L
     }
 
     for change in changes {
-      invariant window.is_indexed()
+      invariant window.is_indexed() and shifts.tracks(window)
 
       if change.stores { window.put(change.entry.record(), edit shifts) }
     }

@@ -1,20 +1,12 @@
-// Insertions and deletions in a window, and the log that repeats them.
+// Insertions and deletions in a window. Its span has to end at a break, both before the changes and
+// after them, and the deletions have to come first. Then no shift leaves the span.
 part of windows
-
-// What has changed in a page: some of its cells, and its order from `low` up to `end`.
-data Touched { cells: [u64; 4] = [0; 4], low: Int = 256, end: Int = 0 }
-
-// The changes to a window since it was read. Its span has to end at a break, both before the
-// changes and after them, and the deletions have to come first. Then no shift leaves the span.
-pub type Shifts { pages: List<Touched> }
-
-pub fn Shifts.new(window: Window) -> Shifts {
-  Shifts { pages: List.filled(window.page_count, Touched {}) }
-}
 
 // Adds the record, or replaces the value that its key has.
 pub inline fn Window.put(edit self, record: Record, edit shifts: Shifts) {
+  proved require shifts.tracks(self)
   proved require @is_indexed()
+  claim shifts.tracks(self) and shifts.as_read == old shifts.as_read
   claim @is_indexed()
 
   // It stores the record with one shift, which drops an empty cell or the key's earlier record.
@@ -80,7 +72,9 @@ fn Window.displaced_by(self, home: Size) -> (Size, Size) {
 }
 
 pub inline fn Window.delete(edit self, hash: u64, key: [u8], edit shifts: Shifts) {
+  proved require shifts.tracks(self)
   proved require @is_indexed()
+  claim shifts.tracks(self) and shifts.as_read == old shifts.as_read
   claim @is_indexed()
 
   // It drops the key's record with one shift, and misses no key that's there.
@@ -142,6 +136,7 @@ inline fn Window.shift_forward(
   arrival: Record,
   edit shifts: Shifts,
 ) {
+  proved require shifts.tracks(self)
   proved require @is_indexed()
     and first <= last < @slot_count()
     and (first == last or @is_vacant(last))
@@ -150,6 +145,8 @@ inline fn Window.shift_forward(
       is_sound_shift(cells, @header, :forward, @base + first, @base + last, arrival)
     }
   }
+
+  claim shifts.tracks(self) and shifts.as_read == old shifts.as_read
 
   // No record is lost, doubled or altered, however many pages the run crosses.
   claim @is_shifted(old self, :forward, first, last) and holds(@shape, @cell(first), arrival)
@@ -163,6 +160,7 @@ inline fn Window.shift_forward(
 
   spec before = self
   for slot in reverse first..last {
+    invariant shifts.tracks(self) and shifts.as_read == old shifts.as_read
     invariant @is_shifted(before, :forward, slot, last) and (first == last or @is_vacant(slot))
 
     @move(slot, slot + 1, edit shifts)
@@ -180,12 +178,15 @@ inline fn Window.shift_forward(
 
 // Drops the record in `first`, and moves those after it back by one slot, as far as `last`.
 inline fn Window.shift_back(edit self, first: Size, last: Size, edit shifts: Shifts) {
+  proved require shifts.tracks(self)
   proved require @is_indexed() and first <= last < @slot_count()
   proved require every cells: List<Cell> {
     if @shows_in_order(cells) {
       is_sound_shift(cells, @header, :back, @base + first, @base + last, none)
     }
   }
+
+  claim shifts.tracks(self) and shifts.as_read == old shifts.as_read
 
   // No other record is lost, doubled or altered, however many pages the run crosses.
   claim @is_shifted(old self, :back, first, last) and @is_vacant(last)
@@ -200,6 +201,7 @@ inline fn Window.shift_back(edit self, first: Size, last: Size, edit shifts: Shi
   spec before = self
   @erase(first, edit shifts)
   for slot in first..last {
+    invariant shifts.tracks(self) and shifts.as_read == old shifts.as_read
     invariant @is_shifted(before, :back, first, slot) and @is_vacant(slot)
 
     @move(slot + 1, slot, edit shifts)
@@ -250,7 +252,9 @@ proof fn shift_keeps_order(
 }
 
 inline fn Window.store(edit self, slot: Size, record: Record, edit shifts: Shifts) {
+  proved require shifts.tracks(self)
   proved require @is_indexed() and slot < @slot_count()
+  claim shifts.tracks(self) and shifts.as_read == old shifts.as_read
   claim @differs_only_in(old self, slot, slot) and holds(@shape, @cell(slot), record)
 
   spec before = self
@@ -264,11 +268,13 @@ inline fn Window.store(edit self, slot: Size, record: Record, edit shifts: Shift
   prove holds(shape, @cell(slot), record)
   proof models.key_gives_home(@cell(slot), record.hash, record.key, @header.homes)
   proof cell_is_replaced(before, self, slot)
-  @touch_cell(slot, edit shifts)
+  @touch_cell(slot, proof_only(before), edit shifts)
 }
 
 inline fn Window.erase(edit self, slot: Size, edit shifts: Shifts) {
+  proved require shifts.tracks(self)
   proved require @is_indexed() and slot < @slot_count()
+  claim shifts.tracks(self) and shifts.as_read == old shifts.as_read
   claim @differs_only_in(old self, slot, slot) and @is_vacant(slot)
 
   spec before = self
@@ -278,16 +284,18 @@ inline fn Window.erase(edit self, slot: Size, edit shifts: Shifts) {
   @bytes[start..start + @shape.cell_size].fill(0)
   prove @cell(slot).size == @shape.cell_size and @cell(slot).load_le16(8) == 0
   proof cell_is_replaced(before, self, slot)
-  @touch_cell(slot, edit shifts)
+  @touch_cell(slot, proof_only(before), edit shifts)
 }
 
 // Moves a record to the empty slot beside it. Within a page only the order changes, but between
 // pages the cell is copied.
 inline fn Window.move(edit self, from: Size, to: Size, edit shifts: Shifts) {
+  proved require shifts.tracks(self)
   proved require @is_indexed()
     and max(from, to) < @slot_count()
     and (from - to).abs() == 1
     and @is_vacant(to)
+  claim shifts.tracks(self) and shifts.as_read == old shifts.as_read
   claim @differs_only_in(old self, from, to)
     and @cell(to) == (old self).cell(from)
     and @is_vacant(from)
@@ -302,7 +310,9 @@ inline fn Window.move(edit self, from: Size, to: Size, edit shifts: Shifts) {
 }
 
 inline fn Window.copy_record(edit self, from: Size, to: Size, edit shifts: Shifts) {
+  proved require shifts.tracks(self)
   proved require @is_indexed() and max(from, to) < @slot_count()
+  claim shifts.tracks(self) and shifts.as_read == old shifts.as_read
   claim @differs_only_in(old self, to, to) and @cell(to) == (old self).cell(from)
 
   spec before = self
@@ -312,11 +322,13 @@ inline fn Window.copy_record(edit self, from: Size, to: Size, edit shifts: Shift
   @bytes.copy_items(@cells[from], @cells[to], @shape.cell_size)
   prove @cell(to) == before.cell(from)
   proof cell_is_replaced(before, self, to)
-  @touch_cell(to, edit shifts)
+  @touch_cell(to, proof_only(before), edit shifts)
 }
 
 inline fn Window.swap_with_previous(edit self, slot: Size, edit shifts: Shifts) {
+  proved require shifts.tracks(self)
   proved require @is_indexed() and slot < @slot_count() and slot % @shape.slots != 0
+  claim shifts.tracks(self) and shifts.as_read == old shifts.as_read
   claim @differs_only_in(old self, slot - 1, slot)
   claim @cell(slot) == (old self).cell(slot - 1) and @cell(slot - 1) == (old self).cell(slot)
 
@@ -330,40 +342,20 @@ inline fn Window.swap_with_previous(edit self, slot: Size, edit shifts: Shifts) 
   @cells.swap(slot - 1, slot)
   @bytes.swap(page * @shape.size + index - 1, page * @shape.size + index)
   proof slots_are_swapped(before, self, slot - 1, slot)
-  edit touched = shifts.pages[page]
-  (touched.low, touched.end) = (min(touched.low, index - 1), max(touched.end, index + 1))
+  shifts.touch_order(@shape, page, index)
 }
 
-inline fn Window.touch_cell(self, slot: Size, edit shifts: Shifts) {
-  page = slot / @shape.slots
-  index = Int(@bytes[page * @shape.size + slot % @shape.slots])
-  shifts.pages[page].cells[index / 64] |= u64(1) << (index % 64)
-}
-
-// Logs each page that has changed, with a byte for each slot that moved and each cell that's new.
-pub fn Window.log(edit self, shifts: Shifts, commit: u64, edit piece: patches.Piece) {
-  shape = @shape
-  for index, touched in shifts.pages {
-    if touched == Touched {} { continue }
-
-    number = @base / shape.slots + index
-    edit page = @bytes[index * shape.size..][..shape.size]
-    pages.seal(edit page, number, commit)
-    piece.begin_page(number, pages.stored_checksum(page))
-    if touched.low < touched.end { piece.add_bytes(touched.low, page[touched.low..touched.end]) }
-    for word, bits in touched.cells {
-      var left = bits
-      while left != 0 {
-        at = shape.slots + (64 * word + masks.first_set_bit(left)) * shape.cell_size
-        left = masks.clear_first_set_bit(left)
-        if page.load_le16(at + 8) == 0 {
-          piece.add_zeros(at, shape.cell_size)
-        } else {
-          piece.add_bytes(at, page[at..][..shape.cell_size])
-        }
-      }
-    }
-
-    piece.end_page()
+// Notes that the slot's cell has changed since `before`.
+inline fn Window.touch_cell(self, slot: Size, before: ProofOnly<Window>, edit shifts: Shifts) {
+  proved require shifts.tracks(before)
+    and @is_located(slot)
+    and @shape == before.shape
+    and @bytes.size == before.bytes.size
+  proved require every at in 0..@bytes.size {
+    @cells[slot] <= at < @cells[slot] + @shape.cell_size or @bytes[at] == before.bytes[at]
   }
+
+  claim shifts.tracks(self) and shifts.as_read == old shifts.as_read
+
+  shifts.touch_cell(@shape, slot, @bytes[slot / @shape.slots * @shape.size + slot % @shape.slots])
 }

@@ -6,10 +6,10 @@ import ./models { Cell, has_key, holds, is_sound_shift, lacks_key, resident_of, 
 import ./page_file { PageFile }
 import ./pages { Direction, Record, Shape, cell_head_size }
 import ./parcels { slack }
-import ./patches
+import ./patches { Piece, patched }
 import ./placement { ends_search, home_of, is_insertion, shifted, slides_back }
 
-part window_tables, window_shifts
+part window_tables, window_shifts, window_logs
 
 // A core takes this many bytes of the file at a time. It reads them as several windows, which stay
 // in its own cache and share their memory.
