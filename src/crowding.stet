@@ -227,6 +227,24 @@ pub inline fn Crowding.prefetch(self, home: Size) {
 
 // The slots that the records with this home take.
 pub inline fn Crowding.slots_of(self, home: Size) -> Span {
+  claim every slots: List<Size?> {
+    if @describes(slots) {
+      every at in result.first..result.end { at < slots.size and slots[at] == home }
+    }
+  }
+
+  prove every slots: List<Size?> {
+    if @describes(slots) {
+      every at in home..home + depth_of(slots, home) {
+        at < slots.size
+          and if home == 0 or at >= home - 1 + depth_of(slots, home - 1) { slots[at] == home }
+      }
+    }
+  } by {
+    depth_rules.depth_covers(slots, home)
+    if home > 0 { depth_rules.depth_covers(slots, home - 1) }
+  }
+
   first_free = if home == 0 { 0 } else { home - 1 + Int(@depths[home - 1]) }
   Span { first: rebuilt_slot(home, first_free), end: home + Int(@depths[home]) }
 }
@@ -243,9 +261,25 @@ pub const spans_per_share = 4
 // Divides a file at the first break after every `step` pages. Each span's records then lie in its
 // own pages.
 pub fn spans_between(header: Header, breaks: [Bool], step: Size) -> List<Span> {
+  // They follow each other with no gap or overlap, so each home is in just one.
+  claim if breaks.size == header.page_count() {
+    result.size > 0
+      and result[0].first == 0
+      and result[result.size - 1].end >= header.homes
+      and every n in 1..result.size { result[n].first == result[n - 1].end }
+  }
+
   slots = header.shape().slots
   var spans = List<Span>(), first = 0
   while first < breaks.size {
+    invariant 0 <= first <= breaks.size and spans.is_empty() == (first == 0)
+    invariant first == 0
+      or (spans[0].first == 0
+        and spans[spans.size - 1].end == min(first * slots, header.slot_count() - 1))
+    invariant if breaks.size == header.page_count() {
+      every n in 1..spans.size { spans[n].first == spans[n - 1].end }
+    }
+
     var end = min((first / step + 1) * step, breaks.size)
     while end < breaks.size and not breaks[end] { end += 1 }
     spans.push(Span { first: first * slots, end: min(end * slots, header.slot_count() - 1) })

@@ -101,6 +101,10 @@ spec fn is_order(bytes: [u8], slots: Int) -> Bool {
 }
 
 pub fn Page.empty(shape: Shape) -> Page {
+  claim result.shape == shape and every at in 0..shape.size {
+    result.bytes[at] == if at < shape.slots { at } else { 0 }
+  }
+
   var bytes = List.filled(shape.size, u8(0))
   for slot in 0..shape.slots { bytes[slot] = u8(slot) }
   Page { shape, bytes }

@@ -16,6 +16,19 @@ pub fn home_of(hash: u64, homes: Size) -> Size {
   Size(hash.mul_high(u64(homes)))
 }
 
+// When a file grows, each home splits into the ones that take its place.
+pub proof fn growth_splits_homes(hash: u64, homes: Size, factor: Size) {
+  require homes > 0, factor > 0, homes * factor <= max_slots
+
+  claim home_of(hash, homes) * factor
+    <= home_of(hash, homes * factor)
+    < (home_of(hash, homes) + 1) * factor
+
+  spec home = Int(hash) * homes / (1 << 64)
+  prove home == home_of(hash, homes)
+  prove home * (1 << 64) * factor <= Int(hash) * homes * factor < (home + 1) * (1 << 64) * factor
+}
+
 // A search stops at an empty slot, or at a record that's closer to its home than the key would be
 // to its own. That's also the slot that the key takes if it's inserted.
 pub fn ends_search(resident: Size?, home: Size) -> Bool {

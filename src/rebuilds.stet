@@ -2,100 +2,175 @@
 import cores
 import ./crowding { Crowding, spans_per_share }
 import ./forecasts { Forecast }
+import ./models { Cell, has_key, resident_of }
 import ./page_file { Draft, PageFile }
-import ./pages { Page, Shape }
 import ./placement { home_of }
-import ./sweeps { Sweep }
+import ./sheets { Sheet }
+import ./sweeps { Change, Sweep }
 import ./windows { Span, Window }
 
-// The pages of one span of the new file, as they're filled.
-type Sheet {
-  shape: Shape,
-  span: Span,
-  bytes: List<u8>,
-  by_home: List<u16>,  // How many records of each home have been placed.
-  records: Size = 0,
-}
-
-fn Sheet.new(shape: Shape, span: Span) -> Sheet {
-  size = span.end - span.first
-  bytes = Page.empty(shape).bytes.repeat(size.ceil_div(shape.slots))
-  Sheet { shape, span, bytes, by_home: List.filled(size, u16(0)) }
-}
-
-// Gives a record the next of its home's slots, and returns where the slot's cell starts.
-inline fn Sheet.place(edit self, layout: Crowding, home: Size) -> Size {
-  slots = layout.slots_of(home)
-  edit placed = @by_home[home - @span.first]
-  slot = slots.first + Int(placed)
-  if slot >= slots.end { panic("a record is out of place") }
-  placed += 1
-  @records += 1
-
-  (page, index) = ((slot - @span.first) / @shape.slots, (slot - @span.first) % @shape.slots)
-  page * @shape.size + @shape.slots + index * @shape.cell_size
-}
-
-fn Sheet.copy_records(edit self, layout: Crowding, window: Window, is_dropped: [Bool]) {
-  for placed in window.by_slot() {
-    home = home_of(placed.hash, layout.header.homes)
-    if @span.first <= home < @span.end and not is_dropped[placed.slot] {
-      cell = @place(layout, home)
-      @bytes[cell..][..@shape.cell_size].copy_from(
-        window.from_cell(placed.slot)[..@shape.cell_size]
-      )
-    }
+// Whether a change deletes or replaces the cell's record.
+spec fn is_dropped_by(changes: [Change], cell: [u8]) -> Bool {
+  any change in changes {
+    change.drops_stored and has_key(cell, change.record.hash, change.record.key)
   }
 }
 
 // Stores the records that the changes add. Returns which of the window's they drop.
-simd fn Sheet.make_changes(
-  edit self,
+simd fn make_changes(
+  edit sheet: Sheet,
   layout: Crowding,
   window: Window,
-  sweep: Sweep,
+  changes: [Change],
 ) -> List<Bool> {
-  proved require window.is_indexed()
+  proved require window.is_indexed() and sheet.follows(layout)
+  claim sheet.follows(layout) and sheet.keeps(old sheet)
+  claim every change in changes {
+    if change.stores { sheet.has_record(change.record) }
+  }
+
+  claim every at, is_dropped in result {
+    if is_dropped { is_dropped_by(changes, window.cell(at)) }
+  }
 
   var is_dropped = List.filled(window.homes.size, false)
-  for change in sweep.changes(@span, layout.header.homes) {
-    entry = change.entry
+  for count, change in changes {
+    invariant sheet.follows(layout) and sheet.keeps(old sheet)
+    invariant every done in changes[..count] {
+      if done.stores { sheet.has_record(done.record) }
+    }
+
+    invariant every at in 0..is_dropped.size {
+      if is_dropped[at] { is_dropped_by(changes, window.cell(at)) }
+    }
+
+    record = change.record
     if change.drops_stored {
-      is_dropped[window.find(entry.hash(), entry.key()) else panic("the sweep found it")] = true
+      is_dropped[window.find(record.hash, record.key) else panic("the sweep found it")] = true
     }
 
     if change.stores {
-      cell = @place(layout, home_of(entry.hash(), layout.header.homes))
-      @shape.write_cell(edit @bytes[cell..][..@shape.cell_size], entry.record())
+      spec before = sheet
+      sheet.add_record(layout, record)
+      proof sheets.records_stay(before, sheet)
     }
   }
 
   is_dropped
 }
 
-// Returns the span's pages, ready to be written.
-fn fill_sheet(file: PageFile, layout: Crowding, sweep: Sweep?, span: Span) -> Sheet {
-  var sheet = Sheet.new(file.shape, span)
-  if span.first < layout.header.homes {
-    factor = layout.header.homes / file.header.homes
-    var window = Window.new(file)
-    end = min(span.end.ceil_div(factor), file.header.homes)
-    window.read(file, Span { first: span.first / factor, end })
-    is_dropped = if sweep is some(changes) {
-      sheet.make_changes(layout, window, changes)
-    } else {
-      List.filled(window.homes.size, false)
+// Copies the window's records that belong in the sheet.
+fn copy_records(edit sheet: Sheet, layout: Crowding, window: Window, is_dropped: [Bool]) {
+  proved require window.is_indexed() and sheet.follows(layout) and sheet.shape == window.shape
+  claim sheet.follows(layout) and sheet.keeps(old sheet)
+  claim every cells: List<Cell> {
+    if window.shows_in_order(cells) {
+      every slot, cell in cells {
+        if window.span.has(resident_of(cell, window.header.homes))
+            and sheet.span.has(resident_of(cell, layout.header.homes)) {
+          sheet.has(cell)
+            or (cell == window.cell(slot - window.base)
+              and is_dropped.get(slot - window.base) == true)
+        }
+      }
     }
-
-    sheet.copy_records(layout, window, is_dropped)
   }
 
-  size = file.shape.size
-  for done in 0..sheet.bytes.size / size {
-    pages.seal(edit sheet.bytes[done * size..][..size], span.first / file.shape.slots + done, 0)
+  all = window.by_slot()
+  for count, placed in all {
+    invariant sheet.follows(layout) and sheet.keeps(old sheet)
+    invariant every done in all[..count] {
+      if sheet.span.has(resident_of(window.cell(done.slot), layout.header.homes)) {
+        sheet.has(window.cell(done.slot)) or is_dropped.get(done.slot) == true
+      }
+    }
+
+    home = home_of(placed.hash, layout.header.homes)
+    prove window.is_placed(placed)
+      and resident_of(window.cell(placed.slot), layout.header.homes) == home
+    if sheet.span.first <= home < sheet.span.end and not is_dropped[placed.slot] {
+      spec before = sheet
+      sheet.add_cell(layout, placed.hash, window.from_cell(placed.slot)[..window.shape.cell_size])
+      proof sheets.records_stay(before, sheet)
+    }
+  }
+}
+
+// Whether every record that belongs in this span of the new file has its home in the window's.
+spec fn is_source_of(window: Window, layout: Crowding, span: Span) -> Bool {
+  every hash: u64 {
+    if span.has(home_of(hash, layout.header.homes)) {
+      window.span.has(home_of(hash, window.header.homes))
+    }
+  }
+}
+
+fn sheet_from(window: Window, layout: Crowding, changes: [Change], span: Span) -> Sheet {
+  proved require window.is_indexed() and is_source_of(window, layout, span)
+
+  // Growth keeps each record byte for byte, unless a change deletes or replaces it.
+  claim every cells: List<Cell> {
+    if window.shows_in_order(cells) {
+      every cell in cells {
+        if span.has(resident_of(cell, layout.header.homes)) {
+          result.has(cell) or is_dropped_by(changes, cell)
+        }
+      }
+    }
+  }
+
+  claim every change in changes {
+    if change.stores { result.has_record(change.record) }
+  }
+
+  claim result.follows(layout) and result.span == span
+
+  var sheet = Sheet.new(window.shape, span, layout)
+  is_dropped = make_changes(edit sheet, layout, window, changes)
+  spec changed = sheet
+  copy_records(edit sheet, layout, window, is_dropped)
+  spec filled = sheet
+  sheet.seal(layout)
+  proof sheets.records_stay(changed, filled)
+  proof sheets.records_stay(filled, sheet)
+  prove every cell: Cell {
+    if span.has(resident_of(cell, layout.header.homes)) {
+      window.span.has(resident_of(cell, window.header.homes))
+    }
   }
 
   sheet
+}
+
+// Returns the span's pages, ready to be written.
+fn fill_sheet(file: PageFile, layout: Crowding, sweep: Sweep?, span: Span) -> Sheet {
+  require layout.header.homes % file.header.homes == 0
+
+  claim if succeeds and span.first < layout.header.homes {
+    any sheet_from returned sheet { identical(sheet, result) }
+  }
+
+  if span.first >= layout.header.homes {
+    var spare = Sheet.new(file.shape, span, layout)
+    spare.seal(layout)
+    return spare
+  }
+
+  factor = layout.header.homes / file.header.homes
+  var window = Window.new(file)
+  end = min(span.end.ceil_div(factor), file.header.homes)
+  window.read(file, Span { first: span.first / factor, end })
+  prove every hash: u64 {
+    if span.has(home_of(hash, layout.header.homes)) {
+      window.span.has(home_of(hash, window.header.homes))
+    }
+  } by {
+    placement.growth_splits_homes(hash, file.header.homes, factor)
+    quotient_bound(span.first, factor, home_of(hash, file.header.homes) + 1)
+  }
+
+  changes = if sweep is some(swept) { swept.changes(span, layout.header.homes) } else { [] }
+  sheet_from(window, layout, changes, span)
 }
 
 // Makes the sweep's changes, if there is one, as it goes.

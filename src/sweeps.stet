@@ -5,6 +5,7 @@ import io
 import parallel
 import ./crowding { Crowding }
 import ./page_file { PageFile }
+import ./pages { Record }
 import ./parcels { BucketBits, Entry, Parcel, add_field, bucket_of, slack }
 import ./placement { home_of }
 import ./requests
@@ -200,9 +201,9 @@ inline fn reply_size(replies: [u8]) -> Int {
   1 + Int(replies[0] == value) * (2 + Int(replies.load_le16(1)))
 }
 
-// What has to be done to the file for a key: its stored record goes, the entry's is stored, or
+// What has to be done to the file for a key: its stored record goes, `record` is stored, or
 // both.
-pub data Change { entry: Entry, drops_stored: Bool, stores: Bool }
+pub data Change { record: Record, drops_stored: Bool, stores: Bool }
 
 // The changes to the keys that have a home in the span, if the file has this many.
 pub fn Sweep.changes(self, span: Span, homes: Size) -> List<Change> {
@@ -219,7 +220,7 @@ pub fn Sweep.changes(self, span: Span, homes: Size) -> List<Change> {
         replies = replies[reply_size(replies)..]
         if code > code_bits and span.first <= home_of(entry.hash(), homes) < span.end {
           changes.push(Change {
-            entry,
+            record: entry.record(),
             drops_stored: code & drops_stored != 0,
             stores: code & stores != 0,
           })

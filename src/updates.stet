@@ -54,14 +54,14 @@ simd fn log_share(file: PageFile, sweep: Sweep, spans: [Span], commit: u64) -> L
       invariant window.is_indexed() and shifts.tracks(window)
 
       if not change.stores {
-        window.delete(change.entry.hash(), change.entry.key(), edit shifts)
+        window.delete(change.record.hash, change.record.key, edit shifts)
       }
     }
 
     for change in changes {
       invariant window.is_indexed() and shifts.tracks(window)
 
-      if change.stores { window.put(change.entry.record(), edit shifts) }
+      if change.stores { window.put(change.record, edit shifts) }
     }
 
     window.log(shifts, commit, edit piece)

@@ -1,18 +1,6 @@
 // What a window's tables say about its bytes, for the proofs of its searches and shifts.
 part of windows
 
-// Where the byte is that names a slot's cell, in pages that lie side by side.
-spec fn order_at(shape: Shape, at: Int) -> Int {
-  opaque
-  at / shape.slots * shape.size + at % shape.slots
-}
-
-// Where the cell with this index starts, in the page that has the slot `at`.
-spec fn cell_start(shape: Shape, at: Int, index: Int) -> Int {
-  opaque
-  at / shape.slots * shape.size + shape.slots + index * shape.cell_size
-}
-
 pub spec fn Window.slot_count(self) -> Int { @page_count * @shape.slots }
 
 pub spec fn Window.cell(self, at: Int) -> [u8] {
@@ -65,48 +53,6 @@ pub spec fn Window.shows_in_order(self, cells: [Cell]) -> Bool {
   models.is_in_order(cells, @header.homes)
     and @base + @slot_count() <= cells.size
     and every at in 0..@slot_count() { cells[@base + at] == @cell(at) }
-}
-
-proof fn parts_are_in_page(shape: Shape, at: Size, index: Size) {
-  require index < shape.slots
-
-  spec page = at / shape.slots
-  claim 0
-    <= page * shape.size
-    <= order_at(shape, at)
-    < page * shape.size + shape.slots
-    <= cell_start(shape, at, index)
-  claim cell_start(shape, at, index) + shape.cell_size + pages.trailer_size
-    <= (page + 1) * shape.size
-
-  prove (index + 1) * shape.cell_size <= shape.slots * shape.cell_size
-}
-
-// No cell overlaps another, or any page's order.
-proof fn parts_are_apart(shape: Shape, a: Size, i: Size, b: Size, j: Size) {
-  require i < shape.slots, j < shape.slots
-
-  spec first = cell_start(shape, a, i)
-  spec second = cell_start(shape, b, j)
-  claim a == b or order_at(shape, a) != order_at(shape, b)
-  claim not (first <= order_at(shape, b) < first + shape.cell_size)
-  claim if a / shape.slots == b / shape.slots and i == j {
-    first == second
-  } else {
-    first + shape.cell_size <= second or second + shape.cell_size <= first
-  }
-
-  parts_are_in_page(shape, a, i)
-  parts_are_in_page(shape, b, j)
-  if a / shape.slots < b / shape.slots {
-    prove (a / shape.slots + 1) * shape.size <= b / shape.slots * shape.size
-  } else if b / shape.slots < a / shape.slots {
-    prove (b / shape.slots + 1) * shape.size <= a / shape.slots * shape.size
-  } else if i < j {
-    prove (i + 1) * shape.cell_size <= j * shape.cell_size
-  } else if j < i {
-    prove (j + 1) * shape.cell_size <= i * shape.cell_size
-  }
 }
 
 // The window's slots depend only on its pages, and on its tables' items for them.
@@ -356,4 +302,44 @@ spec fn swapped<T: Exact>(items: [T], a: Int, b: Int) -> [T] {
   require 0 <= a < items.size, 0 <= b < items.size
 
   items.with_item_at(a, items[b]).with_item_at(b, items[a])
+}
+
+pub spec fn lists(placed: [Placed], at: Int) -> Bool { placed.map(one => one.slot).has(at) }
+
+// Whether the slot has a record, with that hash.
+pub spec fn Window.is_placed(self, placed: Placed) -> Bool {
+  opaque
+  cell = @cell(placed.slot)
+  cell.size == @shape.cell_size and cell.load_le16(8) != 0 and cell.load_le64(0) == placed.hash
+}
+
+// The records of the span's homes lie from where its first home's start, up to where its end's do.
+proof fn span_lies_between(window: Window, cells: [Cell], start: Size, end: Size) {
+  spec base = window.base
+  spec span = window.span
+  spec slots = residents(cells, window.header.homes)
+
+  require window.is_indexed(),
+    window.shows_in_order(cells),
+    start < window.slot_count(),
+    end < window.slot_count()
+  require base <= span.first, every at in span.first - base..start { window.homes[at] < span.first }
+  require span.end <= base + end, window.homes[end] >= span.end
+
+  claim every slot in 0..cells.size {
+    if span.has(resident_of(cells[slot], window.header.homes)) {
+      start <= slot - base < end and window.homes[slot - base] != vacant
+    }
+  }
+
+  prove placement.is_ordered(slots)
+  prove every at in 0..window.slot_count() {
+    window.homes[at] == (slots[base + at] else vacant)
+  } by {
+    prove is_described(window.cell(at), window.header.homes, window.homes[at], window.tags[at])
+  }
+
+  prove every slot in 0..cells.size {
+    if span.has(slots[slot]) { start <= slot - base < end }
+  }
 }

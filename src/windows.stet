@@ -3,6 +3,7 @@
 import masks
 import ./headers { Damage, Header, SearchLimit }
 import ./models { Cell, has_key, holds, is_sound_shift, lacks_key, resident_of, residents }
+import ./offsets { cell_start, order_at, parts_are_apart, parts_are_in_page }
 import ./page_file { PageFile }
 import ./pages { Direction, Record, Shape, cell_head_size }
 import ./parcels { slack }
@@ -24,6 +25,8 @@ pub const vacant = Int.max_value()
 // The homes from `first` up to, but not including, `end`.
 pub data Span { first: Size, end: Size }
 
+pub spec fn Span.has(self, home: Size?) -> Bool { home is some(number) and @first <= number < @end }
+
 // A record's hash, and its slot counted from a window's base.
 pub data Placed { hash: u64, slot: Int }
 
@@ -42,7 +45,7 @@ pub type Window {
 }
 
 pub fn Window.new(file: PageFile) -> Window {
-  claim result.is_indexed()
+  claim result.is_indexed() and result.header == file.header and result.shape == file.shape
 
   Window { header: file.header, shape: file.shape }
 }
@@ -74,7 +77,7 @@ pub inline fn each<E>(file: PageFile, share: Span, visit: fn(Window) fails E) {
 // Fails at a damaged page, and at a record that a search would miss or take too long to find.
 pub fn Window.read(edit self, file: PageFile, span: Span) {
   claim if succeeds { @is_indexed() }
-  claim @header == old @header and @shape == old @shape
+  claim @header == old @header and @shape == old @shape and @span == span
 
   slots = @shape.slots
   (@span, @base, @page_count) = (span, span.first / slots * slots, 0)
@@ -233,8 +236,12 @@ simd fn first_misplaced(homes: [Int], base: Size, max_search: SearchLimit) -> Si
 
 // Where in the tables the records of these homes start.
 fn Window.start_of(self, home: Size) -> Size {
-  var at = home - @base
+  claim @base <= home <= @base + result and result < @slot_count() and @homes[result] >= home
+  claim every at in home - @base..result { @homes[at] < home }
+
+  var at = Size(home - @base)
   while @homes[at] < home { at += 1 }
+  if at >= @page_count * @shape.slots { panic("a run goes past the window") }
   at
 }
 
@@ -330,7 +337,14 @@ inline fn Window.has_key_at(self, at: Size, hash: u64, key: [u8]) -> Bool {
 }
 
 // A slot's cell, and at least `slack` bytes that follow it.
-pub inline fn Window.from_cell(self, at: Size) -> [u8] { @bytes[@cells[at]..] }
+pub inline fn Window.from_cell(self, at: Size) -> [u8] {
+  claim if @is_indexed() and at < @slot_count() {
+    result.size >= @shape.cell_size and result[..@shape.cell_size] == @cell(at)
+  }
+
+  prove if @is_indexed() and at < @slot_count() { @is_located(at) }
+  @bytes[@cells[at]..]
+}
 
 pub inline fn Window.record(self, at: Size) -> Record {
   @shape.record_in(@from_cell(at)) else panic("the slot is in use")
@@ -365,14 +379,52 @@ pub fn Window.add_depths(self, end: Size, edit depths: List<u16>) {
 
 // The span's records, in order of slot.
 pub fn Window.by_slot(self) -> List<Placed> {
+  claim if @is_indexed() {
+    every placed in result { 0 <= placed.slot < @slot_count() and @is_placed(placed) }
+  }
+
+  // It leaves none out.
+  claim every cells: List<Cell> {
+    if @is_indexed() and @shows_in_order(cells) {
+      every slot in 0..cells.size {
+        if @span.has(resident_of(cells[slot], @header.homes)) { lists(result, slot - @base) }
+      }
+    }
+  }
+
   (start, end) = (@start_of(@span.first), @start_of(@span.end))
   var placed = List.filled(end - start, Placed { hash: 0, slot: 0 }), count = 0
   for at in start..end {
+    invariant 0 <= count <= at - start and placed.size == end - start
+    invariant if @is_indexed() {
+      every n in 0..count {
+        0 <= placed[n].slot < @slot_count() and @is_placed(placed[n])
+      }
+    }
+
+    invariant every done in start..at { @homes[done] == vacant or lists(placed[..count], done) }
+
+    spec earlier = placed[..count]
     placed[count] = Placed { hash: @bytes.load_le64(@cells[at]), slot: at }
+    prove if @is_indexed() and @homes[at] != vacant { @is_placed(placed[count]) } by {
+      prove @is_located(at)
+    }
+
+    prove placed[..count] == earlier and placed[..count + 1] == earlier + [placed[count]]
     count += Int(@homes[at] != vacant)
   }
 
   placed.truncate(count)
+  prove every cells: List<Cell> {
+    if @is_indexed() and @shows_in_order(cells) {
+      every slot in 0..cells.size {
+        if @span.has(resident_of(cells[slot], @header.homes)) { lists(placed, slot - @base) }
+      }
+    }
+  } by {
+    span_lies_between(self, cells, start, end)
+  }
+
   placed
 }
 
