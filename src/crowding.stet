@@ -61,7 +61,9 @@ pub fn Crowding.set_depths(edit self, first: Size, depths: [u16]) {
 }
 
 simd fn Crowding.add_all(edit self, homes: [Int]) {
-  for home in homes { _ = @add(home) }
+  for home in homes {
+    if not @add(home) { panic("growth has lengthened a search") }
+  }
 }
 
 // Returns false if that makes some search longer than the header's limit. Nothing more may be added

@@ -171,3 +171,17 @@ proof fn deletion_shallows_one(
     depth_is(after, other, end)
   }
 }
+
+// A search passes the `left` records of earlier homes, and then any of its own, which end at
+// `reach`.
+pub proof fn depth_is_greater(slots: [Size?], home: Size, left: Int, reach: Size) {
+  require is_ordered(slots), home + max(left, 0) < slots.size
+  require every at in home..home + left { slots[at] is some(other) and other < home }
+  require not (slots[home + max(left, 0)] is some(next) and next < home)
+  require reach == 0 or slots.get(home + reach - 1) == some(some(home))
+  require every at in home + reach..slots.size { slots[at] != home }
+
+  claim depth_of(slots, home) == max(left, reach)
+
+  depth_is(slots, home, home + max(left, reach))
+}

@@ -1,6 +1,7 @@
 // Pages that lie side by side, read and checked in one go. Work on a whole file is divided into
 // windows, which the cores share out.
 import masks
+import ./depth_rules { depth_of }
 import ./headers { Damage, Header, SearchLimit }
 import ./models { Cell, has_key, holds, is_sound_shift, lacks_key, resident_of, residents }
 import ./offsets { cell_start, order_at, parts_are_apart, parts_are_in_page }
@@ -10,7 +11,7 @@ import ./parcels { slack }
 import ./patches { Piece, patched }
 import ./placement { ends_search, home_of, is_insertion, shifted, slides_back }
 
-part window_tables, window_shifts, window_logs
+part window_tables, window_shifts, window_logs, window_depths
 
 // A core takes this many bytes of the file at a time. It reads them as several windows, which stay
 // in its own cache and share their memory.
@@ -355,26 +356,6 @@ pub fn Window.count_searches(self, edit counts: [Int]) {
   for at in @start_of(@span.first)..@start_of(@span.end) {
     counts[max(@base + at + 1 - @homes[at], 0)] += 1
   }
-}
-
-// Adds the depth (see crowding.stet) of each of the span's homes that's before `end`.
-pub fn Window.add_depths(self, end: Size, edit depths: List<u16>) {
-  (first, count, start) = (@span.first, end - @span.first, depths.size)
-  depths.grow_by(count + 1, 0)  // Empty slots go to the last one.
-  edit own = depths[start..]
-  for at in @start_of(first)..@start_of(end) {
-    home = @homes[at]
-    own[min(home - first, count)] = u16(max(@base + at + 1 - home, 0))
-  }
-
-  var carried = @base + @start_of(first) - first
-  for edit depth in own[..count] {
-    carried = max(carried, Int(depth))
-    depth = u16(carried)
-    carried -= 1
-  }
-
-  depths.pop()
 }
 
 // The span's records, in order of slot.

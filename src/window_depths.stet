@@ -1,0 +1,141 @@
+// Measures the searches in a window, from which a sweep works out whether the file has to grow.
+part of windows
+
+// Adds the depth (see crowding.stet) of each of the span's homes that's before `end`.
+pub fn Window.add_depths(self, end: Size, edit depths: List<u16>) {
+  // Each is the true number of slots that a search from that home passes.
+  claim every cells: List<Cell> {
+    if @is_indexed() and @shows_in_order(cells) {
+      depths.size == old depths.size + end - @span.first and every home in @span.first..end {
+        depths[old depths.size + home - @span.first]
+          == depth_of(residents(cells, @header.homes), home)
+      }
+    }
+  }
+
+  (first, count, had) = (@span.first, Size(end - @span.first), depths.size)
+  depths.grow_by(count + 1, 0)
+  edit own = depths[had..]
+  start = @start_of(first)
+  stop = @start_of(end)
+  @note_reaches(first, start, stop, edit own)
+  spec reaches = copy own[..count]
+  carry_depths(@base + start - first, edit own[..count])
+  spec carried = copy own[..count]
+  depths.pop()
+  prove every cells: List<Cell> {
+    if @is_indexed() and @shows_in_order(cells) {
+      every home in first..end {
+        depths[had + home - first] == depth_of(residents(cells, @header.homes), home)
+      }
+    }
+  } by {
+    reaches_give_depths(self, cells, start, stop, reaches, carried)
+    prove every n in 0..count { depths[had + n] == carried[n] }
+  }
+}
+
+// Whether each item is how far the last record of its home reaches, among the slots `start..stop`.
+spec fn Window.are_reaches(self, first: Int, start: Int, stop: Int, reaches: [u16]) -> Bool {
+  (every n, reach in reaches {
+    reach == 0
+      or (start <= first + n + reach - 1 - @base < stop
+        and @homes.get(first + n + reach - 1 - @base) == first + n)
+  })
+    and every at in start..stop {
+      if @homes.get(at) is some(home) and first <= home < first + reaches.size {
+        reaches[home - first] > @base + at - home
+      }
+    }
+}
+
+// There's an item for each home from `first` on, and a last one that empty slots go to.
+inline fn Window.note_reaches(self, first: Size, start: Size, stop: Size, edit reaches: [u16]) {
+  spec count = old reaches.size - 1
+  proved require reaches.size > 0 and every reach in reaches { reach == 0 }
+  claim @are_reaches(first, start, stop, reaches[..count])
+
+  for at in start..stop {
+    invariant @are_reaches(first, start, at, reaches[..count])
+
+    home = @homes[at]
+    reaches[min(home - first, reaches.size - 1)] = u16(max(@base + at + 1 - home, 0))
+  }
+}
+
+// A home's depth is its own reach, or what's left of the depth before it.
+inline fn carry_depths(left: Int, edit depths: [u16]) {
+  claim every n in 0..depths.size {
+    depths[n] == max(Int((old depths)[n]), if n == 0 { left } else { depths[n - 1] - 1 })
+  }
+
+  var carried = left
+  for n in 0..depths.size {
+    invariant carried == if n == 0 { left } else { depths[n - 1] - 1 }
+    invariant every later in n..depths.size { depths[later] == (old depths)[later] }
+    invariant every done in 0..n {
+      depths[done]
+        == max(Int((old depths)[done]), if done == 0 { left } else { depths[done - 1] - 1 })
+    }
+
+    carried = max(carried, Int(depths[n]))
+    depths[n] = u16(carried)
+    carried -= 1
+  }
+}
+
+proof fn reaches_give_depths(
+  window: Window,
+  cells: [Cell],
+  start: Size,
+  stop: Size,
+  reaches: [u16],
+  depths: [u16],
+) {
+  spec base = window.base
+  spec first = window.span.first
+  spec end = first + reaches.size
+  spec slots = residents(cells, window.header.homes)
+
+  require window.is_indexed(),
+    window.shows_in_order(cells),
+    start < window.slot_count(),
+    stop < window.slot_count()
+  require base <= first <= base + start,
+    window.homes[start] >= first,
+    every at in first - base..start { window.homes[at] < first }
+  require end <= base + stop, window.homes[stop] >= end
+  require window.are_reaches(first, start, stop, reaches), depths.size == reaches.size
+  require every n in 0..depths.size {
+    depths[n] == max(Int(reaches[n]), if n == 0 { base + start - first } else { depths[n - 1] - 1 })
+  }
+
+  claim every home in first..end { depths[home - first] == depth_of(slots, home) }
+
+  prove placement.is_ordered(slots) and slots.size <= placement.max_slots
+  prove every at in 0..window.slot_count() {
+    window.homes[at] == (slots[base + at] else vacant)
+  } by {
+    prove is_described(window.cell(at), window.header.homes, window.homes[at], window.tags[at])
+  }
+
+  prove every slot in first..base + start { slots[slot] is some(home) and home < first } by {
+    prove window.homes[slot - base] < first
+  }
+
+  prove every slot in 0..slots.size {
+    if slots[slot] is some(home) and first <= home < end {
+      start <= slot - base < stop and window.homes[slot - base] == home
+    }
+  }
+
+  prove every home in first..end { depths[home - first] == depth_of(slots, home) } by {
+    spec left = if home == first { base + start - first } else { depths[home - first - 1] - 1 }
+    if home > first {
+      prove depths[home - 1 - first] == depth_of(slots, home - 1)
+      depth_rules.depth_covers(slots, home - 1)
+    }
+
+    depth_rules.depth_is_greater(slots, home, left, reaches[home - first])
+  }
+}
