@@ -1,3 +1,4 @@
+import sim
 import system { FakeDisk }
 import ./headers
 
@@ -13,4 +14,58 @@ test "a turn stops at a partial line, or once it has used its memory" {
 
   // Each change is logged, so changes to one page use memory too.
   expect take_turn("f", "put a 1\n".repeat(1000), 10_000).lines < 1000
+}
+
+// Pages have four slots, so that most runs cross one's end.
+fn create_pair(seed: u8, max_search: headers.SearchLimit) {
+  settings = headers.Settings { key_size: 2, value_size: 990, max_fill: 100, max_search }
+  for path in ["swept", "plain"] { hash_file.create("./{path}", settings, [seed; 16]) }
+}
+
+// Returns false if the sweep leaves the lines to be done one by one.
+fn sweep_lines(lines: Str, sizes: Sizes) -> Bool {
+  var header = PageFile.open("swept", :reader).header
+  turn = parcels.parse(copy lines.bytes, header, sizes.bucket_bits, 1 << 20)
+  sweep("swept", turn, copy header, sizes, edit header) is not none
+}
+
+// The shares are as small as a page, so the file is divided wherever it can be, and not only where
+// buckets end.
+test "a sweep that's divided at any break leaves what a Map and the plain way do" (
+  seed: u8,
+  is_strict: Bool,
+) {
+  create_pair(seed, if is_strict { 4 } else { 16 })
+  sizes = Sizes { bucket_bits: 1 + Sim.below(5), share: 4096 * (1 + Sim.below(9)) }
+  var model = Map<Text, Text>()
+  for deletes in [0, 5, 2, 8] {
+    var lines = ""
+    for n in 0..24 {
+      key = "{Sim.below(20)}"
+      if Sim.below(10) < deletes {
+        lines.add("delete {key}\n")
+        _ = model.swap_remove(key)
+      } else {
+        lines.add("put {key} {deletes}-{n}\n")
+        model[key] = "{deletes}-{n}"
+      }
+    }
+
+    expect sweep_lines(lines, sizes)
+    expect take_turn("plain", lines, 1 << 30).lines == 24
+    var table = HashFile.open("swept", :reader)
+    expect table.check() == model.size
+    for key, value in model { expect table.get(key) == copy value.bytes }
+    expect table.stats().report() == HashFile.open("plain", :reader).stats().report()
+  }
+}
+
+test "a sweep with a change leaves its lines undone if a spare page is damaged" {
+  create_pair(1, 16)
+  page = each(2..5)
+  Fs.files["swept"][(2 + page) * 4096] ^= 1
+  before = copy Fs.files["swept"]
+  expect not sweep_lines("put a 1\n", Sizes { bucket_bits: 1 })
+  expect Fs.files["swept"] == before
+  expect take_turn("swept", "put a 1\n", 1 << 20).replies == "ok\n"
 }

@@ -240,6 +240,30 @@ test "check finds a record that's missing" {
   expect HashFile.open("f", :reader).check() fails Damage.count
 }
 
+test "check finds a search that's one slot too long" {
+  var table = roomy_file()
+  keys = table.keys_at(5, 5)
+  for key in keys[..4] { table.put(key, "v") }
+  table.force(9, Record { hash: table.hash(keys[4]), key: keys[4], value: "v" })
+  table.commit()
+  expect table.check() fails Damage.misplaced(9)
+}
+
+test "a page from a commit that the tally doesn't know is reported" {
+  var table = roomy_file()
+  table.put("k", "old")
+  table.commit()
+  tally = copy Fs.files["f"][4096..8192]
+  table.put("k", "new")
+  table.commit()
+  _ = take table
+  Fs.files["f"][4096..8192].copy_from(tally)
+
+  table = HashFile.open("f", :reader)
+  expect table.check() fails Damage.log
+  expect table.get("k") fails Damage.log
+}
+
 // The plain way to read a whole file, one record at a time.
 fn HashFile.plain_stats(edit self) -> Stats {
   var by_distance = List<Int>(), first_free = 0, latest_home = 0

@@ -234,6 +234,13 @@ test "the log holds one record for each page, and not each record that moved" {
   expect 4 * 1013 < Fs.files["f"].size - 6 * 4096 < 4 * 1013 + 300
 }
 
+test "a log that's torn in the middle is forgotten, if no page has been touched" {
+  kill_in_shift(0, each(LogKind.all))
+  offset = each(50, 3000)
+  Fs.files["f"][6 * 4096 + offset] ^= 1
+  expect saved_slots() == before_shift
+}
+
 test "half a shift whose log is damaged is reported" {
   kill_in_shift(2, each(LogKind.all))
   Fs.files["f"][6 * 4096 + 50] ^= 1
