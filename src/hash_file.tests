@@ -238,6 +238,10 @@ test "check finds a record that's missing" {
   Fs.files["f"][4096..8192].copy_from(headers.Tally { commits: 1, records: 2 }.block())
   _ = take table
   expect HashFile.open("f", :reader).check() fails Damage.count
+
+  // Growth doesn't cover that up.
+  table = HashFile.open("f", :writer)
+  expect table.grow(:fullness) fails Damage.count
 }
 
 test "check finds a search that's one slot too long" {

@@ -229,6 +229,14 @@ test "recovery finishes a shift that has reached any page" {
   expect Fs.files["f"].size == 6 * 4096
 }
 
+test "recovery finishes a shift that has only reached the tally" {
+  kill_in_shift(0, each(LogKind.all))
+  is_torn = each(false, true)
+  Fs.files["f"][4096..8192].copy_from(Tally { commits: 2, records: 12 }.block())
+  if is_torn { Fs.files["f"][4096] ^= 1 }
+  expect saved_slots() == Change.insert.after
+}
+
 test "the log holds one record for each page, and not each record that moved" {
   kill_in_shift(0, :steps)
   expect 4 * 1013 < Fs.files["f"].size - 6 * 4096 < 4 * 1013 + 300

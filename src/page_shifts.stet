@@ -130,6 +130,9 @@ fn PageFile.shift_in_page(
   spec arrived = arrival
   edit page = @cache[number]
   leaver = copy page.cell(if direction is :forward { high } else { low })
+
+  // Without this step, the proof takes a long search.
+  prove leaver == page.cell_at(if direction is :forward { high } else { low })
   step = page.shift(direction, low, high, arrival)
   @unsaved.get_or_insert(number, []).push(step)
   @unsaved_steps += 1

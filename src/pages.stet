@@ -167,7 +167,14 @@ pub fn Page.checksum(self) -> u32 { stored_checksum(@bytes) }
 
 fn Page.cell_start(self, slot: Size) -> Int { @shape.slots + Int(@bytes[slot]) * @shape.cell_size }
 
-pub fn Page.cell(self, slot: Size) -> [u8] { @bytes[@cell_start(slot)..][..@shape.cell_size] }
+pub fn Page.cell(self, slot: Size) -> [u8] {
+  require slot < @shape.slots
+
+  claim never panics
+
+  prove (@bytes[slot] + 1) * @shape.cell_size <= @shape.slots * @shape.cell_size
+  @bytes[@cell_start(slot)..][..@shape.cell_size]
+}
 
 pub fn Page.record(self, slot: Size) -> Record? { @shape.record_in(@cell(slot)) }
 
