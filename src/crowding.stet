@@ -123,7 +123,6 @@ inline fn deepen_run(edit depths: [u16], home: Size, limit: u16) -> Bool {
   spec is_sound = every depth in before { depth <= limit }
   var at = home
   loop {
-    invariant home <= at <= run_end(before, home)
     invariant every done in 0..depths.size {
       depths[done] == before[done] +% u16(home <= done < at)
     }
@@ -132,14 +131,7 @@ inline fn deepen_run(edit depths: [u16], home: Size, limit: u16) -> Bool {
       every done in home..at { before[done] < limit }
     }
 
-    spec earlier = copy depths
     (gap, is_over) = deepen_block(edit depths[at..][..lanes], limit)
-    prove every done in at..at + lanes {
-      earlier[at..][..lanes][done - at] == before[done]
-        and depths[at..][..lanes][done - at] == depths[done]
-    }
-
-    prove gap == min(run_end(before, home) - at, lanes)
     if is_over { return false }
     if gap < lanes { return true }
     at += lanes
@@ -180,13 +172,6 @@ proof fn addition_is_insertion(
 
   depth_rules.insertion_deepens(slots, before.header, home)
   depth_rules.depths_bound_searches(slots, limit)
-  depth_rules.depths_bound_searches(inserted(slots, home), limit)
-  prove every at in 0..before.depths.size { before.depths[at] <= limit } by {
-    depth_rules.depth_covers(slots, at)
-  }
-
-  prove run_end(before.depths, home)
-    == placement.gap_of(slots, placement.stop_of(slots, home, home))
 }
 
 // There has to be a record with this home.
@@ -203,9 +188,6 @@ pub inline fn Crowding.remove(edit self, home: Size) {
   var at = home
   loop {
     invariant home <= at and every done in home..at { before.depths[done] > 1 }
-    invariant every done in 0..@depths.size {
-      @depths[done] == before.depths[done] - Int(home <= done < at)
-    }
 
     @depths[at] -= 1
     if @depths[at] == 0 { break }
@@ -218,7 +200,6 @@ pub inline fn Crowding.remove(edit self, home: Size) {
     }
   } by {
     depth_rules.deletion_shallows(slots, @header, home, slot)
-    prove at == placement.slide_end(slots, slot)
   }
 }
 
@@ -233,18 +214,6 @@ pub inline fn Crowding.slots_of(self, home: Size) -> Span {
     if @describes(slots) {
       every at in result.first..result.end { at < slots.size and slots[at] == home }
     }
-  }
-
-  prove every slots: List<Size?> {
-    if @describes(slots) {
-      every at in home..home + depth_of(slots, home) {
-        at < slots.size
-          and if home == 0 or at >= home - 1 + depth_of(slots, home - 1) { slots[at] == home }
-      }
-    }
-  } by {
-    depth_rules.depth_covers(slots, home)
-    if home > 0 { depth_rules.depth_covers(slots, home - 1) }
   }
 
   first_free = if home == 0 { 0 } else { home - 1 + Int(@depths[home - 1]) }

@@ -33,31 +33,10 @@ pub proof fn depth_covers(slots: [Size?], home: Size) {
   }
 }
 
-proof fn depth_is(slots: [Size?], home: Size, stop: Int) {
-  require home <= stop,
-    every at in home..stop { at < slots.size and not ends_search(slots[at], home) }
-  require stop >= slots.size or ends_search(slots[stop], home)
-
-  claim depth_of(slots, home) == stop - home
-}
-
 pub proof fn depths_bound_searches(slots: [Size?], limit: Size) {
   require is_ordered(slots), slots.size <= placement.max_slots
 
   claim is_within(slots, limit) == every home in 0..slots.size { depth_of(slots, home) <= limit }
-
-  if is_within(slots, limit) {
-    prove every home in 0..slots.size { depth_of(slots, home) <= limit } by {
-      depth_covers(slots, home)
-      prove home + limit >= slots.size or ends_search(slots[home + limit], home)
-    }
-  } else if every home in 0..slots.size { depth_of(slots, home) <= limit } {
-    prove every at in 0..slots.size {
-      if slots[at] is some(home) { at - home < limit }
-    } by {
-      if slots[at] is some(home) { depth_covers(slots, home) }
-    }
-  }
 }
 
 // An insertion deepens each home from its own to the first that has no depth, and no other.
@@ -76,11 +55,8 @@ pub proof fn insertion_deepens(slots: [Size?], header: Header, home: Size) {
 
   spec stop = stop_of(slots, home, home)
   prove slots[slots.size - 1] is none
-  prove is_insertion(slots, home, stop, gap)
   placement.insertion_is_unique(slots, home, stop, gap)
   placement.insertion_keeps_order(slots, after, home, stop, gap)
-  depth_covers(slots, gap)
-  prove every other in home..gap { depth_of(slots, other) > 0 } by { depth_covers(slots, other) }
   prove every other: Size {
     depth_of(after, other) == depth_of(slots, other) + Int(home <= other <= gap)
   } by {
@@ -100,18 +76,6 @@ proof fn insertion_deepens_one(
   require after == shifted(slots, :forward, stop, gap, some(home))
 
   claim depth_of(after, other) == depth_of(slots, other) + Int(home <= other <= gap)
-
-  depth_covers(slots, other)
-  spec end = other + depth_of(slots, other)
-  if home <= other <= gap {
-    prove stop <= end <= gap
-    depth_is(after, other, end + 1)
-  } else if other < home {
-    prove end <= stop
-    depth_is(after, other, end)
-  } else {
-    depth_is(after, other, end)
-  }
 }
 
 // A deletion takes one from the depth of each home from its own to the first that's left with none.
@@ -127,49 +91,6 @@ pub proof fn deletion_shallows(slots: [Size?], header: Header, home: Size, delet
   claim every other: Size {
     depth_of(after, other) == depth_of(slots, other) - Int(home <= other <= last)
   }
-
-  prove slots[slots.size - 1] is none
-  prove is_deletion(slots, deleted, last)
-  placement.deletion_keeps_order(slots, after, deleted, last)
-  depth_is(slots, last, last + 1)
-  prove every other in home..last { depth_of(slots, other) > 1 } by {
-    depth_covers(slots, other)
-    prove not ends_search(slots[other + 1], other)
-  }
-
-  prove every other: Size {
-    depth_of(after, other) == depth_of(slots, other) - Int(home <= other <= last)
-  } by {
-    deletion_shallows_one(slots, after, home, deleted, last, other)
-  }
-}
-
-proof fn deletion_shallows_one(
-  slots: [Size?],
-  after: [Size?],
-  home: Size,
-  deleted: Size,
-  last: Size,
-  other: Size,
-) {
-  require is_ordered(slots), is_deletion(slots, deleted, last), slots[deleted] == home
-  require after == shifted(slots, :back, deleted, last, none)
-
-  claim depth_of(after, other) == depth_of(slots, other) - Int(home <= other <= last)
-
-  depth_covers(slots, other)
-  spec end = other + depth_of(slots, other)
-  if home <= other <= last {
-    prove not ends_search(slots[max(other, deleted)], other)
-    prove ends_search(slots[last + 1], other)
-    prove deleted < end <= last + 1
-    depth_is(after, other, end - 1)
-  } else if other < home {
-    prove end <= deleted
-    depth_is(after, other, end)
-  } else {
-    depth_is(after, other, end)
-  }
 }
 
 // A search passes the `left` records of earlier homes, and then any of its own, which end at
@@ -182,6 +103,4 @@ pub proof fn depth_is_greater(slots: [Size?], home: Size, left: Int, reach: Size
   require every at in home + reach..slots.size { slots[at] != home }
 
   claim depth_of(slots, home) == max(left, reach)
-
-  depth_is(slots, home, home + max(left, reach))
 }

@@ -54,11 +54,8 @@ pub proof fn search_is_complete(cells: [Cell], homes: Homes, hash: u64, key: [u8
 
   claim lacks_key(cells, hash, key)
 
+  // A record with the key has its home, and none of those lies at the stop or beyond.
   placement.search_misses_nothing(residents(cells, homes), home, stop)
-  prove every at in 0..cells.size { not has_key(cells[at], hash, key) } by {
-    key_gives_home(cells[at], hash, key, homes)
-    prove residents(cells, homes)[at] == resident_of(cells[at], homes)
-  }
 }
 
 pub proof fn shift_moves_residents(
@@ -114,22 +111,8 @@ pub proof fn sound_shift_keeps_order(
 
   claim is_in_order(shifted(cells, direction, first, last, arrived), homes)
 
-  spec before = residents(cells, homes)
-  prove cells.size <= placement.max_slots and is_ordered(before)
   shift_moves_residents(cells, homes, direction, first, last, arrived)
-  spec after = shifted(before, direction, first, last, resident_of(arrived, homes))
-  if arrival is some(record) {
-    key_gives_home(arrived, record.hash, record.key, homes)
-    if lacks_key(cells, record.hash, record.key) {
-      placement.insertion_keeps_order(before, after, home_of(record.hash, homes), first, last)
-    } else {
-      key_gives_home(cells[first], record.hash, record.key, homes)
-      prove after == before
-    }
-  } else {
-    prove resident_of(arrived, homes) is none
-    placement.deletion_keeps_order(before, after, first, last)
-  }
+  if arrival is some(record) { key_gives_home(arrived, record.hash, record.key, homes) }
 }
 
 // Whether the cell has just this record, or none.

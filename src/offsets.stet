@@ -24,8 +24,6 @@ pub proof fn parts_are_in_page(shape: Shape, at: Size, index: Size) {
     <= cell_start(shape, at, index)
   claim cell_start(shape, at, index) + shape.cell_size + pages.trailer_size
     <= (page + 1) * shape.size
-
-  prove (index + 1) * shape.cell_size <= shape.slots * shape.cell_size
 }
 
 // No cell overlaps another, or any page's order.
@@ -40,17 +38,5 @@ pub proof fn parts_are_apart(shape: Shape, a: Size, i: Size, b: Size, j: Size) {
     first == second
   } else {
     first + shape.cell_size <= second or second + shape.cell_size <= first
-  }
-
-  parts_are_in_page(shape, a, i)
-  parts_are_in_page(shape, b, j)
-  if a / shape.slots < b / shape.slots {
-    prove (a / shape.slots + 1) * shape.size <= b / shape.slots * shape.size
-  } else if b / shape.slots < a / shape.slots {
-    prove (b / shape.slots + 1) * shape.size <= a / shape.slots * shape.size
-  } else if i < j {
-    prove (i + 1) * shape.cell_size <= j * shape.cell_size
-  } else if j < i {
-    prove (j + 1) * shape.cell_size <= i * shape.cell_size
   }
 }

@@ -72,7 +72,6 @@ fn PageFile.carry_forward(edit self, first: Size, last: Size, arrival: [u8]) -> 
 
   var carried = copy arrival, low = first
   while low <= last {
-    invariant first <= low <= last + 1 and @tally == old @tally
     invariant if low == first {
       identical(self, old self) and carried == arrival
     } else {
@@ -95,7 +94,6 @@ fn PageFile.carry_back(edit self, first: Size, last: Size, arrival: [u8]) -> Lis
 
   var carried = copy arrival, high: Int = last
   while high >= first {
-    invariant first - 1 <= high <= last and @tally == old @tally
     invariant if high == last {
       identical(self, old self) and carried == arrival
     } else {

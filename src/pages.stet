@@ -172,7 +172,6 @@ pub fn Page.cell(self, slot: Size) -> [u8] {
 
   claim never panics
 
-  prove (@bytes[slot] + 1) * @shape.cell_size <= @shape.slots * @shape.cell_size
   @bytes[@cell_start(slot)..][..@shape.cell_size]
 }
 

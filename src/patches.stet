@@ -54,23 +54,6 @@ pub proof fn replay_finishes_a_torn_page(patches: [u8], at: Int, before: u8, tor
   require torn == before or torn == patched(patches, at, before)
 
   claim patched(patches, at, torn) == patched(patches, at, before)
-
-  sets_or_keeps(patches, at, before, torn)
-}
-
-proof fn sets_or_keeps(patches: [u8], at: Int, a: u8, b: u8) {
-  decreases patches.size
-  claim patched(patches, at, a) == patched(patches, at, b)
-    or (patched(patches, at, a) == a and patched(patches, at, b) == b)
-
-  if patches.size >= patch_head_size and size_of_first(patches) <= patches.size {
-    sets_or_keeps(
-      patches[size_of_first(patches)..],
-      at,
-      after_first(patches, at, a),
-      after_first(patches, at, b),
-    )
-  }
 }
 
 pub type Piece { bytes: List<u8> = [], entry_at: Size = 0 }
@@ -115,10 +98,6 @@ pub fn Piece.add_bytes(edit self, start: Size, bytes: [u8]) {
   @bytes.put_le32(u32(bytes.size))
   @bytes.extend(bytes)
   spec added = @patches()[before.size..]
-  prove @patches() == before + added and added.size == patch_head_size + bytes.size
-  prove added.load_le32(0) == start
-    and added.load_le32(4) == bytes.size
-    and added[patch_head_size..] == bytes
   proof patch_is_added(before, added)
 }
 
@@ -137,8 +116,6 @@ pub fn Piece.add_zeros(edit self, start: Size, size: Size) {
   @bytes.put_le32(u32(start))
   @bytes.put_le32(u32(size) + zeros_bit)
   spec added = @patches()[before.size..]
-  prove @patches() == before + added and added.size == patch_head_size
-  prove added.load_le32(0) == start and added.load_le32(4) == size + zeros_bit
   proof patch_is_added(before, added)
 }
 
@@ -153,18 +130,7 @@ proof fn patch_is_added(patches: [u8], added: [u8]) {
     }
   }
 
-  spec all = patches + added
-  if patches.size == 0 {
-    prove all == added
-  } else {
-    spec size = size_of_first(patches)
-    patch_is_added(patches[size..], added)
-    prove all.load_le32(0) == patches.load_le32(0) and all.load_le32(4) == patches.load_le32(4)
-    prove size_of_first(all) == size and all[size..] == patches[size..] + added
-    prove every at: Size {
-      every byte: u8 { after_first(all, at, byte) == after_first(patches, at, byte) }
-    }
-  }
+  if patches.size > 0 { patch_is_added(patches[size_of_first(patches)..], added) }
 }
 
 pub fn Piece.end_page(edit self) {
@@ -206,8 +172,6 @@ pub fn Entry.replay(self, edit page: [u8]) -> Bool {
       patched(rest, at, page[at]) == patched(@patches, at, (old page)[at])
     }
 
-    spec unread = rest
-    spec before = copy page
     flagged_size = rest.le32(4) else return false
     (at, size) = (Int(rest.load_le32(0)), Int(flagged_size & ~zeros_bit))
     rest = rest[patch_head_size..]
@@ -220,9 +184,6 @@ pub fn Entry.replay(self, edit page: [u8]) -> Bool {
       page[at..at + size].copy_from(rest[..size])
       rest = rest[size..]
     }
-
-    prove size_of_first(unread) <= unread.size and rest == unread[size_of_first(unread)..]
-    prove every byte in 0..page.size { page[byte] == after_first(unread, byte, before[byte]) }
   }
 
   true

@@ -25,7 +25,6 @@ pub proof fn growth_splits_homes(hash: u64, homes: Size, factor: Size) {
     < (home_of(hash, homes) + 1) * factor
 
   spec home = Int(hash) * homes / (1 << 64)
-  prove home == home_of(hash, homes)
   prove home * (1 << 64) * factor <= Int(hash) * homes * factor < (home + 1) * (1 << 64) * factor
 }
 
@@ -174,9 +173,6 @@ pub proof fn insertion_is_unique(slots: [Size?], home: Size, stop: Size, gap: Si
   require is_insertion(slots, home, stop, gap)
 
   claim inserted(slots, home) == shifted(slots, :forward, stop, gap, some(home))
-
-  prove stop_of(slots, home, home) == stop
-  prove gap_of(slots, stop) == gap
 }
 
 // An insertion only lengthens the searches for the newcomer and for the records that it displaces.
@@ -186,11 +182,6 @@ pub proof fn insertion_lengthens(slots: [Size?], home: Size, stop: Size, gap: Si
   claim is_within(inserted(slots, home), limit)
     == (stop - home < limit
       and every at in stop..gap { slots[at] is some(other) and at + 1 - other < limit })
-
-  insertion_is_unique(slots, home, stop, gap)
-  spec after = shifted(slots, :forward, stop, gap, some(home))
-  prove after[stop] == home
-  prove every at in stop..gap { after[at + 1] == slots[at] }
 }
 
 // A search gives up only when no record with the key's home lies there or further on.

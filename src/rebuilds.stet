@@ -34,26 +34,13 @@ simd fn make_changes(
   }
 
   var is_dropped = List.filled(window.homes.size, false)
-  for count, change in changes {
-    invariant sheet.follows(layout) and sheet.keeps(old sheet)
-    invariant every done in changes[..count] {
-      if done.stores { sheet.has_record(done.record) }
-    }
-
-    invariant every at in 0..is_dropped.size {
-      if is_dropped[at] { is_dropped_by(changes, window.cell(at)) }
-    }
-
+  for change in changes {
     record = change.record
     if change.drops_stored {
       is_dropped[window.find(record.hash, record.key) else panic("the sweep found it")] = true
     }
 
-    if change.stores {
-      spec before = sheet
-      sheet.add_record(layout, record)
-      proof sheets.records_stay(before, sheet)
-    }
+    if change.stores { sheet.add_record(layout, record) }
   }
 
   is_dropped
@@ -78,7 +65,6 @@ fn copy_records(edit sheet: Sheet, layout: Crowding, window: Window, is_dropped:
 
   all = window.by_slot()
   for count, placed in all {
-    invariant sheet.follows(layout) and sheet.keeps(old sheet)
     invariant every done in all[..count] {
       if sheet.span.has(resident_of(window.cell(done.slot), layout.header.homes)) {
         sheet.has(window.cell(done.slot)) or is_dropped.get(done.slot) == true
@@ -86,12 +72,8 @@ fn copy_records(edit sheet: Sheet, layout: Crowding, window: Window, is_dropped:
     }
 
     home = home_of(placed.hash, layout.header.homes)
-    prove window.is_placed(placed)
-      and resident_of(window.cell(placed.slot), layout.header.homes) == home
     if sheet.span.first <= home < sheet.span.end and not is_dropped[placed.slot] {
-      spec before = sheet
       sheet.add_cell(layout, placed.hash, window.from_cell(placed.slot)[..window.shape.cell_size])
-      proof sheets.records_stay(before, sheet)
     }
   }
 }
@@ -127,18 +109,8 @@ fn sheet_from(window: Window, layout: Crowding, changes: [Change], span: Span) -
 
   var sheet = Sheet.new(window.shape, span, layout)
   is_dropped = make_changes(edit sheet, layout, window, changes)
-  spec changed = sheet
   copy_records(edit sheet, layout, window, is_dropped)
-  spec filled = sheet
   sheet.seal(layout)
-  proof sheets.records_stay(changed, filled)
-  proof sheets.records_stay(filled, sheet)
-  prove every cell: Cell {
-    if span.has(resident_of(cell, layout.header.homes)) {
-      window.span.has(resident_of(cell, window.header.homes))
-    }
-  }
-
   sheet
 }
 
@@ -166,7 +138,6 @@ fn fill_sheet(file: PageFile, layout: Crowding, sweep: Sweep?, span: Span) -> Sh
     }
   } by {
     placement.growth_splits_homes(hash, file.header.homes, factor)
-    quotient_bound(span.first, factor, home_of(hash, file.header.homes) + 1)
   }
 
   changes = if sweep is some(swept) { swept.changes(span, layout.header.homes) } else { [] }

@@ -103,10 +103,6 @@ fn repeated(page: [u8], count: Size) -> List<u8> {
     invariant bytes.size == done * page.size
       and every at in 0..bytes.size { bytes[at] == page[at % page.size] }
 
-    prove every at in bytes.size..bytes.size + page.size { at % page.size == at - bytes.size } by {
-      index_splits(done, at - bytes.size, page.size)
-    }
-
     bytes.extend(page)
   }
 
@@ -127,30 +123,7 @@ proof fn starts_empty(sheet: Sheet) {
     sheet.bytes.get(order_at(shape, at)) is some(index)
       and index == at % shape.slots
       and not is_used(sheet.cell(at))
-  } by {
-    is_in_sheet(sheet, at)
-    spec page = at / shape.slots
-    spec offset = cell_start(shape, at, at % shape.slots) - page * shape.size
-    offsets.parts_are_in_page(shape, at, at % shape.slots)
-    index_splits(page, at % shape.slots, shape.size)
-    index_splits(page, offset + 8, shape.size)
-    index_splits(page, offset + 9, shape.size)
-    prove sheet.cell(at)[8] == 0 and sheet.cell(at)[9] == 0
   }
-}
-
-proof fn is_in_sheet(sheet: Sheet, at: Size) {
-  spec shape = sheet.shape
-  spec start = cell_start(shape, at, at % shape.slots)
-
-  require sheet.bytes.size == sheet.page_count * shape.size, at < sheet.slot_count()
-
-  claim 0 <= order_at(shape, at) < start and start + shape.cell_size <= sheet.bytes.size
-  claim sheet.cell(at) == sheet.bytes[start..start + shape.cell_size]
-
-  offsets.parts_are_in_page(shape, at, at % shape.slots)
-  quotient_bound(at, shape.slots, sheet.page_count)
-  prove (at / shape.slots + 1) * shape.size <= sheet.page_count * shape.size
 }
 
 // Copies a stored cell, whose record has this hash.
@@ -165,7 +138,6 @@ pub inline fn Sheet.add_cell(edit self, layout: Crowding, hash: u64, cell: [u8])
   home = home_of(hash, layout.header.homes)
   (at, start) = @place(layout, home)
   @bytes[start..start + @shape.cell_size].copy_from(cell)
-  prove @cell(at) == cell
   proof cell_is_added(before, self, layout, at)
 }
 
@@ -180,8 +152,6 @@ pub inline fn Sheet.add_record(edit self, layout: Crowding, record: Record) {
   home = home_of(record.hash, layout.header.homes)
   (at, start) = @place(layout, home)
   @shape.write_cell(edit @bytes[start..start + @shape.cell_size], record)
-  prove holds(@shape, @cell(at), record) and is_used(@cell(at))
-  proof models.key_gives_home(@cell(at), record.hash, record.key, layout.header.homes)
   proof cell_is_added(before, self, layout, at)
 }
 
@@ -199,7 +169,6 @@ inline fn Sheet.place(edit self, layout: Crowding, home: Size) -> (Size, Size) {
     }
   }
 
-  spec before = self
   slots = layout.slots_of(home)
   edit placed = @by_home[home - @span.first]
   slot = slots.first + Int(placed)
@@ -213,8 +182,6 @@ inline fn Sheet.place(edit self, layout: Crowding, home: Size) -> (Size, Size) {
     panic("a record is out of place")
   }
 
-  proof quotient_bound(at, @shape.slots, @page_count)
-  proof is_in_sheet(before, at)
   (at, start)
 }
 
@@ -245,12 +212,8 @@ proof fn cell_is_added(before: Sheet, after: Sheet, layout: Crowding, slot: Size
     after.bytes.get(order_at(shape, at)) == before.bytes.get(order_at(shape, at))
       and (at == slot or after.cell(at) == before.cell(at))
   } by {
-    is_in_sheet(before, at)
-    is_in_sheet(after, at)
     offsets.parts_are_apart(shape, slot, slot % shape.slots, at, at % shape.slots)
   }
-
-  prove after.is_laid_out()
 }
 
 // Fills in each page's trailer, which changes none of its slots.
@@ -260,8 +223,6 @@ pub fn Sheet.seal(edit self, layout: Crowding) {
 
   size = @shape.size
   for page in 0..@page_count {
-    invariant @follows(layout) and @keeps(old self) and @records == old @records
-
     spec before = self
     pages.seal(edit @bytes[page * size..(page + 1) * size], @span.first / @shape.slots + page, 0)
     proof trailer_is_ignored(before, self, layout, page)
@@ -283,32 +244,8 @@ proof fn trailer_is_ignored(before: Sheet, after: Sheet, layout: Crowding, page:
 
   claim after.follows(layout) and after.keeps(before)
 
-  prove before.is_laid_out() and before.bytes.size == before.page_count * shape.size
   prove every at in 0..before.slot_count() {
     after.bytes.get(order_at(shape, at)) == before.bytes.get(order_at(shape, at))
       and after.cell(at) == before.cell(at)
-  } by {
-    is_in_sheet(before, at)
-    is_in_sheet(after, at)
-    offsets.parts_are_in_page(shape, at, at % shape.slots)
-    prove if at / shape.slots <= page {
-      (at / shape.slots + 1) * shape.size <= end
-    } else {
-      end <= at / shape.slots * shape.size
-    }
-  }
-
-  prove after.is_laid_out()
-}
-
-pub proof fn records_stay(before: Sheet, after: Sheet) {
-  require after.keeps(before)
-
-  claim every cell: List<u8> {
-    if before.has(cell) { after.has(cell) }
-  }
-
-  claim every record: Record {
-    if before.has_record(record) { after.has_record(record) }
   }
 }

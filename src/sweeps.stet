@@ -82,8 +82,6 @@ fn answer_share(
   var answered = AnsweredShare { buckets: [], first_home: (share[0] * homes) >> bits, depths: [] }
   var window = Window.new(file), replies = Replies { bytes: [], starts: [] }
   for bucket in share {
-    invariant window.is_indexed()
-
     // Where buckets don't end with a home, they share it.
     (first, end) = ((bucket * homes) >> bits, ((bucket + 1) * homes) >> bits)
     span = Span { first, end: ((bucket + 1) * homes).ceil_div(1 << bits) }

@@ -51,16 +51,12 @@ simd fn log_share(file: PageFile, sweep: Sweep, spans: [Span], commit: u64) -> L
     window.read(file, span)
     var shifts = Shifts.new(window)
     for change in changes {
-      invariant window.is_indexed() and shifts.tracks(window)
-
       if not change.stores {
         window.delete(change.record.hash, change.record.key, edit shifts)
       }
     }
 
     for change in changes {
-      invariant window.is_indexed() and shifts.tracks(window)
-
       if change.stores { window.put(change.record, edit shifts) }
     }
 

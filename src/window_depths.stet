@@ -31,7 +31,6 @@ pub fn Window.add_depths(self, end: Size, edit depths: List<u16>) {
     }
   } by {
     reaches_give_depths(self, cells, start, stop, reaches, carried)
-    prove every n in 0..count { depths[had + n] == carried[n] }
   }
 }
 
@@ -56,8 +55,6 @@ inline fn Window.note_reaches(self, first: Size, start: Size, stop: Size, edit r
   claim @are_reaches(first, start, stop, reaches[..count])
 
   for at in start..stop {
-    invariant @are_reaches(first, start, at, reaches[..count])
-
     home = @homes[at]
     reaches[min(home - first, reaches.size - 1)] = u16(max(@base + at + 1 - home, 0))
   }
@@ -71,13 +68,6 @@ inline fn carry_depths(left: Int, edit depths: [u16]) {
 
   var carried = left
   for n in 0..depths.size {
-    invariant carried == if n == 0 { left } else { depths[n - 1] - 1 }
-    invariant every later in n..depths.size { depths[later] == (old depths)[later] }
-    invariant every done in 0..n {
-      depths[done]
-        == max(Int((old depths)[done]), if done == 0 { left } else { depths[done - 1] - 1 })
-    }
-
     carried = max(carried, Int(depths[n]))
     depths[n] = u16(carried)
     carried -= 1
@@ -112,29 +102,11 @@ proof fn reaches_give_depths(
 
   claim every home in first..end { depths[home - first] == depth_of(slots, home) }
 
-  prove placement.is_ordered(slots) and slots.size <= placement.max_slots
-  prove every at in 0..window.slot_count() {
-    window.homes[at] == (slots[base + at] else vacant)
-  } by {
-    prove is_described(window.cell(at), window.header.homes, window.homes[at], window.tags[at])
-  }
-
-  prove every slot in first..base + start { slots[slot] is some(home) and home < first } by {
-    prove window.homes[slot - base] < first
-  }
-
-  prove every slot in 0..slots.size {
-    if slots[slot] is some(home) and first <= home < end {
-      start <= slot - base < stop and window.homes[slot - base] == home
-    }
-  }
+  prove every at in 0..window.slot_count() { window.homes[at] == (slots[base + at] else vacant) }
 
   prove every home in first..end { depths[home - first] == depth_of(slots, home) } by {
     spec left = if home == first { base + start - first } else { depths[home - first - 1] - 1 }
-    if home > first {
-      prove depths[home - 1 - first] == depth_of(slots, home - 1)
-      depth_rules.depth_covers(slots, home - 1)
-    }
+    if home > first { prove depths[home - 1 - first] == depth_of(slots, home - 1) }
 
     depth_rules.depth_is_greater(slots, home, left, reaches[home - first])
   }

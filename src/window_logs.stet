@@ -46,10 +46,6 @@ proof fn cell_has_bytes(shape: Shape, index: Size) {
   claim every offset: Int {
     (cell_index(shape, offset) == index) == (start <= offset < start + shape.cell_size)
   }
-
-  prove every offset in start..start + shape.cell_size { cell_index(shape, offset) == index } by {
-    index_splits(index, offset - start, shape.cell_size)
-  }
 }
 
 inline fn Touched.add_cell(edit self, index: u8) {
@@ -73,8 +69,6 @@ inline fn Shifts.touch_cell(edit self, shape: Shape, slot: Size, index: u8) {
   page = slot / shape.slots
   @pages[page].add_cell(index)
   prove every at in start..start + shape.cell_size { @covers(shape, at) } by {
-    parts_are_in_page(shape, slot, index)
-    index_splits(page, at - page * shape.size, shape.size)
     cell_has_bytes(shape, index)
   }
 }
@@ -91,8 +85,6 @@ inline fn Shifts.touch_order(edit self, shape: Shape, page: Size, index: Size) {
 
   edit touched = @pages[page]
   (touched.low, touched.end) = (min(touched.low, index - 1), max(touched.end, index + 1))
-  proof index_splits(page, index - 1, shape.size)
-  proof index_splits(page, index, shape.size)
 }
 
 // Logs each page that has changed, with a byte for each slot that moved and each cell that's new.
@@ -111,13 +103,6 @@ pub fn Window.log(edit self, shifts: Shifts, commit: u64, edit piece: Piece) {
     start = index * shape.size
     edit page = @bytes[start..start + shape.size]
     spec as_read = shifts.as_read[start..start + shape.size]
-    prove every offset in 0..shape.size {
-      page[offset] == as_read[offset] or touched.covers(shape, offset)
-    } by {
-      index_splits(index, offset, shape.size)
-      prove changed.bytes[start + offset] == shifts.as_read[start + offset]
-        or shifts.covers(shape, start + offset)
-    }
 
     if touched == Touched {} {
       // A page that isn't logged hasn't changed.
@@ -152,7 +137,6 @@ fn add_patches(
 
   if touched.low < touched.end { piece.add_bytes(touched.low, page[touched.low..touched.end]) }
   for word, bits in touched.cells {
-    invariant piece.is_open()
     invariant every at in 0..size {
       patched(piece.patches(), at, as_read[at]) == page[at]
         or (touched.has_cell(cell_index(shape, at)) and cell_index(shape, at) >= 64 * word)
@@ -160,7 +144,6 @@ fn add_patches(
 
     var left = bits
     while left != 0 {
-      invariant piece.is_open()
       invariant every at in 0..size {
         patched(piece.patches(), at, as_read[at]) == page[at]
           or (touched.has_cell(cell_index(shape, at))
@@ -192,7 +175,6 @@ inline fn add_cell_patch(shape: Shape, page: [u8], index: Size, edit piece: Piec
   proof cell_has_bytes(shape, index)
   start = shape.slots + index * shape.cell_size
   cell = page[start..start + shape.cell_size]
-  prove every at in start..start + shape.cell_size { page[at] == cell[at - start] }
   if cell.all(byte => byte == 0) {
     piece.add_zeros(start, cell.size)
   } else {

@@ -19,14 +19,6 @@ pub inline fn Window.put(edit self, record: Record, edit shifts: Shifts) {
     @displaced_by(home_of(record.hash, @header.homes))
   }
 
-  prove every cells: List<Cell> {
-    if @shows_in_order(cells) {
-      is_sound_shift(cells, @header, :forward, @base + first, @base + last, record)
-    }
-  } by {
-    prove cells[@base + first] == @cell(first)
-  }
-
   @shift_forward(first, last, record, edit shifts)
 }
 
@@ -50,23 +42,8 @@ fn Window.displaced_by(self, home: Size) -> (Size, Size) {
   }
 
   var gap = start
-  while @resident(gap) is not none {
-    invariant start <= gap and every at in start..gap { not @is_vacant(at) }
-
-    gap += 1
-  }
-
+  while @resident(gap) is not none { gap += 1 }
   if @base + gap >= @span.end { panic("a run has crossed a break") }
-
-  prove every cells: List<Cell> {
-    if @shows_in_order(cells) {
-      is_insertion(residents(cells, @header.homes), home, @base + start, @base + gap)
-    }
-  } by {
-    prove every at in home..@base + gap + 1 {
-      residents(cells, @header.homes)[at] == resident_of(@cell(at - @base), @header.homes)
-    }
-  }
 
   (start, gap)
 }
@@ -88,13 +65,7 @@ pub inline fn Window.delete(edit self, hash: u64, key: [u8], edit shifts: Shifts
 
   slot = @find(hash, key) else return
   var last = slot
-  while slides_back(@resident(last + 1), @base + last + 1) {
-    invariant slot <= last and every at in slot + 1..last + 1 {
-      slides_back(resident_of(@cell(at), @header.homes), @base + at)
-    }
-
-    last += 1
-  }
+  while slides_back(@resident(last + 1), @base + last + 1) { last += 1 }
 
   prove every cells: List<Cell> {
     if @shows_in_order(cells) {
@@ -160,7 +131,6 @@ inline fn Window.shift_forward(
 
   spec before = self
   for slot in reverse first..last {
-    invariant shifts.tracks(self) and shifts.as_read == old shifts.as_read
     invariant @is_shifted(before, :forward, slot, last) and (first == last or @is_vacant(slot))
 
     @move(slot, slot + 1, edit shifts)
@@ -201,7 +171,6 @@ inline fn Window.shift_back(edit self, first: Size, last: Size, edit shifts: Shi
   spec before = self
   @erase(first, edit shifts)
   for slot in first..last {
-    invariant shifts.tracks(self) and shifts.as_read == old shifts.as_read
     invariant @is_shifted(before, :back, first, slot) and @is_vacant(slot)
 
     @move(slot + 1, slot, edit shifts)
@@ -258,15 +227,12 @@ inline fn Window.store(edit self, slot: Size, record: Record, edit shifts: Shift
   claim @differs_only_in(old self, slot, slot) and holds(@shape, @cell(slot), record)
 
   spec before = self
-  prove @is_located(slot)
   @homes[slot] = home_of(record.hash, @header.homes)
   @tags[slot] = u16.wrap(record.hash)
   (shape, start) = (@shape, @cells[slot])
   edit cell = @bytes[start..start + shape.cell_size]
   cell.fill(0)
   shape.write_cell(edit cell, record)
-  prove holds(shape, @cell(slot), record)
-  proof models.key_gives_home(@cell(slot), record.hash, record.key, @header.homes)
   proof cell_is_replaced(before, self, slot)
   @touch_cell(slot, proof_only(before), edit shifts)
 }
@@ -278,11 +244,9 @@ inline fn Window.erase(edit self, slot: Size, edit shifts: Shifts) {
   claim @differs_only_in(old self, slot, slot) and @is_vacant(slot)
 
   spec before = self
-  prove @is_located(slot)
   @homes[slot] = vacant
   start = @cells[slot]
   @bytes[start..start + @shape.cell_size].fill(0)
-  prove @cell(slot).size == @shape.cell_size and @cell(slot).load_le16(8) == 0
   proof cell_is_replaced(before, self, slot)
   @touch_cell(slot, proof_only(before), edit shifts)
 }
@@ -316,11 +280,9 @@ inline fn Window.copy_record(edit self, from: Size, to: Size, edit shifts: Shift
   claim @differs_only_in(old self, to, to) and @cell(to) == (old self).cell(from)
 
   spec before = self
-  prove @is_located(from) and @is_located(to)
   @homes[to] = @homes[from]
   @tags[to] = @tags[from]
   @bytes.copy_items(@cells[from], @cells[to], @shape.cell_size)
-  prove @cell(to) == before.cell(from)
   proof cell_is_replaced(before, self, to)
   @touch_cell(to, proof_only(before), edit shifts)
 }
@@ -334,9 +296,6 @@ inline fn Window.swap_with_previous(edit self, slot: Size, edit shifts: Shifts) 
 
   spec before = self
   (page, index) = (slot / @shape.slots, slot % @shape.slots)
-  proof index_splits(page, index - 1, @shape.slots)
-  prove order_at(@shape, slot) == page * @shape.size + index
-    and order_at(@shape, slot - 1) == page * @shape.size + index - 1
   @homes.swap(slot - 1, slot)
   @tags.swap(slot - 1, slot)
   @cells.swap(slot - 1, slot)

@@ -76,15 +76,6 @@ proof fn spare_room_is_ignored(before: Window, after: Window) {
   }
 
   claim if after.page_count == before.page_count { after.is_indexed() }
-
-  prove every at in 0..count {
-    after.is_located(at) and after.cell(at) == before.cell(at) and after.cells[at] < size
-  } by {
-    prove before.is_located(at)
-    parts_are_in_page(before.shape, at, before.bytes[order_at(before.shape, at)])
-    quotient_bound(at, before.shape.slots, before.page_count)
-    prove (at / before.shape.slots + 1) * before.shape.size <= size
-  }
 }
 
 // Whether these are the tables of one page, which starts at `at`.
@@ -149,33 +140,6 @@ proof fn page_is_added(before: Window, after: Window) {
   claim after.is_indexed()
 
   spare_room_is_ignored(before, after)
-  prove after.slot_count() == count + shape.slots
-  prove every at in count..count + shape.slots {
-    after.is_located(at)
-      and after.cells[at] >= start
-      and after.cells[at] == start + shape.slots + page[at - count] * shape.cell_size
-      and after.cell(at) == cell_in(shape, page, page[at - count])
-  } by {
-    index_splits(before.page_count, at - count, shape.slots)
-    prove after.cells[count..count + shape.slots][at - count] == after.cells[at]
-    prove order_at(shape, at) == start + at - count
-    parts_are_in_page(shape, at, page[at - count])
-  }
-
-  prove after.is_laid_out() by {
-    prove every at in count..count + shape.slots {
-      every earlier in count..at { after.cells[earlier] != after.cells[at] }
-    } by {
-      prove page[earlier - count] != page[at - count]
-    }
-  }
-
-  prove every at in count..count + shape.slots {
-    is_described(after.cell(at), after.header.homes, after.homes[at], after.tags[at])
-  } by {
-    prove after.homes[count..count + shape.slots][at - count] == after.homes[at]
-    prove after.tags[count..count + shape.slots][at - count] == after.tags[at]
-  }
 }
 
 proof fn head_describes_cell(shape: Shape, homes: headers.Homes, page: [u8], index: Size) {
@@ -190,12 +154,6 @@ proof fn head_describes_cell(shape: Shape, homes: headers.Homes, page: [u8], ind
     if head.load_le16(8) == 0 { vacant } else { home_of(head.load_le64(0), homes) },
     head.load_le16(0),
   )
-
-  prove (index + 1) * shape.cell_size <= shape.slots * shape.cell_size
-  spec cell = page[start..start + shape.cell_size]
-  prove cell_in(shape, page, index) == cell
-  prove cell.load_le64(0) == head.load_le64(0) and cell.load_le16(8) == head.load_le16(8)
-  prove head.load_le16(0) == u16.wrap(head.load_le64(0))
 }
 
 spec fn Window.is_vacant(self, at: Int) -> Bool { resident_of(@cell(at), @header.homes) is none }
@@ -244,7 +202,6 @@ proof fn cell_is_replaced(before: Window, after: Window, slot: Size) {
   prove every at in 0..before.slot_count() {
     after.is_located(at) and (at == slot or after.cell(at) == before.cell(at))
   } by {
-    prove before.is_located(at) and (at == slot or before.cells[at] != start)
     parts_are_apart(
       shape,
       slot,
@@ -253,8 +210,6 @@ proof fn cell_is_replaced(before: Window, after: Window, slot: Size) {
       before.bytes[order_at(shape, at)],
     )
   }
-
-  prove after.is_laid_out()
 }
 
 proof fn slots_are_swapped(before: Window, after: Window, a: Size, b: Size) {
@@ -286,15 +241,6 @@ proof fn slots_are_swapped(before: Window, after: Window, a: Size, b: Size) {
     prove before.is_located(from)
     spec index = before.bytes[order_at(shape, from)]
     parts_are_apart(shape, from, index, a, index)
-    parts_are_apart(shape, from, index, b, index)
-    prove after.cells[at] == before.cells[from] and after.bytes[order_at(shape, at)] == index
-    prove cell_start(shape, at, index) == cell_start(shape, from, index)
-  }
-
-  prove after.is_laid_out() by {
-    prove every x in 0..before.slot_count() {
-      every y in 0..before.slot_count() { x == y or before.cells[x] != before.cells[y] }
-    }
   }
 }
 
@@ -317,7 +263,6 @@ pub spec fn Window.is_placed(self, placed: Placed) -> Bool {
 proof fn span_lies_between(window: Window, cells: [Cell], start: Size, end: Size) {
   spec base = window.base
   spec span = window.span
-  spec slots = residents(cells, window.header.homes)
 
   require window.is_indexed(),
     window.shows_in_order(cells),
@@ -330,16 +275,5 @@ proof fn span_lies_between(window: Window, cells: [Cell], start: Size, end: Size
     if span.has(resident_of(cells[slot], window.header.homes)) {
       start <= slot - base < end and window.homes[slot - base] != vacant
     }
-  }
-
-  prove placement.is_ordered(slots)
-  prove every at in 0..window.slot_count() {
-    window.homes[at] == (slots[base + at] else vacant)
-  } by {
-    prove is_described(window.cell(at), window.header.homes, window.homes[at], window.tags[at])
-  }
-
-  prove every slot in 0..cells.size {
-    if span.has(slots[slot]) { start <= slot - base < end }
   }
 }

@@ -85,11 +85,7 @@ pub fn Window.read(edit self, file: PageFile, span: Span) {
   @add_pages(file, span.end / slots + 1 - span.first / slots)
 
   // The last run may go further. It ends in the file, or its last record is too far from home.
-  while @homes[@page_count * slots - 1] < span.end {
-    invariant @is_indexed()
-
-    @add_pages(file, 1)
-  }
+  while @homes[@page_count * slots - 1] < span.end { @add_pages(file, 1) }
 }
 
 fn Window.add_pages(edit self, file: PageFile, count: Size) {
@@ -100,8 +96,6 @@ fn Window.add_pages(edit self, file: PageFile, count: Size) {
   (slots, had, wanted) = (@shape.slots, @page_count, @page_count + count)
   @read_ahead(file, wanted)
   for _ in 0..count {
-    invariant @is_indexed() and @header == old @header and @shape == old @shape
-
     number = @base / slots + @page_count
     page_at = @page_count * @shape.size
     if not (pages.is_sealed(@bytes[page_at..][..@shape.size], number) and @index_next_page()) {
@@ -190,7 +184,6 @@ fn index_page(
 
   var is_used = [false; 256]
   for slot, index in page[..shape.slots] {
-    invariant is_page_indexed(shape, home_count, page, at, homes, tags, cells, slot)
     invariant every earlier in 0..slot { is_used[page[earlier]] }
 
     if index >= shape.slots or is_used[index] { return false }
@@ -281,7 +274,6 @@ pub inline fn Window.find(self, hash: u64, key: [u8]) -> Size? {
       prove every cells: List<Cell> {
         if @shows_in_order(cells) { lacks_key(cells, hash, key) }
       } by {
-        prove every at in home..@base + last { cells[at] == @cell(at - @base) }
         models.search_is_complete(cells, @header.homes, hash, key, @base + last)
       }
 
@@ -306,7 +298,6 @@ inline fn Window.find_in_block(self, first: Size, hash: u64, key: [u8]) -> Size?
   prove every at in first..min(first + lanes, @slot_count()) {
     if has_key(@cell(at), hash, key) { tags[at - first] == tag }
   } by {
-    prove is_described(@cell(at), @header.homes, @homes[at], @tags[at])
     models.key_gives_home(@cell(at), hash, key, @header.homes)
   }
 
@@ -327,9 +318,7 @@ inline fn Window.has_key_at(self, at: Size, hash: u64, key: [u8]) -> Bool {
   proved require @is_indexed() and at < @slot_count()
   claim result == has_key(@cell(at), hash, key)
 
-  prove @is_located(at)
   cell = @from_cell(at)[..@shape.cell_size]
-  prove cell == @cell(at)
 
   // An empty key marks an empty cell.
   cell.load_le64(0) == hash
@@ -343,7 +332,6 @@ pub inline fn Window.from_cell(self, at: Size) -> [u8] {
     result.size >= @shape.cell_size and result[..@shape.cell_size] == @cell(at)
   }
 
-  prove if @is_indexed() and at < @slot_count() { @is_located(at) }
   @bytes[@cells[at]..]
 }
 
@@ -376,20 +364,11 @@ pub fn Window.by_slot(self) -> List<Placed> {
   (start, end) = (@start_of(@span.first), @start_of(@span.end))
   var placed = List.filled(end - start, Placed { hash: 0, slot: 0 }), count = 0
   for at in start..end {
-    invariant 0 <= count <= at - start and placed.size == end - start
-    invariant if @is_indexed() {
-      every n in 0..count {
-        0 <= placed[n].slot < @slot_count() and @is_placed(placed[n])
-      }
-    }
-
     invariant every done in start..at { @homes[done] == vacant or lists(placed[..count], done) }
 
     spec earlier = placed[..count]
     placed[count] = Placed { hash: @bytes.load_le64(@cells[at]), slot: at }
-    prove if @is_indexed() and @homes[at] != vacant { @is_placed(placed[count]) } by {
-      prove @is_located(at)
-    }
+    prove if @is_indexed() and @homes[at] != vacant { @is_placed(placed[count]) }
 
     prove placed[..count] == earlier and placed[..count + 1] == earlier + [placed[count]]
     count += Int(@homes[at] != vacant)
