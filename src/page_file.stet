@@ -15,7 +15,7 @@ import ./patches
 import ./placement { shifted }
 import ./steps { Step }
 
-part page_shifts, commits, long_commits, replacing
+part page_shifts, commits, long_commits, replacing, proofs/page_file
 
 const step_overhead = 128
 

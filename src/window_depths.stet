@@ -73,41 +73,3 @@ inline fn carry_depths(left: Int, edit depths: [u16]) {
     carried -= 1
   }
 }
-
-proof fn reaches_give_depths(
-  window: Window,
-  cells: [Cell],
-  start: Size,
-  stop: Size,
-  reaches: [u16],
-  depths: [u16],
-) {
-  spec base = window.base
-  spec first = window.span.first
-  spec end = first + reaches.size
-  spec slots = residents(cells, window.header.homes)
-
-  require window.is_indexed(),
-    window.shows_in_order(cells),
-    start < window.slot_count(),
-    stop < window.slot_count()
-  require base <= first <= base + start,
-    window.homes[start] >= first,
-    every at in first - base..start { window.homes[at] < first }
-  require end <= base + stop, window.homes[stop] >= end
-  require window.are_reaches(first, start, stop, reaches), depths.size == reaches.size
-  require every n in 0..depths.size {
-    depths[n] == max(Int(reaches[n]), if n == 0 { base + start - first } else { depths[n - 1] - 1 })
-  }
-
-  claim every home in first..end { depths[home - first] == depth_of(slots, home) }
-
-  prove every at in 0..window.slot_count() { window.homes[at] == (slots[base + at] else vacant) }
-
-  prove every home in first..end { depths[home - first] == depth_of(slots, home) } by {
-    spec left = if home == first { base + start - first } else { depths[home - first - 1] - 1 }
-    if home > first { prove depths[home - 1 - first] == depth_of(slots, home - 1) }
-
-    depth_rules.depth_is_greater(slots, home, left, reaches[home - first])
-  }
-}

@@ -41,13 +41,6 @@ pub spec fn Shifts.tracks(self, window: Window) -> Bool {
   }
 }
 
-proof fn cell_has_bytes(shape: Shape, index: Size) {
-  spec start = shape.slots + index * shape.cell_size
-  claim every offset: Int {
-    (cell_index(shape, offset) == index) == (start <= offset < start + shape.cell_size)
-  }
-}
-
 inline fn Touched.add_cell(edit self, index: u8) {
   claim @low == old @low and @end == old @end
   claim every other: Int {

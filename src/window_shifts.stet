@@ -186,40 +186,6 @@ inline fn Window.shift_back(edit self, first: Size, last: Size, edit shifts: Shi
   }
 }
 
-proof fn shift_keeps_order(
-  before: Window,
-  after: Window,
-  cells: [Cell],
-  direction: Direction,
-  first: Size,
-  last: Size,
-  arrival: Record?,
-  arrived: Cell,
-) {
-  spec base = before.base
-
-  require before.shows_in_order(cells),
-    first <= last < before.slot_count(),
-    after.is_shifted(before, direction, first, last)
-  require base + last < placement.max_slots
-    and is_sound_shift(cells, before.header, direction, base + first, base + last, arrival)
-  require arrived == after.cell(if direction is :forward { first } else { last }),
-    holds(before.shape, arrived, arrival)
-
-  claim after.shows_in_order(shifted(cells, direction, base + first, base + last, arrived))
-
-  models.sound_shift_keeps_order(
-    cells,
-    before.header,
-    before.shape,
-    direction,
-    base + first,
-    base + last,
-    arrival,
-    arrived,
-  )
-}
-
 inline fn Window.store(edit self, slot: Size, record: Record, edit shifts: Shifts) {
   proved require shifts.tracks(self)
   proved require @is_indexed() and slot < @slot_count()

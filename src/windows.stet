@@ -11,7 +11,7 @@ import ./parcels { slack }
 import ./patches { Piece, patched }
 import ./placement { ends_search, home_of, is_insertion, shifted, slides_back }
 
-part window_tables, window_shifts, window_logs, window_depths
+part window_tables, window_shifts, window_logs, window_depths, proofs/windows
 
 // A core takes this many bytes of the file at a time. It reads them as several windows, which stay
 // in its own cache and share their memory.
