@@ -51,41 +51,66 @@ not, it divides the file where no run crosses, logs each part's shifts, and then
 |-|-|
 | placement, growth | the rules: where a record goes, when a search stops, when the file grows |
 | steps, patches, pages, headers, frames | what's stored |
-| page_file, commits, long_commits, replacing | locks, shifts across pages, the log, recovery and replacing the file |
+| page_file, page_shifts, commits, long_commits, replacing | locks, shifts across pages, the log, recovery and replacing the file |
 | hash_file | get, put and delete, one at a time |
-| windows, window_shifts | many pages at once |
+| windows, window_shifts, window_logs, window_depths | many pages at once |
 | surveys, stats, dumps | the reports |
 | parcels, hashing, sweeps | sorting and answering many requests |
-| crowding, forecasts, updates, rebuilds | saving a sweep's changes, and growing |
+| crowding, forecasts, updates, rebuilds, sheets | saving a sweep's changes, and growing |
 | main, batch, intake, inputs, requests | the command |
+| models, offsets, window_tables, depth_rules, proofs/ | the terms that the claims use, and their lemmas |
 
 ## What's proved, and what's tested
 
-Proved:
-- While records are in Robin Hood order, the rule that ends a search never ends it with the key
-  further on. The rules for inserting, deleting and rebuilding keep that order. That the engine's
-  loops follow these rules is only tested.
-- Within a page, a shift that's made one at a time moves each record of its run by one slot, and
-  loses, doubles and alters none but the one that leaves. Carrying that one to the next page is only
-  tested, and so are a sweep's shifts.
-- Replaying such a shift's logged steps gives the finished bytes, from any mix of old and new ones.
-  Reading the log, deciding whether to replay it, and replaying a sweep's log are only tested.
-- A commit syncs its log before it writes a page, and syncs the pages before it drops the log. A
-  rebuilt file is synced before it gets its name, and the name is synced afterward.
-- `put`, `delete` and each turn of a batch commit their changes before they report success. That a
-  sweep finds all of its changes is only tested.
-- The rule for growth asks for it exactly when the count or the search length that it's given is
-  over the file's limit. Measuring those is only tested.
+A command only reads part of a file. So the proofs about searches, order and growth hold for any
+file that's in Robin Hood order and agrees with the pages in memory. They stop at those pages: that
+the disk gives back what was committed is only tested. None of them rules out a panic.
 
-Checked as it runs: each page's checksum, and that a rebuild wrote as many records as the file
-should have, before it replaces the file.
+Proved, both one at a time and in a sweep:
+- **Searches.** A search that finds a key has found that very key, and one that gives up does so
+  only if the key is nowhere in the file. One at a time, `get` returns the value that's stored there.
+  A sweep's sorting of its lines, its replies, and its choice of which changes to make are only
+  tested.
+- **Shifts.** A shift moves each record of its run by one slot, across any number of pages, and
+  alters no other. A put stores its record, drops only an empty cell or its key's earlier record,
+  and never puts a key in a second slot. A delete drops only its key's record. Both keep the order.
+  That a sweep's cores work on separate pages is only tested.
+- **The log.** What's logged for a shift in a page repeats just what was done there, and replaying
+  it gives the finished bytes from any mix of old and new ones. Putting those pieces together into
+  a log, reading it back and deciding whether to replay it are only tested.
+- **When the file grows.** If no search is over the limit yet, a new key asks for growth exactly
+  when it would make the file too full, or the true length of some search too long. A sweep measures
+  the searches in the pages that it reads truly, keeps those lengths true through each insertion and
+  deletion, and finds the same reason for each new key as a put would. Joining its measurements,
+  going through its lines and the larger sizes, and keeping the count of records are only tested.
+- **What growth keeps.** Each stretch of the new file gets every record that belongs in it, byte
+  for byte, unless a change deletes or replaces it, and every record that a change adds. If the
+  layout that was worked out for it is right, each is in a slot where an ordered file has one with
+  its home. Working out that layout as a whole, and writing each stretch in its place, are only
+  tested.
+
+Proved of the order of writes:
+- A commit, short or long, syncs its log before it writes a page, syncs the pages before it drops
+  the log, and writes in no other way. A rebuilt file is synced and locked before it gets its name,
+  and the name is synced afterward.
+- Nothing writes to a file except creating, opening (which recovers it), committing and rebuilding.
+- `put`, `delete` and each turn of a batch commit their changes before they report success. A sweep
+  that counted any put or delete among its lines saves before it returns its replies.
+
+Checked as it runs:
+- Each page's checksum, and that a page which is replayed from a log gets the logged one.
+- That the pages which a sweep, a rebuild or a report reads are in order, with no search too long.
+- That a rebuild puts no record on top of another, and that it wrote as many as the file should
+  have, before it replaces the file. The proof of what growth keeps relies on the first, and the
+  second is what catches a record that's doubled, or kept when it should have gone.
 
 Only tested:
 - That a kill, a power cut or a failing disk never loses or doubles a record, or undoes a change
   that was acknowledged. Simulations try those at each file operation of a change and of its
   recovery, and a script kills the real program as it commits.
-- That the answers agree with a plain map, and that growth preserves every value.
+- That a whole series of commands agrees with a plain map, through commits and growth.
 - That a sweep leaves the same answers, records, size and counts of growths as doing its lines one
   by one.
 - That commands which run at once act as if they took turns.
 - That damage is reported.
+- That a long batch stays within 512 MB. `test/memory.py` measures the built program.
