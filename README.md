@@ -69,7 +69,7 @@ the disk gives back what was committed is only tested. None of them rules out a 
 Proved, both one at a time and in a sweep:
 - **Searches.** A search that finds a key has found that very key, and one that gives up does so
   only if the key is nowhere in the file. One at a time, `get` returns the value that's stored there.
-  A sweep's sorting of its lines, its replies, and its choice of which changes to make are only
+  A sweep's hashing and sorting of its lines, its replies, and its choice of changes are only
   tested.
 - **Shifts.** A shift moves each record of its run by one slot, across any number of pages, and
   alters no other. A put stores its record, drops only an empty cell or its key's earlier record,
