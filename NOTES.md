@@ -35,6 +35,7 @@
 - A batch answers a lone request at once. While lines keep coming, it gathers them for up to two
   seconds, or until answering and printing them could take 512 MB, before it answers any. One that
   changes the file also maps it, in up to 4 bytes a slot, which adds to that if the file is huge.
+  So does each core beyond the 32nd, by about 8 MB.
 - A commit needs room at the end of the file for its log. After a short one, the file keeps that
   4 KB for the next. They hold no data, so damage there is harmless and isn't reported.
 - A batch stops at its first bad line, and keeps the lines before it. A last line with no newline is

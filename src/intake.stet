@@ -20,8 +20,9 @@ pub data Sizes {
 }
 
 // Gathering ends when the parcels and their replies could take this many bytes. The rest of the
-// memory is for answering them, and for the lines that wait to be printed.
-pub fn Sizes.gathered_memory(self) -> Size { @memory / 8 * 5 }
+// memory is for answering them, of which each core needs its own, and for the lines that wait to be
+// printed.
+pub fn Sizes.gathered_memory(self) -> Size { @memory / 64 * (44 - cores.count().clamp(4, 32)) }
 
 // Each core may hold four parcels' replies as lines, which escapes can make three times as long.
 fn Sizes.parcel_replies(self) -> Size { @memory / 128 / cores.count() }

@@ -5,6 +5,7 @@ import os
 import random
 import subprocess
 from itertools import repeat
+from subprocess import PIPE
 from urllib.parse import quote_from_bytes
 
 PROGRAM = os.environ["PROGRAM"]
@@ -22,11 +23,12 @@ def create(key_size, value_size, *options):
 
 # The requests and the answers come in pieces, since a child's peak starts at its parent's size.
 # The requests go in a file, so that no pause in them ends a turn early.
-def batch(name, requests, answers):
+def batch(name, requests, answers, cores=4):
     with open("requests", "wb") as file:
         file.writelines(requests)
     with open("requests", "rb") as file:
-        process = subprocess.Popen([PROGRAM, "batch", "f"], stdin=file, stdout=subprocess.PIPE)
+        env = {**os.environ, "STET_CORES": str(cores)}
+        process = subprocess.Popen([PROGRAM, "batch", "f"], stdin=file, stdout=PIPE, env=env)
     for answer in answers:
         assert process.stdout.read(len(answer)) == answer, f"{name}: a wrong answer"
     assert process.stdout.read() == b"", f"{name}: too many answers"
@@ -56,10 +58,13 @@ zeros = b"%00" * 65_535
 batch("one put", [b"put k %s\n" % zeros], [b"ok\n"])
 batch("gets of one key", repeat(b"get k\n", 20_000), repeat(b"value %s\n" % zeros, 20_000))
 
-# Damage to the last page, which no request needs, sends a long run the way of a short one.
 wide = b"v" * 65_535
-create(16, 65_535)
-batch("wide puts", (b"put %d %s\n" % (key % 900, wide) for key in range(9000)), oks(9000))
+for cores in 32, 4:
+    create(16, 65_535)
+    puts = (b"put %d %s\n" % (key % 900, wide) for key in range(9000))
+    batch(f"wide puts on {cores} cores", puts, oks(9000), cores)
+
+# Damage to the last page, which no request needs, sends a long run the way of a short one.
 with open("f", "r+b") as file:
     file.seek(-8192, os.SEEK_END)
     file.write(b"x")
