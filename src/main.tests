@@ -35,6 +35,16 @@ test "put, get and delete" with scenarios {
   })
 }
 
+test "a key or a value may look like a request for help" with scenarios {
+  with_records(1, () => {
+    expect run_command("put f k0 --help") == prints("")
+    expect run_command("get f k0") == prints("--help\n")
+    expect run_command("get f -h") == refuses(1, "no such key")
+    expect run_command("delete f -h") == refuses(1, "no such key")
+    expect run_command("put --help").stdout.starts_with("usage: flathash put FILE")
+  })
+}
+
 test "mistakes, and their exit codes" with scenarios {
   with_records(1, () => {
     expect run_command("put f toolong v")
