@@ -3,6 +3,7 @@ import server/scenarios {
   CommandResult, becomes_true, check_all_or_nothing, check_concurrent, read_file_bytes, run_command,
   start_command, write_file,
 }
+import shlex
 import sim
 import tasks
 import ./intake
@@ -42,6 +43,27 @@ test "a key or a value may look like a request for help" with scenarios {
     expect run_command("get f -h") == refuses(1, "no such key")
     expect run_command("delete f -h") == refuses(1, "no such key")
     expect run_command("put --help").stdout.starts_with("usage: flathash put FILE")
+  })
+}
+
+// A word of the kind that a command line may give a meaning of its own.
+fn any_word() -> Text {
+  dashes = sim.one_of(["-", "--", "+", "@"])
+  dashes + sim.one_of(["", "h", "help", "help=x", "hh", "version", "key-size", "3", " x"])
+}
+
+test "whatever they look like, a key and a value are taken as they are" (has_separator: Bool)
+    with scenarios {
+  scenarios.run(main, autostart: false, () => {
+    expect run_command("create f --key-size 16 --value-size 16") == prints("")
+    file = if has_separator { "f --" } else { "f" }
+    for _ in 0..4 {
+      (key, value) = (any_word(), any_word())
+      expect run_command("put {file} {shlex.join([key, value])}") == prints("")
+      expect run_command("get {file} {shlex.join([key])}") == prints("{value}\n")
+      expect run_command("delete {file} {shlex.join([key])}") == prints("")
+      expect run_command("dump f") == prints("")
+    }
   })
 }
 
