@@ -21,7 +21,8 @@ Build it with `stet build -o flathash`.
 - `create` also takes `--max-fill PERCENT` (90), the share of home slots that may be used, and
   `--max-search SLOTS` (32), the most slots that it may take to find a record. Keys and values can
   be up to 65,535 bytes.
-- `put`, `get` and `delete` take their arguments' bytes as they are. `get` adds a newline.
+- `put`, `get` and `delete` take the bytes of the arguments after the file as they are, even `-h`.
+  A `--` is only skipped where it's one argument too many. `get` adds a newline.
 - `batch` reads the lines `put KEY VALUE`, `get KEY` and `delete KEY`, and answers each with `ok`,
   `value VALUE` or `missing`, once it's on the disk. There, any byte can be written as `%XX`, and a
   `%`, a line ending or a space in a key has to be. Lines that arrive together share a commit, so on

@@ -11,14 +11,14 @@ import ./pages
 
 // Keeps fixed-size records in one flat hash file.
 type Command =
-  | create(file: cli.File, Create)  // make an empty file
-  | put(file: cli.File, key: cli.AnyText, value: cli.AnyText)  // add a record, or replace its value
-  | get(file: cli.File, key: cli.AnyText)  // print a key's value
-  | delete(file: cli.File, key: cli.AnyText)  // remove a record
-  | batch(file: cli.File)  // answer put, get and delete lines from standard input
-  | dump(file: cli.File)  // print every record, as put lines
-  | stats(file: cli.File)  // report how far records have strayed
-  | check(file: cli.File)  // read the whole file, and report any damage
+  | create(file: cli.File, Create)         // make an empty file
+  | put(Put)                               // add one record, or replace its value
+  | get(file: cli.File, key: cli.Rest)     // print one key's value
+  | delete(file: cli.File, key: cli.Rest)  // remove one record
+  | batch(file: cli.File)                  // answer put, get and delete lines from standard input
+  | dump(file: cli.File)                   // print every record, as put lines
+  | stats(file: cli.File)                  // report how far records have strayed
+  | check(file: cli.File)                  // read the whole file, and report any damage
 
 data Create {
   key_size: pages.KeySize,               // the most bytes in a key
@@ -27,7 +27,11 @@ data Create {
   max_search: headers.SearchLimit = 32,  // grow before finding a record takes more slots than this
 }
 
+// Nothing in a `Rest` is read as an option, not even -h.
+data Put { file: cli.File, record: cli.Rest }
+
 Command is cli.Cli
+Put is cli.Cli { file as "FILE", record as "KEY VALUE" }
 
 Create is cli.Cli {
   key_size as "--key-size BYTES"
@@ -52,7 +56,19 @@ const max_held_dump = 256 << 20
 
 type NoSuchKey {}
 
-fn bytes_of(argument: cli.AnyText) -> List<u8> { system.raw_name_bytes(argument.text()) }
+type WrongOperands { expected: Literal }
+
+// The bytes of the arguments after the file. If there's one too many, a `--` is just a separator.
+fn operands(rest: cli.Rest, count: Size) -> List<List<u8>> {
+  var words = rest.texts()
+  if words.size > count and words.find("--") is some(at) { _ = words.remove(at) }
+  words.map(word => system.raw_name_bytes(word))
+}
+
+fn key_in(rest: cli.Rest) -> List<u8> {
+  [key] = operands(rest, 1) else fail WrongOperands { expected: "FILE KEY" }
+  key
+}
 
 fn create(path: Path, options: Create) {
   Create { key_size, value_size, max_fill, max_search } = options
@@ -89,9 +105,12 @@ fn delete(path: Path, key: [u8]) {
 fn run(command: Command) {
   match command {
     :create(file, options) => create(file.path(), options)
-    :put(file, key, value) => put(file.path(), bytes_of(key), bytes_of(value))
-    :get(file, key) => io.write_stdout(concat([get(file.path(), bytes_of(key)), "\n"]))
-    :delete(file, key) => delete(file.path(), bytes_of(key))
+    :put(Put { file, record }) => {
+      [key, value] = operands(record, 2) else fail WrongOperands { expected: "FILE KEY VALUE" }
+      put(file.path(), key, value)
+    }
+    :get(file, key) => io.write_stdout(concat([get(file.path(), key_in(key)), "\n"]))
+    :delete(file, key) => delete(file.path(), key_in(key))
     :batch(file) => batch.run(file.path())
     :dump(file) => dumps.print(file.path(), max_held_dump)
     :stats(file) => io.write_stdout(HashFile.open(file.path(), :reader).stats().report())
@@ -102,10 +121,13 @@ fn run(command: Command) {
   }
 }
 
-fn exit_code_of(work: fn() fails NoSuchKey | Misfit | BadLine | io.Error | Damage) -> u8 {
+fn exit_code_of(
+  work: fn() fails NoSuchKey | WrongOperands | Misfit | BadLine | io.Error | Damage,
+) -> u8 {
   work() catch failure {
     return match failure {
       NoSuchKey(_) => io.report(1, "flathash: no such key")
+      WrongOperands(wrong) => io.report(2, "flathash: expected {wrong.expected} (see --help)")
       Misfit(misfit) => io.report(2, "flathash: {misfit}")
       BadLine(line) => io.report(2, "flathash: {line}")
       io.Error(error) => io.report(3, "flathash: {error}")

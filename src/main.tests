@@ -71,6 +71,14 @@ test "mistakes, and their exit codes" with scenarios {
   with_records(1, () => {
     expect run_command("put f toolong v")
       == refuses(2, "the key is longer than this file's 4 bytes")
+    for operands in ["", "k0", "k0 a b", "-- k0 a b"] {
+      expect run_command("put f {operands}") == refuses(2, "expected FILE KEY VALUE (see --help)")
+    }
+
+    for command in ["get f", "get f k0 k0", "delete f", "delete f k0 -h"] {
+      expect run_command(command) == refuses(2, "expected FILE KEY (see --help)")
+    }
+
     expect run_command("create g --key-size 0 --value-size 1").exit_code == 2
     expect run_command("put g k v") == refuses(3, "\"g\": no such file or folder")
     expect run_command("create f --key-size 1 --value-size 1").exit_code == 3
