@@ -184,6 +184,24 @@ test "a damaged file isn't rebuilt" {
   expect Fs.files["f"] == before
 }
 
+test "growth doesn't replace another file that has taken the name" {
+  var table = small_file(1, 100, 8)
+  for key in 0..4 { table.put([u8(key)], "v") }
+  table.commit()
+
+  create("g", table.file.header.settings, [2; 16])
+  var other = HashFile.open("g", :writer)
+  other.put("k", "mine")
+  other.commit()
+  _ = take other
+  io.rename("g", "f")
+
+  table.put([4], "v") catch io.Error(_) {}
+  _ = take table
+  other = HashFile.open("f", :reader)
+  expect other.get("k") == copy "mine".bytes
+}
+
 test "the report counts each record at its distance from home" {
   var table = roomy_file()
   for key in table.keys_at(2, 3) + table.keys_at(4, 1) + table.keys_at(9, 1) { table.put(key, "v") }
