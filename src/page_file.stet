@@ -80,13 +80,16 @@ fn open_locked(path: Path, access: Access) -> io.File {
       :writer => io.open_to_write(path, create: false)
     }
 
-    opened = file.stat()
-    if opened.kind is not :file { fail file.error(:not_file) }
+    if file.stat().kind is not :file { fail file.error(:not_file) }
     file.lock(shared: access is :reader)
 
     // A rebuild may have given the name to a new file while this waited.
-    if io.stat(path) is some(named) and named.is_same_file(opened) { return file }
+    if has_name(file, path) { return file }
   }
+}
+
+fn has_name(file: io.File, path: Path) -> Bool {
+  io.stat(path) is some(named) and named.is_same_file(file.stat())
 }
 
 fn read_part(file: io.File, at: Int, size: Int) -> List<u8> {

@@ -295,3 +295,40 @@ test "a power cut or a failure in a long commit, and a cut in its recovery, lose
   Disk.restart(each(0..3))
   expect_whole(:insert, is_acknowledged)
 }
+
+// What someone else may do to the name f, which no lock prevents.
+type Meddling = move_over | move_away | remove | link_elsewhere
+
+fn meddle(meddling: Meddling) {
+  match meddling {
+    :move_over => io.rename("other", "f")
+    :move_away => io.rename("f", "away")
+    :remove => io.remove("f")
+    :link_elsewhere => {
+      io.rename("f", "away")
+      file_details.make_symlink("other", "f")
+    }
+  }
+}
+
+fn visible_files() -> List<(Text, List<u8>)> {
+  io.list_names(".")
+    .filter(name => not name.starts_with("."))
+    .map(name => { (copy name, io.read("./{name}")) })
+}
+
+test "a file that loses its name, before or as it's rebuilt, leaves every name as it finds it" {
+  (meddling, is_during) = (each(Meddling.all), each(false, true))
+  create_with_run()
+  io.save("other", "someone else's")
+  file = PageFile.open("f", :writer)
+  if not is_during { meddle(meddling) }
+
+  var found = visible_files()
+  expect file.replace(file.header, 0, _ => {
+    if is_during { meddle(meddling) }
+    found = visible_files()
+  }) fails io.Error { reason: :changed, .. }
+
+  expect visible_files() == found and io.list_names(".").size == found.size
+}

@@ -72,6 +72,9 @@ fn publish<E>(draft: Draft, tally: Tally, fill: fn(Draft) fails E | io.Error) {
   // The name is given only to a file that's whole, and on the disk.
   claim before Disk.publish(_, _, _) { write_draft returned _ }
 
+  // It takes the name only from the file that it was made from.
+  claim before Disk.publish(_, _, _) { last has_name returned true }
+
   // Nobody else gets a turn at it before its name is synced.
   claim before Disk.publish(_, _, _) { io.File.lock returned _ }
   claim never uses files except [write_draft, fill, io.File.lock, Disk.publish]
