@@ -27,6 +27,8 @@
 - Growth writes a hidden file beside the old one, so it needs room for both, and permission to write
   in the folder. A kill can leave that file until the next growth. A symbolic link to the file goes
   on working, but another hard link keeps the old contents.
+- If the file is moved, removed or replaced as it grows, the command fails with 3 and leaves the name
+  alone. That's checked just before the rename, so a move in the instant between them is missed.
 - Readers share the file, and a writer waits for as long as it takes to have it alone.
 - After a crash, the next command of any kind recovers the file, and needs permission to write it.
   A commit that hadn't reached any page is forgotten, and any other is finished.

@@ -16,7 +16,8 @@ pub fn Draft.write_pages(self, first: Size, pages: [u8]) {
 }
 
 // Has `fill` write every page of a file with this header and this many records, and gives that this
-// one's name. After a crash, the name has the whole of either file.
+// one's name. After a crash, the name has the whole of either file. Fails with `changed` if this
+// one has lost its name.
 pub fn PageFile.replace<E>(
   self,
   header: Header,
@@ -39,7 +40,7 @@ pub fn PageFile.replace<E>(
   claim before drop_log(_, _, _) { io.sync_parent returned _ }
   claim if succeeds { publish returned _ }
   claim if succeeds {
-    after publish(_, _, _) returned _ { io.sync_parent returned _ }
+    after publish(_, _, _, _, _) returned _ { io.sync_parent returned _ }
   }
 
   require @access is :writer, @unsaved.is_empty()
@@ -56,7 +57,7 @@ pub fn PageFile.replace<E>(
     :failed(reason) => fail @error(reason)
   }
 
-  publish(draft, Tally { ..@tally, records }, fill) catch failure {
+  publish(@file, target, draft, Tally { ..@tally, records }, fill) catch failure {
     _ = Disk.unlink(draft.file.handle)
     fail failure
   }
@@ -68,20 +69,29 @@ pub fn PageFile.replace<E>(
 // Waits for a turn at the file that now has this one's name.
 pub fn PageFile.reopen(self) -> PageFile { PageFile.open(@path, @access) }
 
-fn publish<E>(draft: Draft, tally: Tally, fill: fn(Draft) fails E | io.Error) {
+fn publish<E>(
+  source: io.File,
+  target: Path,
+  draft: Draft,
+  tally: Tally,
+  fill: fn(Draft) fails E | io.Error,
+) {
   // The name is given only to a file that's whole, and on the disk.
   claim before Disk.publish(_, _, _) { write_draft returned _ }
 
   // It takes the name only from the file that it was made from.
-  claim before Disk.publish(_, _, _) { last has_name returned true }
+  claim before Disk.publish(_, _, _) { last has_name(source, target) returned true }
 
   // Nobody else gets a turn at it before its name is synced.
   claim before Disk.publish(_, _, _) { io.File.lock returned _ }
-  claim never uses files except [write_draft, fill, io.File.lock, Disk.publish]
+  claim never uses files except [files.read, write_draft, fill, io.File.lock, Disk.publish]
   claim if succeeds { Disk.publish returned :done }
 
   write_draft(draft, tally, fill)
   draft.file.lock()
+
+  // No lock keeps out a rename, so this comes as late as it can.
+  if not has_name(source, target) { fail source.error(:changed) }
   match Disk.publish(draft.file.handle, even_if_canceled: false, stays_open: true) {
     :done => {}
     :failed(reason) => fail draft.file.error(reason)
