@@ -204,6 +204,13 @@ test "a batch stops at a bad line, and keeps what came before" with scenarios {
   })
 }
 
+test "a line that's too long is refused, even if it comes all at once" with scenarios {
+  with_records(0, () => {
+    expect run_command("batch f", input: "get {"x".repeat(400_000)}\nput k v\n")
+      == refuses(2, "line 1: it's longer than any request")
+  })
+}
+
 test "a batch answers as lines arrive, and lets others in while it waits" with scenarios {
   with_records(0, () => {
     process = start_command("batch f")
