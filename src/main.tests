@@ -211,6 +211,22 @@ test "a line that's too long is refused, even if it comes all at once" with scen
   })
 }
 
+test "how its input is divided makes no difference to a batch, even at the longest line"
+    with scenarios {
+  longest = "put  \r\n".size + 2 * "%FF".size * 65_535
+  (excess, earlier, held_back) = (each(0, 1, 2), each(0, 1000), each(0, 1, 2))
+  with_records(0, () => {
+    input = "get k\n".repeat(earlier) + "get {"x".repeat(longest + excess - 5)}\n"
+    process = start_command("batch f")
+    process.type_text(input[..input.size - held_back])
+    _ = tasks.sleep(5s)
+    if held_back > 0 { process.type_text(input[input.size - held_back..]) }
+    process.close_input()
+    expect process.wait_for_exit(9s) == if excess == 0 { 0 } else { 2 }
+    expect process.stdout() == "missing\n".repeat(earlier + Int(excess == 0))
+  })
+}
+
 test "a batch answers as lines arrive, and lets others in while it waits" with scenarios {
   with_records(0, () => {
     process = start_command("batch f")
