@@ -41,7 +41,8 @@
 - A commit needs room at the end of the file for its log. After a short one, the file keeps that
   4 KB for the next. They hold no data, so damage there is harmless and isn't reported.
 - A batch stops at its first bad line, and keeps the lines before it. A last line with no newline is
-  bad, since it may have been cut short. A `missing` answer doesn't change the exit code.
+  bad, since it may have been cut short, and so is one of over 393,217 bytes, the longest that a put
+  can need. A `missing` answer doesn't change the exit code.
 - A dump shows the file at one moment, and prints nothing if a page is damaged. It holds its turn
   for as long as its reader takes about 300 MB a second or more. For a slower one it keeps the rest
   in memory and lets go, unless that's over 256 MB. So save such a dump before you feed it to a

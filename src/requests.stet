@@ -37,6 +37,8 @@ pub inline fn add_escaped(edit out: List<u8>, source: [u8], size: Size) {
 
 // The line has no LF, but may end with a CR. A value is all the rest of it, spaces included.
 pub fn parse(line: [u8]) -> Request {
+  if line.size >= max_line_size { fail Mistake.too_long }
+
   (verb, some(operands)) =
     (line.strip_suffix("\r") else line).cut(' ') else fail Mistake.unknown_request
 
