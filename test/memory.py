@@ -58,6 +58,9 @@ zeros = b"%00" * 65_535
 batch("one put", [b"put k %s\n" % zeros], [b"ok\n"])
 batch("gets of one key", repeat(b"get k\n", 20_000), repeat(b"value %s\n" % zeros, 20_000))
 
+# Any of these might have a wide answer, so on many cores each is a parcel of its own.
+batch("short gets on 32 cores", repeat(b"get x\n", 200_000), repeat(b"missing\n", 200_000), 32)
+
 wide = b"v" * 65_535
 for cores in 32, 4:
     create(16, 65_535)
