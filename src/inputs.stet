@@ -30,9 +30,16 @@ pub fn Input.skip(edit self, count: Size) {
   @size -= count
 }
 
-// Removes the first `count` bytes and returns them, with room for the slack that parsing adds.
+// Removes the first `count` bytes and returns them. A full buffer has room for parsing's slack.
 pub fn Input.take_start(edit self, count: Size) -> List<u8> {
   require count <= @size
+
+  // Only the shorter part is copied to a new buffer.
+  if count < @size - count {
+    start = copy @buffer[..count]
+    @skip(count)
+    return start
+  }
 
   rest = copy @buffer[count..@size]
   @size = rest.size

@@ -1,5 +1,6 @@
 // Decides how much of standard input goes into a turn, and makes a long one's lines into parcels.
 import cores
+import masks
 import ./headers { Header }
 import ./inputs { Input }
 import ./parcels { BucketBits, Parcel }
@@ -26,6 +27,10 @@ pub fn Sizes.gathered_memory(self) -> Size { @memory / 64 * (44 - cores.count().
 
 // Each core may hold four parcels' replies as lines, which escapes can make three times as long.
 fn Sizes.parcel_replies(self) -> Size { @memory / 128 / cores.count() }
+
+// A core makes about this many parcels at most before the memory is checked again. Where values are
+// wide, a parcel has few lines, and takes far more room than they do.
+const max_parcels_per_run = 16
 
 // A turn begins when the input pauses, or after a time. The more has come, the more a turn costs,
 // and so the longer both are.
@@ -71,32 +76,48 @@ fn Total.is_enough(self, limit: Size) -> Bool { @has_bad_line or @memory >= limi
 type Source {
   input: Input,
   sizes: Sizes,
+  max_lines: Size,
   end: MonotonicTime,
   taken: Size = 0,
-  is_over: Bool = false,
+  is_over: Bool = false,  // No more is read, but the lines that have come are still taken.
 }
 
 // Returns the next run of whole lines.
 fn Source.next(edit self) -> List<u8>? {
-  if @is_over or Gathered.is_enough(@sizes.gathered_memory()) { return none }
-  if @taken > 0 {
+  if Gathered.is_enough(@sizes.gathered_memory()) { return none }
+  if @taken > 0 and not @is_over {
     pause = min(first_pause + pause_per_megabyte * (@taken >> 20), max_pause)
     @input.fill(@sizes.parcel_input, pause, max_wait_for_parcel)
   }
 
   buffered = @input.buffered()
   @is_over = buffered.size < @sizes.parcel_input or Clock.monotonic() >= @end
-  size = try buffered.find_last('\n') + 1
+  size = try size_of_lines(buffered, @max_lines)
   @taken += size
   @input.take_start(size)
+}
+
+// How many bytes the whole lines take, as far as the block that brings them to `max_lines`. Returns
+// none if there's no whole line.
+simd fn size_of_lines(text: [u8], max_lines: Size) -> Size? {
+  var end = 0, lines = 0
+  while lines < max_lines and end + 64 <= text.size {
+    block = text[end..][..64]
+    lines += masks.bitmask_x64(k => block[k] == '\n').count_ones()
+    end += 64
+  }
+
+  if lines < max_lines { end = text.size }
+  try text[..end].find_last('\n') + 1
 }
 
 // Returns the input too, with whatever is left of it.
 pub fn gather(take input: Input, header: Header, sizes: Sizes) -> (List<Parcel>, Input) {
   max_replies = sizes.parcel_replies()
+  max_lines = max_parcels_per_run * parcels.lines_per_parcel(header.settings, max_replies)
   with Gathered = Total {} {
     (gathered, source) = cores.fold_stream(
-      Source { input, sizes, end: Clock.monotonic() + max_wait },
+      Source { input, sizes, max_lines, end: Clock.monotonic() + max_wait },
       Source.next,
       :in_order,
       List<Parcel>(),

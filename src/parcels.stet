@@ -77,6 +77,11 @@ pub inline fn add_field(edit out: List<u8>, source: [u8], size: Size) {
 // Where a line's fields are in the text.
 data Line { verb: Verb, key_at: u32, key_size: u16, value_at: u32 = 0, value_size: u16 = 0 }
 
+// The most lines whose replies are sure to fit in this many bytes, or else one.
+pub fn lines_per_parcel(settings: Settings, max_replies: Size) -> Size {
+  max(max_replies / (reply_head_size + settings.value_size), 1)
+}
+
 // The text is whole lines. They make several parcels if their replies could take over `max_replies`
 // bytes.
 pub fn parse(
@@ -89,7 +94,7 @@ pub fn parse(
   text.grow_by(2 * slack, 0)
   (lines, parsed) = scan(edit text, size, header.settings)
 
-  max_lines = max(max_replies / (reply_head_size + header.settings.value_size), 1)
+  max_lines = lines_per_parcel(header.settings, max_replies)
   var parcels = lines.chunks(max_lines).map(some_lines => pack(text, some_lines, header, bits))
   if parsed < size {
     parcels.push(Parcel { ..pack(text, [], header, bits), rest: copy text[parsed..size] })
