@@ -93,7 +93,9 @@ Proved, both one at a time and in a sweep:
 Proved of the order of writes:
 - A commit, short or long, syncs its log before it writes a page, syncs the pages before it drops
   the log, and writes in no other way. A rebuilt file is synced and locked before it gets its name,
-  and the name is synced afterward.
+  and the name is synced afterward. That none of its pages is written after that sync is only tested.
+- The last look at that name before the rename found the old file still there.
+- A recovery writes no page once it has dropped the log, and keeps the log if writing them fails.
 - Nothing writes to a file except creating, opening (which recovers it), committing and rebuilding.
 - `put`, `delete` and each turn of a batch commit their changes before they report success. A sweep
   that counted any put or delete among its lines saves before it returns its replies.

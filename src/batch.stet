@@ -180,6 +180,8 @@ fn take_turn(path: Path, input: [u8], max_memory: Size) -> Turn {
     after answer_line(_, _, _) returned _ { HashFile.commit returned _ }
   }
 
+  claim never uses Stdout
+
   lines = input[..input.find_last('\n') else panic("a turn needs a whole line")]
   access: Access = if lines.split('\n').all(line => line.starts_with("get ")) {
     :reader

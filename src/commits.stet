@@ -116,6 +116,12 @@ fn needs_recovery(file: io.File, header: Header, size: Size) -> Bool {
 // but may not be on the disk, so a power cut in the recovery could leave half a shift and no log. A
 // commit that has begun to write in place is known to have synced its log.
 fn recover(file: io.File, header: Header) {
+  // The log stays until its pages are on the disk.
+  claim before write_pages(_, _, _, _) { drop_log never called }
+  claim before replay_long_log(_, _, _) { drop_log never called }
+  claim before drop_log(_, _, _) { write_pages never failed and replay_long_log never failed }
+  claim never uses files except [files.read, write_pages, replay_long_log, drop_log]
+
   if read_long_log(file, header) is some(log) {
     if has_long_log_begun(file, header, log) { replay_long_log(file, header, log) }
   } else if read_log(file, header) is some(log) {

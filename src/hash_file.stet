@@ -40,7 +40,11 @@ pub fn HashFile.open(path: Path, access: Access) -> HashFile {
   HashFile { file: PageFile.open(path, access) }
 }
 
-pub fn HashFile.commit(edit self) { @file.commit() }
+pub fn HashFile.commit(edit self) {
+  claim if succeeds { PageFile.commit returned _ }
+
+  @file.commit()
+}
 
 pub fn HashFile.memory_used(self) -> Int { @file.memory_used() }
 

@@ -44,6 +44,7 @@ fn write_long_log<T: Any>(
   claim never uses files except [files.read, write_in_log, write_log, io.File.sync]
 
   // The head is written last, and then all of it is synced.
+  claim before write_in_log(_, _, _, _) { write_log never called }
   claim if succeeds { write_log returned _ }
   claim if succeeds {
     after syncing_meanwhile(_, _) returned _ { write_log returned _ }
@@ -87,6 +88,9 @@ fn write_in_log(file: io.File, header: Header, at: Int, contents: [u8]) {
 }
 
 fn replay_long_log(file: io.File, header: Header, log: LongLog) {
+  // Every page is written before the sync.
+  claim never uses files except [files.read, replay_piece, write_tally, io.File.sync]
+  claim before replay_piece(_, _, _, _) { write_tally never called }
   claim if succeeds { write_tally returned _ }
   claim if succeeds {
     after syncing_meanwhile(_, _) returned _ { write_tally returned _ }

@@ -78,6 +78,7 @@ fn create(path: Path, options: Create) {
 }
 
 fn put(path: Path, key: [u8], value: [u8]) {
+  claim if succeeds { HashFile.put(_, key, value) returned _ }
   claim if succeeds {
     after HashFile.put(_, _, _) returned _ { HashFile.commit returned _ }
   }
@@ -93,6 +94,7 @@ fn get(path: Path, key: [u8]) -> List<u8> {
 }
 
 fn delete(path: Path, key: [u8]) {
+  claim if succeeds { HashFile.delete(_, key) returned true }
   claim if succeeds {
     after HashFile.delete(_, _) returned _ { HashFile.commit returned _ }
   }
