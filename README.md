@@ -93,7 +93,8 @@ Proved, both one at a time and in a sweep:
 Proved of the order of writes:
 - A commit, short or long, syncs its log before it writes a page, syncs the pages before it drops
   the log, and writes in no other way. A rebuilt file is synced and locked before it gets its name,
-  and the name is synced afterward. That none of its pages is written after that sync is only tested.
+  and the name is synced afterward. That none of its pages is written after that sync is only
+  tested.
 - The last look at that name before the rename found the old file still there.
 - A recovery writes no page once it has dropped the log, and keeps the log if writing them fails.
 - Nothing writes to a file except creating, opening (which recovers it), committing and rebuilding.
@@ -115,5 +116,6 @@ Only tested:
 - That a sweep leaves the same answers, records, size and counts of growths as doing its lines one
   by one.
 - That commands which run at once act as if they took turns.
-- That damage is reported.
-- That a long batch stays within 512 MB. `test/memory.py` measures the built program.
+- That damage is reported. NOTES.md has one case where it may not be.
+- That a long batch stays within 512 MB, on the loads that `test/memory.py` gives the built program.
+  NOTES.md says which files take more.
