@@ -93,9 +93,10 @@ Proved, both one at a time and in a sweep:
 Proved of the order of writes:
 - A commit, short or long, syncs its log before it writes a page, syncs the pages before it drops
   the log, and writes in no other way. A rebuilt file is synced and locked before it gets its name,
-  and the name is synced afterward. That none of its pages is written after that sync is only
+  and the name is synced afterward. That all its pages are written before it's synced is only
   tested.
-- The last look at that name before the rename found the old file still there.
+- A rebuilt file is renamed only if, at the last look, the name still led to the old file. That this
+  look comes just before the rename is only tested.
 - A recovery writes no page once it has dropped the log, and keeps the log if writing them fails.
 - Nothing writes to a file except creating, opening (which recovers it), committing and rebuilding.
 - `put`, `delete` and each turn of a batch commit their changes before they report success. A sweep
