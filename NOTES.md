@@ -1,22 +1,7 @@
 # Notes
 
 ## Open questions about the spec
-- **Does "fixed-size" mean that every key and value has exactly one length?** It's taken to mean
-  that every record has a slot of one size. A key or a value may be shorter than the size that the
-  file was made with, and comes back with the length that it was given.
-- **What counts as a long search, or as full?** The spec gives no numbers, so each file has its own,
-  which are chosen when it's made.
-- **The spec only speaks of kills.** The same promise is kept through a power cut and a failing
-  write, at the cost of waiting for the disk at each commit.
-- **Should it also be kept through a power cut whose log is then damaged?** If the cut saved the
-  tally and only some of the pages, that looks like a finished commit and a torn log. A record can
-  then be lost or doubled, and `get` doesn't report it, though `check` often does. A third wait for
-  the disk in each commit, between the pages and the tally, would close that.
-- **Is a batch's 512 MB a hard limit?** The spec gives none. It's taken as a limit on what's
-  gathered, with room to answer that for a usual file. The stretch of the file that each core holds
-  can take it further: about 550 MB with the widest records, 670 MB in a file of 1 GB that's 98%
-  full, and 890 MB for a file of 17 GB on 32 cores. A hard limit would need fewer cores for such
-  files, and shifts that don't hold a whole run.
+There are none.
 
 ## Rules that must always hold
 1. A kill during a shift never loses or doubles a record. A change happens wholly or not at all.
@@ -26,8 +11,25 @@
 5. Growth preserves every value exactly.
 6. Commands that run at the same time never lose each other's changes, or see half of one.
 7. A damaged page is reported, and never taken for an answer.
+8. A group happens wholly or not at all, through a kill or a power cut, even if it grows the file.
+   Once its `commit` is answered `ok`, it stays made.
+9. No other command sees part of a group, or changes the file between the checking of its conditions
+   and the making of its changes.
+10. A refused or unfinished group leaves the file's records, size and counts of growths as they were.
 
 ## Other rules that a user would notice
+- "Fixed-size" means that every record has a slot of one size. A key or a value may be shorter than
+  the size that the file was made with, and comes back with the length that it was given.
+- Each file has its own limits for a long search and for being full, which are chosen when it's made.
+- What's promised through a kill is also kept through a power cut and a failing write, at the cost of
+  waiting for the disk at each commit.
+- A log that's damaged after a power cut isn't covered. If the cut saved the tally and only some of
+  the pages, a record can then be lost or doubled. `get` doesn't report that, though `check` often
+  does.
+- A batch aims to stay within 512 MB, groups included. That limits what's gathered, with room to
+  answer it for a usual file. The stretch of the file that each core holds can take it further: about
+  550 MB with the widest records, 670 MB in a file of 1 GB that's 98% full, and 890 MB for a file of
+  17 GB on 32 cores.
 - A key can't be empty, but a value can. Putting a key that's there replaces its value.
 - A file never shrinks, and its sizes and limits never change. To change them, dump it into a new one.
 - Each file has a random hash seed, so the same records lie differently in two files. A dump is in
@@ -43,8 +45,8 @@
 - After a crash, the next command of any kind recovers the file, and needs permission to write it.
   Even a reader then has the file alone. A commit that hadn't reached any page is forgotten, and any
   other is finished.
-- A batch isn't one transaction. Other commands may run between its lines, and a crash keeps some
-  first part of it, which includes every line that was answered.
+- A batch isn't one transaction. Other commands may run between its lines, though not inside a
+  group. A crash keeps some first part of it, which includes every line that was answered.
 - A batch answers a lone request at once. While lines keep coming, it gathers them for up to two
   seconds, or until answering and printing them could take 512 MB, before it answers any. One that
   changes the file also maps it, in up to 4 bytes a slot, which adds to that if the file is huge. So
@@ -55,7 +57,21 @@
   4 KB for the next. They hold no data, so damage there is harmless and isn't reported.
 - A batch stops at its first bad line, and keeps the lines before it. A last line with no newline is
   bad, since it may have been cut short, and so is one of over 393,217 bytes, the longest that a put
-  can need. A `missing` answer doesn't change the exit code.
+  can need. An `expect` may be 3 bytes longer. A `missing` answer doesn't change the exit code.
+- These lines are bad too: `begin` inside a group, `commit` or a condition outside one, and a line
+  beyond a group's limit. That's 100,000 lines between `begin` and `commit`, or 67,108,864 ÷ (key
+  size + value size), rounded down, if that's fewer.
+- A bad line in a group stops the batch as soon as it comes, even after an unmet condition. Input
+  that otherwise ends inside a group is reported by the number of its `begin`. Either way, what came
+  before the group is kept and answered, and the group gets no answers.
+- A group's lines act in order, so each sees the group's earlier changes. In a condition, a key or a
+  value that couldn't fit the file is simply not there. A `missing` spoils nothing.
+- A group whose conditions are met leaves the file as its lines would without a group, growth
+  included. If any group is refused, the batch goes on, and exits with 1 in place of 0.
+- No line of a group is answered until its `commit` has come. Meanwhile, the lines before it are
+  answered, and the file isn't held. A group without `put` or `delete` only reads, as `get` does.
+- Groups that arrive together share one wait for the disk, as lines do.
+- A group that meets a damaged page changes nothing, and the batch exits with 4.
 - A dump shows the file at one moment, and prints nothing if a page is damaged. It holds its turn
   for as long as its reader takes about 300 MB a second or more. For a slower one it keeps the rest
   in memory and lets go, unless that's over 256 MB. So save such a dump before you feed it to a
