@@ -60,9 +60,9 @@ pub fn run(path: Path, sizes: Sizes = Sizes {}) {
     }
   }
 
-  rest = input.buffered().size
-  if rest > 0 {
-    mistake: Mistake = if rest > max_line_size { :too_long } else { :unfinished }
+  rest = input.buffered()
+  if not rest.is_empty() {
+    mistake: Mistake = if rest.size > max_line_size(rest) { :too_long } else { :unfinished }
     fail BadLine { number: lines + 1, problem: :mistake(mistake) }
   }
 }

@@ -80,7 +80,8 @@ pub fn Input.wait_for_line(edit self, least_read: Size) -> Bool {
   var searched = 0
   while not @buffered()[searched..].has('\n') {
     searched = @size
-    if searched > max_line_size or not @read(max(2 * searched, least_read)) { return false }
+    if searched > max_line_size(@buffered()) { return false }
+    if not @read(max(2 * searched, least_read)) { return false }
   }
 
   true

@@ -4,6 +4,11 @@ import masks
 
 pub type Request = put(key: List<u8>, value: List<u8>) | get(key: List<u8>) | delete(key: List<u8>)
 
+// What a group is made of. A condition's value is none if the key has to be absent.
+pub type Item = request(Request) | condition(key: List<u8>, value: List<u8>?)
+
+pub type Line = begin | item(Item) | commit
+
 pub table Mistake | message: LogLine {
   unknown_request | "expected put KEY VALUE, get KEY or delete KEY"
   bad_escape      | "a % has to be followed by two hex digits"
@@ -12,7 +17,13 @@ pub table Mistake | message: LogLine {
 }
 
 // The longest key and value, with every byte escaped.
-pub const max_line_size = "put  \r\n".size + 3 * 2 * 65_535
+const max_fields_size = 3 * 2 * 65_535
+
+// The most bytes that a line which starts like this may have, with its ending.
+pub fn max_line_size(start: [u8]) -> Size {
+  max_fields_size
+    + if start.starts_with("expect ") { "expect  \r\n".size } else { "put  \r\n".size }
+}
 
 const unescaped = ascii_set_where(c => c is '!'..='~' and c != '%')
 
@@ -36,15 +47,35 @@ pub inline fn add_escaped(edit out: List<u8>, source: [u8], size: Size) {
 }
 
 // The line has no LF, but may end with a CR. A value is all the rest of it, spaces included.
-pub fn parse(line: [u8]) -> Request {
-  if line.size >= max_line_size { fail Mistake.too_long }
+pub fn parse_line(line: [u8]) -> Line {
+  if line.size >= max_line_size(line) { fail Mistake.too_long }
 
-  (verb, some(operands)) =
-    (line.strip_suffix("\r") else line).cut(' ') else fail Mistake.unknown_request
+  (verb, after_verb) = (line.strip_suffix("\r") else line).cut(' ')
+  operands = after_verb else {
+    if verb == "begin".bytes { return :begin }
+    if verb == "commit".bytes { return :commit }
+    fail Mistake.unknown_request
+  }
 
+  :item(parse_item(verb, operands))
+}
+
+fn parse_item(verb: [u8], operands: [u8]) -> Item {
   (key, rest) = operands.cut(' ')
-  if verb == "put".bytes and rest is some(value) { return :put(unescape(key), unescape(value)) }
-  if verb == "get".bytes and rest is none { return :get(unescape(key)) }
-  if verb == "delete".bytes and rest is none { return :delete(unescape(key)) }
+  if rest is some(value) {
+    if verb == "put".bytes { return :request(:put(unescape(key), unescape(value))) }
+    if verb == "expect".bytes { return :condition(unescape(key), unescape(value)) }
+  } else {
+    if verb == "get".bytes { return :request(:get(unescape(key))) }
+    if verb == "delete".bytes { return :request(:delete(unescape(key))) }
+    if verb == "absent".bytes { return :condition(unescape(key), none) }
+  }
+
   fail Mistake.unknown_request
+}
+
+// Reads a line where no group is expected.
+pub fn parse(line: [u8]) -> Request {
+  :item(:request(request)) = parse_line(line) else fail Mistake.unknown_request
+  request
 }

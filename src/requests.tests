@@ -29,3 +29,25 @@ expect parse("put k 50%") fails :bad_escape
 test "a line with a part too few or too many is refused" {
   expect parse(each("", "get", "put k", "get k v", "delete k v", "PUT k v")) fails :unknown_request
 }
+
+expect parse_line("begin") == :begin and parse_line("commit\r") == :commit
+expect parse_line("absent %6b") == :item(:condition(copy "k".bytes, none))
+expect parse_line("expect k ") == :item(:condition(copy "k".bytes, List<u8>()))
+expect parse_line("expect k 50%") fails :bad_escape
+
+test "a group's line with a part too few or too many is refused" {
+  expect parse_line(
+    each("begin ", "commit k", "absent", "absent k v", "expect", "expect k")
+  ) fails :unknown_request
+}
+
+test "an expect is written like a put" (key: List<u8>, value: List<u8>) {
+  expect parse_line("expect {escape(key)} {escape(value)} x\r")
+    == :item(:condition(key, concat([value, " x"])))
+}
+
+test "an expect can name the longest record, and no line can be any longer" {
+  (field, zeros) = ("%00".repeat(65_535), List.filled(65_535, u8(0)))
+  expect parse_line("expect {field} {field}\r") == :item(:condition(zeros, zeros))
+  expect parse_line("{each("put", "expect")} {field} {field}x\r") fails :too_long
+}
