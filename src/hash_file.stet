@@ -28,7 +28,7 @@ pub Misfit is Shown {
 }
 
 // Changes are seen at once through this value, and by others once they're committed.
-pub type HashFile { file: PageFile }
+pub type HashFile { pub readonly file: PageFile }
 
 // The seed should be random, and different for each file.
 pub fn create(path: Path, settings: Settings, seed: [u8; 16]) {
@@ -45,6 +45,11 @@ pub fn HashFile.commit(edit self) {
 
   @file.commit()
 }
+
+// Drops the changes since the last commit, and frees the pages that were read. The turn goes on.
+pub fn HashFile.forget(edit self) { @file.forget() }
+
+pub fn HashFile.into_file(take self) -> PageFile { take @file }
 
 pub fn HashFile.memory_used(self) -> Int { @file.memory_used() }
 
@@ -124,6 +129,14 @@ pub fn HashFile.get(edit self, key: [u8]) -> List<u8>? {
   @file.record(slot).map(found => copy found.value)
 }
 
+// Why a file with these settings can't store the record, if it can't.
+pub fn misfit_of(settings: Settings, key: [u8], value: [u8]) -> Misfit? {
+  if key.is_empty() { return :empty_key }
+  if key.size > settings.key_size { return :long_key(settings.key_size) }
+  if value.size > settings.value_size { return :long_value(settings.value_size) }
+  none
+}
+
 // Adds the record, or replaces the value that its key has. If the file has to grow first, that
 // commits the earlier changes, and another writer may get a turn.
 pub fn HashFile.put(edit self, key: [u8], value: [u8]) {
@@ -135,13 +148,16 @@ pub fn HashFile.put(edit self, key: [u8], value: [u8]) {
 
   // After growth, the name may lead to a file with another seed or other sizes.
   loop {
-    if key.is_empty() { fail Misfit.empty_key }
-    if key.size > @file.shape.key_size { fail Misfit.long_key(@file.shape.key_size) }
-    if value.size > @file.shape.value_size { fail Misfit.long_value(@file.shape.value_size) }
+    if misfit_of(@file.header.settings, key, value) is some(misfit) { fail misfit }
 
     reason = @try_put(Record { hash: @hash(key), key, value }) else return
     @grow(reason)
   }
+}
+
+// The record has to fit. Returns false, and changes nothing, if the file would have to grow first.
+pub fn HashFile.put_without_growth(edit self, key: [u8], value: [u8]) -> Bool {
+  @try_put(Record { hash: @hash(key), key, value }) is none
 }
 
 spec fn true_reason(file: PageFile, cells: [Cell], record: Record) -> growth.Reason? {

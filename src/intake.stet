@@ -25,6 +25,9 @@ pub data Sizes {
 // printed.
 pub fn Sizes.gathered_memory(self) -> Size { @memory / 64 * (44 - cores.count().clamp(4, 32)) }
 
+// Changes that are held back may use this many bytes for pages, and for the log of their shifts.
+pub fn Sizes.page_memory(self) -> Size { @memory / 2 }
+
 // Each core may hold four parcels' replies as lines, which escapes can make three times as long.
 fn Sizes.parcel_replies(self) -> Size { @memory / 128 / cores.count() }
 

@@ -209,6 +209,12 @@ pub fn PageFile.memory_used(self) -> Int {
   @cache.size * @shape.size + @unsaved_steps * (3 * @shape.cell_size + step_overhead)
 }
 
+// Drops the pages in memory, and with them the shifts since the last commit.
+pub fn PageFile.forget(edit self) {
+  (@cache, @unsaved, @unsaved_steps) = (Map(), Map(), 0)
+  @tally = read_tally(@file) else fail Damage.header
+}
+
 // Ends a reader's turn early. Nothing may be read after this.
 pub fn PageFile.let_go(self) { @file.unlock() }
 

@@ -103,6 +103,35 @@ pub fn parse(
   parcels
 }
 
+// A put of a record that fits the file, or with no value a delete of one that's there.
+pub data Write { key: [u8], value: [u8]? }
+
+// Each parcel has the changes whose entries first come to `size` bytes.
+pub fn of_changes(changes: [Write], header: Header, bits: BucketBits, size: Size) -> List<Parcel> {
+  var parcels = List<Parcel>(), text = List<u8>(), lines = List<Line>()
+  for done, change in changes {
+    value = change.value else []
+    lines.push(Line {
+      verb: if change.value is none { :delete } else { :put },
+      key_at: u32(text.size),
+      key_size: u16(change.key.size),
+      value_at: u32(text.size + change.key.size),
+      value_size: u16(value.size),
+    })
+
+    text.extend(change.key)
+    text.extend(value)
+    if text.size + lines.size * entry_head_size >= size or done + 1 == changes.size {
+      text.grow_by(slack, 0)
+      parcels.push(pack(text, lines, header, bits))
+      text.clear()
+      lines.clear()
+    }
+  }
+
+  parcels
+}
+
 // Returns the lines before any bad one, and where they end. Escapes are decoded where they lie.
 simd fn scan(edit text: [u8], size: Size, settings: Settings) -> (List<Line>, Size) {
   var lines = List<Line>(), start = 0, has_escape = false

@@ -1,0 +1,71 @@
+import sim
+import system { FakeDisk }
+import ./headers
+
+with Fs, Disk, FileInfo, FileControl = FakeDisk.new()
+
+// Pages have four slots, so that most runs cross one's end.
+fn create_pair(seed: u8, max_search: headers.SearchLimit) {
+  settings = Settings { key_size: 2, value_size: 990, max_fill: 100, max_search }
+  for path in ["held", "plain"] { hash_file.create("./{path}", settings, [seed; 16]) }
+}
+
+// With little memory, pages are read again and even a few changes take a sweep.
+fn small_sizes(memory: Size) -> Sizes {
+  Sizes { parcel_input: 30, bucket_bits: 2, share: 8 * 4096, memory }
+}
+
+test "changes that are held back act as they would one by one, growth included" (
+  seed: u8,
+  is_strict: Bool,
+  has_room: Bool,
+) {
+  create_pair(seed, if is_strict { 4 } else { 16 })
+  words = List.filled_by(20, n => "{n}")
+  for deletes in [0, 4, 2, 8] {
+    var plain = HashFile.open("plain", :writer)
+    var overlay =
+      Overlay.open("held", :writer, small_sizes(if has_room { 1 << 30 } else { 20_000 }))
+    for _ in 0..Sim.below(30) {
+      (key, value) = (words[Sim.below(20)], words[Sim.below(20)])
+      expect overlay.get(key) == plain.get(key)
+      if Sim.below(10) < deletes {
+        expect overlay.delete(key) == plain.delete(key)
+      } else {
+        overlay.put(key, value)
+        plain.put(key, value)
+      }
+    }
+
+    overlay.save()
+    plain.commit()
+    var held = HashFile.open("held", :reader)
+    for key in words { expect held.get(key) == plain.get(key) }
+    expect held.check() == plain.check() and held.stats().report() == plain.stats().report()
+  }
+}
+
+test "the file grows for records that are then deleted, but only once they're saved" {
+  create_pair(1, 16)
+  before = copy Fs.files["held"]
+  words = List.filled_by(9, n => "{n}")
+  var overlay = Overlay.open("held", :writer, small_sizes(1 << 30))
+  for key in words { overlay.put(key, "v") }
+  for key in words { expect overlay.delete(key) }
+  expect Fs.files["held"] == before
+
+  overlay.save()
+  held = HashFile.open("held", :reader)
+  expect held.check() == 0 and held.file.header.growths_for_fullness == 2
+}
+
+test "growth that meets a damaged page saves none of the changes" {
+  create_pair(1, 16)
+  Fs.files["held"][(2 + 4) * 4096] ^= 1
+  before = copy Fs.files["held"]
+  words = List.filled_by(5, n => "{n}")
+  var overlay = Overlay.open("held", :writer, small_sizes(1 << 30))
+  for key in words { overlay.put(key, "v") }
+  expect overlay.save() fails EarlyDamage { damage: :page(4) }
+  expect Fs.files["held"] == before
+}
