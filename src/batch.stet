@@ -12,7 +12,7 @@ import ./inputs { Input }
 import ./intake { Sizes }
 import ./page_file { Access, PageFile }
 import ./parcels { Parcel }
-import ./requests { Mistake, Request, max_line_size }
+import ./requests { Mistake, Problem, Request, max_line_size }
 import ./sweeps { Sweep }
 import ./updates { Update }
 
@@ -27,8 +27,6 @@ const max_crowded_turn_memory = 32 << 20
 // A sweep reads every page, so it needs a line for every few of them.
 const max_pages_per_line = 6
 
-pub type Problem = mistake(Mistake) | misfit(Misfit)
-
 // The requests before this line have been done and answered, and those after it haven't.
 pub data BadLine { number: Size, problem: Problem }
 
@@ -37,6 +35,7 @@ pub BadLine is Shown {
     match @problem {
       :mistake(mistake) => "line {@number}: {mistake.message}"
       :misfit(misfit) => "line {@number}: {misfit}"
+      :long_group(limit) => "line {@number}: a group is longer than this file's {limit} lines"
     }
   }
 }

@@ -1,6 +1,7 @@
 // The lines that `batch` reads and `dump` writes. Any byte of a key or a value can be written as
 // %XX, and one that isn't printable ASCII comes back that way.
 import masks
+import ./hash_file { Misfit }
 
 pub type Request = put(key: List<u8>, value: List<u8>) | get(key: List<u8>) | delete(key: List<u8>)
 
@@ -14,7 +15,13 @@ pub table Mistake | message: LogLine {
   bad_escape      | "a % has to be followed by two hex digits"
   too_long        | "it's longer than any request"
   unfinished      | "it has no newline, so it may have been cut short"
+  unknown_item    | "expected put or expect KEY VALUE, get, delete or absent KEY, or commit"
+  inner_begin     | "a group can't begin inside another"
+  outside_group   | "it belongs in a group, and none has begun"
 }
+
+// Why a line is bad.
+pub type Problem = mistake(Mistake) | misfit(Misfit) | long_group(limit: Size)
 
 // The longest key and value, with every byte escaped.
 const max_fields_size = 3 * 2 * 65_535
