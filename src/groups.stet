@@ -1,0 +1,145 @@
+// A turn at the file for some whole groups, and any lines among them.
+import io
+import ./backlogs { Group, Part, item_problem, request_problem }
+import ./headers { Settings }
+import ./intake { Sizes }
+import ./overlays { Overlay }
+import ./page_file { Access }
+import ./requests { Item, Problem, Request }
+
+const print_size = 1 << 20
+
+// A value is only escaped as it's printed, since that can make it three times as long.
+pub type Reply = ok | value(List<u8>) | missing | skipped | unmet | refused
+
+// What a turn got through. If a line was at fault, `problem` says how many after those replies
+// precede it.
+pub data Turn { replies: List<Reply> = [], parts: Size = 0, problem: (Size, Problem)? = none }
+
+// Answers as many parts as fit in the memory, which is at least one unless that has a problem.
+pub fn take_turn(path: Path, parts: [Part], sizes: Sizes) -> Turn {
+  access: Access = if parts.any(part => has_change(part)) { :writer } else { :reader }
+  var overlay = Overlay.open(path, access, sizes), turn = Turn {}, found = 0
+  settings = overlay.settings()
+  for part in parts {
+    // Another file may have been given the name since these lines came.
+    turn.problem = first_problem(part, settings)
+    if turn.problem is not none { break }
+
+    start = turn.replies.size
+    match part {
+      :request(request) => turn.replies.push(answer(edit overlay, request))
+      :group(group) => {
+        if (group.trimmed_for else settings) != settings { fail io.error(path, :changed) }
+        answer_group(edit overlay, group.items, edit turn.replies)
+      }
+    }
+
+    turn.parts += 1
+    found += turn.replies[start..].sum(reply => if reply is :value(value) { value.size } else { 0 })
+    if found >= sizes.backlog_memory() { break }
+  }
+
+  overlay.save()
+  turn
+}
+
+fn has_change(part: Part) -> Bool {
+  match part {
+    :request(request) => request is not :get(_)
+    :group(group) => group.items.any(item => item is :request(:put(_, _) | :delete(_)))
+  }
+}
+
+// Also returns how many of the part's lines precede the bad one.
+fn first_problem(part: Part, settings: Settings) -> (Size, Problem)? {
+  match part {
+    :request(request) => (0, try request_problem(request, settings))
+    :group(group) => {
+      for earlier, item in group.items {
+        if item_problem(item, earlier, settings) is some(problem) { return (earlier + 1, problem) }
+      }
+
+      none
+    }
+  }
+}
+
+// Adds a reply for `begin`, one for each item, and one for `commit`.
+fn answer_group(edit overlay: Overlay, items: [Item], edit replies: List<Reply>) {
+  from items
+
+  replies.push(:ok)
+  if first_unmet(edit overlay, items) is some(unmet) {
+    for at in 0..items.size {
+      replies.push(if at == unmet { :unmet } else { :skipped })
+    }
+
+    replies.push(:refused)
+    return
+  }
+
+  for item in items {
+    replies.push(if item is :request(request) { answer(edit overlay, request) } else { :ok })
+  }
+
+  replies.push(:ok)
+}
+
+// Each condition sees the group's earlier changes, though none is made.
+fn first_unmet(edit overlay: Overlay, items: [Item]) -> Size? {
+  var changed = Map<[u8], [u8]?>()
+  for at, item in items {
+    match item {
+      :request(:put(key, value)) => changed[key] = value
+      :request(:delete(key)) => changed[key] = none
+      :request(:get(_)) => {}
+      :condition(key, wanted) => {
+        is_met = if changed.get(key) is some(value) {
+          value == wanted
+        } else {
+          overlay.get(key) == wanted
+        }
+
+        if not is_met { return at }
+      }
+    }
+  }
+
+  none
+}
+
+fn answer(edit overlay: Overlay, request: Request) -> Reply {
+  from request
+
+  match request {
+    :put(key, value) => {
+      overlay.put(key, value)
+      :ok
+    }
+    :get(key) => :value(overlay.get(key) else return :missing)
+    :delete(key) => if overlay.delete(key) { :ok } else { :missing }
+  }
+}
+
+fn Reply.line(self) -> Text {
+  match self {
+    :ok => "ok\n"
+    :value(value) => "value {requests.escape(value)}\n"
+    :missing => "missing\n"
+    :skipped => "skipped\n"
+    :unmet => "unmet\n"
+    :refused => "refused\n"
+  }
+}
+
+pub fn Turn.print(self) {
+  var lines = ""
+  for done, reply in @replies {
+    lines.add(reply.line())
+    if lines.size >= print_size or done + 1 == @replies.size {
+      io.write_stdout(lines)
+      lines.clear()
+    }
+  }
+}
