@@ -15,10 +15,6 @@ pub data Group { items: List<Item> = [], trimmed_for: Settings? = none }
 // What has to be answered as a whole.
 pub type Part = request(Request) | group(Group)
 
-pub fn Part.lines(self) -> Size {
-  if self is :group(group) { group.items.size + 2 } else { 1 }
-}
-
 // The most lines that may be between `begin` and `commit`.
 fn max_items(settings: Settings) -> Size {
   min(max_group_lines, max_group_bytes / (settings.key_size + settings.value_size))

@@ -14,7 +14,7 @@ fn Backlog.add_all(edit self, text: Str, settings: Settings = sized(4, 4)) -> (I
 test "a group isn't ready until its commit has come" {
   var backlog = Backlog.new(1 << 20)
   expect backlog.add_all("get a\nbegin\ncommit\nbegin\nabsent a\nput a 1\n") is none
-  expect backlog.take_ready().map(part => part.lines()) == [1, 2]
+  expect backlog.take_ready() == [:request(:get(['a'])), :group(Group {})]
   expect backlog.open_lines() == 3
 
   expect backlog.add_all("commit\n") is none

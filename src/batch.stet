@@ -4,12 +4,16 @@
 // this waits for input or prints, so a batch can be left running beside other commands.
 //
 // A turn with few lines does them one by one. One with many answers them in a sweep over the file.
+// Groups, and the lines that come with them, go by way of a backlog.
 import cores
 import io
+import ./backlogs { Backlog, Part }
+import ./groups
 import ./hash_file { HashFile, Misfit }
 import ./headers { Damage, Header }
 import ./inputs { Input }
 import ./intake { Sizes }
+import ./overlays { EarlyDamage }
 import ./page_file { Access, PageFile }
 import ./parcels { Parcel }
 import ./requests { Mistake, Problem, Request, max_line_size }
@@ -27,7 +31,8 @@ const max_crowded_turn_memory = 32 << 20
 // A sweep reads every page, so it needs a line for every few of them.
 const max_pages_per_line = 6
 
-// The requests before this line have been done and answered, and those after it haven't.
+// The requests before this line, or before its group, have been done and answered. The rest
+// haven't.
 pub data BadLine { number: Size, problem: Problem }
 
 pub BadLine is Shown {
@@ -40,6 +45,9 @@ pub BadLine is Shown {
   }
 }
 
+// Every line was answered, but this many groups were refused.
+pub data Refusals { groups: Size }
+
 // What a turn got through, and why it stopped early, if a line was at fault.
 data Turn { replies: Text = "", lines: Size = 0, input_size: Size = 0, problem: Problem? = none }
 
@@ -47,9 +55,16 @@ pub fn run(path: Path, sizes: Sizes = Sizes {}) {
   // Even with no requests, a file that can't be used is reported.
   var header = PageFile.open(path, :reader).header
 
-  var input = Input.new(), lines = 0
+  var input = Input.new(), backlog = Backlog.new(sizes.backlog_memory()), lines = 0, refused = 0
   while intake.wait_for_lines(edit input, sizes) {
-    if not intake.is_long_run(input, sizes) {
+    if backlog.open_lines() > 0 or requests.has_group_line(input.buffered()) {
+      (problem, rest) = fill_backlog(path, input, edit backlog, sizes)
+      input = rest
+      refused += answer_parts(path, backlog.take_ready(), sizes, edit lines)
+      if problem is some(found) {
+        fail BadLine { number: lines + backlog.open_lines() + 1, problem: found }
+      }
+    } else if not intake.is_long_run(input, sizes) {
       input.skip(answer_one_by_one(path, input.buffered(), max_turn_memory, edit lines))
     } else {
       cores.use_huge_pages()
@@ -62,8 +77,53 @@ pub fn run(path: Path, sizes: Sizes = Sizes {}) {
   rest = input.buffered()
   if not rest.is_empty() {
     mistake: Mistake = if rest.size > max_line_size(rest) { :too_long } else { :unfinished }
-    fail BadLine { number: lines + 1, problem: :mistake(mistake) }
+    fail BadLine { number: lines + backlog.open_lines() + 1, problem: :mistake(mistake) }
   }
+
+  if backlog.open_lines() > 0 {
+    fail BadLine { number: lines + 1, problem: :mistake(:open_group) }
+  }
+
+  if refused > 0 { fail Refusals { groups: refused } }
+}
+
+// Adds the lines that come together, as far as any that's bad. Returns what's wrong with that one,
+// and what's left of the input.
+fn fill_backlog(
+  path: Path,
+  take input: Input,
+  edit backlog: Backlog,
+  sizes: Sizes,
+) -> (Problem?, Input) {
+  settings = PageFile.open(path, :reader).header.settings
+  var problem: Problem? = none
+  rest = intake.gather_text(input, sizes, text => {
+    for line in text[..text.size - 1].split('\n') {
+      problem = backlog.add(line, settings)
+      if problem is not none { return false }
+    }
+
+    not backlog.is_full()
+  })
+
+  (problem, rest)
+}
+
+// Adds to the count of lines, and returns how many groups were refused.
+fn answer_parts(path: Path, parts: [Part], sizes: Sizes, edit lines: Int) -> Size {
+  var unanswered = parts, refused = 0
+  while not unanswered.is_empty() {
+    turn = groups.take_turn(path, unanswered, sizes) catch EarlyDamage(early) { fail early.damage }
+    turn.print()
+    unanswered = unanswered[turn.parts..]
+    lines += turn.replies.size
+    refused += turn.replies.count(reply => reply is :refused)
+    if turn.problem is some((earlier, problem)) {
+      fail BadLine { number: lines + earlier + 1, problem }
+    }
+  }
+
+  refused
 }
 
 // Answers all the whole lines, and adds to the count of them. Returns how many bytes they took.

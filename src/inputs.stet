@@ -48,6 +48,13 @@ pub fn Input.take_start(edit self, count: Size) -> List<u8> {
   start
 }
 
+// Puts the text before what's buffered.
+pub fn Input.put_back(edit self, take text: List<u8>) {
+  text.extend(@buffered())
+  @buffer = text
+  @size = @buffer.size
+}
+
 // Reads once, up to a total of `limit` bytes. Returns false at the end, or if a time limit passes.
 fn Input.read(edit self, limit: Size) -> Bool {
   require @size < limit

@@ -4,6 +4,7 @@ import masks
 import ./headers { Header }
 import ./inputs { Input }
 import ./parcels { BucketBits, Parcel }
+import ./requests
 import ./windows
 
 // Tests make these small.
@@ -38,6 +39,9 @@ fn Sizes.parcel_replies(self) -> Size { @memory / 128 / cores.count() }
 // A core makes about this many parcels at most before the memory is checked again. Where values are
 // wide, a parcel has few lines, and takes far more room than they do.
 const max_parcels_per_run = 16
+
+// A backlog is given about this many lines at most before its memory is checked again.
+const max_backlog_run = 10_000
 
 // A turn begins when the input pauses, or after a time. The more has come, the more a turn costs,
 // and so the longer both are.
@@ -89,9 +93,12 @@ type Source {
   is_over: Bool = false,  // No more is read, but the lines that have come are still taken.
 }
 
+fn Source.next_for_parcels(edit self) -> List<u8>? {
+  if Gathered.is_enough(@sizes.gathered_memory()) { none } else { @next() }
+}
+
 // Returns the next run of whole lines.
 fn Source.next(edit self) -> List<u8>? {
-  if Gathered.is_enough(@sizes.gathered_memory()) { return none }
   if @taken > 0 and not @is_over {
     pause = min(first_pause + pause_per_megabyte * (@taken >> 20), max_pause)
     @input.fill(@sizes.parcel_input, pause, max_wait_for_parcel)
@@ -118,14 +125,28 @@ simd fn size_of_lines(text: [u8], max_lines: Size) -> Size? {
   try text[..end].find_last('\n') + 1
 }
 
-// Returns the input too, with whatever is left of it.
+// Passes on the lines that come together, a run at a time, until `add` returns false. Returns
+// what's left of the input.
+pub fn gather_text(take input: Input, sizes: Sizes, add: fn([u8]) -> Bool) -> Input {
+  var source = Source {
+    input,
+    sizes,
+    max_lines: max_backlog_run,
+    end: Clock.monotonic() + max_wait,
+  }
+
+  while source.next() is some(text) and add(text) {}
+  take source.input
+}
+
+// Returns the input too, with whatever is left of it. No parcel has any part of a group.
 pub fn gather(take input: Input, header: Header, sizes: Sizes) -> (List<Parcel>, Input) {
   max_replies = sizes.parcel_replies()
   max_lines = max_parcels_per_run * parcels.lines_per_parcel(header.settings, max_replies)
   with Gathered = Total {} {
     (gathered, source) = cores.fold_stream(
       Source { input, sizes, max_lines, end: Clock.monotonic() + max_wait },
-      Source.next,
+      Source.next_for_parcels,
       :in_order,
       List<Parcel>(),
       text => {
@@ -136,6 +157,17 @@ pub fn gather(take input: Input, header: Header, sizes: Sizes) -> (List<Parcel>,
       (edit all, take made) => all.append(made),
     )
 
-    (gathered, take source.input)
+    stop_before_groups(gathered, take source.input)
   }
+}
+
+// Parcels are made on several cores, so those after a `begin` can't know that they're in a group.
+fn stop_before_groups(take gathered: List<Parcel>, take input: Input) -> (List<Parcel>, Input) {
+  if gathered.find_where(parcel => requests.has_group_line(parcel.rest)) is some(first) {
+    var text = List<u8>()
+    for parcel in gathered.split_off(first) { parcel.add_lines(edit text) }
+    input.put_back(text)
+  }
+
+  (gathered, input)
 }

@@ -2,7 +2,7 @@
 import cli
 import io
 import system
-import ./batch { BadLine }
+import ./batch { BadLine, Refusals }
 import ./dumps
 import ./hash_file { HashFile, Misfit }
 import ./headers { Damage }
@@ -15,7 +15,7 @@ type Command =
   | put(Put)                               // add one record, or replace its value
   | get(file: cli.File, key: cli.Rest)     // print one key's value
   | delete(file: cli.File, key: cli.Rest)  // remove one record
-  | batch(file: cli.File)                  // answer put, get and delete lines from standard input
+  | batch(file: cli.File)                  // answer lines, and groups of them, from standard input
   | dump(file: cli.File)                   // print every record, as put lines
   | stats(file: cli.File)                  // report how far records have strayed
   | check(file: cli.File)                  // read the whole file, and report any damage
@@ -124,11 +124,12 @@ fn run(command: Command) {
 }
 
 fn exit_code_of(
-  work: fn() fails NoSuchKey | WrongOperands | Misfit | BadLine | io.Error | Damage,
+  work: fn() fails NoSuchKey | Refusals | WrongOperands | Misfit | BadLine | io.Error | Damage,
 ) -> u8 {
   work() catch failure {
     return match failure {
       NoSuchKey(_) => io.report(1, "flathash: no such key")
+      Refusals(refusals) => io.report(1, "flathash: refused {refusals.groups} of the groups")
       WrongOperands(wrong) => io.report(2, "flathash: expected {wrong.expected} (see --help)")
       Misfit(misfit) => io.report(2, "flathash: {misfit}")
       BadLine(line) => io.report(2, "flathash: {line}")

@@ -17,6 +17,7 @@ pub table Mistake | message: LogLine {
   unfinished      | "it has no newline, so it may have been cut short"
   unknown_item    | "expected put or expect KEY VALUE, get, delete or absent KEY, or commit"
   inner_begin     | "a group can't begin inside another"
+  open_group      | "its group has no commit, so it may have been cut short"
   outside_group   | "it belongs in a group, and none has begun"
 }
 
@@ -31,6 +32,8 @@ pub fn max_line_size(start: [u8]) -> Size {
   max_fields_size
     + if start.starts_with("expect ") { "expect  \r\n".size } else { "put  \r\n".size }
 }
+
+const group_words = ["begin", "commit", "expect", "absent"]
 
 const unescaped = ascii_set_where(c => c is '!'..='~' and c != '%')
 
@@ -79,6 +82,11 @@ fn parse_item(verb: [u8], operands: [u8]) -> Item {
   }
 
   fail Mistake.unknown_request
+}
+
+// Whether any line starts with a word that only groups use. It may still be malformed.
+pub fn has_group_line(text: [u8]) -> Bool {
+  text.split('\n').any(line => group_words.any(word => line.starts_with(word)))
 }
 
 // Reads a line where no group is expected.
