@@ -111,9 +111,19 @@ fn fill_backlog(
 
 // Adds to the count of lines, and returns how many groups were refused.
 fn answer_parts(path: Path, parts: [Part], sizes: Sizes, edit lines: Int) -> Size {
-  var unanswered = parts, refused = 0
+  var unanswered = parts, max_parts = parts.size, refused = 0
   while not unanswered.is_empty() {
-    turn = groups.take_turn(path, unanswered, sizes) catch EarlyDamage(early) { fail early.damage }
+    turn = groups.take_turn(
+      path,
+      unanswered.first_items(max_parts),
+      sizes,
+    ) catch EarlyDamage(early) {
+      // Shorter turns answer the parts before the one that meets it.
+      if max_parts == 1 { fail early.damage }
+      max_parts /= 2
+      continue
+    }
+
     turn.print()
     unanswered = unanswered[turn.parts..]
     lines += turn.replies.size

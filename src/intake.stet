@@ -31,7 +31,10 @@ pub fn Sizes.gathered_memory(self) -> Size { @memory / 64 * (44 - cores.count().
 pub fn Sizes.backlog_memory(self) -> Size { @memory / 16 }
 
 // Changes that are held back may use this many bytes for pages, and for the log of their shifts.
-pub fn Sizes.page_memory(self) -> Size { @memory / 2 }
+// Any more are saved by a sweep, unless damage stops that.
+pub fn Sizes.page_memory(self) -> Size { @memory / 4 }
+
+pub fn Sizes.most_page_memory(self) -> Size { @memory / 4 * 3 }
 
 // Each core may hold four parcels' replies as lines, which escapes can make three times as long.
 fn Sizes.parcel_replies(self) -> Size { @memory / 128 / cores.count() }

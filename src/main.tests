@@ -498,3 +498,21 @@ test "a group waits for its commit, lets others in, and is judged by what they d
     expect process.wait_for_exit(1s) == 2
   })
 }
+
+test "a group that meets a damaged page changes nothing, and what came before it is kept"
+    with scenarios {
+  verb = each("get", "delete", "absent", "put", "expect")
+  with_records(12, () => {
+    var contents = read_file_bytes("f") else panic("f was made")
+    contents[contents.find_bytes("v0") else panic("k0 was put")] ^= 1
+    write_file("f", contents)
+    keys = List.filled_by(12, n => "k{n}")
+    sound = keys.first_where(key => run_command("get f {key}").exit_code == 0)
+      else panic("some keys are in other pages")
+
+    line = if verb == "put" or verb == "expect" { "{verb} k0 v" } else { "{verb} k0" }
+    result = batch_of("begin,put {sound} 1,commit,begin,put {sound} 2,{line},commit,put {sound} 3")
+    expect result.exit_code == 4 and result.stdout == "ok\nok\nok\n"
+    expect run_command("get f {sound}") == prints("1\n")
+  })
+}

@@ -4,7 +4,7 @@ import ./hash_file { HashFile }
 import ./headers { Damage, Settings }
 import ./intake { Sizes }
 import ./page_file { Access, PageFile }
-import ./parcels { Write }
+import ./parcels { Parcel, Write }
 import ./sweeps { Sweep }
 import ./updates { Update }
 
@@ -62,42 +62,48 @@ fn Overlay.add(edit self, change: Write) {
 
 // The changes are all on the disk when this returns. After a crash, all or none have been made.
 pub fn Overlay.save(take self) {
-  Overlay { table, sizes, changes, .. } = take self
-  var shifted = table
-  fits = shift_in_memory(edit shifted, changes, sizes.page_memory()) catch Damage(damage) {
+  Overlay { table: opened, sizes, changes, .. } = take self
+  var table = opened
+  if shift_in_memory(edit table, changes, sizes.page_memory()) { return table.commit() }
+
+  all = parcels.of_changes(changes, table.file.header, sizes.bucket_bits, sizes.parcel_input)
+  (sweep, update) = plan_sweep(table.file, all, sizes) catch Damage(damage) {
+    // A sweep reads every page, and the changes may not need the damaged one.
+    _ = take all
+    if shift_in_memory(edit table, changes, sizes.most_page_memory()) { return table.commit() }
     fail EarlyDamage { damage }
   }
 
-  if fits { return shifted.commit() }
-
-  shifted.forget()
-  save_in_sweep(shifted.into_file(), changes, sizes)
+  update.save(table.into_file(), sweep)
 }
 
-// Returns false, partway, if the file would have to grow or the pages take too much memory.
+// Returns false, and makes none of the changes, if the file would have to grow or the pages take
+// too much memory.
 fn shift_in_memory(edit table: HashFile, changes: [Write], max_memory: Size) -> Bool {
   for change in changes {
-    if table.memory_used() >= max_memory { return false }
-    if change.value is some(value) {
-      if not table.put_without_growth(change.key, value) { return false }
-    } else {
-      _ = table.delete(change.key)
+    is_made = table.memory_used() < max_memory
+      and (shift(edit table, change) catch Damage(damage) { fail EarlyDamage { damage } })
+    if not is_made {
+      table.forget()
+      return false
     }
   }
 
   true
 }
 
-fn save_in_sweep(take file: PageFile, changes: [Write], sizes: Sizes) {
-  all = parcels.of_changes(changes, file.header, sizes.bucket_bits, sizes.parcel_input)
-  (sweep, layout) = Sweep.run(file, all, sizes.bucket_bits) catch Damage(damage) {
-    fail EarlyDamage { damage }
-  }
+fn shift(edit table: HashFile, change: Write) -> Bool {
+  if change.value is some(value) { return table.put_without_growth(change.key, value) }
+  _ = table.delete(change.key)
+  true
+}
 
+// This only reads the file.
+fn plan_sweep(file: PageFile, all: [Parcel], sizes: Sizes) -> (Sweep, Update) {
+  from all
+
+  (sweep, layout) = Sweep.run(file, all, sizes.bucket_bits)
   now = layout else panic("a sweep with changes maps the file")
-  update = Update.plan(file, sweep, now, sizes.share) catch Damage(damage) {
-    fail EarlyDamage { damage }
-  }
-
-  update.save(file, sweep)
+  update = Update.plan(file, sweep, now, sizes.share)
+  (sweep, update)
 }

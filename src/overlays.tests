@@ -69,3 +69,14 @@ test "growth that meets a damaged page saves none of the changes" {
   expect overlay.save() fails EarlyDamage { damage: :page(4) }
   expect Fs.files["held"] == before
 }
+
+test "changes that are too many for the usual memory aren't stopped by damage elsewhere" {
+  create_pair(1, 16)
+  Fs.files["held"][(2 + 4) * 4096] ^= 1
+  var overlay = Overlay.open("held", :writer, small_sizes(30_000))
+  for key in ["a", "b", "c", "d"] { overlay.put(key, key) }
+  overlay.save()
+
+  var held = HashFile.open("held", :reader)
+  for key in ["a", "b", "c", "d"] { expect held.get(key) == copy key.bytes }
+}
