@@ -63,7 +63,7 @@ pub fn Backlog.add(edit self, text: [u8], settings: Settings) -> Problem? {
     return :mistake(if is_unknown_item { :unknown_item } else { mistake })
   }
 
-  match take line {
+  match line {
     :begin => {
       if @open is not none { return :mistake(:inner_begin) }
       (@open, @open_memory) = (Group {}, 2 * line_overhead)
@@ -72,7 +72,8 @@ pub fn Backlog.add(edit self, text: [u8], settings: Settings) -> Problem? {
       @ready.push(:group(@open.take() else return :mistake(:outside_group)))
       @ready_memory += replace(edit @open_memory, 0)
     }
-    :item(item) => return @add_item(item, settings)
+    // Unlike a copy, what was decoded has all the room that its escapes took.
+    :item(item) => return @add_item(copy item, settings)
   }
 
   none

@@ -37,7 +37,7 @@ pub fn take_turn(path: Path, parts: [Part], sizes: Sizes) -> Turn {
 
     turn.parts += 1
     found += turn.replies[start..].sum(reply => if reply is :value(value) { value.size } else { 0 })
-    if found >= sizes.backlog_memory() { break }
+    if found >= sizes.found_memory() { break }
   }
 
   overlay.save()

@@ -26,9 +26,11 @@ pub data Sizes {
 // printed.
 pub fn Sizes.gathered_memory(self) -> Size { @memory / 64 * (44 - cores.count().clamp(4, 32)) }
 
-// Where there are groups, a turn begins when its lines take this many bytes, and ends when the
-// values that it has found do. One group can take 64 MB more.
-pub fn Sizes.backlog_memory(self) -> Size { @memory / 16 }
+// Where there are groups, a turn begins when its lines take this many bytes.
+pub fn Sizes.backlog_memory(self) -> Size { @memory / 8 }
+
+// It ends with the group or the line that brings the values which it has found to this many.
+pub fn Sizes.found_memory(self) -> Size { @memory / 16 }
 
 // Changes that are held back may use this many bytes for pages, and for the log of their shifts.
 // Any more are saved by a sweep, unless damage stops that.
