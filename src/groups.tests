@@ -82,3 +82,10 @@ test "what was trimmed from a group still isn't there, but says nothing of anoth
     ..,
   }
 }
+
+test "a group without a put or a delete shares the file with other readers" {
+  hash_file.create("f", small, [0; 16])
+  _reader = hash_file.HashFile.open("f", :reader)
+  expect answers("get a,begin,absent a,get a,commit,begin,expect a 1,commit")
+    == "missing,ok,ok,missing,ok,ok,unmet,refused"
+}

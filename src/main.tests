@@ -516,3 +516,155 @@ test "a group that meets a damaged page changes nothing, and what came before it
     expect run_command("get f {sound}") == prints("1\n")
   })
 }
+
+// The ticket's rules, done the slow way. `made` has the requests that weren't refused.
+type Model { records: Map<Text, Text> = Map(), answers: Text = "", made: Text = "" }
+
+// Returns false for a condition that's unmet.
+fn Model.add_line(edit self, line: Str) -> Bool {
+  words = line.split(' ').list()
+  (verb, key) = (words[0], words[1])
+  var answer = "ok"
+  match verb {
+    "put" => @records[key] = words[2]
+    "get" => answer = if @records.get(key) is some(value) { "value {value}" } else { "missing" }
+    "delete" => if @records.swap_remove(key) is none { answer = "missing" }
+    "expect" => if @records.get(key) != words[2] { return false }
+    else => if @records.has(key) { return false }
+  }
+
+  @answers.add("{answer}\n")
+  if verb != "expect" and verb != "absent" { @made.add("{line}\n") }
+  true
+}
+
+fn Model.add_group(edit self, lines: [Text]) {
+  @answers.add("ok\n")
+  var tried = copy self
+  for at, line in lines {
+    if not tried.add_line(line) {
+      (earlier, later) = ("skipped\n".repeat(at), "skipped\n".repeat(lines.size - at - 1))
+      @answers.add("{earlier}unmet\n{later}refused\n")
+      return
+    }
+  }
+
+  self = tried
+  @answers.add("ok\n")
+}
+
+fn any_line(verbs: [Str], keys: Size) -> Text {
+  verb = sim.one_of(verbs)
+  key = if verb != "put" and Sim.below(10) == 0 { "toolong" } else { "k{Sim.below(keys)}" }
+  if verb == "put" or verb == "expect" {
+    "{verb} {key} {sim.one_of(["", "v"])}"
+  } else {
+    "{verb} {key}"
+  }
+}
+
+// With the small sizes, groups begin among parcels, span turns of gathering, and are saved by
+// sweeps.
+test "groups get a model's answers, and leave what their lines would without them" (
+  shape: u8,
+  keys: u8,
+  route: u8,
+) with scenarios {
+  options = ["--max-fill 100", "--max-fill 100 --max-search 4", "--max-fill 30"][shape % 3]
+  with_sweeps(options, () => {
+    write_file("plain", read_file_bytes("f") else panic("f was made"))
+    var model = Model {}, input = ""
+    (requests, count) = (["put", "put", "put", "get", "delete"], 1 + Int(keys) % 30)
+    for _ in 0..8 {
+      for _ in 0..sim.one_of([0, 1, 12]) {
+        line = any_line(requests, count)
+        input.add("{line}\n")
+        _ = model.add_line(line)
+      }
+
+      lines = List.filled_by(sim.one_of([0, 2, 5, 20]), _ => {
+        any_line(if Sim.below(6) == 0 { ["expect", "absent"] } else { requests[..] }, count)
+      })
+
+      input.add("begin\n{lines.map(line => "{line}\n").join("")}commit\n")
+      model.add_group(lines)
+    }
+
+    ending = sim.one_of(["", "", "begin\n" + "put late v\n".repeat(9)])
+    (command, program) = [("batch f", "main"), ("", "sweep"), ("", "short_sweeps")][route % 3]
+    result = run_command(command, input: input + ending, program: program)
+    expect result.stdout == model.answers
+    expect result.exit_code == if ending != "" { 2 } else { Int(model.answers.contains("refused")) }
+    expect ending == "" or result.stderr.contains("line {input.lines().size + 1}:")
+
+    expect run_command("batch plain", input: model.made).exit_code == 0
+    for report in ["dump", "stats", "check"] {
+      expect run_command("{report} f") == run_command("{report} plain")
+    }
+  })
+}
+
+// Running one again gives the same records, whether or not it's refused.
+test "whatever fails, a group happens wholly or not at all" with scenarios {
+  lines = each(
+    "delete k1,put new v,put k3 other",
+    "put k3 other,put new v,delete k1",  // The file grows partway.
+  )
+
+  with_records(8, () => {
+    input = lines_of("begin,expect k2 v2,{lines},commit")
+    check_all_or_nothing("batch f", input: input, reads: ["dump f", "check f", "stats f"])
+  })
+}
+
+// The file is full, so the first of these makes it grow.
+table Rival | lines: Str {
+  grow      | "begin,expect k0 v0,put k1 a,put new a,put k0 a,commit"
+  replace   | "begin,expect k0 v0,put k0 b,put k1 b,commit"
+  read      | "begin,get k0,get k1,absent new,commit"
+}
+
+test "two groups at once act as if one ran after the other" with scenarios {
+  set_time_limit(120s)
+  (first, second) = (lines_of(each(Rival.all).lines), lines_of(each(Rival.all).lines))
+  with_records(4, () => {
+    check_concurrent(
+      "batch f",
+      "batch f",
+      reads: reads(2),
+      first_input: first,
+      second_input: second,
+    )
+  })
+}
+
+test "a group is made in the file that has the name when its commit comes" with scenarios {
+  (key, answers, exit_code) = each(("k", "ok,ok,ok,ok", 0), ("kk", "", 2))
+  with_records(0, () => {
+    process = start_command("batch f")
+    process.type_text("begin\nexpect a {"v".repeat(1000)}\nput {key} 1\n")
+    _ = tasks.sleep(1s)
+    expect run_command("create g --key-size 1 --value-size 1000") == prints("")
+    expect run_command("put g a {"v".repeat(1000)}") == prints("")
+    write_file("f", read_file_bytes("g") else panic("g was made"))
+
+    process.type_text("commit\n")
+    process.close_input()
+    expect process.wait_for_exit(9s) == exit_code
+    expect process.stdout().lines().join(",") == answers
+  })
+}
+
+test "an expect can name the longest record, however its line is divided" with scenarios {
+  (field, held_back) = ("%FF".repeat(65_535), each(0, 1, 2))
+  scenarios.run(main, autostart: false, () => {
+    expect run_command("create f --key-size 65535 --value-size 65535 --max-search 4") == prints("")
+    input = "put {field} {field}\r\nbegin\nexpect {field} {field}\r\n"
+    process = start_command("batch f")
+    process.type_text(input[..input.size - held_back])
+    _ = tasks.sleep(5s)
+    process.type_text(input[input.size - held_back..] + "commit\n")
+    process.close_input()
+    expect process.wait_for_exit(9s) == 0 and process.stdout() == "ok\n".repeat(4)
+  })
+}
