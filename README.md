@@ -32,8 +32,41 @@ Build it with `stet build -o flathash`.
 - `stats` reports how many records lie at each distance from home, and why the file has grown.
 - `check` reads every page, and checks every record's place.
 
-It exits with 1 if the key isn't there, 2 for a bad argument or line, 3 if reading or writing
-failed, and 4 if the file is damaged. After a 3, a change may or may not have been made.
+It exits with 1 if the key isn't there or a group was refused, 2 for a bad argument or line, 3 if
+reading or writing failed, and 4 if the file is damaged. After a 3, a change may or may not have been
+made.
+
+### Groups
+
+In a batch, the lines from `begin` to `commit` are a group, which is made wholly or not at all, and
+with no other command in between. It can have `put`, `get`, `delete` and two conditions:
+
+- `expect KEY VALUE` is met if the key is there with exactly that value. It's written like a `put`.
+- `absent KEY` is met if the key isn't there.
+
+Each line sees the group's earlier changes, and none is answered until `commit` has come. `begin`
+gets `ok`. If all the conditions are met, they and `commit` get `ok`, and the other lines get their
+usual answers. Otherwise nothing changes: the first unmet condition gets `unmet`, `commit` gets
+`refused`, and every other line between gets `skipped`. The batch goes on, and exits with 1.
+
+This takes one from a count, however many others do so at once. If the count has changed since it
+was read, the group is refused, and it tries again. It doesn't retry after any other failure, since
+after a 3 the change may have been made.
+
+    decrement() {
+      while count=$(./flathash get stock.fh nuts); do
+        code=0
+        printf 'begin\nexpect nuts %s\nput nuts %s\ncommit\n' "$count" "$((count - 1))" |
+          ./flathash batch stock.fh > /dev/null || code=$?
+        [ "$code" = 1 ] || return "$code"
+      done
+      return 1
+    }
+
+A group can have 100,000 lines, or 67,108,864 ÷ (key size + value size) if that's fewer. One that has
+a bad line, or that the input ends in, isn't made or answered, and the batch exits with 2. Groups that
+arrive together share a commit, so 100,000 transfers among as many records take half a second, and
+among three million about two seconds.
 
 ## How it works
 
@@ -48,6 +81,10 @@ them by hash, and answers them in one pass over the file on all cores. From the 
 works out whether the file would have grown along the way. If so, it writes the final file once. If
 not, it divides the file where no run crosses, logs each part's shifts, and then replays that log.
 
+Groups are held until they're whole, and then answered in order against an *overlay*, which is the
+file with the changes so far laid over it. Those are saved together in the same turn: by one commit
+if they fit in memory and the file needn't grow, and otherwise by a sweep.
+
 | In src/ | |
 |-|-|
 | placement, growth | the rules: where a record goes, when a search stops, when the file grows |
@@ -58,6 +95,7 @@ not, it divides the file where no run crosses, logs each part's shifts, and then
 | surveys, stats, dumps | the reports |
 | parcels, hashing, sweeps | sorting and answering many requests |
 | crowding, forecasts, updates, rebuilds, sheets | saving a sweep's changes, and growing |
+| backlogs, groups, overlays | gathering groups, judging them, and saving their changes as one |
 | main, batch, intake, inputs, requests | the command |
 | models, offsets, window_tables, depth_rules, proofs/ | the terms that the claims use, and their lemmas |
 

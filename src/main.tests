@@ -440,7 +440,8 @@ test "groups are made, refused and cut short, as the ticket's cases have it" wit
 
     refused = "begin,get bin1,delete bin2,expect bin1 40,absent bin1,put bin1 0,commit,"
       + "begin,expect nothing ,commit,begin,expect longer-than-8 1,commit,"
-      + "begin,expect blank ,expect %6Eote two%20words,absent longer-than-8,get bin1,get bin2,commit"
+      + "begin,expect blank ,expect %6Eote two%20words,absent longer-than-8,"
+      + "get bin1,get bin2,commit"
     answers = "ok,skipped,skipped,unmet,skipped,skipped,refused,ok,unmet,refused,ok,unmet,refused,"
       + "ok,ok,ok,ok,value 25,value 15,ok"
     expect batch_of(refused) == stops(answers, 1, "refused 3 of the groups")
