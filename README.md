@@ -33,8 +33,8 @@ Build it with `stet build -o flathash`.
 - `check` reads every page, and checks every record's place.
 
 It exits with 1 if the key isn't there or a group was refused, 2 for a bad argument or line, 3 if
-reading or writing failed, and 4 if the file is damaged. After a 3, a change may or may not have been
-made.
+reading or writing failed, and 4 if the file is damaged. After a 3, a change may or may not have
+been made.
 
 ### Groups
 
@@ -63,10 +63,10 @@ after a 3 the change may have been made.
       return 1
     }
 
-A group can have 100,000 lines, or 67,108,864 ÷ (key size + value size) if that's fewer. One that has
-a bad line, or that the input ends in, isn't made or answered, and the batch exits with 2. Groups that
-arrive together share a commit, so 100,000 transfers among as many records take half a second, and
-among three million about two seconds.
+A group can have 100,000 lines, or 67,108,864 ÷ (key size + value size) if that's fewer. One that
+has a bad line, or that the input ends in, isn't made or answered, and the batch exits with 2.
+Groups that arrive together share a commit, so 100,000 transfers among as many records take half a
+second, and among three million about two seconds.
 
 ## How it works
 
@@ -140,6 +140,14 @@ Proved of the order of writes:
 - `put`, `delete` and each turn of a batch commit their changes before they report success. A sweep
   that counted any put or delete among its lines saves before it returns its replies.
 
+Proved of groups:
+- A turn with groups opens the file once, and judges none of them after it has saved. It saves with
+  one commit or one sweep, and returns no reply before that's done. That the commit or the sweep is
+  given just the turn's changes is only tested.
+- A refused group adds nothing to the changes that will be saved, and every group that's answered
+  has a reply for each line. Whether a condition is met, what each reply says, and where a group
+  starts and ends are only tested.
+
 Checked as it runs:
 - Each page's checksum, and that a page which is replayed from a log gets the logged one.
 - That the pages which a sweep, a rebuild or a report reads are in order, with no search too long.
@@ -154,7 +162,9 @@ Only tested:
 - That a whole series of commands agrees with a plain map, through commits and growth.
 - That a sweep leaves the same answers, records, size and counts of growths as doing its lines one
   by one.
-- That commands which run at once act as if they took turns.
+- That a group is made wholly or not at all through those same failures, gets a plain model's
+  answers, and leaves the same records, size and counts of growths as its lines would without it.
+- That commands which run at once act as if they took turns, and never see part of a group.
 - That damage is reported. NOTES.md has one case where it may not be.
 - That a long batch stays within 512 MB, on the loads that `test/memory.py` gives the built program.
   NOTES.md says which files take more.

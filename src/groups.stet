@@ -4,7 +4,7 @@ import ./backlogs { Group, Part, item_problem, request_problem }
 import ./headers { Settings }
 import ./intake { Sizes }
 import ./overlays { Overlay }
-import ./page_file { Access }
+import ./page_file { Access, PageFile }
 import ./requests { Item, Problem, Request }
 
 const print_size = 1 << 20
@@ -18,6 +18,15 @@ pub data Turn { replies: List<Reply> = [], parts: Size = 0, problem: (Size, Prob
 
 // Answers as many parts as fit in the memory, which is at least one unless that has a problem.
 pub fn take_turn(path: Path, parts: [Part], sizes: Sizes) -> Turn {
+  // The file is locked once, from before the first condition until after the save.
+  claim PageFile.open.calls.size <= 1 and PageFile.let_go never called
+  claim never uses files except [files.read, Overlay.open, Overlay.save]
+
+  // No reply leaves here until the changes are saved, and no group is saved before it's whole.
+  claim if succeeds { Overlay.save returned _ }
+  claim before answer_group(_, _, _) { Overlay.save never called }
+  claim never uses Stdout
+
   access: Access = if parts.any(part => has_change(part)) { :writer } else { :reader }
   var overlay = Overlay.open(path, access, sizes), turn = Turn {}, found = 0
   settings = overlay.settings()
@@ -69,6 +78,15 @@ fn first_problem(part: Part, settings: Settings) -> (Size, Problem)? {
 fn answer_group(edit overlay: Overlay, items: [Item], edit replies: List<Reply>) {
   from items
 
+  claim if succeeds { replies.size == (old replies).size + items.size + 2 }
+
+  // It's refused exactly when a condition is unmet, and then adds nothing to what will be saved.
+  claim if succeeds {
+    (replies.last() == :refused) == not (first_unmet returned none)
+  }
+
+  claim if succeeds and replies.last() == :refused { overlay.changes == old overlay.changes }
+
   replies.push(:ok)
   if first_unmet(edit overlay, items) is some(unmet) {
     for at in 0..items.size {
@@ -88,6 +106,8 @@ fn answer_group(edit overlay: Overlay, items: [Item], edit replies: List<Reply>)
 
 // Each condition sees the group's earlier changes, though none is made.
 fn first_unmet(edit overlay: Overlay, items: [Item]) -> Size? {
+  claim overlay.changes == old overlay.changes
+
   var changed = Map<[u8], [u8]?>()
   for at, item in items {
     match item {

@@ -25,6 +25,8 @@ pub fn Overlay.open(path: Path, access: Access, sizes: Sizes) -> Overlay {
 pub fn Overlay.settings(self) -> Settings { @table.file.header.settings }
 
 pub fn Overlay.get(edit self, key: [u8]) -> List<u8>? {
+  claim @changes == old @changes
+
   if @latest.get(key) is some(at) { return @changes[at].value.map(value => copy value) }
 
   // The other half is kept for the changes.
@@ -62,6 +64,12 @@ fn Overlay.add(edit self, change: Write) {
 
 // The changes are all on the disk when this returns. After a crash, all or none have been made.
 pub fn Overlay.save(take self) {
+  // It writes with one commit or one sweep, so the changes are never saved in parts.
+  claim HashFile.commit.calls.size + Update.save.calls.size <= 1
+  claim if succeeds { HashFile.commit returned _ or Update.save returned _ }
+  claim never uses files except [files.read, HashFile.commit, Update.save]
+  claim if fails EarlyDamage { HashFile.commit never called and Update.save never called }
+
   Overlay { table: opened, sizes, changes, .. } = take self
   var table = opened
   if shift_in_memory(edit table, changes, sizes.page_memory()) { return table.commit() }
