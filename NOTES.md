@@ -15,21 +15,23 @@ There are none.
    Once its `commit` is answered `ok`, it stays made.
 9. No other command sees part of a group, or changes the file between the checking of its conditions
    and the making of its changes.
-10. A refused or unfinished group leaves the file's records, size and counts of growths as they were.
+10. A refused or unfinished group leaves the file's records, size and counts of growths as they
+    were.
 
 ## Other rules that a user would notice
 - "Fixed-size" means that every record has a slot of one size. A key or a value may be shorter than
   the size that the file was made with, and comes back with the length that it was given.
-- Each file has its own limits for a long search and for being full, which are chosen when it's made.
-- What's promised through a kill is also kept through a power cut and a failing write, at the cost of
-  waiting for the disk at each commit.
+- Each file has its own limits for a long search and for being full, which are chosen when it's
+  made.
+- What's promised through a kill is also kept through a power cut and a failing write, at the cost
+  of waiting for the disk at each commit.
 - A log that's damaged after a power cut isn't covered. If the cut saved the tally and only some of
   the pages, a record can then be lost or doubled. `get` doesn't report that, though `check` often
   does.
 - A batch aims to stay within 512 MB, groups included. That limits what's gathered, with room to
-  answer it for a usual file. The stretch of the file that each core holds can take it further: about
-  550 MB with the widest records, 670 MB in a file of 1 GB that's 98% full, and 890 MB for a file of
-  17 GB on 32 cores.
+  answer it for a usual file. The stretch of the file that each core holds can take it further:
+  about 550 MB with the widest records, 670 MB in a file of 1 GB that's 98% full, and 890 MB for a
+  file of 17 GB on 32 cores.
 - A key can't be empty, but a value can. Putting a key that's there replaces its value.
 - A file never shrinks, and its sizes and limits never change. To change them, dump it into a new one.
 - Each file has a random hash seed, so the same records lie differently in two files. A dump is in
@@ -48,10 +50,11 @@ There are none.
 - A batch isn't one transaction. Other commands may run between its lines, though not inside a
   group. A crash keeps some first part of it, which includes every line that was answered.
 - A batch answers a lone request at once. While lines keep coming, it gathers them for up to two
-  seconds, or until answering and printing them could take 512 MB, before it answers any. One that
-  changes the file also maps it, in up to 4 bytes a slot, which adds to that if the file is huge. So
-  does each core beyond the 32nd, by about 8 MB. Each core also holds a thousandth of the file, or a
-  few whole runs of records, however large those are.
+  seconds, or until answering and printing them could take 512 MB, before it answers any. With
+  groups, it gathers up to 64 MB of lines. A batch that changes the file also maps it, in up to 4
+  bytes a slot, which adds to that if the file is huge. So does each core beyond the 32nd, by about
+  8 MB. Each core also holds a thousandth of the file, or a few whole runs of records, however large
+  those are.
 - If a batch's input is a file, lines that are added to it after the batch starts aren't read.
 - A commit needs room at the end of the file for its log. After a short one, the file keeps that
   4 KB for the next. They hold no data, so damage there is harmless and isn't reported.
@@ -71,7 +74,13 @@ There are none.
 - No line of a group is answered until its `commit` has come. Meanwhile, the lines before it are
   answered, and the file isn't held. A group without `put` or `delete` only reads, as `get` does.
 - Groups that arrive together share one wait for the disk, as lines do.
-- A group that meets a damaged page changes nothing, and the batch exits with 4.
+- A group that meets a damaged page changes nothing, and the batch exits with 4. What came before it
+  is kept and answered. A group reads every page, and so meets any damage, if it grows the file or
+  its pages and their log would take over 384 MB. Conditions are checked first, so a refused group
+  only reads the pages that those need, as far as the first that's unmet.
+- A group is made in the file that has the name at its `commit`, and has to fit that one too. Past
+  its first 64 MB, it doesn't keep keys and values that couldn't fit. If it has dropped any, and a
+  file with other sizes or limits then takes the name, the batch fails with 3.
 - A dump shows the file at one moment, and prints nothing if a page is damaged. It holds its turn
   for as long as its reader takes about 300 MB a second or more. For a slower one it keeps the rest
   in memory and lets go, unless that's over 256 MB. So save such a dump before you feed it to a
