@@ -17,6 +17,9 @@ There are none.
    and the making of its changes.
 10. A refused or unfinished group leaves the file's records, size and counts of growths as they
     were.
+11. An add stores and answers exactly the old number plus its amount, never wrapped or cut short. No
+    other command changes the key in between, even if the add grows the file.
+12. A bad add leaves its key as it was.
 
 ## Other rules that a user would notice
 - "Fixed-size" means that every record has a slot of one size. A key or a value may be shorter than
@@ -51,10 +54,10 @@ There are none.
   group. A crash keeps some first part of it, which includes every line that was answered.
 - A batch answers a lone request at once. While lines keep coming, it gathers them for up to two
   seconds, or until answering and printing them could take 512 MB, before it answers any. With
-  groups, it gathers up to 64 MB of lines. A batch that changes the file also maps it, in up to 4
-  bytes a slot, which adds to that if the file is huge. So does each core beyond the 32nd, by about
-  8 MB. Each core also holds a thousandth of the file, or a few whole runs of records, however large
-  those are.
+  groups or adds, it gathers up to 64 MB of lines. A batch that changes the file also maps it, in up
+  to 4 bytes a slot, which adds to that if the file is huge. So does each core beyond the 32nd, by
+  about 8 MB. Each core also holds a thousandth of the file, or a few whole runs of records, however
+  large those are.
 - If a batch's input is a file, lines that are added to it after the batch starts aren't read.
 - A commit needs room at the end of the file for its log. After a short one, the file keeps that
   4 KB for the next. They hold no data, so damage there is harmless and isn't reported.
@@ -72,15 +75,23 @@ There are none.
 - A group whose conditions are met leaves the file as its lines would without a group, growth
   included. If any group is refused, the batch goes on, and exits with 1 in place of 0.
 - No line of a group is answered until its `commit` has come. Meanwhile, the lines before it are
-  answered, and the file isn't held. A group without `put` or `delete` only reads, as `get` does.
+  answered, and the file isn't held. A group without `put`, `add` or `delete` only reads, as `get`
+  does.
 - Groups that arrive together share one wait for the disk, as lines do.
 - A group that meets a damaged page changes nothing, and the batch exits with 4. What came before it
   is kept and answered. A group reads every page, and so meets any damage, if it grows the file or
-  its pages and their log would take over 384 MB. Conditions are checked first, so a refused group
-  only reads the pages that those need, as far as the first that's unmet.
+  its pages and their log would take over 384 MB. Conditions and adds are checked first, so a
+  refused group only reads the pages that those need, as far as the first condition that's unmet.
 - A group is made in the file that has the name at its `commit`, and has to fit that one too. Past
   its first 64 MB, it doesn't keep keys and values that couldn't fit. If it has dropped any, and a
   file with other sizes or limits then takes the name, the batch fails with 3.
+- Only an add's sum has to fit the file's value size. Its amount may be longer, and either that or
+  the stored number may have a `+` or any number of leading zeros. Adding 0 rewrites `+007` as `7`.
+- An add's amount and key are checked as its line comes, even in a group that will be refused. The
+  `add` command checks the amount before it opens the file.
+- At `commit`, a group's conditions and adds are checked in order, and the first that's unmet or bad
+  decides. So a bad add stops the batch even if a later condition is unmet, or a later line would
+  replace its sum. It's reported by its own line's number, and its group isn't made or answered.
 - A dump shows the file at one moment, and prints nothing if a page is damaged. It holds its turn
   for as long as its reader takes about 300 MB a second or more. For a slower one it keeps the rest
   in memory and lets go, unless that's over 256 MB. So save such a dump before you feed it to a
