@@ -1,10 +1,11 @@
 // A file as it will be once some changes are made. They're held back, and then saved as one, even
 // if the file has to grow for them. All of that takes one turn at the file.
+import ./counts
 import ./hash_file { HashFile }
 import ./headers { Damage, Settings }
 import ./intake { Sizes }
 import ./page_file { Access, PageFile }
-import ./parcels { Parcel, Write }
+import ./parcels { Parcel, Value, Write }
 import ./sweeps { Sweep }
 import ./updates { Update }
 
@@ -27,7 +28,7 @@ pub fn Overlay.settings(self) -> Settings { @table.file.header.settings }
 pub fn Overlay.get(edit self, key: [u8]) -> List<u8>? {
   claim @changes == old @changes
 
-  if @latest.get(key) is some(at) { return @changes[at].value.map(value => copy value) }
+  if @latest.get(key) is some(at) { return @changes[at].value.map(value => copy value.bytes()) }
 
   // The other half is kept for the changes.
   if @table.memory_used() >= @sizes.page_memory() / 2 { @table.forget() }
@@ -38,11 +39,26 @@ pub fn Overlay.get(edit self, key: [u8]) -> List<u8>? {
 pub fn Overlay.put(edit self, key: [u8], value: [u8]) {
   from key, value
 
+  @store(key, :given(value))
+}
+
+// The key has to fit the file. Returns the sum, or fails and changes nothing.
+pub fn Overlay.add(edit self, key: [u8], amount: Int) -> Text {
+  from key
+
+  sum = counts.sum(@get(key), amount, @settings().value_size)
+  @store(key, :sum(sum))
+  sum
+}
+
+fn Overlay.store(edit self, key: [u8], take value: Value) {
+  from key, value
+
   // A new value never makes the file grow, so it may as well have come with the earlier put.
   if @latest.get(key) is some(at) and @changes[at].value is not none {
     @changes[at].value = value
   } else {
-    @add(Write { key, value })
+    @hold(Write { key, value })
   }
 }
 
@@ -51,11 +67,11 @@ pub fn Overlay.delete(edit self, key: [u8]) -> Bool {
   from key
 
   if @get(key) is none { return false }
-  @add(Write { key, value: none })
+  @hold(Write { key, value: none })
   true
 }
 
-fn Overlay.add(edit self, change: Write) {
+fn Overlay.hold(edit self, take change: Write) {
   from change
 
   @latest[change.key] = @changes.size
@@ -101,7 +117,7 @@ fn shift_in_memory(edit table: HashFile, changes: [Write], max_memory: Size) -> 
 }
 
 fn shift(edit table: HashFile, change: Write) -> Bool {
-  if change.value is some(value) { return table.put_without_growth(change.key, value) }
+  if change.value is some(value) { return table.put_without_growth(change.key, value.bytes()) }
   _ = table.delete(change.key)
   true
 }

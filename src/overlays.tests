@@ -45,6 +45,23 @@ test "changes that are held back act as they would one by one, growth included" 
   }
 }
 
+test "an add sees the changes that are held back, and a bad one holds nothing back" {
+  create_pair(1, 16)
+  var overlay = Overlay.open("held", :writer, small_sizes(each(1 << 30, 20_000)))
+  expect overlay.add("a", 5) == "5" and overlay.add("a", -7) == "-2"
+  overlay.put("b", "+040")
+  expect overlay.add("b", 2) == "42" and overlay.delete("b") and overlay.add("b", 0) == "0"
+  overlay.put("c", "")
+  expect overlay.add("c", 1) fails counts.BadAdd.not_a_number
+  expect overlay.add("a", Int.min_value()) fails counts.BadAdd.out_of_range
+  overlay.save()
+
+  var held = HashFile.open("held", :reader)
+  for (key, value) in [("a", "-2"), ("b", "0"), ("c", "")] {
+    expect held.get(key) == copy value.bytes
+  }
+}
+
 test "the file grows for records that are then deleted, but only once they're saved" {
   create_pair(1, 16)
   before = copy Fs.files["held"]

@@ -103,14 +103,24 @@ pub fn parse(
   parcels
 }
 
+// A put's value stays in its request, but no request has an add's.
+pub type Value = given([u8]) | sum(Text)
+
+pub fn Value.bytes(self) -> [u8] {
+  match self {
+    :given(value) => value
+    :sum(sum) => sum.bytes
+  }
+}
+
 // A put of a record that fits the file, or with no value a delete of one that's there.
-pub data Write { key: [u8], value: [u8]? }
+pub data Write { key: [u8], value: Value? }
 
 // Each parcel has the changes whose entries first come to `size` bytes.
 pub fn of_changes(changes: [Write], header: Header, bits: BucketBits, size: Size) -> List<Parcel> {
   var parcels = List<Parcel>(), text = List<u8>(), lines = List<Line>()
   for done, change in changes {
-    value = change.value else []
+    value = change.value?.bytes() else []
     lines.push(Line {
       verb: if change.value is none { :delete } else { :put },
       key_at: u32(text.size),
