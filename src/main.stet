@@ -3,16 +3,21 @@ import cli
 import io
 import system
 import ./batch { BadLine, Refusals }
+import ./counts { BadAdd }
 import ./dumps
-import ./hash_file { HashFile, Misfit }
+import ./hash_file { HashFile, Misfit, misfit_of }
 import ./headers { Damage }
+import ./intake { Sizes }
+import ./overlays { EarlyDamage, Overlay }
 import ./page_file { Draft, PageFile }
 import ./pages
+import ./requests { Mistake }
 
 // Keeps fixed-size records in one flat hash file.
 type Command =
   | create(file: cli.File, Create)         // make an empty file
   | put(Put)                               // add one record, or replace its value
+  | add(Add)                               // add to one key's number, and print the sum
   | get(file: cli.File, key: cli.Rest)     // print one key's value
   | delete(file: cli.File, key: cli.Rest)  // remove one record
   | batch(file: cli.File)                  // answer lines, and groups of them, from standard input
@@ -29,9 +34,11 @@ data Create {
 
 // Nothing in a `Rest` is read as an option, not even -h.
 data Put { file: cli.File, record: cli.Rest }
+data Add { file: cli.File, movement: cli.Rest }
 
 Command is cli.Cli
 Put is cli.Cli { file as "FILE", record as "KEY VALUE" }
+Add is cli.Cli { file as "FILE", movement as "KEY AMOUNT" }
 
 Create is cli.Cli {
   key_size as "--key-size BYTES"
@@ -88,6 +95,15 @@ fn put(path: Path, key: [u8], value: [u8]) {
   table.commit()
 }
 
+// Returns the sum. `HashFile.put` wouldn't do, since it lets other writers in as the file grows.
+fn add(path: Path, key: [u8], amount: Int) -> Text {
+  var overlay = Overlay.open(path, :writer, Sizes {})
+  if misfit_of(overlay.settings(), key, []) is some(misfit) { fail misfit }
+  sum = overlay.add(key, amount)
+  overlay.save()
+  sum
+}
+
 fn get(path: Path, key: [u8]) -> List<u8> {
   var table = HashFile.open(path, :reader)
   table.get(key) else fail NoSuchKey {}
@@ -111,6 +127,14 @@ fn run(command: Command) {
       [key, value] = operands(record, 2) else fail WrongOperands { expected: "FILE KEY VALUE" }
       put(file.path(), key, value)
     }
+    :add(Add { file, movement }) => {
+      [key, amount] = operands(movement, 2) else fail WrongOperands { expected: "FILE KEY AMOUNT" }
+      sum = add(file.path(), key, requests.parse_amount(amount)) catch EarlyDamage(early) {
+        fail early.damage
+      }
+
+      io.write_stdout("{sum}\n")
+    }
     :get(file, key) => io.write_stdout(concat([get(file.path(), key_in(key)), "\n"]))
     :delete(file, key) => delete(file.path(), key_in(key))
     :batch(file) => batch.run(file.path())
@@ -124,14 +148,16 @@ fn run(command: Command) {
 }
 
 fn exit_code_of(
-  work: fn() fails NoSuchKey | Refusals | WrongOperands | Misfit | BadLine | io.Error | Damage,
+  work: fn() fails NoSuchKey | Refusals | WrongOperands | Mistake | Misfit | BadAdd | BadLine | io.Error | Damage,
 ) -> u8 {
   work() catch failure {
     return match failure {
       NoSuchKey(_) => io.report(1, "flathash: no such key")
       Refusals(refusals) => io.report(1, "flathash: refused {refusals.groups} of the groups")
       WrongOperands(wrong) => io.report(2, "flathash: expected {wrong.expected} (see --help)")
+      Mistake(mistake) => io.report(2, "flathash: {mistake.message}")
       Misfit(misfit) => io.report(2, "flathash: {misfit}")
+      BadAdd(bad) => io.report(2, "flathash: {bad}")
       BadLine(line) => io.report(2, "flathash: {line}")
       io.Error(error) => io.report(3, "flathash: {error}")
       Damage(damage) => io.report(4, "flathash: the file can't be used: {damage}")

@@ -91,6 +91,52 @@ test "mistakes, and their exit codes" with scenarios {
   })
 }
 
+test "add stores and prints the sum, and takes its arguments as put does" with scenarios {
+  with_records(0, () => {
+    expect run_command("add f n -5") == prints("-5\n")
+    expect run_command("add f -- n +012") == prints("7\n")
+    expect run_command("get f n") == prints("7\n")
+    expect run_command("add f -h -0") == prints("0\n")
+    expect run_command("get f -h") == prints("0\n")
+    expect run_command("add f -- 3") == prints("3\n")
+    expect run_command("add --help").stdout.starts_with("usage: flathash add FILE")
+  })
+}
+
+test "a bad add says why, and changes nothing" with scenarios {
+  (operands, message) = each(
+    ("n", "expected FILE KEY AMOUNT (see --help)"),
+    ("n 1 2", "expected FILE KEY AMOUNT (see --help)"),
+    ("n 1.5", "the amount isn't a 64-bit whole number"),
+    ("n ''", "the amount isn't a 64-bit whole number"),
+    ("n -9223372036854775809", "the amount isn't a 64-bit whole number"),
+    ("'' 1", "a key can't be empty"),
+    ("long 1", "the key is longer than this file's 1 bytes"),
+    ("e 1", "the stored value isn't a 64-bit whole number"),
+    ("n 9223372036854775807", "the sum doesn't fit in 64 bits"),
+    ("n 1", "the sum is longer than this file's 2 bytes"),
+    ("x -10", "the sum is longer than this file's 2 bytes"),
+  )
+
+  scenarios.run(main, autostart: false, () => {
+    expect run_command("create f --key-size 1 --value-size 2") == prints("")
+    expect batch_of("put n 99,put e ") == prints("ok\nok\n")
+    before = read_file_bytes("f")
+    expect run_command("add f {operands}") == refuses(2, message)
+    expect read_file_bytes("f") == before
+  })
+}
+
+test "an add doesn't take a damaged page's key for one that isn't there" with scenarios {
+  with_records(1, () => {
+    var contents = read_file_bytes("f") else panic("f was made")
+    contents[contents.find_bytes("v0") else panic("k0 was put")] ^= 1
+    write_file("f", contents)
+    result = run_command("add f k0 1")
+    expect result.exit_code == 4 and result == run_command("get f k0")
+  })
+}
+
 test "stats and check" with scenarios {
   with_records(0, () => {
     expect run_command("stats f").stdout.ends_with("mean distance: 0.00\n")
@@ -174,6 +220,12 @@ table Concurrent | command: Str {
 test "two commands at once act as if one ran after the other" with scenarios {
   (first, second) = (each(Concurrent.all), each(Concurrent.all))
   with_records(4, () => check_concurrent(first.command, second.command, reads: reads(5)))
+}
+
+// The first to come makes the file grow, and the other mustn't get in before its sum is stored.
+test "an add and another change to its key act as if one ran after the other" with scenarios {
+  other = each("add f new 20", "put f new 300")
+  with_records(4, () => check_concurrent("add f new 1", other, reads: reads(4)))
 }
 
 test "a batch answers each line, and a dump can be loaded again" with scenarios {

@@ -13,6 +13,7 @@ pub type Line = begin | item(Item) | commit
 pub table Mistake | message: LogLine {
   unknown_request | "expected put KEY VALUE, get KEY or delete KEY"
   bad_escape      | "a % has to be followed by two hex digits"
+  bad_amount      | "the amount isn't a 64-bit whole number"
   too_long        | "it's longer than any request"
   unfinished      | "it has no newline, so it may have been cut short"
   unknown_item    | "expected put or expect KEY VALUE, get, delete or absent KEY, or commit"
@@ -40,6 +41,8 @@ const unescaped = ascii_set_where(c => c is '!'..='~' and c != '%')
 pub fn escape(field: [u8]) -> Text { field.percent_encode(unescaped) }
 
 fn unescape(field: [u8]) -> List<u8> { field.percent_decode() else fail Mistake.bad_escape }
+
+pub fn parse_amount(field: [u8]) -> Int { field.to_int() else fail Mistake.bad_amount }
 
 // Adds the first `size` bytes of `source`, escaped. It's quickest if the source goes on past them.
 pub inline fn add_escaped(edit out: List<u8>, source: [u8], size: Size) {
