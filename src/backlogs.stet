@@ -22,8 +22,11 @@ fn max_items(settings: Settings) -> Size {
 
 // What's wrong with a request for a file with these settings, if anything.
 pub fn request_problem(request: Request, settings: Settings) -> Problem? {
-  :put(key, value) = request else return none
-  :misfit(try misfit_of(settings, key, value))
+  match request {
+    :put(key, value) => :misfit(try misfit_of(settings, key, value))
+    :add(key, _) => :misfit(try misfit_of(settings, key, []))
+    :get(_) | :delete(_) => none
+  }
 }
 
 // The same, of a group's line that has `earlier` others before it.
@@ -108,7 +111,7 @@ fn trimmed(item: Item, settings: Settings) -> Item? {
   (key, value) = fields_of(item)
   if misfit_of(settings, key, value) is none { return none }
   match item {
-    :request(:put(_, _)) => none
+    :request(:put(_, _) | :add(_, _)) => none
     :request(:get(_)) => :request(:get([]))
     :request(:delete(_)) => :request(:delete([]))
     :condition(_, wanted) => :condition([], wanted.map(_ => List<u8>()))
@@ -118,7 +121,7 @@ fn trimmed(item: Item, settings: Settings) -> Item? {
 fn fields_of(item: Item) -> ([u8], [u8]) {
   match item {
     :request(:put(key, value)) | :condition(key, some(value)) => (key, value)
-    :request(:get(key)) | :request(:delete(key)) | :condition(key, none) => (key, [])
+    :request(:add(key, _) | :get(key) | :delete(key)) | :condition(key, none) => (key, [])
   }
 }
 

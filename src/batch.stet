@@ -4,7 +4,8 @@
 // this waits for input or prints, so a batch can be left running beside other commands.
 //
 // A turn with few lines does them one by one. One with many answers them in a sweep over the file.
-// Groups, and the lines that come with them, go by way of a backlog.
+// Groups and adds, and the lines that come with them, go by way of a backlog. An add can't be
+// swept, since a bad one has to stop all the lines after it, whichever core has them.
 import cores
 import io
 import ./backlogs { Backlog, Part }
@@ -40,6 +41,7 @@ pub BadLine is Shown {
     match @problem {
       :mistake(mistake) => "line {@number}: {mistake.message}"
       :misfit(misfit) => "line {@number}: {misfit}"
+      :bad_add(bad) => "line {@number}: {bad}"
       :long_group(limit) => "line {@number}: a group is longer than this file's {limit} lines"
     }
   }
@@ -57,7 +59,7 @@ pub fn run(path: Path, sizes: Sizes = Sizes {}) {
 
   var input = Input.new(), backlog = Backlog.new(sizes.backlog_memory()), lines = 0, refused = 0
   while intake.wait_for_lines(edit input, sizes) {
-    if backlog.open_lines() > 0 or requests.has_group_line(input.buffered()) {
+    if backlog.open_lines() > 0 or requests.needs_backlog(input.buffered()) {
       (problem, rest) = fill_backlog(path, input, edit backlog, sizes)
       input = rest
       refused += answer_parts(path, backlog.take_ready(), sizes, edit lines)
@@ -285,6 +287,7 @@ fn answer(edit table: HashFile, request: Request, edit replies: Text) {
       table.put(key, value)
       replies.add("ok\n")
     }
+    :add(_, _) => panic("adds go by way of a backlog")
     :get(key) => match table.get(key) {
       some(value) => replies.add("value {requests.escape(value)}\n")
       none => replies.add("missing\n")

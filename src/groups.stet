@@ -1,10 +1,12 @@
-// A turn at the file for some whole groups, and any lines among them.
+// A turn at the file for some whole groups or adds, and any other lines among them.
 import io
 import ./backlogs { Group, Part, item_problem, request_problem }
+import ./counts { BadAdd }
 import ./headers { Settings }
 import ./intake { Sizes }
 import ./overlays { Overlay }
 import ./page_file { Access, PageFile }
+import ./parcels { Value }
 import ./requests { Item, Problem, Request }
 
 const print_size = 1 << 20
@@ -15,6 +17,9 @@ pub type Reply = ok | value(List<u8>) | missing | skipped | unmet | refused
 // What a turn got through. If a line was at fault, `problem` says how many after those replies
 // precede it.
 pub data Turn { replies: List<Reply> = [], parts: Size = 0, problem: (Size, Problem)? = none }
+
+// A group's bad add, which has `earlier` other items before it.
+data BadItem { earlier: Size, bad: BadAdd }
 
 // Answers as many parts as fit in the memory, which is at least one unless that has a problem.
 pub fn take_turn(path: Path, parts: [Part], sizes: Sizes) -> Turn {
@@ -37,10 +42,20 @@ pub fn take_turn(path: Path, parts: [Part], sizes: Sizes) -> Turn {
 
     start = turn.replies.size
     match part {
-      :request(request) => turn.replies.push(answer(edit overlay, request))
+      :request(request) => {
+        reply = answer(edit overlay, request) catch BadAdd(bad) {
+          turn.problem = (0, :bad_add(bad))
+          break
+        }
+
+        turn.replies.push(reply)
+      }
       :group(group) => {
         if (group.trimmed_for else settings) != settings { fail io.error(path, :changed) }
-        answer_group(edit overlay, group.items, edit turn.replies)
+        answer_group(edit overlay, group.items, edit turn.replies) catch BadItem(item) {
+          turn.problem = (item.earlier + 1, :bad_add(item.bad))
+          break
+        }
       }
     }
 
@@ -56,7 +71,7 @@ pub fn take_turn(path: Path, parts: [Part], sizes: Sizes) -> Turn {
 fn has_change(part: Part) -> Bool {
   match part {
     :request(request) => request is not :get(_)
-    :group(group) => group.items.any(item => item is :request(:put(_, _) | :delete(_)))
+    :group(group) => group.items.any(item => item is :request(:put(_, _) | :add(_, _) | :delete(_)))
   }
 }
 
@@ -87,8 +102,9 @@ fn answer_group(edit overlay: Overlay, items: [Item], edit replies: List<Reply>)
 
   claim if succeeds and replies.last() == :refused { overlay.changes == old overlay.changes }
 
+  verdict = first_unmet(edit overlay, items)
   replies.push(:ok)
-  if first_unmet(edit overlay, items) is some(unmet) {
+  if verdict is some(unmet) {
     for at in 0..items.size {
       replies.push(if at == unmet { :unmet } else { :skipped })
     }
@@ -98,35 +114,47 @@ fn answer_group(edit overlay: Overlay, items: [Item], edit replies: List<Reply>)
   }
 
   for item in items {
-    replies.push(if item is :request(request) { answer(edit overlay, request) } else { :ok })
+    reply = if item is :request(request) {
+      answer(edit overlay, request) catch BadAdd(_) { panic("first_unmet has tried each add") }
+    } else {
+      :ok
+    }
+
+    replies.push(reply)
   }
 
   replies.push(:ok)
 }
 
-// Each condition sees the group's earlier changes, though none is made.
+// Each condition or add sees the group's earlier changes, though none is made. Fails if a bad add
+// comes before any unmet condition.
 fn first_unmet(edit overlay: Overlay, items: [Item]) -> Size? {
   claim overlay.changes == old overlay.changes
 
-  var changed = Map<[u8], [u8]?>()
+  var changed = Map<[u8], Value?>()
   for at, item in items {
     match item {
-      :request(:put(key, value)) => changed[key] = value
-      :request(:delete(key)) => changed[key] = none
-      :request(:get(_)) => {}
-      :condition(key, wanted) => {
-        is_met = if changed.get(key) is some(value) {
-          value == wanted
-        } else {
-          overlay.get(key) == wanted
+      :request(:put(key, value)) => changed[key] = :given(value)
+      :request(:add(key, amount)) => {
+        stored = value_after(edit overlay, changed, key)
+        sum = counts.sum(stored, amount, overlay.settings().value_size) catch bad {
+          fail BadItem { earlier: at, bad }
         }
 
-        if not is_met { return at }
+        changed[key] = :sum(sum)
       }
+      :request(:delete(key)) => changed[key] = none
+      :request(:get(_)) => {}
+      :condition(key, wanted) => if value_after(edit overlay, changed, key) != wanted { return at }
     }
   }
 
   none
+}
+
+fn value_after(edit overlay: Overlay, changed: Map<[u8], Value?>, key: [u8]) -> List<u8>? {
+  if changed.get(key) is some(latest) { return latest.map(value => copy value.bytes()) }
+  overlay.get(key)
 }
 
 fn answer(edit overlay: Overlay, request: Request) -> Reply {
@@ -137,6 +165,7 @@ fn answer(edit overlay: Overlay, request: Request) -> Reply {
       overlay.put(key, value)
       :ok
     }
+    :add(key, amount) => :value(overlay.add(key, amount).into_bytes())
     :get(key) => :value(overlay.get(key) else return :missing)
     :delete(key) => if overlay.delete(key) { :ok } else { :missing }
   }

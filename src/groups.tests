@@ -19,21 +19,25 @@ fn Turn.text(self) -> Text {
 
 fn answers(lines: Str) -> Text { take_turn("f", parts_of(lines), Sizes {}).text() }
 
-table Condition   | lines: Str                  | is_met: Bool {
-  same            | "expect a 1"                | true
-  other           | "expect a 2"                | false
-  longer          | "expect a 1%00"             | false
-  empty           | "expect e "                 | true
-  empty_if_absent | "expect b "                 | false
-  absent          | "absent b"                  | true
-  there           | "absent a"                  | false
-  there_but_empty | "absent e"                  | false
-  long_key        | "absent abc"                | true
-  empty_key       | "expect  "                  | false
-  just_put        | "put b 2,expect b 2"        | true
-  just_replaced   | "put a 2,expect a 1"        | false
-  just_deleted    | "delete a,absent a"         | true
-  put_back        | "delete a,put a 1,absent a" | false
+table Condition    | lines: Str                    | is_met: Bool {
+  same             | "expect a 1"                  | true
+  other            | "expect a 2"                  | false
+  longer           | "expect a 1%00"               | false
+  empty            | "expect e "                   | true
+  empty_if_absent  | "expect b "                   | false
+  absent           | "absent b"                    | true
+  there            | "absent a"                    | false
+  there_but_empty  | "absent e"                    | false
+  long_key         | "absent abc"                  | true
+  empty_key        | "expect  "                    | false
+  just_put         | "put b 2,expect b 2"          | true
+  just_replaced    | "put a 2,expect a 1"          | false
+  just_deleted     | "delete a,absent a"           | true
+  put_back         | "delete a,put a 1,absent a"   | false
+  just_added       | "add a 2,expect a 3"          | true
+  added_zero       | "add b 0,absent b"            | false
+  added_to_deleted | "delete a,add a 2,expect a 2" | true
+  added_to_put     | "put e 07,add e 0,expect e 7" | true
 }
 
 test "a condition is judged by the file and the group's earlier changes" {
@@ -83,7 +87,7 @@ test "what was trimmed from a group still isn't there, but says nothing of anoth
   }
 }
 
-test "a group without a put or a delete shares the file with other readers" {
+test "a group without a put, an add or a delete shares the file with other readers" {
   hash_file.create("f", small, [0; 16])
   _reader = hash_file.HashFile.open("f", :reader)
   expect answers("get a,begin,absent a,get a,commit,begin,expect a 1,commit")

@@ -26,7 +26,7 @@ pub data Sizes {
 // printed.
 pub fn Sizes.gathered_memory(self) -> Size { @memory / 64 * (44 - cores.count().clamp(4, 32)) }
 
-// Where there are groups, a turn begins when its lines take this many bytes.
+// Where there are groups or adds, a turn begins when its lines take this many bytes.
 pub fn Sizes.backlog_memory(self) -> Size { @memory / 8 }
 
 // It ends with the group or the line that brings the values which it has found to this many.
@@ -144,7 +144,7 @@ pub fn gather_text(take input: Input, sizes: Sizes, add: fn([u8]) -> Bool) -> In
   take source.input
 }
 
-// Returns the input too, with whatever is left of it. No parcel has any part of a group.
+// Returns the input too, with whatever is left of it. No parcel has an add, or part of a group.
 pub fn gather(take input: Input, header: Header, sizes: Sizes) -> (List<Parcel>, Input) {
   max_replies = sizes.parcel_replies()
   max_lines = max_parcels_per_run * parcels.lines_per_parcel(header.settings, max_replies)
@@ -162,13 +162,14 @@ pub fn gather(take input: Input, header: Header, sizes: Sizes) -> (List<Parcel>,
       (edit all, take made) => all.append(made),
     )
 
-    stop_before_groups(gathered, take source.input)
+    stop_before_backlog(gathered, take source.input)
   }
 }
 
 // Parcels are made on several cores, so those after a `begin` can't know that they're in a group.
-fn stop_before_groups(take gathered: List<Parcel>, take input: Input) -> (List<Parcel>, Input) {
-  if gathered.find_where(parcel => requests.has_group_line(parcel.rest)) is some(first) {
+// An add is put back too, with all that follows it.
+fn stop_before_backlog(take gathered: List<Parcel>, take input: Input) -> (List<Parcel>, Input) {
+  if gathered.find_where(parcel => requests.needs_backlog(parcel.rest)) is some(first) {
     var text = List<u8>()
     for parcel in gathered.split_off(first) { parcel.add_lines(edit text) }
     input.put_back(text)

@@ -245,7 +245,7 @@ test "a batch answers each line, and a dump can be loaded again" with scenarios 
 
 test "a batch stops at a bad line, and keeps what came before" with scenarios {
   (rest, message) = each(
-    ("put b\nput c 3\n", "expected put KEY VALUE, get KEY or delete KEY"),
+    ("put b\nput c 3\n", "expected put KEY VALUE, add KEY AMOUNT, get KEY or delete KEY"),
     ("put toolong 2\nput c 3\n", "the key is longer than this file's 4 bytes"),
     ("put b 2", "it has no newline, so it may have been cut short"),
   )
@@ -719,5 +719,60 @@ test "an expect can name the longest record, however its line is divided" with s
     process.type_text(input[input.size - held_back..] + "commit\n")
     process.close_input()
     expect process.wait_for_exit(9s) == 0 and process.stdout() == "ok\n".repeat(4)
+  })
+}
+
+test "adds are made, refused and found bad, as the ticket's cases have it" with scenarios {
+  scenarios.run(main, autostart: false, () => {
+    expect run_command("create f --key-size 8 --value-size 19") == prints("")
+    expect run_command("add f nuts -5") == prints("-5\n")
+
+    made = "add nuts 12,put bolts 007,add bolts +00000000000000000000003,add %6Euts -%37,get nuts,"
+      + "delete bolts,add bolts -0,get bolts,put big 9223372036854775806,add big 1"
+    answers = "value 7,ok,value 10,value 0,value 0,ok,value 0,value 0,ok,value 9223372036854775807"
+    expect batch_of(made) == prints(lines_of(answers))
+    expect run_command("add f big 1") == refuses(2, "the sum doesn't fit in 64 bits")
+
+    grouped = "put note ,begin,add nuts 40,add nuts -15,expect nuts 25,add bin2 15,commit,"
+      + "begin,expect note 2,add note 1,commit,get bin2"
+    expect batch_of(grouped) == stops(
+      "ok,ok,value 40,value 25,ok,value 15,ok,ok,unmet,skipped,refused,value 15",
+      1,
+      "refused 1 of the groups",
+    )
+
+    falling = "add big -9223372036854775808,add big -999999999999999998,add big -1,add nuts 1"
+    expect batch_of(falling) == stops(
+      "value -1,value -999999999999999999",
+      2,
+      "line 3: the sum is longer than this file's 19 bytes",
+    )
+
+    expect batch_of("add nuts 1,add note 1,add nuts 1")
+      == stops("value 26", 2, "line 2: the stored value isn't a 64-bit whole number")
+    expect batch_of("get nuts,get note,get big,add nuts 1.5") == stops(
+      "value 26,value ,value -999999999999999999",
+      2,
+      "line 4: the amount isn't a 64-bit whole number",
+    )
+  })
+}
+
+test "a bad add leaves its group unmade, and is reported by its own line" with scenarios {
+  (lines, message) = each(
+    ("put a x,add a 1,commit", "the stored value isn't a 64-bit whole number"),
+    ("add a 1,add k0 1,absent a,commit", "the stored value isn't a 64-bit whole number"),
+    ("add a 1,add a 9223372036854775806,delete a,commit", "the sum doesn't fit in 64 bits"),
+
+    // These don't wait for a commit, and a refusal doesn't hide them.
+    ("absent a,add a x", "the amount isn't a 64-bit whole number"),
+    ("absent a,add toolong 1", "the key is longer than this file's 4 bytes"),
+  )
+
+  with_records(1, () => {
+    expect batch_of("add a 1,begin,put b 1,{lines},put c 1,nonsense")
+      == stops("value 1", 2, "line 5: {message}")
+    expect batch_of("get a,get b,get c,get k0")
+      == prints(lines_of("value 1,missing,missing,value v0"))
   })
 }

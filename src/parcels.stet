@@ -39,7 +39,7 @@ pub type Parcel {
   pub readonly puts: Size,
   pub readonly memory: Int,  // The most bytes that this and its replies take.
 
-  // The lines that follow these, from one that's malformed or doesn't fit the file.
+  // The lines that follow these, from one that's malformed, doesn't fit the file or is an add.
   pub readonly rest: List<u8> = [],
 }
 
@@ -206,11 +206,12 @@ inline fn space_or_end(text: [u8], from: Size, end: Size) -> Int {
   }
 }
 
-// Returns none, and changes nothing, if the line is malformed or is a put that doesn't fit.
+// Returns none, and changes nothing, for a malformed line, a put that doesn't fit or an add.
 fn scan_any(edit text: [u8], start: Size, newline: Size, settings: Settings) -> Line? {
   request = requests.parse(text[start..newline]) catch _ { return none }
   (verb, key, value) = match take request {
     :put(key, value) => (Verb.put, key, value)
+    :add(_, _) => return none
     :get(key) => (Verb.get, key, List<u8>())
     :delete(key) => (Verb.delete, key, List<u8>())
   }

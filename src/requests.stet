@@ -1,9 +1,14 @@
 // The lines that `batch` reads and `dump` writes. Any byte of a key or a value can be written as
 // %XX, and one that isn't printable ASCII comes back that way.
 import masks
+import ./counts { BadAdd }
 import ./hash_file { Misfit }
 
-pub type Request = put(key: List<u8>, value: List<u8>) | get(key: List<u8>) | delete(key: List<u8>)
+pub type Request =
+  | put(key: List<u8>, value: List<u8>)
+  | add(key: List<u8>, amount: Int)
+  | get(key: List<u8>)
+  | delete(key: List<u8>)
 
 // What a group is made of. A condition's value is none if the key has to be absent.
 pub type Item = request(Request) | condition(key: List<u8>, value: List<u8>?)
@@ -11,19 +16,19 @@ pub type Item = request(Request) | condition(key: List<u8>, value: List<u8>?)
 pub type Line = begin | item(Item) | commit
 
 pub table Mistake | message: LogLine {
-  unknown_request | "expected put KEY VALUE, get KEY or delete KEY"
+  unknown_request | "expected put KEY VALUE, add KEY AMOUNT, get KEY or delete KEY"
   bad_escape      | "a % has to be followed by two hex digits"
   bad_amount      | "the amount isn't a 64-bit whole number"
   too_long        | "it's longer than any request"
   unfinished      | "it has no newline, so it may have been cut short"
-  unknown_item    | "expected put or expect KEY VALUE, get, delete or absent KEY, or commit"
+  unknown_item    | "expected put or expect KEY VALUE, add KEY AMOUNT, get, delete or absent KEY, or commit"
   inner_begin     | "a group can't begin inside another"
   open_group      | "its group has no commit, so it may have been cut short"
   outside_group   | "it belongs in a group, and none has begun"
 }
 
 // Why a line is bad.
-pub type Problem = mistake(Mistake) | misfit(Misfit) | long_group(limit: Size)
+pub type Problem = mistake(Mistake) | misfit(Misfit) | bad_add(BadAdd) | long_group(limit: Size)
 
 // The longest key and value, with every byte escaped.
 const max_fields_size = 3 * 2 * 65_535
@@ -34,7 +39,7 @@ pub fn max_line_size(start: [u8]) -> Size {
     + if start.starts_with("expect ") { "expect  \r\n".size } else { "put  \r\n".size }
 }
 
-const group_words = ["begin", "commit", "expect", "absent"]
+const backlog_words = ["begin", "commit", "expect", "absent", "add"]
 
 const unescaped = ascii_set_where(c => c is '!'..='~' and c != '%')
 
@@ -77,6 +82,10 @@ fn parse_item(verb: [u8], operands: [u8]) -> Item {
   (key, rest) = operands.cut(' ')
   if rest is some(value) {
     if verb == "put".bytes { return :request(:put(unescape(key), unescape(value))) }
+    if verb == "add".bytes {
+      return :request(:add(unescape(key), parse_amount(unescape(value))))
+    }
+
     if verb == "expect".bytes { return :condition(unescape(key), unescape(value)) }
   } else {
     if verb == "get".bytes { return :request(:get(unescape(key))) }
@@ -87,9 +96,9 @@ fn parse_item(verb: [u8], operands: [u8]) -> Item {
   fail Mistake.unknown_request
 }
 
-// Whether any line starts with a word that only groups use. It may still be malformed.
-pub fn has_group_line(text: [u8]) -> Bool {
-  text.split('\n').any(line => group_words.any(word => line.starts_with(word)))
+// Whether any line starts with `add`, or a word that only groups use. It may still be malformed.
+pub fn needs_backlog(text: [u8]) -> Bool {
+  text.split('\n').any(line => backlog_words.any(word => line.starts_with(word)))
 }
 
 // Reads a line where no group is expected.

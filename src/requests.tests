@@ -25,6 +25,12 @@ expect parse("put k two words\r") == :put(copy "k".bytes, copy "two words".bytes
 expect parse("get %6b") == :get(copy "k".bytes)
 expect parse("delete k") == :delete(copy "k".bytes)
 expect parse("put k 50%") fails :bad_escape
+expect parse("add %6b -%37\r") == :add(copy "k".bytes, -7)
+expect parse("add k") fails :unknown_request
+
+test "an add's amount is all the rest of its line" {
+  expect parse(each("add k ", "add k  1", "add k 1 ", "add k 1 2", "add k 1%00")) fails :bad_amount
+}
 
 test "a line with a part too few or too many is refused" {
   expect parse(each("", "get", "put k", "get k v", "delete k v", "PUT k v")) fails :unknown_request
