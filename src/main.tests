@@ -570,16 +570,38 @@ test "a group that meets a damaged page changes nothing, and what came before it
   })
 }
 
-// The ticket's rules, done the slow way. `made` has the requests that weren't refused.
+// The tickets' rules, done the slow way. `made` has the requests that weren't refused, with a put
+// for each add.
 type Model { records: Map<Text, Text> = Map(), answers: Text = "", made: Text = "" }
+
+type BadSum { line_number: Int }
+
+// It's given no number that's out of range.
+fn model_number(text: Str) -> i128? {
+  digits = text.strip_prefix("-") else text.trim_prefix("+")
+  magnitude = i128(try digits.to_u64())
+  if text.starts_with("-") { -magnitude } else { magnitude }
+}
+
+// Returns none if the add is bad. The file has room for any sum.
+fn model_sum(stored: Str, amount: Str) -> Text? {
+  sum = (try model_number(stored)) + (try model_number(amount))
+  if -9_223_372_036_854_775_808 <= sum <= 9_223_372_036_854_775_807 { "{sum}" } else { none }
+}
 
 // Returns false for a condition that's unmet.
 fn Model.add_line(edit self, line: Str) -> Bool {
   words = line.split(' ').list()
   (verb, key) = (words[0], words[1])
-  var answer = "ok"
+  var answer = "ok", request: Text = line
   match verb {
     "put" => @records[key] = words[2]
+    "add" => {
+      sum = model_sum(@records.get(key) else "0", words[2])
+        else fail BadSum { line_number: @answers.lines().size + 1 }
+      (answer, request) = ("value {sum}", "put {key} {sum}")
+      @records[key] = sum
+    }
     "get" => answer = if @records.get(key) is some(value) { "value {value}" } else { "missing" }
     "delete" => if @records.swap_remove(key) is none { answer = "missing" }
     "expect" => if @records.get(key) != words[2] { return false }
@@ -587,17 +609,17 @@ fn Model.add_line(edit self, line: Str) -> Bool {
   }
 
   @answers.add("{answer}\n")
-  if verb != "expect" and verb != "absent" { @made.add("{line}\n") }
+  if verb != "expect" and verb != "absent" { @made.add("{request}\n") }
   true
 }
 
 fn Model.add_group(edit self, lines: [Text]) {
-  @answers.add("ok\n")
   var tried = copy self
+  tried.answers.add("ok\n")
   for at, line in lines {
     if not tried.add_line(line) {
       (earlier, later) = ("skipped\n".repeat(at), "skipped\n".repeat(lines.size - at - 1))
-      @answers.add("{earlier}unmet\n{later}refused\n")
+      @answers.add("ok\n{earlier}unmet\n{later}refused\n")
       return
     }
   }
@@ -662,6 +684,7 @@ test "whatever fails, a group happens wholly or not at all" with scenarios {
   lines = each(
     "delete k1,put new v,put k3 other",
     "put k3 other,put new v,delete k1",  // The file grows partway.
+    "delete k1,delete k3,add k3 5,add k3 -7",
   )
 
   with_records(8, () => {
@@ -774,5 +797,82 @@ test "a bad add leaves its group unmade, and is reported by its own line" with s
       == stops("value 1", 2, "line 5: {message}")
     expect batch_of("get a,get b,get c,get k0")
       == prints(lines_of("value 1,missing,missing,value v0"))
+  })
+}
+
+// Most adds are good, so that what follows them is reached.
+fn any_count_line(verbs: [Str], keys: Size) -> Text {
+  (verb, key) = (sim.one_of(verbs), "k{Sim.below(keys)}")
+  number: Str = if Sim.below(8) == 0 {
+    sim.one_of(["9223372036854775807", "-9223372036854775808"])
+  } else {
+    sim.one_of(["1", "-1", "+02", "-0"])
+  }
+
+  match verb {
+    "put" if Sim.below(20) == 0 => "put {key} {sim.one_of(["", "v"])}"
+    "put" | "add" | "expect" => "{verb} {key} {number}"
+    else => "{verb} {key}"
+  }
+}
+
+// With the small sizes, an add is met among parcels, and its sum is saved by a sweep.
+test "adds get a model's answers, and leave what puts of their sums would" (keys: u8, route: u8)
+    with scenarios {
+  with_sweeps("--max-fill 100 --max-search 4", () => {
+    write_file("plain", read_file_bytes("f") else panic("f was made"))
+    var model = Model {}, input = "", bad_line: Int? = none
+    count = 1 + Int(keys) % 20
+    for _ in 0..8 {
+      others = List.filled_by(sim.one_of([0, 1, 12]), _ => {
+        any_count_line(["put", "get", "delete"], count)
+      })
+
+      lines = others + List.filled_by(Sim.below(3), _ => any_count_line(["add"], count))
+      group = List.filled_by(sim.one_of([0, 3, 9]), _ => {
+        any_count_line(["add", "add", "add", "put", "get", "delete", "expect", "absent"], count)
+      })
+
+      for line in lines { input.add("{line}\n") }
+      if not group.is_empty() { input.add("begin\n{group.join("\n")}\ncommit\n") }
+      if bad_line is not none { continue }
+      {
+        for line in lines { _ = model.add_line(line) }
+        if not group.is_empty() { model.add_group(group) }
+      } catch BadSum(bad) {
+        bad_line = bad.line_number
+      }
+    }
+
+    (command, program) = [("batch f", "main"), ("", "sweep"), ("", "short_sweeps")][route % 3]
+    result = run_command(command, input: input, program: program)
+    expect result.stdout == model.answers
+    if bad_line is some(number) {
+      expect result.exit_code == 2 and result.stderr.contains("line {number}:")
+    } else {
+      expect result.exit_code == Int(model.answers.contains("refused"))
+    }
+
+    expect run_command("batch plain", input: model.made).exit_code == 0
+    for report in ["dump", "stats", "check"] {
+      expect run_command("{report} f") == run_command("{report} plain")
+    }
+  })
+}
+
+// Unlike other amounts, 0 can be added again after a failure. The new key makes the file grow.
+test "whatever fails, an add happens wholly or not at all" with scenarios {
+  with_records(each(3, 4), () => check_all_or_nothing("add f new 0", reads: reads(4)))
+}
+
+test "two batches of adds at once lose none of them, though the file grows" with scenarios {
+  with_records(4, () => {
+    check_concurrent(
+      "batch f",
+      "batch f",
+      reads: reads(2),
+      first_input: "add new 1\n",
+      second_input: each("add new 20\n", lines_of("begin,add new 20,expect new 21,commit")),
+    )
   })
 }
