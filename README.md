@@ -13,6 +13,7 @@ Build it with `stet build -o flathash`.
     ./flathash put stock.fh bolts '40 in bin 7'
     ./flathash get stock.fh bolts
     printf 'put nuts 12\nget bolts\ndelete washers\n' | ./flathash batch stock.fh
+    ./flathash add stock.fh nuts -5
     ./flathash delete stock.fh nuts
     ./flathash dump stock.fh
     ./flathash stats stock.fh
@@ -21,25 +22,55 @@ Build it with `stet build -o flathash`.
 - `create` also takes `--max-fill PERCENT` (90), the share of home slots that may be used, and
   `--max-search SLOTS` (32), the most slots that it may take to find a record. Keys and values can
   be up to 65,535 bytes.
-- `put`, `get` and `delete` take the bytes of the arguments after the file as they are, even `-h`.
-  A `--` is only skipped where it's one argument too many. `get` adds a newline.
+- `put`, `add`, `get` and `delete` take the bytes of the arguments after the file as they are, even
+  `-h`. A `--` is only skipped where it's one argument too many. `get` adds a newline.
 - `batch` reads the lines `put KEY VALUE`, `get KEY` and `delete KEY`, and answers each with `ok`,
   `value VALUE` or `missing`, once it's on the disk. There, any byte can be written as `%XX`, and a
   `%`, a line ending or a space in a key has to be. Lines that arrive together share a commit, so on
   four cores three million records load in under half a second, and are looked up in a fifth of one.
-  `bench/load.py` times that.
+  `bench/load.py` times that. It also reads `add` lines and groups, which are described below.
 - `dump` prints `put` lines that `batch` can load into another file.
 - `stats` reports how many records lie at each distance from home, and why the file has grown.
 - `check` reads every page, and checks every record's place.
 
-It exits with 1 if the key isn't there or a group was refused, 2 for a bad argument or line, 3 if
-reading or writing failed, and 4 if the file is damaged. After a 3, a change may or may not have
-been made.
+It exits with 1 if the key isn't there or a group was refused, 2 for a bad argument, add or line,
+3 if reading or writing failed, and 4 if the file is damaged. After a 3, a change may or may not
+have been made.
+
+### Counts
+
+`add` adds an amount to a key's value, stores the sum and prints it, with no other command in
+between. A key that isn't there counts as 0, and is stored even if the sum is 0.
+
+    $ ./flathash add stock.fh screws 100
+    100
+    $ ./flathash add stock.fh screws -5
+    95
+
+A batch takes `add KEY AMOUNT` wherever it takes a `put`, written the same way, and answers
+`value SUM`. Later lines see the sum. 100,000 adds among three million records take under a second.
+
+    $ printf 'add screws -20\nadd rivets 8\nadd screws 1\n' | ./flathash batch stock.fh
+    value 75
+    value 8
+    value 76
+
+A number is an optional `+` or `-` and then only digits, from -9223372036854775808 to
+9223372036854775807. A sum has no `+` or leading zeros, so a value size of 20 holds any. An add is
+bad, changes nothing and exits with 2 if:
+
+- the amount isn't a number, or `put` wouldn't take the key;
+- the stored value isn't a number, which an empty one isn't;
+- the sum is out of that range, or longer than the file's value size.
+
+In a batch, that's a bad line. In a group, the last two kinds are only found at `commit`, and not if
+an earlier condition is unmet. Don't just repeat an add after a 3 or a kill, since it may have been
+made.
 
 ### Groups
 
 In a batch, the lines from `begin` to `commit` are a group, which is made wholly or not at all, and
-with no other command in between. It can have `put`, `get`, `delete` and two conditions:
+with no other command in between. It can have `put`, `add`, `get`, `delete` and two conditions:
 
 - `expect KEY VALUE` is met if the key is there with exactly that value. It's written like a `put`.
 - `absent KEY` is met if the key isn't there.
@@ -49,9 +80,10 @@ gets `ok`. If all the conditions are met, they and `commit` get `ok`, and the ot
 usual answers. Otherwise nothing changes: the first unmet condition gets `unmet`, `commit` gets
 `refused`, and every other line between gets `skipped`. The batch goes on, and exits with 1.
 
-This takes one from a count, however many others do so at once. If the count has changed since it
-was read, the group is refused, and it tries again. It doesn't retry after any other failure, since
-after a 3 the change may have been made.
+A script can use a group to work out a new value from the old one, however many others do so at
+once. This one takes one from a count, which `add` does in one step. If the count has changed since
+it was read, the group is refused, and it tries again. It doesn't retry after any other failure,
+since after a 3 the change may have been made.
 
     decrement() {
       while count=$(./flathash get stock.fh nuts); do
@@ -83,7 +115,8 @@ not, it divides the file where no run crosses, logs each part's shifts, and then
 
 Groups are held until they're whole, and then answered in order against an *overlay*, which is the
 file with the changes so far laid over it. Those are saved together in the same turn: by one commit
-if they fit in memory and the file needn't grow, and otherwise by a sweep.
+if they fit in memory and the file needn't grow, and otherwise by a sweep. Adds go the same way,
+along with the lines that come with them, and each is saved as a put of its sum.
 
 | In src/ | |
 |-|-|
@@ -96,6 +129,7 @@ if they fit in memory and the file needn't grow, and otherwise by a sweep.
 | parcels, hashing, sweeps | sorting and answering many requests |
 | crowding, forecasts, updates, rebuilds, sheets | saving a sweep's changes, and growing |
 | backlogs, groups, overlays | gathering groups, judging them, and saving their changes as one |
+| counts | what adding to a value gives |
 | main, batch, intake, inputs, requests | the command |
 | models, offsets, window_tables, depth_rules, proofs/ | the terms that the claims use, and their lemmas |
 
@@ -164,6 +198,8 @@ Only tested:
   by one.
 - That a group is made wholly or not at all through those same failures, gets a plain model's
   answers, and leaves the same records, size and counts of growths as its lines would without it.
+- That a series of adds and other lines gets a plain model's answers, stops at the first bad add,
+  and leaves the same records, size and counts of growths as puts of the sums would.
 - That commands which run at once act as if they took turns, and never see part of a group.
 - That damage is reported. NOTES.md has one case where it may not be.
 - That a long batch stays within 512 MB, on the loads that `test/memory.py` gives the built program.

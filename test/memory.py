@@ -117,3 +117,7 @@ absents = group(repeat(b"absent %s\n" % (b"x" * 300_000), 2000))
 batch("a group of keys that are too long", absents, repeat(b"ok\n", 2002))
 refusals = repeat(b"begin\nexpect k \ncommit\n" * 100, 30_000)
 batch("tiny groups", refusals, repeat(b"ok\nunmet\nrefused\n" * 100, 30_000), code=1)
+
+# Each sum is held twice, as a change and as a reply.
+adds = (b"add %d 1\n" * 100 % tuple(range(key, key + 100)) for key in range(0, 1_500_000, 100))
+batch("tiny adds", adds, repeat(b"value 1\n" * 100, 15_000))
