@@ -182,7 +182,21 @@ Proved of groups:
   has a reply for each line. Whether a condition is met, what each reply says, and where a group
   starts and ends are only tested.
 
+Proved of adds:
+- An add's sum is exactly the number that it looked up plus its amount, with no `+` or leading
+  zeros, and fits the file's value size. Working it out fails only if that value isn't a number, or
+  the sum is out of range or too long.
+- The sum that it answers is the one that's held to be saved for its key, and that the next line
+  finds there. Reading the amount, looking up a key that the turn hasn't changed, printing the sum
+  and getting it from there to the disk are only tested.
+- A bad add changes nothing that will be saved, and nor does a group that's found to have one. That
+  the batch then stops, and names its line, is only tested.
+- The `add` command opens the file once, adds once, and saves before it reports success. After a bad
+  add, it doesn't save.
+
 Checked as it runs:
+- That no add turns out to be bad once its group has been judged fit to make. If one did, the batch
+  would stop without saving that turn.
 - Each page's checksum, and that a page which is replayed from a log gets the logged one.
 - That the pages which a sweep, a rebuild or a report reads are in order, with no search too long.
 - That a rebuild puts no record on top of another, and that it wrote as many as the file should

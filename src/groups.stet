@@ -102,6 +102,11 @@ fn answer_group(edit overlay: Overlay, items: [Item], edit replies: List<Reply>)
 
   claim if succeeds and replies.last() == :refused { overlay.changes == old overlay.changes }
 
+  // A group with a bad add gets no reply, and adds nothing either.
+  claim if fails BadItem(_) {
+    overlay.changes == old overlay.changes and replies == old replies
+  }
+
   verdict = first_unmet(edit overlay, items)
   replies.push(:ok)
   if verdict is some(unmet) {
@@ -159,6 +164,14 @@ fn value_after(edit overlay: Overlay, changed: Map<[u8], Value?>, key: [u8]) -> 
 
 fn answer(edit overlay: Overlay, request: Request) -> Reply {
   from request
+
+  claim if succeeds and request is :add(key, amount) {
+    any Overlay.add(_, added_to, added) returned sum {
+      added_to == key and added == amount and result is :value(value) and value == sum.bytes
+    }
+  }
+
+  claim if fails BadAdd(_) { overlay.changes == old overlay.changes }
 
   match request {
     :put(key, value) => {

@@ -97,6 +97,16 @@ fn put(path: Path, key: [u8], value: [u8]) {
 
 // Returns the sum. `HashFile.put` wouldn't do, since it lets other writers in as the file grows.
 fn add(path: Path, key: [u8], amount: Int) -> Text {
+  claim PageFile.open.calls.size <= 1 and PageFile.let_go never called
+  claim Overlay.add.calls.size <= 1
+  claim if succeeds { Overlay.add(_, key, amount) returned result }
+  claim if succeeds {
+    after Overlay.add(_, _, _) returned _ { Overlay.save returned _ }
+  }
+
+  // A bad add saves nothing.
+  claim before Overlay.save(_) { Overlay.add returned _ }
+
   var overlay = Overlay.open(path, :writer, Sizes {})
   if misfit_of(overlay.settings(), key, []) is some(misfit) { fail misfit }
   sum = overlay.add(key, amount)

@@ -18,6 +18,17 @@ pub type Overlay {
   pub readonly changes: List<Write> = [],  // In order, since the file's growth depends on that.
   latest: Map<[u8], Size> = Map(),         // Where each key's last change is.
 }
+  // `latest` leads to a change of that very key, and to none that a later one overrides.
+  claim every key, at in @latest { at < @changes.size and @changes[at].key == key }
+  claim every at, change in @changes { @latest.get(change.key) is some(last) and at <= last }
+
+// Whether the key's last change stores this value.
+spec fn Overlay.will_store(self, key: [u8], value: [u8]) -> Bool {
+  @latest.get(key) is some(at)
+    and at < @changes.size
+    and @changes[at].value is some(held)
+    and held.bytes() == value
+}
 
 pub fn Overlay.open(path: Path, access: Access, sizes: Sizes) -> Overlay {
   Overlay { table: HashFile.open(path, access), sizes }
@@ -26,7 +37,10 @@ pub fn Overlay.open(path: Path, access: Access, sizes: Sizes) -> Overlay {
 pub fn Overlay.settings(self) -> Settings { @table.file.header.settings }
 
 pub fn Overlay.get(edit self, key: [u8]) -> List<u8>? {
-  claim @changes == old @changes
+  claim @changes == old @changes and identical(@latest, old @latest)
+  claim every value: List<u8> {
+    if @will_store(key, value) { succeeds and result == value }
+  }
 
   if @latest.get(key) is some(at) { return @changes[at].value.map(value => copy value.bytes()) }
 
@@ -45,6 +59,21 @@ pub fn Overlay.put(edit self, key: [u8], value: [u8]) {
 // The key has to fit the file. Returns the sum, or fails and changes nothing.
 pub fn Overlay.add(edit self, key: [u8], amount: Int) -> Text {
   from key
+
+  // It answers the exact sum, and that's what will be saved. A bad add changes nothing.
+  claim if succeeds {
+    any Overlay.get(_, asked) returned stored {
+      asked == key
+        and counts.true_sum(stored, amount) is some(exact)
+        and result.bytes == signed_decimal(exact)
+    }
+  }
+
+  claim if succeeds {
+    @will_store(key, result.bytes) and result.size <= (old self).settings().value_size
+  }
+
+  claim if fails { @changes == old @changes and identical(@latest, old @latest) }
 
   sum = counts.sum(@get(key), amount, @settings().value_size)
   @store(key, :sum(sum))
