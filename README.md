@@ -137,7 +137,10 @@ along with the lines that come with them, and each is saved as a put of its sum.
 
 A command only reads part of a file. So the proofs about searches, order and growth hold for any
 file that's in Robin Hood order and agrees with the pages in memory. They stop at those pages: that
-the disk gives back what was committed is only tested. None of them rules out a panic.
+the disk gives back what was committed is only tested. None of them rules out a panic, or shows that
+the file's lock keeps other commands out.
+
+A *turn* is one spell of holding that lock, in which a batch answers some of its lines.
 
 Proved, both one at a time and in a sweep:
 - **Searches.** A search that finds a key has found that very key, and one that gives up does so
@@ -152,10 +155,10 @@ Proved, both one at a time and in a sweep:
   it gives the finished bytes from any mix of old and new ones. Putting those pieces together into
   a log, reading it back and deciding whether to replay it are only tested.
 - **When the file grows.** If no search is over the limit yet, a new key asks for growth exactly
-  when it would make the file too full, or the true length of some search too long. A sweep measures
-  the searches in the pages that it reads truly, keeps those lengths true through each insertion and
-  deletion, and finds the same reason for each new key as a put would. Joining its measurements,
-  going through its lines and the larger sizes, and keeping the count of records are only tested.
+  when it would make the file too full, or the true length of some search too long. A sweep gets the
+  search lengths right in the pages that it reads, keeps them right through each insertion and
+  deletion, and judges each new key as a put would. Joining its measurements, going through its
+  lines and the larger sizes, and keeping the count of records are only tested.
 - **What growth keeps.** Each stretch of the new file gets every record that belongs in it, byte
   for byte, unless a change deletes or replaces it, and every record that a change adds. If the
   layout that was worked out for it is right, each is in a slot where an ordered file has one with
@@ -183,16 +186,17 @@ Proved of groups:
   starts and ends are only tested.
 
 Proved of adds:
-- An add's sum is exactly the number that it looked up plus its amount, with no `+` or leading
-  zeros, and fits the file's value size. Working it out fails only if that value isn't a number, or
-  the sum is out of range or too long.
-- The sum that it answers is the one that's held to be saved for its key, and that the next line
-  finds there. Reading the amount, looking up a key that the turn hasn't changed, printing the sum
-  and getting it from there to the disk are only tested.
-- A bad add changes nothing that will be saved, and nor does a group that's found to have one. That
-  the batch then stops, and names its line, is only tested.
-- The `add` command opens the file once, adds once, and saves before it reports success. After a bad
-  add, it doesn't save.
+- The sum is exactly the number that was looked up plus the amount, with no `+` or leading zeros,
+  and fits the file's value size. Reading the amount and looking up the right number are only
+  tested, even if an earlier line has just changed the key. Accepting every good add is only tested
+  too.
+- An add sets its key to the very sum that it answers, among the changes that are waiting to be
+  saved. Printing that sum, showing it to later lines and getting it to the disk are only tested.
+- An add whose stored value or sum is bad changes nothing that will be saved, and nor does a group
+  that's found to have one. Refusing a bad key or amount, and stopping a batch at the right line,
+  are only tested.
+- The `add` command opens the file once, adds once, and saves before it reports success. If the
+  adding fails, it doesn't save. That a batch makes each of its adds just once is only tested.
 
 Checked as it runs:
 - That no add turns out to be bad once its group has been judged fit to make. If one did, the batch
