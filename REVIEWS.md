@@ -52,3 +52,77 @@ Its account of what's proved of adds said too much, and is corrected in the next
 copy, `stet prove` still passed with each of these slips: a batch makes each add twice; every sum of
 over one digit is refused; an add after a `delete` or a `put` of its key starts from the wrong value;
 a condition sees the wrong sum; the `add` command doesn't check its key; writers share the lock.
+
+## 2027-01-07, a second look (7961d80)
+
+**Three bugs were found**, and two more things are for the owner to decide. The review above still
+stands, and this one looked where it didn't. Times are from the built program, on four cores.
+
+What was tried, with no wrong answer or lost record:
+- 1,200 files against a separate Robin Hood model that knew each one's seed. Their sizes, counts of
+  growths, distances in `stats` and order of `dump` all matched, even with keys in order of hash.
+- 534 runs with an I/O error or a kill injected at a real read, write, sync, truncation, rename or
+  lock, in short commits, sweeps, groups and growth. The next command's recovery was killed too, if
+  it reached a second write.
+- Keys, values and file names that aren't UTF-8, sockets, terminals, non-blocking and closed streams,
+  and an ACL through growth. Files that are 99.8% full, and a reader beside a long batch of adds.
+- Memory with up to 60 million tiny lines, one busy key, empty groups and the longest amounts, keys
+  and values. The most was 395 MB.
+
+Real power cuts and other users' permissions still weren't tried.
+
+### Bugs, worst first
+
+1. **Damage to the end of a file makes every record unreadable, though none is harmed.**
+
+       flathash create f --key-size 16 --value-size 32
+       seq 1000 | sed 's/.*/put k& &/' > lines; flathash batch f < lines; flathash put f k1 1
+       dd if=/dev/zero of=f bs=4096 seek=34 count=2 conv=notrunc  # the last 8 KB of 147,456 bytes
+       flathash get f k1
+
+   That should print `1`. It zeroes the last page and the 4 KB that's kept for a log, and no commit
+   was cut off. NOTES.md says that damage to those 4 KB "is harmless", and that "keys in other pages
+   can still be read". Instead it exits with 4 and "page 32 is damaged", as does a `put`, and none of
+   the 1,000 keys can be read. With either block zeroed alone, all of them can, and so they can
+   after `truncate -s -4096 f`, which nothing tells the user to try.
+
+2. **Loading from a pipe that pauses briefly takes minutes, and writes over a hundred times the
+   file's size.** Dump ten million records such as `put key000000001 394382`, which is 239 MB, and
+   compress that with `bzip2`. Restore it into a new file `g` with `--key-size 16 --value-size 32`,
+   which ends up as 1 GB.
+
+   | Command | Time | Written to disk |
+   |-|-|-|
+   | `flathash batch g < dump` | 2 s | 2.3 GB |
+   | `bzip2 -dc dump.bz2 > dump && flathash batch g < dump` | 21 s | 2.6 GB |
+   | `bzip2 -dc dump.bz2 \| flathash batch g` | **128 s** | **144 GB** |
+
+   The last should take about as long as the second, since the lines keep coming, and NOTES.md says
+   that a batch then gathers them for up to two seconds. The answers are right, but the writing grows
+   with the square of the input: 2.5 million records take 13 s and 9.5 GB, and 5 million 43 s and
+   38 GB. It isn't just `bzip2`. A script that sleeps for 2 ms after every 1,000 lines sends three
+   million in 7 s, and loading them takes 39 s. `gzip`, `xz` and `awk` were fine.
+
+3. **A batch does lines that are added to its input file, if it starts partway through that file.**
+   Start with an empty `f`, created as in 1.
+
+       { echo '# Monday'; yes 'add a 1' | head -1000000; } > moves
+       { read -r title; flathash batch f; } < moves |
+         { sleep 1; yes 'add b 100' | head -5 >> moves; tail -1; }
+
+   That should end with `value 1000000` and leave `b` missing, as it does without the title and the
+   `read`. NOTES.md says that "lines that are added to it after the batch starts aren't read". Instead
+   it ends with `value 500`, stores that in `b`, and exits with 0. So a script that skips the lines
+   which it has done, and leaves new ones for its next run, would make those adds twice.
+
+### For the owner to decide
+
+NOTES.md names both gaps. Each was seen, in the file of bug 1 with one byte of page 5 changed. At
+first, 967 of its 1,000 keys could still be read.
+
+1. **One damaged page and then a failed write shut the whole file.** A batch of puts to healthy pages
+   met a limit on the file's size as it wrote its log. After that no key could be read, and `get`
+   exited with 4, though the batch had changed no page. Should the healthy pages stay readable?
+2. **There's no way to rescue the rest of a damaged file.** `dump` prints nothing, so only keys that
+   the user already knows can be got back. Nor can the file grow: of 2,000 new keys, 1,100 were
+   refused with 4. Should `dump` have an option to skip damaged pages?
