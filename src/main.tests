@@ -1,7 +1,7 @@
 // These tests run the real main on a simulated machine.
 import server/scenarios {
-  CommandResult, becomes_true, check_all_or_nothing, check_concurrent, read_file_bytes, run_command,
-  start_command, write_file,
+  CommandResult, becomes_true, check_all_or_nothing, check_concurrent, main_host, read_file_bytes,
+  run_command, start_command, write_file,
 }
 import shlex
 import sim
@@ -180,6 +180,50 @@ test "a changed byte is reported, or else changes no answer" (position: u16, fli
       answer = run_command("get f k{n}")
       expect answer == prints("v{n}\n") or (is_reported and answer.exit_code == 4)
     }
+  })
+}
+
+// Starts with a file f that holds k1=1 to k1000=1000 in 33 pages, and a block that's kept for a
+// log.
+fn with_thousand_records(scene: fn()) {
+  scenarios.run(main, autostart: false, () => {
+    expect run_command("create f --key-size 16 --value-size 32") == prints("")
+    puts = List.filled_by(1000, n => "put k{n + 1} {n + 1}\n").join("")
+    expect run_command("batch f", input: puts).exit_code == 0
+    expect run_command("put f k1 1") == prints("")
+    scene()
+  })
+}
+
+test "zeroing a file's last page and its kept block leaves the other pages usable" with scenarios {
+  with_thousand_records(() => {
+    var contents = read_file_bytes("f") else panic("f was made")
+    expect contents.size == (2 + 33 + 1) * 4096
+    contents[34 * 4096..].fill(0)
+    write_file("f", contents)
+    expect run_command("get f k1") == prints("1\n")
+    expect run_command("add f k1 1") == prints("2\n")
+    expect run_command("check f") == refuses(4, "the file can't be used: page 32 is damaged")
+  })
+}
+
+test "a damaged page and then a log that can't be written leave the other pages usable"
+    with scenarios {
+  with_thousand_records(() => {
+    var contents = read_file_bytes("f") else panic("f was made")
+    contents[(2 + 5) * 4096 + 100] ^= 1
+    write_file("f", contents)
+    sound =
+      List.filled_by(100, n => n + 1).filter(n => run_command("get f k{n}") == prints("{n}\n"))
+    expect sound.size > 80
+
+    main_host().edit_disk(disk => { disk.free_bytes = 4096 })
+    puts = sound.map(n => "put k{n} new\nput k{n} newer\n").join("")
+    expect run_command("batch f", input: puts).exit_code == 3
+    expect run_command("batch f", input: sound.map(n => "get k{n}\n").join(""))
+      == prints(sound.map(n => "value {n}\n").join(""))
+    expect run_command("put f k{sound[0]} new") == prints("")
+    expect run_command("check f") == refuses(4, "the file can't be used: page 5 is damaged")
   })
 }
 
@@ -874,5 +918,30 @@ test "two batches of adds at once lose none of them, though the file grows" with
       first_input: "add new 1\n",
       second_input: each("add new 20\n", lines_of("begin,add new 20,expect new 21,commit")),
     )
+  })
+}
+
+test "a dump, a title line and a line that's cut short, as the ticket's cases have it"
+    with scenarios {
+  scenarios.run(main, autostart: false, () => {
+    expect run_command("create f --key-size 16 --value-size 32") == prints("")
+    expect run_command("dump f") == prints("")
+    lines = "put key000000001 394382,put bin%207 40%25%0Afull,add key000000001 18,"
+      + "delete key000000001"
+    expect batch_of(lines) == prints(lines_of("ok,ok,value 394400,ok"))
+    expect run_command("dump f") == prints("put bin%207 40%25%0Afull\n")
+
+    expect batch_of("# Monday,add a 1")
+      == refuses(2, "line 1: expected put KEY VALUE, add KEY AMOUNT, get KEY or delete KEY")
+    expect run_command("batch f", input: "add a 1\nadd a 1\nget b\nadd b 10") == stops(
+      "value 1,value 2,missing",
+      2,
+      "line 4: it has no newline, so it may have been cut short",
+    )
+    expect run_command("check f") == prints("ok: 2 records\n")
+
+    write_file("notes.txt", "put k1 1\n")
+    expect run_command("get notes.txt k1")
+      == refuses(4, "the file can't be used: it isn't a flat hash file")
   })
 }
