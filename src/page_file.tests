@@ -261,6 +261,113 @@ test "recovery doesn't hide damage to a page that it rewrites" {
   expect saved_slots() fails Damage.page(2)
 }
 
+// What a crash, and any damage after it, may leave of a page that a commit changes.
+type PageFate = unwritten | written | torn | unwritten_and_flipped | written_and_flipped | zeroed
+
+// A stale log is that of the commit before.
+type LogFate = whole | flipped | zeroed | cut | stale
+
+// Leaves the file with what these say of a shift that crosses all four pages.
+fn wreck(fates: [PageFate], has_new_tally: Bool, log: LogFate, kind: LogKind) {
+  kill_in_shift(0, kind)
+  var contents = copy Fs.files["f"]
+  _ = Fs.files.swap_remove("f")
+  kill_in_shift(4, kind)
+  for number, fate in fates {
+    edit page = contents[(2 + number) * 4096..][..4096]
+    written = Fs.files["f"][(2 + number) * 4096..][..4096]
+    match fate {
+      :unwritten | :unwritten_and_flipped => {}
+      :written | :written_and_flipped => page.copy_from(written)
+      :torn => page[..2048].copy_from(written[..2048])
+      :zeroed => page.fill(0)
+    }
+
+    // No step covers this byte.
+    if fate is :unwritten_and_flipped | :written_and_flipped { page[4070] ^= 1 }
+  }
+
+  if has_new_tally {
+    contents[4096..8192].copy_from(Tally { commits: 2, records: 12 }.block())
+  }
+
+  match log {
+    :whole => {}
+    :flipped => contents[6 * 4096 + 50] ^= 1
+    :zeroed => contents[6 * 4096..].fill(0)
+    :cut => contents.truncate(7 * 4096)
+    :stale => {
+      contents.truncate(6 * 4096)
+      contents.extend(frames.wrap(bytes.encode(CommitLog { tally: Tally {}, pages: [] })))
+    }
+  }
+
+  Fs.files["f"] = contents
+}
+
+// A page's slots as a reader finds them, or none if it's told that this page is damaged.
+fn saved_page(number: Size) -> Text? {
+  var file = PageFile.open("f", :reader)
+  keys = List.filled_by(4, at => file.key_at(4 * number + at) else '.') catch Damage(damage) {
+    expect damage == :page(number)
+    return none
+  }
+
+  keys.utf8_lossy()
+}
+
+test "whatever is left of a commit, the healthy pages show all of it or none, and can be changed" (
+  fates: [PageFate; 4],
+  has_new_tally: Bool,
+  log: LogFate,
+  kind: LogKind,
+  is_read_only: Bool,
+) {
+  wreck(fates, has_new_tally, log, kind)
+  if log is not :whole {
+    // This is half a change that can't be finished.
+    if fates.has(:written) and not has_new_tally {
+      expect PageFile.open("f", each(Access.all)) fails Damage.log
+      return
+    }
+
+    // So is this, but nothing shows it. NOTES.md has it as a limit.
+    if fates.has(:unwritten) and has_new_tally { return }
+
+    // There's nothing to finish, so reading needs no permission to write.
+    if is_read_only { file_details.chmod("f", 0o444) }
+  }
+
+  is_made = has_new_tally or (log is :whole and (fates.has(:written) or fates.has(:torn)))
+  slots = if is_made { Change.insert.after } else { before_shift }
+  for number, fate in fates {
+    if fate is :unwritten | :written or (fate is :torn and log is :whole) {
+      expect saved_page(number) == slots[4 * number..][..4]
+    } else {
+      expect saved_page(number) is none
+    }
+  }
+
+  file_details.chmod("f", 0o644)
+  for number, fate in fates {
+    if fate is not (:unwritten | :written) { continue }
+    var file = PageFile.open("f", :writer)
+    file.arrive(:forward, 4 * number, 4 * number, 'Y')
+    file.commit()
+    _ = take file
+    expect saved_page(number) == "Y" + slots[4 * number + 1..][..3]
+  }
+}
+
+test "recovery doesn't pass over a page that it can't finish, if that would then be believed" {
+  create_small()
+  empty = copy Fs.files["f"]
+  _ = Fs.files.swap_remove("f")
+  kill_in_shift(2, each(LogKind.all))
+  Fs.files["f"][4 * 4096..5 * 4096].copy_from(empty[4 * 4096..5 * 4096])
+  expect PageFile.open("f", :reader) fails Damage.page(2)
+}
+
 test "a short log's block is kept, and a long log's are cut off" {
   create_with_run()
   expect make(:short)
