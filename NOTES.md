@@ -10,7 +10,9 @@ There are none.
 4. The file grows when a search would get too long or the file too full, and for no other reason.
 5. Growth preserves every value exactly.
 6. Commands that run at the same time never lose each other's changes, or see half of one.
-7. A damaged page is reported, and never taken for an answer.
+7. A damaged page or a half-made change is reported, and never taken for an answer. Healthy pages
+   stay readable and writable, unless the header is damaged or the file shows a half-made change
+   that can't be finished.
 8. A group happens wholly or not at all, through a kill or a power cut, even if it grows the file.
    Once its `commit` is answered `ok`, it stays made.
 9. No other command sees part of a group, or changes the file between the checking of its conditions
@@ -30,7 +32,7 @@ There are none.
   of waiting for the disk at each commit.
 - A log that's damaged after a power cut isn't covered. If the cut saved the tally and only some of
   the pages, a record can then be lost or doubled. `get` doesn't report that, though `check` often
-  does.
+  does. A page that the cut tore is reported like any other damaged one.
 - A batch aims to stay within 512 MB, groups included. That limits what's gathered, with room to
   answer it for a usual file. The stretch of the file that each core holds can take it further:
   about 550 MB with the widest records, 670 MB in a file of 1 GB that's 98% full, and 890 MB for a
@@ -49,7 +51,8 @@ There are none.
 - Readers share the file, and a writer waits for as long as it takes to have it alone.
 - After a crash, the next command of any kind recovers the file, and needs permission to write it.
   Even a reader then has the file alone. A commit that hadn't reached any page is forgotten, and any
-  other is finished.
+  other is finished, in all but its damaged pages. If the log can't be read, a reader who may not
+  write does without recovery, but reads every page first, at each turn.
 - A batch isn't one transaction. Other commands may run between its lines, though not inside a
   group. A crash keeps some first part of it, which includes every line that was answered.
 - A batch answers a lone request at once. While lines keep coming, it gathers them for up to two
@@ -96,7 +99,8 @@ There are none.
   for as long as its reader takes about 300 MB a second or more. For a slower one it keeps the rest
   in memory and lets go, unless that's over 256 MB. So save such a dump before you feed it to a
   batch that changes the same file, or each would wait for the other.
-- Damage is never repaired. A command that meets it stops, and keys in other pages can still be read,
-  unless it's in the header or keeps a cut-off commit from being settled.
+- Damage is never repaired, and a command that needs a damaged page stops. Growth needs them all.
+  The tally counts as part of the header. A file that ends before its last page does is refused
+  whole, since it's likely to be an unfinished copy.
 - A power cut is assumed to leave each byte that was being written old or new. If a disk garbles a
   page instead, that's reported as damage.

@@ -111,6 +111,7 @@ fn needs_recovery(file: io.File, header: Header, size: Size) -> Bool {
 }
 
 // Finishes the logged commit if any of it has been written in place, and otherwise forgets it.
+// Damaged pages are left as they are, for whoever needs them to report.
 //
 // Finishing every log that can be read wouldn't be safe. One whose sync failed still reads back,
 // but may not be on the disk, so a power cut in the recovery could leave half a shift and no log. A
@@ -118,16 +119,20 @@ fn needs_recovery(file: io.File, header: Header, size: Size) -> Bool {
 fn recover(file: io.File, header: Header) {
   // The log stays until its pages are on the disk.
   claim before write_pages(_, _, _, _) { drop_log never called }
-  claim before replay_long_log(_, _, _) { drop_log never called }
+  claim before replay_long_log(_, _, _, _) { drop_log never called }
   claim before drop_log(_, _, _) { write_pages never failed and replay_long_log never failed }
   claim never uses files except [files.read, write_pages, replay_long_log, drop_log]
 
   if read_long_log(file, header) is some(log) {
-    if has_long_log_begun(file, header, log) { replay_long_log(file, header, log) }
+    if has_long_log_begun(file, header, log) {
+      replay_long_log(file, header, log, passes_damage: true)
+    }
   } else if read_log(file, header) is some(log) {
     if has_begun(file, header, log) {
       // Pages that look finished are written too, since their sync may have failed.
-      write_pages(file, header, log, replayed_pages(file, header, log))
+      finished = replayed_pages(file, header, log)
+      written = log.pages.filter(entry => finished.has(entry.number))
+      write_pages(file, header, CommitLog { tally: log.tally, pages: written }, finished)
     }
   } else {
     check_no_commit_has_begun(file, header)
@@ -136,10 +141,16 @@ fn recover(file: io.File, header: Header) {
   drop_log(file, header, keeps_block: false)
 }
 
-// Returns none if the log is torn or damaged.
+fn has_log(file: io.File, header: Header) -> Bool {
+  read_long_log(file, header) is not none or read_log(file, header) is not none
+}
+
+// Returns none if the log is torn, damaged or stale.
 fn read_log(file: io.File, header: Header) -> CommitLog? {
   frame = read_part(file, header.log_at(), file.size() - header.log_at())
   log = bytes.try_decode<CommitLog>(try frames.unwrap(frame)) else fail Damage.log
+  if is_stale(file, log.tally) { return none }
+
   size = header.shape().size
   for entry in log.pages {
     if entry.number >= header.page_count() { fail Damage.log }
@@ -149,41 +160,79 @@ fn read_log(file: io.File, header: Header) -> CommitLog? {
   log
 }
 
+// Such a log was finished long ago, and only damage can have brought it back.
+fn is_stale(file: io.File, logged: Tally) -> Bool {
+  read_tally(file) is some(tally) and tally.commits > logged.commits
+}
+
 fn has_begun(file: io.File, header: Header, log: CommitLog) -> Bool {
-  has_tally_begun(file, log.tally)
-    or log.pages.any(entry => has_page_begun(file, header, entry.number, log.tally))
+  has_tally_begun(file, log.tally) or log.pages.any(entry => {
+    has_page_begun(file, header, entry.number, log.tally, (edit page) => {
+      entry.finish(edit page, log.tally.commits)
+    })
+  })
 }
 
 fn has_tally_begun(file: io.File, logged: Tally) -> Bool {
   tally = read_tally(file) else return true
-  if tally.commits > logged.commits { fail Damage.log }
   tally.commits == logged.commits
 }
 
-fn has_page_begun(file: io.File, header: Header, number: Size, logged: Tally) -> Bool {
-  page = Page.parse(header.shape(), number, read_stored_bytes(file, header, number))
-  page is not some(whole) or whole.commit() == logged.commits
+// A page that fails its checksum was torn by this commit if the log can finish it. Otherwise it's
+// damaged, which shows nothing.
+fn has_page_begun(
+  file: io.File,
+  header: Header,
+  number: Size,
+  logged: Tally,
+  finish: fn(edit [u8]) -> Bool fails Damage,
+) -> Bool {
+  var stored = read_stored_bytes(file, header, number)
+  if pages.is_sealed(stored, number) { return pages.commit_of(stored) == logged.commits }
+  finish(edit stored)
 }
 
+// Returns false if that doesn't give the page that was logged.
+fn PageLog.finish(self, edit page: [u8], commit: u64) -> Bool {
+  steps.replay(@steps, edit page)
+
+  // Sealing would hide damage to the bytes that no step covers, but the logged sum shows it.
+  pages.seal(edit page, @number, commit)
+  pages.stored_checksum(page) == @checksum
+}
+
+// Leaves out those that are damaged.
 fn replayed_pages(file: io.File, header: Header, log: CommitLog) -> Map<Size, Page> {
   var finished = Map<Size, Page>()
   for entry in log.pages {
     var stored = read_stored_bytes(file, header, entry.number)
-    steps.replay(entry.steps, edit stored)
-    pages.seal(edit stored, entry.number, log.tally.commits)
-
-    // Sealing would hide damage to the bytes that no step covers, but the logged sum shows it.
-    page = Page.parse(header.shape(), entry.number, stored) else fail Damage.page(entry.number)
-    if page.checksum() != entry.checksum { fail Damage.page(entry.number) }
-    finished[entry.number] = page
+    if entry.finish(edit stored, log.tally.commits) {
+      finished[entry.number] =
+        Page.parse(header.shape(), entry.number, stored) else fail Damage.page(entry.number)
+    } else {
+      _ = read_damaged_page(file, header, entry.number)
+    }
   }
 
   finished
 }
 
+// A commit can be finished without a page that the log can't mend, so long as nobody will believe
+// what that holds. So this fails if the page passes for a healthy one.
+fn read_damaged_page(file: io.File, header: Header, number: Size) -> List<u8> {
+  claim if succeeds { not pages.is_sealed(result, number) }
+
+  stored = read_stored_bytes(file, header, number)
+  if pages.is_sealed(stored, number) { fail Damage.page(number) }
+  stored
+}
+
 // A log that can't be read was nearly always torn as it was written, before any page was touched.
-// But if it was damaged later, dropping it would hide half a shift.
+// But if it was damaged later, dropping it would hide half a shift. A damaged page can't be half of
+// anything, since it's never believed.
 fn check_no_commit_has_begun(file: io.File, header: Header) {
   tally = read_tally(file) else fail Damage.header
-  for number in 0..header.page_count() { _ = read_saved_page(file, header, tally, number) }
+  for number in 0..header.page_count() {
+    _ = read_saved_page(file, header, tally, number) catch Damage.page(_) { continue }
+  }
 }

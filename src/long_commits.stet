@@ -23,14 +23,14 @@ pub fn PageFile.commit_long<T: Any>(
   plan: concurrent fn(PageFile, T, u64) -> List<u8> fails Damage | io.Error,
 ) {
   // No page is touched until the log is on the disk, and the log stays until the pages are.
-  claim before replay_long_log(_, _, _) { write_long_log returned _ }
+  claim before replay_long_log(_, _, _, _) { write_long_log returned _ }
   claim before drop_log(_, _, _) { replay_long_log returned _ }
   claim never uses files except [files.read, write_long_log, replay_long_log, drop_log]
   claim if succeeds { replay_long_log returned _ }
   require @access is :writer, @unsaved.is_empty()
 
   log = write_long_log(self, Tally { commits: @tally.commits + 1, records }, shares, plan)
-  replay_long_log(@file, @header, log)
+  replay_long_log(@file, @header, log, passes_damage: false)
   drop_log(@file, @header, keeps_block: false)
 }
 
@@ -87,17 +87,19 @@ fn write_in_log(file: io.File, header: Header, at: Int, contents: [u8]) {
   file.write_at(at, contents)
 }
 
-fn replay_long_log(file: io.File, header: Header, log: LongLog) {
+// A damaged page stops it, unless it's told to pass over those.
+fn replay_long_log(file: io.File, header: Header, log: LongLog, passes_damage: Bool) {
   // Every page is written before the sync.
   claim never uses files except [files.read, replay_piece, write_tally, io.File.sync]
-  claim before replay_piece(_, _, _, _) { write_tally never called }
+  claim before replay_piece(_, _, _, _, _) { write_tally never called }
   claim if succeeds { write_tally returned _ }
   claim if succeeds {
     after syncing_meanwhile(_, _) returned _ { write_tally returned _ }
   }
 
   _ = syncing_meanwhile(file, () => cores.map(log.pieces, piece => {
-    replay_piece(file, header, read_piece(file, piece) else fail Damage.log, log.tally.commits)
+    contents = read_piece(file, piece) else fail Damage.log
+    replay_piece(file, header, contents, log.tally.commits, passes_damage)
   }))
 
   write_tally(file, log.tally)
@@ -111,7 +113,7 @@ fn read_piece(file: io.File, piece: Piece) -> List<u8>? {
 }
 
 // Pages that lie side by side are read and written together.
-fn replay_piece(file: io.File, header: Header, piece: [u8], commit: u64) {
+fn replay_piece(file: io.File, header: Header, piece: [u8], commit: u64, passes_damage: Bool) {
   size = header.shape().size
   entries = patches.parse(piece, header.page_count()) else fail Damage.log
   var buffer = List<u8>(), done = 0
@@ -127,11 +129,10 @@ fn replay_piece(file: io.File, header: Header, piece: [u8], commit: u64) {
     read_into(file, header.page_at(first), edit run)
     for offset, entry in entries[done..][..count] {
       edit page = run[offset * size..][..size]
-      if not entry.replay(edit page) { fail Damage.log }
-
-      // Sealing would hide damage to the bytes that no patch covers, but the logged sum shows it.
-      pages.seal(edit page, entry.number, commit)
-      if pages.stored_checksum(page) != entry.checksum { fail Damage.page(entry.number) }
+      if not finish_page(entry, edit page, commit) {
+        if not passes_damage { fail Damage.page(entry.number) }
+        page.copy_from(read_damaged_page(file, header, entry.number))
+      }
     }
 
     file.write_at(header.page_at(first), run)
@@ -139,7 +140,16 @@ fn replay_piece(file: io.File, header: Header, piece: [u8], commit: u64) {
   }
 }
 
-// Returns none if there's no long log, or any part of it is torn or damaged.
+// Returns false if that doesn't give the page that was logged.
+fn finish_page(entry: patches.Entry, edit page: [u8], commit: u64) -> Bool {
+  if not entry.replay(edit page) { fail Damage.log }
+
+  // Sealing would hide damage to the bytes that no patch covers, but the logged sum shows it.
+  pages.seal(edit page, entry.number, commit)
+  pages.stored_checksum(page) == entry.checksum
+}
+
+// Returns none if there's no long log, it's stale, or any part of it is torn or damaged.
 fn read_long_log(file: io.File, header: Header) -> LongLog? {
   head = try file.read_exact(header.log_at(), long_head_size)
   index_at = try Size.of((try head.strip_prefix(long_mark)).load_le64(0))
@@ -148,6 +158,8 @@ fn read_long_log(file: io.File, header: Header) -> LongLog? {
 
   frame = read_part(file, index_at, size - index_at)
   log = bytes.try_decode<LongLog>(try frames.unwrap(frame)) else fail Damage.log
+  if is_stale(file, log.tally) { return none }
+
   for piece in log.pieces {
     if piece.at + piece.size > index_at { fail Damage.log }
     _ = try read_piece(file, piece)
@@ -160,6 +172,8 @@ fn has_long_log_begun(file: io.File, header: Header, log: LongLog) -> Bool {
   has_tally_begun(file, log.tally) or log.pieces.any(piece => {
     contents = read_piece(file, piece) else fail Damage.log
     entries = patches.parse(contents, header.page_count()) else fail Damage.log
-    entries.any(entry => has_page_begun(file, header, entry.number, log.tally))
+    entries.any(entry => has_page_begun(file, header, entry.number, log.tally, (edit page) => {
+      finish_page(entry, edit page, log.tally.commits)
+    }))
   })
 }

@@ -7,6 +7,7 @@ import file_details
 import io
 import system
 import tasks
+import unix { FileInfo }
 import ./frames
 import ./headers { Damage, Header, Tally }
 import ./models { Cell }
@@ -65,12 +66,22 @@ fn try_open(path: Path, access: Access) -> PageFile? {
   if access is :writer { io.sync_parent(file_details.resolve_link(path)) }
 
   if needs_recovery(file, header, size) {
-    if access is :reader { return none }
-    recover(file, header)
+    if access is :writer {
+      recover(file, header)
+    } else if may_write(path) or has_log(file, header) {
+      return none
+    } else {
+      // All that's left to do is to cut off some rubbish, which can wait for a writer.
+      check_no_commit_has_begun(file, header)
+    }
   }
 
   tally = read_tally(file) else fail Damage.header
   PageFile { path, file, access, header, shape: header.shape(), tally }
+}
+
+fn may_write(path: Path) -> Bool {
+  FileInfo.check_access(path, :write) is not :failed(:denied | :read_only)
 }
 
 fn open_locked(path: Path, access: Access) -> io.File {

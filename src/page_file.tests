@@ -279,7 +279,7 @@ fn wreck(fates: [PageFate], has_new_tally: Bool, log: LogFate, kind: LogKind) {
     match fate {
       :unwritten | :unwritten_and_flipped => {}
       :written | :written_and_flipped => page.copy_from(written)
-      :torn => page[..2048].copy_from(written[..2048])
+      :torn => page[..4070].copy_from(written[..4070])
       :zeroed => page.fill(0)
     }
 
