@@ -55,12 +55,15 @@ There are none.
   write does without recovery, but reads every page first, at each turn.
 - A batch isn't one transaction. Other commands may run between its lines, though not inside a
   group. A crash keeps some first part of it, which includes every line that was answered.
-- A batch answers a lone request at once. While lines keep coming, it gathers them for up to two
-  seconds, or until answering and printing them could take 512 MB, before it answers any. With
-  groups or adds, it gathers up to 64 MB of lines. A batch that changes the file also maps it, in up
-  to 4 bytes a slot, which adds to that if the file is huge. So does each core beyond the 32nd, by
-  about 8 MB. Each core also holds a thousandth of the file, or a few whole runs of records, however
-  large those are.
+- The pause that ends a batch's gathering (see README.md) is at least 1 ms, and another for each MB
+  that has come, up to 100 ms. A turn's time includes waiting for the file and printing, and counts
+  as two seconds at most.
+- While lines keep coming, a batch gathers them for up to two seconds, or eight times its last turn
+  if that's longer, or until answering and printing them could take 512 MB, before it answers any.
+  With groups or adds, it gathers up to 64 MB of lines. A batch that changes the file also maps it,
+  in up to 4 bytes a slot, which adds to that if the file is huge. So does each core beyond the
+  32nd, by about 8 MB. Each core also holds a thousandth of the file, or a few whole runs of
+  records, however large those are.
 - If a batch's input is a file, lines that are added to it after the batch starts aren't read.
 - A commit needs room at the end of the file for its log. After a short one, the file keeps that
   4 KB for the next. They hold no data, so damage there is harmless and isn't reported.

@@ -37,6 +37,14 @@ It exits with 1 if the key isn't there or a group was refused, 2 for a bad argum
 3 if reading or writing failed, and 4 if the file is damaged. After a 3, a change may or may not
 have been made.
 
+### Feeding a batch
+
+A batch answers its lines a *turn* at a time, and a turn with many changes rewrites much of the
+file. So **it keeps gathering lines through any pause that's shorter than three quarters of the time
+that its last turn took.** A load from a pipe that stutters, such as `bzip2 -dc`, then takes a few
+long turns. A caller who awaits each burst's answers loses less time than the turns themselves take.
+A lone request, or a burst of under 4 KB, is answered at once.
+
 ### Counts
 
 `add` adds an amount to a key's value, stores the sum and prints it, with no other command in
@@ -140,7 +148,7 @@ file that's in Robin Hood order and agrees with the pages in memory. They stop a
 the disk gives back what was committed is only tested. None of them rules out a panic, or shows that
 the file's lock keeps other commands out.
 
-A *turn* is one spell of holding that lock, in which a batch answers some of its lines.
+A turn is one spell of holding that lock, in which a batch answers some of its lines.
 
 Proved, both one at a time and in a sweep:
 - **Searches.** A search that finds a key has found that very key, and one that gives up does so

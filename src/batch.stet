@@ -13,7 +13,7 @@ import ./groups
 import ./hash_file { HashFile, Misfit }
 import ./headers { Damage, Header }
 import ./inputs { Input }
-import ./intake { Sizes }
+import ./intake { Pace, Sizes }
 import ./overlays { EarlyDamage }
 import ./page_file { Access, PageFile }
 import ./parcels { Parcel }
@@ -58,9 +58,9 @@ pub fn run(path: Path, sizes: Sizes = Sizes {}) {
   var header = PageFile.open(path, :reader).header
 
   var input = Input.new(), backlog = Backlog.new(sizes.backlog_memory()), lines = 0, refused = 0
-  while intake.wait_for_lines(edit input, sizes) {
+  while intake.wait_for_lines(edit input, sizes) is some(pace) {
     if backlog.open_lines() > 0 or requests.needs_backlog(input.buffered()) {
-      (problem, rest) = fill_backlog(path, input, edit backlog, sizes)
+      (problem, rest) = fill_backlog(path, input, edit backlog, sizes, pace)
       input = rest
       refused += answer_parts(path, backlog.take_ready(), sizes, edit lines)
       if problem is some(found) {
@@ -70,7 +70,7 @@ pub fn run(path: Path, sizes: Sizes = Sizes {}) {
       input.skip(answer_one_by_one(path, input.buffered(), max_turn_memory, edit lines))
     } else {
       cores.use_huge_pages()
-      (gathered, rest) = intake.gather(input, header, sizes)
+      (gathered, rest) = intake.gather(input, header, sizes, pace)
       input = rest
       header = answer_parcels(path, gathered, header, sizes, edit lines)
     }
@@ -96,10 +96,11 @@ fn fill_backlog(
   take input: Input,
   edit backlog: Backlog,
   sizes: Sizes,
+  pace: Pace,
 ) -> (Problem?, Input) {
   settings = PageFile.open(path, :reader).header.settings
   var problem: Problem? = none
-  rest = intake.gather_text(input, sizes, text => {
+  rest = intake.gather_text(input, sizes, pace, text => {
     for line in text[..text.size - 1].split('\n') {
       problem = backlog.add(line, settings)
       if problem is not none { return false }

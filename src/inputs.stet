@@ -9,6 +9,7 @@ pub type Input {
   size: Size = 0,
   file_left: Size?,  // A file is only read as far as it went at the start, so that the input ends.
   is_closed: Bool = false,
+  last_read: MonotonicTime? = none,
 } where size <= buffer.size
 
 pub fn Input.new() -> Input {
@@ -22,6 +23,9 @@ pub fn Input.new() -> Input {
 }
 
 pub fn Input.buffered(self) -> [u8] { @buffer[..@size] }
+
+// How long it has been since this last read, or waited to.
+pub fn Input.time_away(self) -> Duration { Clock.monotonic() - (@last_read else return 0s) }
 
 pub fn Input.skip(edit self, count: Size) {
   require count <= @size
@@ -67,7 +71,9 @@ fn Input.read(edit self, limit: Size) -> Bool {
     @buffer.grow_to(end, 0)
   }
 
-  match Stdin.read_into(edit @buffer[@size..end]) {
+  outcome = Stdin.read_into(edit @buffer[@size..end])
+  @last_read = Clock.monotonic()
+  match outcome {
     :ok(count) => {
       @size += count
       @file_left = @file_left.map(left => left - count)
@@ -94,13 +100,12 @@ pub fn Input.wait_for_line(edit self, least_read: Size) -> Bool {
   true
 }
 
-// Reads on until there are `size` bytes. It stops early at a pause, or if that takes too long.
-pub fn Input.fill(edit self, size: Size, pause: Duration, max_wait: Duration) {
+// Reads on until there are `size` bytes. It stops early at a pause, or once `end` has come.
+pub fn Input.fill(edit self, size: Size, pause: Duration, end: MonotonicTime) {
   if @file_left is not none {
     while @size < size and @read(size) {}
     return
   }
 
-  end = Clock.monotonic() + max_wait
-  while @size < size and tasks.limit_waits(pause, () => @read(size)) and Clock.monotonic() < end {}
+  while @size < size and Clock.monotonic() < end and tasks.limit_waits(pause, () => @read(size)) {}
 }

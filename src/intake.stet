@@ -53,22 +53,43 @@ const max_backlog_run = 10_000
 const first_pause = 1ms
 const pause_per_megabyte = 1ms
 const max_pause = 100ms
-const max_wait_for_parcel = 100ms
-const max_wait = 2s
+const usual_wait = 2s
+
+// A longer turn has probably been waiting for the file, or for the reader of its answers.
+const longest_turn = 2s
+
+// Gathering lasts through any pause that's shorter than `pause`, until `end`.
+pub data Pace { pause: Duration, end: MonotonicTime }
+
+// A turn can cost as much for a few lines as for millions, and the last one is the best guide to
+// that. The pause is shorter, so a sender who awaits its answers loses less time than they take.
+// The whole wait is far longer, so one who doesn't is seldom held up, however large the file gets.
+fn pace_after(last_turn: Duration, start: MonotonicTime) -> Pace {
+  cost = min(last_turn, longest_turn)
+  Pace { pause: max(first_pause, cost * 3 / 4), end: start + max(usual_wait, cost * 8) }
+}
 
 // With less input than this, its sender is likely to be waiting, so the turn begins at once.
 const min_stream_input = 4096
 
 // Waits for a whole line, and for any more that closely follow it, up to a parcel's worth. Returns
-// false if there's none.
-pub fn wait_for_lines(edit input: Input, sizes: Sizes) -> Bool {
+// how long to wait for the rest of their turn, or none if there's no line.
+pub fn wait_for_lines(edit input: Input, sizes: Sizes) -> Pace? {
+  last_turn = input.time_away()
   least_read = min(min_stream_input, sizes.parcel_input)
-  if not input.wait_for_line(least_read) { return false }
+  if not input.wait_for_line(least_read) { return none }
+
+  pace = pace_after(last_turn, Clock.monotonic())
   if input.buffered().size >= least_read {
-    input.fill(sizes.parcel_input, first_pause, max_wait_for_parcel)
+    input.fill(sizes.parcel_input, first_pause, pace.end)
+
+    // A lone request isn't kept waiting, however long it is.
+    if pace.pause > first_pause and input.buffered().cut('\n').1 is some([_, ..]) {
+      input.fill(sizes.parcel_input, pace.pause - first_pause, pace.end)
+    }
   }
 
-  true
+  pace
 }
 
 // Whether the lines that have come are worth making into parcels, along with any that follow.
@@ -93,7 +114,7 @@ type Source {
   input: Input,
   sizes: Sizes,
   max_lines: Size,
-  end: MonotonicTime,
+  pace: Pace,
   taken: Size = 0,
   is_over: Bool = false,  // No more is read, but the lines that have come are still taken.
 }
@@ -106,11 +127,11 @@ fn Source.next_for_parcels(edit self) -> List<u8>? {
 fn Source.next(edit self) -> List<u8>? {
   if @taken > 0 and not @is_over {
     pause = min(first_pause + pause_per_megabyte * (@taken >> 20), max_pause)
-    @input.fill(@sizes.parcel_input, pause, max_wait_for_parcel)
+    @input.fill(@sizes.parcel_input, max(pause, @pace.pause), @pace.end)
   }
 
   buffered = @input.buffered()
-  @is_over = buffered.size < @sizes.parcel_input or Clock.monotonic() >= @end
+  @is_over = buffered.size < @sizes.parcel_input or Clock.monotonic() >= @pace.end
   size = try size_of_lines(buffered, @max_lines)
   @taken += size
   @input.take_start(size)
@@ -132,25 +153,24 @@ simd fn size_of_lines(text: [u8], max_lines: Size) -> Size? {
 
 // Passes on the lines that come together, a run at a time, until `add` returns false. Returns
 // what's left of the input.
-pub fn gather_text(take input: Input, sizes: Sizes, add: fn([u8]) -> Bool) -> Input {
-  var source = Source {
-    input,
-    sizes,
-    max_lines: max_backlog_run,
-    end: Clock.monotonic() + max_wait,
-  }
-
+pub fn gather_text(take input: Input, sizes: Sizes, pace: Pace, add: fn([u8]) -> Bool) -> Input {
+  var source = Source { input, sizes, max_lines: max_backlog_run, pace }
   while source.next() is some(text) and add(text) {}
   take source.input
 }
 
 // Returns the input too, with whatever is left of it. No parcel has an add, or part of a group.
-pub fn gather(take input: Input, header: Header, sizes: Sizes) -> (List<Parcel>, Input) {
+pub fn gather(
+  take input: Input,
+  header: Header,
+  sizes: Sizes,
+  pace: Pace,
+) -> (List<Parcel>, Input) {
   max_replies = sizes.parcel_replies()
   max_lines = max_parcels_per_run * parcels.lines_per_parcel(header.settings, max_replies)
   with Gathered = Total {} {
     (gathered, source) = cores.fold_stream(
-      Source { input, sizes, max_lines, end: Clock.monotonic() + max_wait },
+      Source { input, sizes, max_lines, pace },
       Source.next_for_parcels,
       :in_order,
       List<Parcel>(),

@@ -9,8 +9,8 @@ fn gather_all() {
   header = Header { settings, seed: [0; 16], homes: 1 }
   sizes = Sizes { parcel_input: 4000, bucket_bits: 7, memory: 1 << 20 }
   var input = Input.new(), lines = 0
-  while wait_for_lines(edit input, sizes) {
-    (gathered, rest) = gather(input, header, sizes)
+  while wait_for_lines(edit input, sizes) is some(pace) {
+    (gathered, rest) = gather(input, header, sizes, pace)
     input = rest
     expect gathered.sum(parcel => parcel.memory) <= sizes.memory
     lines += gathered.sum(parcel => parcel.hashes.size)
