@@ -1,3 +1,4 @@
+import sim
 import system { FakeDisk }
 
 with Fs, Disk, FileInfo, FileControl = FakeDisk.new()
@@ -438,4 +439,52 @@ test "a file that loses its name, before or as it's rebuilt, leaves every name a
   }) fails io.Error { reason: :changed, .. }
 
   expect visible_files() == found and io.list_names(".").size == found.size
+}
+
+// Someone who comes a while after the last, and stays a while. One with patience is killed once it
+// has waited that long.
+type Millis = Int where 2 <= it <= 60
+data Visitor { access: Access, after: Millis, stays: Millis, patience: Millis? }
+type Visitors = List<Visitor> where it.size <= 12
+
+data Stay { start: MonotonicTime, end: MonotonicTime }
+
+// Returns none if the visitor was killed.
+fn visit(visitor: Visitor, delay: Duration) -> Stay? {
+  _ = tasks.sleep(delay)
+  patience = if visitor.patience is some(millis) { millis * 1ms } else { 5s }
+  _file = tasks.limit_waits(patience, () => PageFile.open("f", visitor.access)) catch io.Error(_) {
+    expect visitor.patience is not none
+    return none
+  }
+
+  start = Clock.monotonic()
+  _ = tasks.sleep(visitor.stays * 1ms)
+  Stay { start, end: Clock.monotonic() }
+}
+
+test "readers and writers go in the order that they came, and wait only while the file is in use" (
+  visitors: Visitors,
+) {
+  sim.set_max_delay(0ms)
+  create_small()
+  start = Clock.monotonic()
+  delays = List.filled_by(visitors.size, n => visitors[..n + 1].sum(visitor => visitor.after) * 1ms)
+  stays = tasks.map(List.filled_by(visitors.size, n => n), n => visit(visitors[n], delays[n]))
+  for later, visitor in visitors {
+    stay = stays[later] else continue
+    var is_due = start + delays[later]
+    for other, rival in visitors {
+      if other == later or (visitor.access is :reader and rival.access is :reader) { continue }
+      if stays[other] is some(theirs) {
+        expect theirs.end <= stay.start or stay.end <= theirs.start
+        if other < later and rival.access != visitor.access { expect theirs.end <= stay.start }
+        if theirs.end <= stay.start { is_due = max(is_due, theirs.end) }
+      } else if other < later {
+        is_due = max(is_due, start + delays[other] + (rival.patience else 0) * 1ms)
+      }
+    }
+
+    expect stay.start <= is_due + 5ms
+  }
 }
