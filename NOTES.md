@@ -22,6 +22,7 @@ There are none.
 11. An add stores and answers exactly the old number plus its amount, never wrapped or cut short. No
     other command changes the key in between, even if the add grows the file.
 12. A bad add leaves its key as it was.
+13. Steady readers never starve a writer, nor steady writers a reader.
 
 ## Other rules that a user would notice
 - "Fixed-size" means that every record has a slot of one size. A key or a value may be shorter than
@@ -48,7 +49,12 @@ There are none.
 - If the file is moved, removed or replaced as it grows, the command fails with 3 and leaves the
   name alone. That's checked just before the rename, so a move in the instant between them is
   missed.
-- Readers share the file, and a writer waits for as long as it takes to have it alone.
+- Readers share the file, and a writer waits for as long as it takes to have it alone. Of a reader
+  and a writer who wait, the one who came first goes first. Writers keep no order among themselves,
+  and if the file grows, those who are waiting queue again. A waiter that's killed holds nobody up,
+  but one that's only stopped, as by Ctrl-Z, keeps its place.
+- That order needs no other file, and no permission to write. It isn't kept on a Mac or a network
+  disk, or while another program has an `fcntl` lock on the whole file.
 - After a crash, the next command of any kind recovers the file, and needs permission to write it.
   Even a reader then has the file alone. A commit that hadn't reached any page is forgotten, and any
   other is finished, in all but its damaged pages. If the log can't be read, a reader who may not

@@ -16,7 +16,7 @@ import ./patches
 import ./placement { shifted }
 import ./steps { Step }
 
-part page_shifts, commits, long_commits, replacing, proofs/page_file
+part waiting, page_shifts, commits, long_commits, replacing, proofs/page_file
 
 const step_overhead = 128
 
@@ -92,7 +92,7 @@ fn open_locked(path: Path, access: Access) -> io.File {
     }
 
     if file.stat().kind is not :file { fail file.error(:not_file) }
-    file.lock(shared: access is :reader)
+    lock_in_order(file, path, access)
 
     // A rebuild may have given the name to a new file while this waited.
     if has_name(file, path) { return file }

@@ -488,3 +488,29 @@ test "readers and writers go in the order that they came, and wait only while th
     expect stay.start <= is_due + 5ms
   }
 }
+
+test "another program's lock on all the file's bytes holds nobody up" {
+  create_small()
+  other = io.open_to_write("f")
+  expect Disk.lock(other.handle, 1 << 60, 1 << 61, each(:shared, :exclusive)) is :done
+  visitors = [Access.reader, :writer, :reader].map(access => {
+    Visitor { access, after: 2, stays: 9, patience: none }
+  })
+
+  expect tasks.map(visitors, visitor => visit(visitor, 0s)).all(stay => stay is not none)
+}
+
+test "where the file's lock shows as one on its bytes, a waiter keeps no place" {
+  sim.set_max_delay(0ms)
+  create_small()
+  reader = PageFile.open("f", :reader)
+  expect Disk.lock(reader.file.handle, 0, 1, :shared) is :done
+  _ = tasks.all(
+    () => {
+      _ = tasks.sleep(9ms)
+      expect not is_any_taken(reader.file, Access.writer.queue_at(), places)
+      reader.let_go()
+    },
+    () => PageFile.open("f", :writer).access,
+  )
+}
