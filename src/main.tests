@@ -5,6 +5,7 @@ import server/scenarios {
 }
 import shlex
 import sim
+import system { Stdout }
 import tasks
 import ./intake
 
@@ -441,6 +442,84 @@ test "a dump that's too long to hold back is printed whole" with scenarios {
     expect run_command("batch f", input: "put a 1\nput b 2\nput c 3\n") == prints("ok\nok\nok\n")
     pieces = run_command("", program: "pieces")
     expect pieces == run_command("dump f") and pieces.stdout.lines().size == 3
+  })
+}
+
+// Output whose reader takes a minute over each write.
+type SlowOutput {}
+
+SlowOutput is Stdout {
+  fn write(self, data: [u8]) { Stdout.write(data) }
+
+  fn flush(self) -> Stdout.flush { Stdout.flush() }
+
+  fn write_unbuffered(self, data: [u8], more_ms: Int) -> Stdout.write_unbuffered {
+    _ = tasks.sleep(60s)
+    Stdout.write_unbuffered(data, more_ms)
+  }
+}
+
+// With a number for a name, it's a dump that holds only that many bytes in memory.
+fn slowly_read(name: Str) -> u8 {
+  with Stdout = SlowOutput {} {
+    max_held = name.to_int() else return main()
+    dumps.print("f", max_held, share: 8192) catch _ { return 1 }
+    0
+  }
+}
+
+// Starts with a file f of twelve records, which take 900 bytes each.
+fn with_slow_reader(scene: fn()) {
+  sim.set_max_delay(1ms)
+  scenarios.run(main, autostart: false, other_programs: name => slowly_read(name), () => {
+    expect run_command("create f --key-size 4 --value-size 990") == prints("")
+    expect run_command("batch f", input: twelve_puts("o")).exit_code == 0
+    scene()
+  })
+}
+
+fn twelve_puts(letter: Str) -> Text {
+  List.filled_by(12, n => "put k{n} {letter.repeat(900)}\n").join("")
+}
+
+test "no command keeps a writer waiting for its slow reader, or shows what the writer did"
+    with scenarios {
+  (command, program) = each(
+    ("get f k0", "slow"),
+    ("add f n 0", "slow"),
+    ("batch f", "slow"),
+    ("stats f", "slow"),
+    ("check f", "slow"),
+    ("dump f", "slow"),
+    ("dump f", "0"),
+    ("dump f", "3000"),
+    ("dump f", "1000000"),
+  )
+
+  with_slow_reader(() => {
+    expected = run_command(command, input: "get k1\n")
+    process = start_command(command, program: program, piped_input: "get k1\n".bytes)
+    _ = tasks.sleep(1s)
+    writer = start_command("batch f", piped_input: twelve_puts("n").bytes)
+    expect writer.wait_for_exit(1s) == 0
+    expect process.wait_for_exit(1h) == 0
+    expect process.stdout() == expected.stdout and process.stderr() == ""
+  })
+}
+
+test "a dump that runs out of temporary space says so once, and still shows one moment"
+    with scenarios {
+  room = each(0, 2000, 5000)
+  with_slow_reader(() => {
+    expected = run_command("dump f")
+    main_host().edit_disk(disk => { disk.free_bytes = room })
+    process = start_command("", program: "0")
+    _ = tasks.sleep(1s)
+    main_host().edit_disk(disk => { disk.free_bytes = 1 << 30 })
+    writer = start_command("batch f", piped_input: twelve_puts("n").bytes)
+    expect process.wait_for_exit(1h) == 0 and writer.wait_for_exit(1s) == 0
+    expect process.stdout() == expected.stdout
+    expect process.stderr().count("flathash: holding the file") == 1
   })
 }
 
