@@ -23,6 +23,7 @@ There are none.
     other command changes the key in between, even if the add grows the file.
 12. A bad add leaves its key as it was.
 13. Steady readers never starve a writer, nor steady writers a reader.
+14. A dump shows one moment, however slowly it's read.
 
 ## Other rules that a user would notice
 - "Fixed-size" means that every record has a slot of one size. A key or a value may be shorter than
@@ -104,10 +105,10 @@ There are none.
 - At `commit`, a group's conditions and adds are checked in order, and the first that's unmet or bad
   decides. So a bad add stops the batch even if a later condition is unmet, or a later line would
   replace its sum. It's reported by its own line's number, and its group isn't made or answered.
-- A dump shows the file at one moment, and prints nothing if a page is damaged. It holds its turn
-  for as long as its reader takes about 300 MB a second or more. For a slower one it keeps the rest
-  in memory and lets go, unless that's over 256 MB. So save such a dump before you feed it to a
-  batch that changes the same file, or each would wait for the other.
+- A dump prints nothing if a page is damaged. It holds its turn for as long as its reader takes
+  about 300 MB a second or more. For a slower one it keeps 256 MB in memory and the rest in a
+  temporary file, and lets go. It doesn't look for space anywhere but in $TMPDIR, or /tmp if that
+  isn't set.
 - Damage is never repaired, and a command that needs a damaged page stops. Growth needs them all.
   The tally counts as part of the header. A file that ends before its last page does is refused
   whole, since it's likely to be an unfinished copy.

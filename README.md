@@ -29,7 +29,10 @@ Build it with `stet build -o flathash`.
   `%`, a line ending or a space in a key has to be. Lines that arrive together share a commit, so on
   four cores three million records load in under half a second, and are looked up in a fifth of one.
   `bench/load.py` times that. It also reads `add` lines and groups, which are described below.
-- `dump` prints `put` lines that `batch` can load into another file.
+- `dump` prints `put` lines that `batch` can load into another file, or the same one. It shows one
+  moment, and a slow reader keeps nobody waiting: past 256 MB, the unread lines go in a private file
+  in $TMPDIR or /tmp, which is freed afterward. If there's no room there, it says so on standard
+  error, and holds the file until its reader catches up. A reader that needs the file may then hang.
 - `stats` reports how many records lie at each distance from home, and why the file has grown.
 - `check` reads every page, and checks every record's place.
 

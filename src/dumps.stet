@@ -1,9 +1,10 @@
 // Prints every record as a put line.
 //
 // The lines are printed as they're made, for as long as their reader keeps up. If it doesn't, they
-// are held in memory, and the file is let go once all are made. So a slow reader doesn't keep
-// writers waiting, and a dump can be piped to a batch on the same file.
+// are held in memory and then in a temporary file, and the file is let go once all are made. So a
+// slow reader doesn't keep writers waiting, and a dump can be piped to a batch on the same file.
 import cores
+import file_changes
 import io
 import tasks
 import ./page_file { PageFile }
@@ -23,47 +24,79 @@ const usual_backlog = 3 << 20
 const max_makers = 8
 
 // The output comes in numbered pieces, one for each span of the file.
+type Piece = held(List<u8>) | spilled(at: Size, size: Size)
+
+// The temporary file is made when it's first needed. It has no name, so even a kill frees it.
+pub type Spill { folder: Path, file: io.File? = none, size: Size = 0 }
+
+locked port Spilled = Spill { add, read }
+
+// Returns where the lines are.
+pub fn Spill.add(edit self, lines: [u8]) -> Size fails io.Error {
+  if @file is none { @file = file_changes.create_unnamed(@folder) }
+  file = @file else panic("it has just been made")
+  file.write_at(@size, lines)
+  @size += lines.size
+  @size - lines.size
+}
+
+fn Spill.read(self, at: Size, size: Size) -> List<u8> fails io.Error {
+  file = @file else panic("the lines were added")
+  file.read_exact(at, size) else fail file.error(:changed)
+}
+
 type Backlog {
   count: Size,
   changed: tasks.Notify,
   begun: Size = 0,
   made: Size = 0,
-  bytes_made: Size = 0,
-  waiting: Map<Size, List<u8>> = Map(),
-  bytes_waiting: Size = 0,
+  waiting: Map<Size, Piece> = Map(),
+  bytes_held: Size = 0,
+  bytes_printed: Size = 0,
+  has_warned: Bool = false,
 }
 
-locked port Pieces = Backlog { begin, add, remove, has, has_at_most }
+locked port Pieces = Backlog { begin, add, remove, has, holds_at_most, should_warn }
 
-// Returns the next piece to make, and how long the reader may take over those before it.
+// Returns the next piece to make, and how long the reader may take over those that it's been given.
 fn Backlog.begin(edit self) -> (Size, Duration)? {
   if @begun == @count { return none }
   @begun += 1
-  (@begun - 1, time_to_start + time_per_megabyte * (@bytes_made >> 20))
+  (@begun - 1, time_to_start + time_per_megabyte * (@bytes_printed >> 20))
 }
 
 // Returns whether all are now made.
-fn Backlog.add(edit self, number: Size, take piece: List<u8>) -> Bool {
+fn Backlog.add(edit self, number: Size, take piece: Piece) -> Bool {
   @made += 1
-  @bytes_made += piece.size
-  @bytes_waiting += piece.size
+  if piece is :held(lines) { @bytes_held += lines.size }
   @waiting[number] = piece
   @changed.wake_all()
   @made == @count
 }
 
-fn Backlog.remove(edit self, number: Size) -> List<u8> {
+fn Backlog.remove(edit self, number: Size) -> Piece {
   piece = @waiting.swap_remove(number) else panic("the piece has been made")
-  @bytes_waiting -= piece.size
+  match piece {
+    :held(lines) => {
+      @bytes_held -= lines.size
+      @bytes_printed += lines.size
+    }
+    :spilled(_, size) => @bytes_printed += size
+  }
+
   @changed.wake_all()
   piece
 }
 
 fn Backlog.has(self, number: Size) -> Bool { @waiting.has(number) }
 
-fn Backlog.has_at_most(self, size: Size) -> Bool { @bytes_waiting <= size }
+fn Backlog.holds_at_most(self, size: Int) -> Bool { @bytes_held <= size }
 
-// If more than `max_held` bytes would have to be held, it keeps the file and waits for the reader.
+// Returns true just once.
+fn Backlog.should_warn(edit self) -> Bool { not replace(edit @has_warned, true) }
+
+// About `max_held` bytes may wait in memory. If there's no temporary space for the rest, it keeps
+// the file and waits for the reader.
 pub fn print(path: Path, max_held: Size, share: Size = windows.usual_share) {
   file = PageFile.open(path, :reader)
 
@@ -78,7 +111,8 @@ pub fn print(path: Path, max_held: Size, share: Size = windows.usual_share) {
   }
 
   (start, changed) = (Clock.monotonic(), tasks.Notify.new())
-  with Pieces = Backlog { count: spans.size, changed } {
+  with Pieces = Backlog { count: spans.size, changed },
+      Spilled = Spill { folder: io.temp_folder() } {
     cores.each(1 + min(cores.count(), max_makers), core => {
       if core == 0 {
         print_pieces(spans.size, changed)
@@ -92,7 +126,10 @@ pub fn print(path: Path, max_held: Size, share: Size = windows.usual_share) {
 fn print_pieces(count: Size, changed: tasks.Notify) {
   for number in 0..count {
     if not changed.wait_until(forever, () => Pieces.has(number)) { return }
-    io.write_stdout(Pieces.remove(number))
+    match Pieces.remove(number) {
+      :held(lines) => io.write_stdout(lines)
+      :spilled(at, size) => io.write_stdout(Spilled.read(at, size))
+    }
   }
 }
 
@@ -105,14 +142,31 @@ fn make_pieces(
   changed: tasks.Notify,
 ) {
   while not tasks.is_canceled() and Pieces.begin() is some((number, time_allowed)) {
-    if Pieces.add(number, lines_of(file, spans[number])) { return file.let_go() }
+    lines = lines_of(file, spans[number])
+    var lack: io.Error? = none
+    piece: Piece = if Pieces.holds_at_most(max_held - lines.size) {
+      :held(lines)
+    } else {
+      Piece.spilled(Spilled.add(lines), lines.size) catch error {
+        lack = error
+        :held(lines)
+      }
+    }
+
+    if Pieces.add(number, piece) { return file.let_go() }
+
+    if lack is some(error) {
+      if Pieces.should_warn() {
+        Log.line("flathash: holding the file for a slow reader, with no temporary space: {error}")
+      }
+
+      _ = changed.wait_until(forever, () => Pieces.holds_at_most(max_held))
+    }
 
     patience = start + time_allowed - Clock.monotonic()
     if patience > 0s {
-      _ = changed.wait_until(patience, () => Pieces.has_at_most(usual_backlog))
+      _ = changed.wait_until(patience, () => Pieces.holds_at_most(usual_backlog))
     }
-
-    _ = changed.wait_until(forever, () => Pieces.has_at_most(max_held))
   }
 }
 

@@ -48,6 +48,7 @@ Create is cli.Cli {
 }
 
 // A file is only ever changed by being created, recovered as it's opened, committed or replaced.
+// A dump may write a temporary file of its own.
 claim never uses files except [
   files.read,
   page_file.create,
@@ -57,6 +58,7 @@ claim never uses files except [
   PageFile.commit_long,
   PageFile.replace,
   Draft.write_pages,
+  dumps.Spill.add,
 ]
 
 const max_held_dump = 256 << 20
@@ -149,7 +151,11 @@ fn run(command: Command) {
     :delete(file, key) => delete(file.path(), key_in(key))
     :batch(file) => batch.run(file.path())
     :dump(file) => dumps.print(file.path(), max_held_dump)
-    :stats(file) => io.write_stdout(HashFile.open(file.path(), :reader).stats().report())
+    :stats(file) => {
+      // This ends the turn before anything is printed.
+      stats = HashFile.open(file.path(), :reader).stats()
+      io.write_stdout(stats.report())
+    }
     :check(file) => {
       records = HashFile.open(file.path(), :reader).check()
       io.write_stdout("ok: {records.with_noun("record", "records")}\n")

@@ -2,6 +2,7 @@
 # Gives the built program's dump more than it will hold in memory, and readers who fall behind.
 import os
 import subprocess
+from itertools import chain
 from subprocess import DEVNULL, PIPE
 
 PROGRAM = os.environ["PROGRAM"]
@@ -29,3 +30,24 @@ try:
     assert dump.wait() == 0 and dump.stderr.read() == b"" and os.listdir("temp") == []
 finally:
     dump.kill()
+
+
+# Leaves a dump unread after its first line, beside a put. Returns the dump's standard error.
+def dump_beside_put(temp_folder, is_let_in):
+    dump = start_dump(temp_folder)
+    try:
+        lines = [dump.stdout.readline()]
+        warning = b"" if is_let_in else dump.stderr.readline()
+        put = subprocess.Popen([PROGRAM, "put", "f", "0", "late"])
+        if is_let_in:
+            assert put.wait(60) == 0 and os.listdir(temp_folder) == []
+        assert sum(line.endswith(VALUE + b"\n") for line in chain(lines, dump.stdout)) == RECORDS
+        assert dump.wait() == 0 and put.wait() == 0
+        return warning + dump.stderr.read()
+    finally:
+        dump.kill()
+
+
+assert dump_beside_put("temp", is_let_in=True) == b""
+subprocess.run([PROGRAM, "put", "f", "0", VALUE], check=True)
+assert dump_beside_put("missing", is_let_in=False).count(b"holding the file") == 1
