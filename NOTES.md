@@ -71,7 +71,6 @@ There are none.
   in up to 4 bytes a slot, which adds to that if the file is huge. So does each core beyond the
   32nd, by about 8 MB. Each core also holds a thousandth of the file, or a few whole runs of
   records, however large those are.
-- If a batch's input is a file, lines that are added to it after the batch starts aren't read.
 - A commit needs room at the end of the file for its log. After a short one, the file keeps that
   4 KB for the next. They hold no data, so damage there is harmless and isn't reported.
 - A batch stops at its first bad line, and keeps the lines before it. A last line with no newline is

@@ -48,6 +48,11 @@ that its last turn took.** A load from a pipe that stutters, such as `bzip2 -dc`
 long turns. A caller who awaits each burst's answers loses less time than the turns themselves take.
 A lone request, or a burst of under 4 KB, is answered at once.
 
+If the input is a file, lines that are added to it after the batch starts aren't read, even if a
+script has read some of it first, as in `{ read -r title; ./flathash batch stock.fh; } < moves`.
+Telling a partly read file from a pipe takes Linux's /proc. Without that, copy the lines that you
+want first, as by `tail -n +2 moves > rest`, and give the batch the copy.
+
 ### Counts
 
 `add` adds an amount to a key's value, stores the sum and prints it, with no other command in

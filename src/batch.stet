@@ -54,10 +54,13 @@ pub data Refusals { groups: Size }
 data Turn { replies: Text = "", lines: Size = 0, input_size: Size = 0, problem: Problem? = none }
 
 pub fn run(path: Path, sizes: Sizes = Sizes {}) {
+  // This comes before any wait, in which lines could be added to the input.
+  var input = Input.new()
+
   // Even with no requests, a file that can't be used is reported.
   var header = PageFile.open(path, :reader).header
 
-  var input = Input.new(), backlog = Backlog.new(sizes.backlog_memory()), lines = 0, refused = 0
+  var backlog = Backlog.new(sizes.backlog_memory()), lines = 0, refused = 0
   while intake.wait_for_lines(edit input, sizes) is some(pace) {
     if backlog.open_lines() > 0 or requests.needs_backlog(input.buffered()) {
       (problem, rest) = fill_backlog(path, input, edit backlog, sizes, pace)

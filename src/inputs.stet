@@ -13,13 +13,27 @@ pub type Input {
 } where size <= buffer.size
 
 pub fn Input.new() -> Input {
-  Input {
-    file_left: if Stdin.stat_file() is :ok(stat) and stat.size > 0 {
-      Size.of(stat.size)
-    } else {
-      none
-    },
-  }
+  (size, position) = file_extent() else return Input { file_left: none }
+  if size > 0 { return Input { file_left: Size(max(size - position, 0)) } }
+
+  // Only a read can tell an empty file from one that doesn't give its size, as in /proc.
+  var input = Input { file_left: none }
+  _ = input.read(1)
+  input
+}
+
+// The size of the file that's standard input, and how much of it others have read. Returns none for
+// a pipe or a terminal, or if the system won't say.
+fn file_extent() -> (Int, Int)? {
+  if Stdin.stat_file() is :ok(stat) { return (stat.size, 0) }
+
+  // That takes a file for a pipe if it's partly read, or open for writing too.
+  stat = try (io.stat("/dev/stdin") catch _ { none })
+  if stat.kind is not :file { return none }
+
+  details = io.read_text("/proc/self/fdinfo/0") catch _ { return none }
+  position = try details.cut('\n').0.strip_prefix("pos:")
+  (stat.size, try position.trim().to_int())
 }
 
 pub fn Input.buffered(self) -> [u8] { @buffer[..@size] }
