@@ -4,8 +4,8 @@
 // are held in memory and then in a temporary file, and the file is let go once all are made. So a
 // slow reader doesn't keep writers waiting, and a dump can be piped to a batch on the same file.
 import cores
-import file_changes
 import io
+import system
 import tasks
 import ./page_file { PageFile }
 import ./pages { cell_head_size }
@@ -27,22 +27,40 @@ const max_makers = 8
 type Piece = held(List<u8>) | spilled(at: Size, size: Size)
 
 // The temporary file is made when it's first needed. It has no name, so even a kill frees it.
-pub type Spill { folder: Path, file: io.File? = none, size: Size = 0 }
+pub type Spill { folder: Path, draft: Draft? = none, size: Size = 0 }
+type Draft { file: io.File, folder: system.OpenFile }
 
 locked port Spilled = Spill { add, read }
 
 // Returns where the lines are.
 pub fn Spill.add(edit self, lines: [u8]) -> Size fails io.Error {
-  if @file is none { @file = file_changes.create_unnamed(@folder) }
-  file = @file else panic("it has just been made")
-  file.write_at(@size, lines)
+  if @draft is none { @draft = create_unnamed(@folder) }
+  draft = @draft else panic("it has just been made")
+  draft.file.write_at(@size, lines)
   @size += lines.size
   @size - lines.size
 }
 
 fn Spill.read(self, at: Size, size: Size) -> List<u8> fails io.Error {
-  file = @file else panic("the lines were added")
-  file.read_exact(at, size) else fail file.error(:changed)
+  draft = @draft else panic("the lines were added")
+  draft.file.read_exact(at, size) else fail draft.file.error(:changed)
+}
+
+// It's a draft that's never published, so the limits list just one name. The library's way needs
+// the whole folder listed, and then no command could follow a link that leads out of it.
+fn create_unnamed(temp_folder: Path) -> Draft {
+  folder = match Disk.open_to_change(:path("{temp_folder}/flathash-dump")) {
+    :ok(opened) => opened
+    :failed(reason) => fail io.error(temp_folder, reason)
+  }
+
+  file = match Disk.draft(folder, "flathash-dump", :anything, 0o600) {
+    :ok(opened) => io.File.of(opened, "the dump's temporary file")
+    :failed(reason) => fail io.error(temp_folder, reason)
+  }
+
+  if Disk.unlink(file.handle) is :failed(reason) { fail file.error(reason) }
+  Draft { file, folder }
 }
 
 type Backlog {

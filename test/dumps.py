@@ -2,7 +2,9 @@
 # Gives the built program's dump more than it will hold in memory, and readers who fall behind.
 import os
 import subprocess
+from glob import glob
 from itertools import chain
+from stat import S_IMODE
 from subprocess import DEVNULL, PIPE
 
 PROGRAM = os.environ["PROGRAM"]
@@ -41,6 +43,8 @@ def dump_beside_put(temp_folder, is_let_in):
         put = subprocess.Popen([PROGRAM, "put", "f", "0", "late"])
         if is_let_in:
             assert put.wait(60) == 0 and os.listdir(temp_folder) == []
+            opened = [os.stat(path) for path in glob(f"/proc/{dump.pid}/fd/*")]
+            assert [S_IMODE(s.st_mode) for s in opened if s.st_nlink == 0 and s.st_size] == [0o600]
         assert sum(line.endswith(VALUE + b"\n") for line in chain(lines, dump.stdout)) == RECORDS
         assert dump.wait() == 0 and put.wait() == 0
         return warning + dump.stderr.read()

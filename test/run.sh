@@ -34,6 +34,11 @@ test -L f
 test "$(stat -c %a elsewhere/f)" = 640
 test "$(ls -A elsewhere)" = f
 
+# A link may lead out of the folder that dumps use for temporary space.
+mkdir temp
+ln -s ../elsewhere/f temp/f
+(export TMPDIR="$PWD/temp" && check 0 '' put temp/f k1 v1 && check 0 v1 get temp/f k1)
+
 # Four writers at once lose nothing, though the file grows under them.
 check 0 '' create shared --key-size 8 --value-size 1000
 for writer in a b c d; do
