@@ -1,7 +1,8 @@
 # Notes
 
 ## Open questions about the spec
-There are none.
+- Should a file whose end is missing serve the pages that it still has? It's refused whole, with 4,
+  since it's likelier to be an unfinished copy than to have a damaged page.
 
 ## Rules that must always hold
 1. A kill during a shift never loses or doubles a record. A change happens wholly or not at all.
@@ -109,7 +110,6 @@ There are none.
   temporary file, and lets go. It doesn't look for space anywhere but in $TMPDIR, or /tmp if that
   isn't set.
 - Damage is never repaired, and a command that needs a damaged page stops. Growth needs them all.
-  The tally counts as part of the header. A file that ends before its last page does is refused
-  whole, since it's likely to be an unfinished copy.
+  The tally counts as part of the header.
 - A power cut is assumed to leave each byte that was being written old or new. If a disk garbles a
   page instead, that's reported as damage.

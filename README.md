@@ -138,7 +138,7 @@ along with the lines that come with them, and each is saved as a put of its sum.
 |-|-|
 | placement, growth | the rules: where a record goes, when a search stops, when the file grows |
 | steps, patches, pages, headers, frames | what's stored |
-| page_file, page_shifts, commits, long_commits, replacing | locks, shifts across pages, the log, recovery and replacing the file |
+| page_file, waiting, page_shifts, commits, long_commits, replacing | locks and their queues, shifts across pages, the log, recovery and replacing the file |
 | hash_file | get, put and delete, one at a time |
 | windows, window_shifts, window_logs, window_depths | many pages at once |
 | surveys, stats, dumps | the reports |
@@ -189,7 +189,8 @@ Proved of the order of writes:
 - A rebuilt file is renamed only if, at the last look, the name still led to the old file. That this
   look comes just before the rename is only tested.
 - A recovery writes no page once it has dropped the log, and keeps the log if writing them fails.
-- Nothing writes to a file except creating, opening (which recovers it), committing and rebuilding.
+- Nothing writes to a file except creating, opening (which recovers it), committing and rebuilding,
+  and a dump's use of temporary space.
 - `put`, `delete` and each turn of a batch commit their changes before they report success. A sweep
   that counted any put or delete among its lines saves before it returns its replies.
 
@@ -217,7 +218,8 @@ Proved of adds:
 Checked as it runs:
 - That no add turns out to be bad once its group has been judged fit to make. If one did, the batch
   would stop without saving that turn.
-- Each page's checksum, and that a page which is replayed from a log gets the logged one.
+- Each page's checksum, and that a page which is replayed from a log gets the logged one. Recovery
+  passes over one that doesn't only if it fails its own checksum too, so nobody will believe it.
 - That the pages which a sweep, a rebuild or a report reads are in order, with no search too long.
 - That a rebuild puts no record on top of another, and that it wrote as many as the file should
   have, before it replaces the file. The proof of what growth keeps relies on the first, and the
@@ -235,6 +237,12 @@ Only tested:
 - That a series of adds and other lines gets a plain model's answers, stops at the first bad add,
   and leaves the same records, size and counts of growths as puts of the sums would.
 - That commands which run at once act as if they took turns, and never see part of a group.
+- That of a reader and a writer who wait, the first to come goes first, and that a killed one holds
+  nobody up.
 - That damage is reported. NOTES.md has one case where it may not be.
+- That healthy pages stay readable and writable beside damaged ones, whatever is left of a commit,
+  unless that's half a change which can't be finished.
+- That a slow reader of any command's output keeps no writer waiting, and a dump shows one moment.
+- How a batch paces its turns, and that it leaves alone the lines that are added to its input file.
 - That a long batch stays within 512 MB, on the loads that `test/memory.py` gives the built program.
   NOTES.md says which files take more.

@@ -1,5 +1,8 @@
 # Reviews
 
+Each is as it was written. Since then, the first review's points 1 and 2 have been mended, and so
+have the second's three bugs and its first point for the owner.
+
 ## 2027-01-07, after `add` (c6007ec)
 
 **No bug was found in the program.** Five things below are for the owner to decide, and one is a slip
