@@ -14,7 +14,7 @@ VALUE = b"v" * 1000
 
 def start_dump(temp_folder):
     env = {**os.environ, "TMPDIR": os.path.abspath(temp_folder)}
-    return subprocess.Popen([PROGRAM, "dump", "f"], stdout=PIPE, stderr=PIPE, env=env)
+    return subprocess.Popen([PROGRAM, "dump", "f"], stdin=DEVNULL, stdout=PIPE, stderr=PIPE, env=env)
 
 
 os.mkdir("temp")
