@@ -1,6 +1,7 @@
 import sim
 import system { FakeDisk }
 import ./headers
+import ./pairs { create_pair }
 
 with Fs, Disk, FileInfo, FileControl = FakeDisk.new()
 
@@ -16,17 +17,11 @@ test "a turn stops at a partial line, or once it has used its memory" {
   expect take_turn("f", "put a 1\n".repeat(1000), 10_000).lines < 1000
 }
 
-// Pages have four slots, so that most runs cross one's end.
-fn create_pair(seed: u8, max_search: headers.SearchLimit) {
-  settings = headers.Settings { key_size: 2, value_size: 990, max_fill: 100, max_search }
-  for path in ["swept", "plain"] { hash_file.create("./{path}", settings, [seed; 16]) }
-}
-
 // Returns false if the sweep leaves the lines to be done one by one.
 fn sweep_lines(lines: Str, sizes: Sizes) -> Bool {
-  var header = PageFile.open("swept", :reader).header
+  var header = PageFile.open("quick", :reader).header
   turn = parcels.parse(copy lines.bytes, header, sizes.bucket_bits, 1 << 20)
-  sweep("swept", turn, copy header, sizes, edit header) is not none
+  sweep("quick", turn, copy header, sizes, edit header) is not none
 }
 
 // The shares are as small as a page, so the file is divided wherever it can be, and not only where
@@ -53,7 +48,7 @@ test "a sweep that's divided at any break leaves what a Map and the plain way do
 
     expect sweep_lines(lines, sizes)
     expect take_turn("plain", lines, 1 << 30).lines == 24
-    var table = HashFile.open("swept", :reader)
+    var table = HashFile.open("quick", :reader)
     expect table.check() == model.size
     for key, value in model { expect table.get(key) == copy value.bytes }
     expect table.stats().report() == HashFile.open("plain", :reader).stats().report()
@@ -63,9 +58,9 @@ test "a sweep that's divided at any break leaves what a Map and the plain way do
 test "a sweep with a change leaves its lines undone if a spare page is damaged" {
   create_pair(1, 16)
   page = each(2..5)
-  Fs.files["swept"][(2 + page) * 4096] ^= 1
-  before = copy Fs.files["swept"]
+  Fs.files["quick"][(2 + page) * 4096] ^= 1
+  before = copy Fs.files["quick"]
   expect not sweep_lines("put a 1\n", Sizes { bucket_bits: 1 })
-  expect Fs.files["swept"] == before
-  expect take_turn("swept", "put a 1\n", 1 << 20).replies == "ok\n"
+  expect Fs.files["quick"] == before
+  expect take_turn("quick", "put a 1\n", 1 << 20).replies == "ok\n"
 }

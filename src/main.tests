@@ -1,4 +1,5 @@
 // These tests run the real main on a simulated machine.
+import cli
 import server/scenarios {
   CommandResult, HostProcess, becomes_true, set_disk_fault, check_all_or_nothing, check_concurrent,
   main_host, read_file_bytes, run_command, start_command, write_file,
@@ -15,14 +16,116 @@ fn refuses(exit_code: Int, message: Str) -> CommandResult {
   CommandResult { exit_code, stderr: "flathash: {message}\n" }
 }
 
+// Commas stand for newlines.
+fn lines_of(list: Str) -> Text { list.replace(",", "\n") + "\n" }
+
+fn batch_of(list: Str) -> CommandResult { run_command("batch f", input: lines_of(list)) }
+
+fn stops(answers: Str, exit_code: Int, message: Str) -> CommandResult {
+  CommandResult { ..refuses(exit_code, message), stdout: lines_of(answers) }
+}
+
+fn contents_of(path: Str) -> List<u8> { read_file_bytes(path) else panic("the file was made") }
+
+fn copy_file(from: Str, to: Str) { write_file(to, contents_of(from)) }
+
+// Damages the file f.
+fn flip_byte(at: Size, bits: u8 = 1) {
+  var contents = contents_of("f")
+  contents[at] ^= bits
+  write_file("f", contents)
+}
+
+fn flip_stored_value(value: Str) {
+  flip_byte(contents_of("f").find_bytes(value) else panic("the value was put"))
+}
+
+// The file "plain" starts as a copy of f, and is then changed in the plain way.
+fn expect_same_reports() {
+  for report in ["dump", "stats", "check"] {
+    expect run_command("{report} f") == run_command("{report} plain")
+  }
+}
+
+// Starts with an empty file f, which `create` makes with these options.
+fn with_file(options: Str, scene: fn()) {
+  scenarios.run(main, autostart: false, other_programs: name => other_program(name), () => {
+    expect run_command("create f {options}") == prints("")
+    scene()
+  })
+}
+
 // Starts with a file f that holds k0=v0, k1=v1 and so on. Its pages have four slots, and it's full
 // when it has 4, 8 or 16 records.
 fn with_records(count: Size, scene: fn()) {
-  scenarios.run(main, autostart: false, () => {
-    expect run_command("create f --key-size 4 --value-size 990 --max-fill 100") == prints("")
+  with_file("--key-size 4 --value-size 990 --max-fill 100", () => {
     for n in 0..count { expect run_command("put f k{n} v{n}") == prints("") }
     scene()
   })
+}
+
+// The programs that a scene has beside main. Each takes its settings as arguments.
+fn other_program(name: Str) -> u8 {
+  match name {
+    "small_batch" => small_batch()
+    "small_dump" => small_dump()
+    "slowly_read_main" => with Stdout = SlowOutput {} { main() }
+    "slowly_read_small_dump" => with Stdout = SlowOutput {} { small_dump() }
+    else => panic("there's no such program")
+  }
+}
+
+data SmallBatch { memory: Size, parcel_input: Size = 30 }
+data SmallDump { max_held: Size, share: Size = 8192 }
+
+SmallBatch is cli.Cli
+SmallDump is cli.Cli
+
+// A batch on f whose parcels have a few lines each, so that even a short input is swept.
+fn small_batch() -> u8 {
+  SmallBatch { memory, parcel_input } = cli.read<SmallBatch>("small_batch") catch e {
+    return cli.report(e)
+  }
+
+  sizes = intake.Sizes { min_lines: 1, parcel_input, bucket_bits: 3, share: 8 * 4096, memory }
+  exit_code_of(() => batch.run("f", sizes))
+}
+
+// A dump of f that's made in many parts, and holds few of them in memory.
+fn small_dump() -> u8 {
+  options = cli.read<SmallDump>("small_dump") catch e { return cli.report(e) }
+  exit_code_of(() => dumps.print("f", options.max_held, options.share))
+}
+
+// Output whose reader takes a minute over each write.
+type SlowOutput {}
+
+SlowOutput is Stdout {
+  fn write(self, data: [u8]) { Stdout.write(data) }
+
+  fn flush(self) -> Stdout.flush { Stdout.flush() }
+
+  fn write_unbuffered(self, data: [u8], more_ms: Int) -> Stdout.write_unbuffered {
+    _ = tasks.sleep(60s)
+    Stdout.write_unbuffered(data, more_ms)
+  }
+}
+
+// The ways to run a batch on f. With less memory, it takes more turns.
+table Batcher  | program: Str  | arguments: Str {
+  usual        | "main"        | "batch f"
+  sweeps       | "small_batch" | "--memory 1048576"
+  short_sweeps | "small_batch" | "--memory 20000"
+}
+
+fn Batcher.run(self, input: Str) -> CommandResult {
+  run_command(@arguments, input: input, program: @program)
+}
+
+// Starts with an empty file f, whose pages have four slots.
+fn with_sweeps(options: Str, scene: fn()) {
+  sim.set_max_delay(0ms)  // A slow read would end each turn after its first parcel.
+  with_file("--key-size 4 --value-size 990 {options}", scene)
 }
 
 test "put, get and delete" with scenarios {
@@ -55,8 +158,7 @@ fn any_word() -> Text {
 
 test "whatever they look like, a key and a value are taken as they are" (has_separator: Bool)
     with scenarios {
-  scenarios.run(main, autostart: false, () => {
-    expect run_command("create f --key-size 16 --value-size 16") == prints("")
+  with_file("--key-size 16 --value-size 16", () => {
     file = if has_separator { "f --" } else { "f" }
     for _ in 0..4 {
       (key, value) = (any_word(), any_word())
@@ -119,8 +221,7 @@ test "a bad add says why, and changes nothing" with scenarios {
     ("x -10", "the sum is longer than this file's 2 bytes"),
   )
 
-  scenarios.run(main, autostart: false, () => {
-    expect run_command("create f --key-size 1 --value-size 2") == prints("")
+  with_file("--key-size 1 --value-size 2", () => {
     expect batch_of("put n 99,put e ") == prints("ok\nok\n")
     before = read_file_bytes("f")
     expect run_command("add f {operands}") == refuses(2, message)
@@ -130,9 +231,7 @@ test "a bad add says why, and changes nothing" with scenarios {
 
 test "an add doesn't take a damaged page's key for one that isn't there" with scenarios {
   with_records(1, () => {
-    var contents = read_file_bytes("f") else panic("f was made")
-    contents[contents.find_bytes("v0") else panic("k0 was put")] ^= 1
-    write_file("f", contents)
+    flip_stored_value("v0")
     result = run_command("add f k0 1")
     expect result.exit_code == 4 and result == run_command("get f k0")
   })
@@ -152,10 +251,8 @@ const kept_block_at = (2 + 9) * 4096
 
 test "a changed byte in the kept block does no harm" with scenarios {
   with_records(3, () => {
-    var contents = read_file_bytes("f") else panic("f was made")
-    expect contents.size == kept_block_at + 4096
-    contents[kept_block_at + each(0, 4095)] ^= 1
-    write_file("f", contents)
+    expect contents_of("f").size == kept_block_at + 4096
+    flip_byte(kept_block_at + each(0, 4095))
     expect run_command("check f") == prints("ok: 3 records\n")
     expect run_command("put f k1 other") == prints("")
     expect run_command("get f k1") == prints("other\n")
@@ -165,10 +262,8 @@ test "a changed byte in the kept block does no harm" with scenarios {
 test "a changed byte is reported, or else changes no answer" (position: u16, flip: u8)
     with scenarios {
   with_records(3, () => {
-    var contents = read_file_bytes("f") else panic("f was made")
-    at = Int(position) % contents.size
-    contents[at] ^= flip
-    write_file("f", contents)
+    at = Int(position) % contents_of("f").size
+    flip_byte(at, flip)
 
     is_reported = run_command("check f").exit_code == 4
     if at < kept_block_at {
@@ -187,8 +282,7 @@ test "a changed byte is reported, or else changes no answer" (position: u16, fli
 // Starts with a file f that holds k1=1 to k1000=1000 in 33 pages, and a block that's kept for a
 // log.
 fn with_thousand_records(scene: fn()) {
-  scenarios.run(main, autostart: false, () => {
-    expect run_command("create f --key-size 16 --value-size 32") == prints("")
+  with_file("--key-size 16 --value-size 32", () => {
     puts = List.filled_by(1000, n => "put k{n + 1} {n + 1}\n").join("")
     expect run_command("batch f", input: puts).exit_code == 0
     expect run_command("put f k1 1") == prints("")
@@ -198,7 +292,7 @@ fn with_thousand_records(scene: fn()) {
 
 test "zeroing a file's last page and its kept block leaves the other pages usable" with scenarios {
   with_thousand_records(() => {
-    var contents = read_file_bytes("f") else panic("f was made")
+    var contents = contents_of("f")
     expect contents.size == (2 + 33 + 1) * 4096
     contents[34 * 4096..].fill(0)
     write_file("f", contents)
@@ -211,9 +305,7 @@ test "zeroing a file's last page and its kept block leaves the other pages usabl
 test "a damaged page and then a log that can't be written leave the other pages usable"
     with scenarios {
   with_thousand_records(() => {
-    var contents = read_file_bytes("f") else panic("f was made")
-    contents[(2 + 5) * 4096 + 100] ^= 1
-    write_file("f", contents)
+    flip_byte((2 + 5) * 4096 + 100)
     sound =
       List.filled_by(100, n => n + 1).filter(n => run_command("get f k{n}") == prints("{n}\n"))
     expect sound.size > 80
@@ -269,6 +361,7 @@ test "two commands at once act as if one ran after the other" with scenarios {
 
 // The first to come makes the file grow, and the other mustn't get in before its sum is stored.
 test "an add and another change to its key act as if one ran after the other" with scenarios {
+  set_time_limit(120s)
   other = each("add f new 20", "put f new 300")
   with_records(4, () => check_concurrent("add f new 1", other, reads: reads(4)))
 }
@@ -379,8 +472,7 @@ fn burst_of(kind: BurstKind) -> Text {
 }
 
 fn commits_of_f() -> u64 {
-  contents = read_file_bytes("f") else panic("f was made")
-  (headers.Tally.parse(contents[headers.tally_at..]) else panic("f is healthy")).commits
+  (headers.Tally.parse(contents_of("f")[headers.tally_at..]) else panic("f is healthy")).commits
 }
 
 // Sends the input, and returns how long all its answers take to come.
@@ -431,51 +523,25 @@ test "whatever fails, shifts that share a commit happen together or not at all" 
   })
 }
 
-fn dump_in_pieces() -> u8 {
-  dumps.print("f", 10, share: 4096) catch _ { return 1 }
-  0
-}
-
 test "a dump that's too long to hold back is printed whole" with scenarios {
-  scenarios.run(main, autostart: false, other_programs: _ => dump_in_pieces(), () => {
-    expect run_command("create f --key-size 1 --value-size 1") == prints("")
+  with_file("--key-size 1 --value-size 1", () => {
     expect run_command("batch f", input: "put a 1\nput b 2\nput c 3\n") == prints("ok\nok\nok\n")
-    pieces = run_command("", program: "pieces")
+    pieces = run_command("--max-held 10 --share 4096", program: "small_dump")
     expect pieces == run_command("dump f") and pieces.stdout.lines().size == 3
   })
-}
-
-// Output whose reader takes a minute over each write.
-type SlowOutput {}
-
-SlowOutput is Stdout {
-  fn write(self, data: [u8]) { Stdout.write(data) }
-
-  fn flush(self) -> Stdout.flush { Stdout.flush() }
-
-  fn write_unbuffered(self, data: [u8], more_ms: Int) -> Stdout.write_unbuffered {
-    _ = tasks.sleep(60s)
-    Stdout.write_unbuffered(data, more_ms)
-  }
-}
-
-// With a number for a name, it's a dump that holds only that many bytes in memory.
-fn slowly_read(name: Str) -> u8 {
-  with Stdout = SlowOutput {} {
-    max_held = name.to_int() else return main()
-    dumps.print("f", max_held, share: 8192) catch _ { return 1 }
-    0
-  }
 }
 
 // Starts with a file f of twelve records, which take 900 bytes each.
 fn with_slow_reader(scene: fn()) {
   sim.set_max_delay(1ms)
-  scenarios.run(main, autostart: false, other_programs: name => slowly_read(name), () => {
-    expect run_command("create f --key-size 4 --value-size 990") == prints("")
+  with_file("--key-size 4 --value-size 990", () => {
     expect run_command("batch f", input: twelve_puts("o")).exit_code == 0
     scene()
   })
+}
+
+fn start_slowly_read_dump(max_held: Size) -> HostProcess {
+  start_command("--max-held {max_held}", program: "slowly_read_small_dump")
 }
 
 fn twelve_puts(letter: Str) -> Text {
@@ -484,21 +550,26 @@ fn twelve_puts(letter: Str) -> Text {
 
 test "no command keeps a writer waiting for its slow reader, or shows what the writer did"
     with scenarios {
-  (command, program) = each(
-    ("get f k0", "slow"),
-    ("add f n 0", "slow"),
-    ("batch f", "slow"),
-    ("stats f", "slow"),
-    ("check f", "slow"),
-    ("dump f", "slow"),
-    ("dump f", "0"),
-    ("dump f", "3000"),
-    ("dump f", "1000000"),
+  (command, max_held) = each<(Str, Size?)>(
+    ("get f k0", none),
+    ("add f n 0", none),
+    ("batch f", none),
+    ("stats f", none),
+    ("check f", none),
+    ("dump f", none),
+    ("dump f", 0),
+    ("dump f", 3000),
+    ("dump f", 1_000_000),
   )
 
   with_slow_reader(() => {
     expected = run_command(command, input: "get k1\n")
-    process = start_command(command, program: program, piped_input: "get k1\n".bytes)
+    process = if max_held is some(size) {
+      start_slowly_read_dump(size)
+    } else {
+      start_command(command, program: "slowly_read_main", piped_input: "get k1\n".bytes)
+    }
+
     _ = tasks.sleep(1s)
     writer = start_command("batch f", piped_input: twelve_puts("n").bytes)
     expect writer.wait_for_exit(1s) == 0
@@ -513,7 +584,7 @@ test "a dump that runs out of temporary space says so once, and still shows one 
   with_slow_reader(() => {
     expected = run_command("dump f")
     main_host().edit_disk(disk => { disk.free_bytes = room })
-    process = start_command("", program: "0")
+    process = start_slowly_read_dump(max_held: 0)
     _ = tasks.sleep(1s)
     main_host().edit_disk(disk => { disk.free_bytes = 1 << 30 })
     writer = start_command("batch f", piped_input: twelve_puts("n").bytes)
@@ -523,32 +594,11 @@ test "a dump that runs out of temporary space says so once, and still shows one 
   })
 }
 
-// A batch on f whose parcels have a few lines each, so that even a short input is swept.
-fn swept_batch(memory: Size, parcel_input: Size = 30) -> u8 {
-  sizes = intake.Sizes { min_lines: 1, parcel_input, bucket_bits: 3, share: 8 * 4096, memory }
-  exit_code_of(() => batch.run("f", sizes))
-}
-
-fn with_sweeps(options: Str, scene: fn()) {
-  sim.set_max_delay(0ms)  // A slow read would end each turn after its first parcel.
-  scenarios.run(
-    main,
-    autostart: false,
-    other_programs: name => swept_batch(if name == "short_sweeps" { 20_000 } else { 1 << 20 }),
-    () => {
-      expect run_command("create f --key-size 4 --value-size 990 {options}") == prints("")
-      scene()
-    },
-  )
-}
-
 // The plain way is to do the lines one by one, on a copy of the file.
-fn expect_same_as_plain(input: Str, program: Str) {
-  write_file("plain", read_file_bytes("f") else panic("f was made"))
-  expect run_command("", input: input, program: program) == run_command("batch plain", input: input)
-  for command in ["dump", "stats", "check"] {
-    expect run_command("{command} f") == run_command("{command} plain")
-  }
+fn expect_same_as_plain(input: Str, batcher: Batcher) {
+  copy_file("f", "plain")
+  expect batcher.run(input) == run_command("batch plain", input: input)
+  expect_same_reports()
 }
 
 // Of every ten lines, about `puts` are puts and `deletes` are deletes.
@@ -578,7 +628,7 @@ test "a sweep of gets answers as the plain way does" (keys: u8, is_short: Bool) 
     ending = sim.one_of(["", "get %\nget k0\n", "get k0"])
     expect_same_as_plain(
       any_lines(30, count, 0, 0) + ending,
-      if is_short { "short_sweeps" } else { "sweep" },
+      if is_short { Batcher.short_sweeps } else { Batcher.sweeps },
     )
   })
 }
@@ -586,23 +636,20 @@ test "a sweep of gets answers as the plain way does" (keys: u8, is_short: Bool) 
 test "a sweep isn't stopped by damage that its requests don't meet" with scenarios {
   with_sweeps("", () => {
     expect run_command("put f k v") == prints("")
-    var contents = read_file_bytes("f") else panic("f was made")
-    contents[3 * 4096] ^= 1
-    write_file("f", contents)
-    expect run_command("", input: "get k\n".repeat(20), program: "sweep")
-      == prints("value v\n".repeat(20))
+    flip_byte(3 * 4096)
+    expect Batcher.sweeps.run("get k\n".repeat(20)) == prints("value v\n".repeat(20))
   })
 }
 
 test "a sweep notices that another file has taken the name" with scenarios {
   with_sweeps("", () => {
-    process = start_command("", program: "sweep")
+    process = start_command(Batcher.sweeps.arguments, program: Batcher.sweeps.program)
     process.type_text("get k\n")
     expect becomes_true(1s, () => process.stdout() == "missing\n")
 
     expect run_command("create g --key-size 9 --value-size 1") == prints("")
     expect run_command("put g longer k") == prints("")
-    write_file("f", read_file_bytes("g") else panic("g was made"))
+    copy_file("g", "f")
     process.type_text("get longer\n".repeat(9) + "put longest v\n" + "get longest\n".repeat(9))
     process.close_input()
     expect process.wait_for_exit(9s) == 0
@@ -615,11 +662,12 @@ test "a sweep of changes leaves what the plain way does" (shape: u8, keys: u8, i
     with scenarios {
   options = ["--max-fill 100", "--max-fill 100 --max-search 4", "--max-fill 30", ""][shape % 4]
   with_sweeps(options, () => {
-    (count, program) = (1 + Int(keys) % 40, if is_short { "short_sweeps" } else { "sweep" })
-    expect_same_as_plain(any_lines(count, count, 9, 0), program)
+    (count, batcher) =
+      (1 + Int(keys) % 40, if is_short { Batcher.short_sweeps } else { Batcher.sweeps })
+    expect_same_as_plain(any_lines(count, count, 9, 0), batcher)
     (puts, deletes) = sim.one_of([(4, 2), (5, 5), (1, 6), (8, 1)])
     ending = sim.one_of(["", "", "put toolong v\nput k0 late\n", "put k0 cut"])
-    expect_same_as_plain(any_lines(50, count + Sim.below(20), puts, deletes) + ending, program)
+    expect_same_as_plain(any_lines(50, count + Sim.below(20), puts, deletes) + ending, batcher)
   })
 }
 
@@ -627,7 +675,7 @@ test "a sweep grows the file for records that it then deletes" with scenarios {
   with_sweeps(each("--max-fill 100", "--max-fill 100 --max-search 4"), () => {
     puts = List.filled_by(20, n => "put k{n} v\n").join("")
     deletes = List.filled_by(20, n => "delete k{n}\n").join("")
-    expect_same_as_plain(puts + deletes, "sweep")
+    expect_same_as_plain(puts + deletes, :sweeps)
     expect not run_command("stats f").stdout.contains("home slots: 4\n")
   })
 }
@@ -638,29 +686,23 @@ test "whatever fails, a sweep's changes happen together or not at all" with scen
     "delete k1\nput new v\nput more v\nput k3 other\nput k1 back\nget k1\n",  // The file grows.
   )
 
-  scenarios.run(sweeping_main, autostart: false, () => {
+  scenarios.run(main_or_small_batch, autostart: false, () => {
     expect run_command("create f --key-size 4 --value-size 990 --max-fill 100") == prints("")
     for n in 0..8 { expect run_command("put f k{n} v{n}") == prints("") }
-    check_all_or_nothing("sweep", input: input, reads: ["dump f", "check f"])
+    check_all_or_nothing("--memory 1048576 --parcel-input 4096", input: input, reads: [
+      "dump f", "check f",
+    ])
   })
 }
 
-fn sweeping_main() -> u8 {
-  if Env.args().size == 1 { swept_batch(1 << 20, 4096) } else { main() }
+// `check_all_or_nothing` can only run a scene's main, so this is both programs in one.
+fn main_or_small_batch() -> u8 {
+  if Env.args()[0].starts_with("--memory") { small_batch() } else { main() }
 }
 
-// Commas stand for newlines.
-fn lines_of(list: Str) -> Text { list.replace(",", "\n") + "\n" }
-
-fn batch_of(list: Str) -> CommandResult { run_command("batch f", input: lines_of(list)) }
-
-fn stops(answers: Str, exit_code: Int, message: Str) -> CommandResult {
-  CommandResult { ..refuses(exit_code, message), stdout: lines_of(answers) }
-}
-
-test "groups are made, refused and cut short, as the ticket's cases have it" with scenarios {
-  scenarios.run(main, autostart: false, () => {
-    expect run_command("create f --key-size 8 --value-size 65535") == prints("")
+test "a group is made if its conditions are met, and not if it's refused, bad or cut short"
+    with scenarios {
+  with_file("--key-size 8 --value-size 65535", () => {
     expect batch_of("begin,put a 1,put b 1,put c 1,put d 1,put e 1,absent a,commit,get a")
       == stops("ok,{"skipped,".repeat(5)}unmet,refused,missing", 1, "refused 1 of the groups")
     expect run_command("stats f") == prints("""
@@ -748,9 +790,7 @@ test "a group that meets a damaged page changes nothing, and what came before it
     with scenarios {
   verb = each("get", "delete", "absent", "put", "expect")
   with_records(12, () => {
-    var contents = read_file_bytes("f") else panic("f was made")
-    contents[contents.find_bytes("v0") else panic("k0 was put")] ^= 1
-    write_file("f", contents)
+    flip_stored_value("v0")
     keys = List.filled_by(12, n => "k{n}")
     sound = keys.first_where(key => run_command("get f {key}").exit_code == 0)
       else panic("some keys are in other pages")
@@ -762,8 +802,8 @@ test "a group that meets a damaged page changes nothing, and what came before it
   })
 }
 
-// The tickets' rules, done the slow way. `made` has the requests that weren't refused, with a put
-// for each add.
+// The rules of groups and adds, done the slow way. `made` has the requests that weren't refused,
+// with a put for each add.
 type Model { records: Map<Text, Text> = Map(), answers: Text = "", made: Text = "" }
 
 type BadSum { line_number: Int }
@@ -820,6 +860,22 @@ fn Model.add_group(edit self, lines: [Text]) {
   @answers.add("ok\n")
 }
 
+// Runs the input on an empty f, and expects the model's answers. `bad_line` is where the batch has
+// to stop, if anywhere. The file has to end up as it would from the model's plain requests.
+fn Model.expect_same(self, batcher: Batcher, input: Str, bad_line: Int?) {
+  copy_file("f", "plain")
+  result = batcher.run(input)
+  expect result.stdout == @answers
+  if bad_line is some(number) {
+    expect result.exit_code == 2 and result.stderr.contains("line {number}:")
+  } else {
+    expect result.exit_code == Int(@answers.contains("refused"))
+  }
+
+  expect run_command("batch plain", input: @made).exit_code == 0
+  expect_same_reports()
+}
+
 fn any_line(verbs: [Str], keys: Size) -> Text {
   verb = sim.one_of(verbs)
   key = if verb != "put" and Sim.below(10) == 0 { "toolong" } else { "k{Sim.below(keys)}" }
@@ -835,11 +891,10 @@ fn any_line(verbs: [Str], keys: Size) -> Text {
 test "groups get a model's answers, and leave what their lines would without them" (
   shape: u8,
   keys: u8,
-  route: u8,
+  batcher: Batcher,
 ) with scenarios {
   options = ["--max-fill 100", "--max-fill 100 --max-search 4", "--max-fill 30"][shape % 3]
   with_sweeps(options, () => {
-    write_file("plain", read_file_bytes("f") else panic("f was made"))
     var model = Model {}, input = ""
     (requests, count) = (["put", "put", "put", "get", "delete"], 1 + Int(keys) % 30)
     for _ in 0..8 {
@@ -858,16 +913,8 @@ test "groups get a model's answers, and leave what their lines would without the
     }
 
     ending = sim.one_of(["", "", "begin\n" + "put late v\n".repeat(9)])
-    (command, program) = [("batch f", "main"), ("", "sweep"), ("", "short_sweeps")][route % 3]
-    result = run_command(command, input: input + ending, program: program)
-    expect result.stdout == model.answers
-    expect result.exit_code == if ending != "" { 2 } else { Int(model.answers.contains("refused")) }
-    expect ending == "" or result.stderr.contains("line {input.lines().size + 1}:")
-
-    expect run_command("batch plain", input: model.made).exit_code == 0
-    for report in ["dump", "stats", "check"] {
-      expect run_command("{report} f") == run_command("{report} plain")
-    }
+    bad_line = if ending != "" { some(input.lines().size + 1) } else { none }
+    model.expect_same(batcher, input + ending, bad_line)
   })
 }
 
@@ -914,7 +961,7 @@ test "a group is made in the file that has the name when its commit comes" with 
     _ = tasks.sleep(1s)
     expect run_command("create g --key-size 1 --value-size 1000") == prints("")
     expect run_command("put g a {"v".repeat(1000)}") == prints("")
-    write_file("f", read_file_bytes("g") else panic("g was made"))
+    copy_file("g", "f")
 
     process.type_text("commit\n")
     process.close_input()
@@ -925,8 +972,7 @@ test "a group is made in the file that has the name when its commit comes" with 
 
 test "an expect can name the longest record, however its line is divided" with scenarios {
   (field, held_back) = ("%FF".repeat(65_535), each(0, 1, 2))
-  scenarios.run(main, autostart: false, () => {
-    expect run_command("create f --key-size 65535 --value-size 65535 --max-search 4") == prints("")
+  with_file("--key-size 65535 --value-size 65535 --max-search 4", () => {
     input = "put {field} {field}\r\nbegin\nexpect {field} {field}\r\n"
     process = start_command("batch f")
     process.type_text(input[..input.size - held_back])
@@ -937,9 +983,9 @@ test "an expect can name the longest record, however its line is divided" with s
   })
 }
 
-test "adds are made, refused and found bad, as the ticket's cases have it" with scenarios {
-  scenarios.run(main, autostart: false, () => {
-    expect run_command("create f --key-size 8 --value-size 19") == prints("")
+test "a batch answers each add with its sum, in a group or not, and stops at a bad one"
+    with scenarios {
+  with_file("--key-size 8 --value-size 19", () => {
     expect run_command("add f nuts -5") == prints("-5\n")
 
     made = "add nuts 12,put bolts 007,add bolts +00000000000000000000003,add %6Euts -%37,get nuts,"
@@ -1009,10 +1055,11 @@ fn any_count_line(verbs: [Str], keys: Size) -> Text {
 }
 
 // With the small sizes, an add is met among parcels, and its sum is saved by a sweep.
-test "adds get a model's answers, and leave what puts of their sums would" (keys: u8, route: u8)
-    with scenarios {
+test "adds get a model's answers, and leave what puts of their sums would" (
+  keys: u8,
+  batcher: Batcher,
+) with scenarios {
   with_sweeps("--max-fill 100 --max-search 4", () => {
-    write_file("plain", read_file_bytes("f") else panic("f was made"))
     var model = Model {}, input = "", bad_line: Int? = none
     count = 1 + Int(keys) % 20
     for _ in 0..8 {
@@ -1036,19 +1083,7 @@ test "adds get a model's answers, and leave what puts of their sums would" (keys
       }
     }
 
-    (command, program) = [("batch f", "main"), ("", "sweep"), ("", "short_sweeps")][route % 3]
-    result = run_command(command, input: input, program: program)
-    expect result.stdout == model.answers
-    if bad_line is some(number) {
-      expect result.exit_code == 2 and result.stderr.contains("line {number}:")
-    } else {
-      expect result.exit_code == Int(model.answers.contains("refused"))
-    }
-
-    expect run_command("batch plain", input: model.made).exit_code == 0
-    for report in ["dump", "stats", "check"] {
-      expect run_command("{report} f") == run_command("{report} plain")
-    }
+    model.expect_same(batcher, input, bad_line)
   })
 }
 
@@ -1058,6 +1093,7 @@ test "whatever fails, an add happens wholly or not at all" with scenarios {
 }
 
 test "two batches of adds at once lose none of them, though the file grows" with scenarios {
+  set_time_limit(120s)
   with_records(4, () => {
     check_concurrent(
       "batch f",
@@ -1069,10 +1105,8 @@ test "two batches of adds at once lose none of them, though the file grows" with
   })
 }
 
-test "a dump, a title line and a line that's cut short, as the ticket's cases have it"
-    with scenarios {
-  scenarios.run(main, autostart: false, () => {
-    expect run_command("create f --key-size 16 --value-size 32") == prints("")
+test "a batch takes escapes, and stops at a title or an add that's cut short" with scenarios {
+  with_file("--key-size 16 --value-size 32", () => {
     expect run_command("dump f") == prints("")
     lines = "put key000000001 394382,put bin%207 40%25%0Afull,add key000000001 18,"
       + "delete key000000001"

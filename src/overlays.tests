@@ -1,14 +1,8 @@
 import sim
 import system { FakeDisk }
-import ./headers
+import ./pairs { create_pair }
 
 with Fs, Disk, FileInfo, FileControl = FakeDisk.new()
-
-// Pages have four slots, so that most runs cross one's end.
-fn create_pair(seed: u8, max_search: headers.SearchLimit) {
-  settings = Settings { key_size: 2, value_size: 990, max_fill: 100, max_search }
-  for path in ["held", "plain"] { hash_file.create("./{path}", settings, [seed; 16]) }
-}
 
 // With little memory, pages are read again and even a few changes take a sweep.
 fn small_sizes(memory: Size) -> Sizes {
@@ -25,7 +19,7 @@ test "changes that are held back act as they would one by one, growth included" 
   for deletes in [0, 4, 2, 8] {
     var plain = HashFile.open("plain", :writer)
     var overlay =
-      Overlay.open("held", :writer, small_sizes(if has_room { 1 << 30 } else { 20_000 }))
+      Overlay.open("quick", :writer, small_sizes(if has_room { 1 << 30 } else { 20_000 }))
     for _ in 0..Sim.below(30) {
       (key, value) = (words[Sim.below(20)], words[Sim.below(20)])
       expect overlay.get(key) == plain.get(key)
@@ -39,7 +33,7 @@ test "changes that are held back act as they would one by one, growth included" 
 
     overlay.save()
     plain.commit()
-    var held = HashFile.open("held", :reader)
+    var held = HashFile.open("quick", :reader)
     for key in words { expect held.get(key) == plain.get(key) }
     expect held.check() == plain.check() and held.stats().report() == plain.stats().report()
   }
@@ -47,7 +41,7 @@ test "changes that are held back act as they would one by one, growth included" 
 
 test "an add sees the changes that are held back, and a bad one holds nothing back" {
   create_pair(1, 16)
-  var overlay = Overlay.open("held", :writer, small_sizes(each(1 << 30, 20_000)))
+  var overlay = Overlay.open("quick", :writer, small_sizes(each(1 << 30, 20_000)))
   expect overlay.add("a", 5) == "5" and overlay.add("a", -7) == "-2"
   overlay.put("b", "+040")
   expect overlay.add("b", 2) == "42" and overlay.delete("b") and overlay.add("b", 0) == "0"
@@ -56,7 +50,7 @@ test "an add sees the changes that are held back, and a bad one holds nothing ba
   expect overlay.add("a", Int.min_value()) fails counts.BadAdd.out_of_range
   overlay.save()
 
-  var held = HashFile.open("held", :reader)
+  var held = HashFile.open("quick", :reader)
   for (key, value) in [("a", "-2"), ("b", "0"), ("c", "")] {
     expect held.get(key) == copy value.bytes
   }
@@ -64,36 +58,36 @@ test "an add sees the changes that are held back, and a bad one holds nothing ba
 
 test "the file grows for records that are then deleted, but only once they're saved" {
   create_pair(1, 16)
-  before = copy Fs.files["held"]
+  before = copy Fs.files["quick"]
   words = List.filled_by(9, n => "{n}")
-  var overlay = Overlay.open("held", :writer, small_sizes(1 << 30))
+  var overlay = Overlay.open("quick", :writer, small_sizes(1 << 30))
   for key in words { overlay.put(key, "v") }
   for key in words { expect overlay.delete(key) }
-  expect Fs.files["held"] == before
+  expect Fs.files["quick"] == before
 
   overlay.save()
-  held = HashFile.open("held", :reader)
+  held = HashFile.open("quick", :reader)
   expect held.check() == 0 and held.file.header.growths_for_fullness == 2
 }
 
 test "growth that meets a damaged page saves none of the changes" {
   create_pair(1, 16)
-  Fs.files["held"][(2 + 4) * 4096] ^= 1
-  before = copy Fs.files["held"]
+  Fs.files["quick"][(2 + 4) * 4096] ^= 1
+  before = copy Fs.files["quick"]
   words = List.filled_by(5, n => "{n}")
-  var overlay = Overlay.open("held", :writer, small_sizes(1 << 30))
+  var overlay = Overlay.open("quick", :writer, small_sizes(1 << 30))
   for key in words { overlay.put(key, "v") }
   expect overlay.save() fails EarlyDamage { damage: :page(4) }
-  expect Fs.files["held"] == before
+  expect Fs.files["quick"] == before
 }
 
 test "changes that are too many for the usual memory aren't stopped by damage elsewhere" {
   create_pair(1, 16)
-  Fs.files["held"][(2 + 4) * 4096] ^= 1
-  var overlay = Overlay.open("held", :writer, small_sizes(30_000))
+  Fs.files["quick"][(2 + 4) * 4096] ^= 1
+  var overlay = Overlay.open("quick", :writer, small_sizes(30_000))
   for key in ["a", "b", "c", "d"] { overlay.put(key, key) }
   overlay.save()
 
-  var held = HashFile.open("held", :reader)
+  var held = HashFile.open("quick", :reader)
   for key in ["a", "b", "c", "d"] { expect held.get(key) == copy key.bytes }
 }
