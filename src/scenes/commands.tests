@@ -78,3 +78,39 @@ test "stats and check" with scenarios {
     expect run_command("check f") == prints("ok: 1 record\n")
   })
 }
+
+// The batch has over a thousand lines, so it's swept.
+test "a file keeps the size that it grew to, and a command's arguments aren't unescaped"
+    with scenarios {
+  with_file("--key-size 4 --value-size 990 --max-fill 50 --max-search 64", () => {
+    puts = List.filled_by(400, n => "put k{n} v {n}\r\n").join("")
+    gets = List.filled_by(400, n => "get k{n}\n").join("")
+    deletes = List.filled_by(399, n => "delete k{n}\n").join("")
+    values = List.filled_by(400, n => "value v%20{n}\n").join("")
+    input = "{puts}{gets}{deletes}get k0\ndelete k0\nget toolong\nget %6B399\r\n"
+    expect run_command("batch f", input: input) == prints(
+      "ok\n".repeat(400) + values + "ok\n".repeat(399) + "missing\n".repeat(3) + "value v%20399\n"
+    )
+
+    expect run_command("stats f") == prints("""
+      key size: 4
+      value size: 990
+      records: 1
+      home slots: 1024
+      fill: 0.1% (limit 50%)
+      longest search: 1 (limit 64)
+      growths for fullness: 8
+      growths for long searches: 0
+      mean distance: 0.00
+      distance 0: 1
+
+      """)
+
+    expect run_command("put f -h '50% off %41'") == prints("")
+    again = run_command("create f --key-size 8 --value-size 8")
+    expect again.exit_code == 3 and again.stdout == ""
+    expect run_command("get f -- -h") == prints("50% off %41\n")
+    expect run_command("delete f k399") == prints("")
+    expect run_command("delete f k399") == refuses(1, "no such key")
+  })
+}
