@@ -1,25 +1,16 @@
 #!/usr/bin/env python3
 # Tries adds on the built program: from several commands at once, in bulk, and at their longest.
-import os
 import random
-import subprocess
 import time
 from concurrent.futures import ThreadPoolExecutor
 
-PROGRAM = os.environ["PROGRAM"]
+from program import records, run
+
 rng = random.Random(1)
 
 
-def run(*arguments, lines=(), code=0):
-    command = [PROGRAM, *arguments]
-    done = subprocess.run(command, input="".join(lines), capture_output=True, text=True)
-    assert done.returncode == code, done.stderr
-    return done
-
-
 def counts(name):
-    records = (line.split(" ") for line in run("dump", name).stdout.splitlines())
-    return {key: int(value) for _, key, value in records}
+    return {key: int(value) for key, value in records(name).items()}
 
 
 # Each sum is seen once, though the writers race to add each new key, and the file grows under them.

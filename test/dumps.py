@@ -7,7 +7,8 @@ from itertools import chain
 from stat import S_IMODE
 from subprocess import DEVNULL, PIPE
 
-PROGRAM = os.environ["PROGRAM"]
+from program import PROGRAM, run
+
 RECORDS = 700_000
 VALUE = b"v" * 1000
 
@@ -18,7 +19,7 @@ def start_dump(temp_folder):
 
 
 os.mkdir("temp")
-subprocess.run([PROGRAM, "create", "f", "--key-size", "16", "--value-size", "1000"], check=True)
+run("create", "f", "--key-size", "16", "--value-size", "1000")
 load = subprocess.Popen([PROGRAM, "batch", "f"], stdin=PIPE, stdout=DEVNULL)
 load.stdin.writelines(b"put %d %s\n" % (key, VALUE) for key in range(RECORDS))
 load.stdin.close()

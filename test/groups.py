@@ -6,19 +6,9 @@ import subprocess
 import time
 from concurrent.futures import ThreadPoolExecutor
 
-PROGRAM = os.environ["PROGRAM"]
+from program import PROGRAM, records, run
+
 rng = random.Random(1)
-
-
-def run(*arguments, lines=()):
-    command = [PROGRAM, *arguments]
-    done = subprocess.run(command, input="".join(lines), check=True, capture_output=True, text=True)
-    return done.stdout
-
-
-def records(name):
-    return dict(line.split(" ")[1:] for line in run("dump", name).splitlines())
-
 
 # README.md's decrement.
 DECREMENT = r"""
@@ -63,11 +53,10 @@ balances = {f"a{n}": 1000 for n in range(300_000)}
 turns = [(f"put {name} 1000\n", "ok\n") for name in balances] + list(transfers(balances, 100_000))
 run("create", "bank", "--key-size", "16", "--value-size", "200")
 start = time.monotonic()
-lines = "".join(lines for lines, _ in turns)
-done = subprocess.run([PROGRAM, "batch", "bank"], input=lines, capture_output=True, text=True)
+done = run("batch", "bank", lines=[lines for lines, _ in turns], code=1)
 seconds = time.monotonic() - start
 print(f"100,000 transfers took {seconds:.1f} s")
-assert done.returncode == 1 and done.stdout == "".join(answers for _, answers in turns)
+assert done.stdout == "".join(answers for _, answers in turns)
 assert records("bank") == {name: str(balance) for name, balance in balances.items()}
 assert seconds < 30
 

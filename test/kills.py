@@ -6,25 +6,16 @@ import random
 import subprocess
 import time
 
-PROGRAM = os.environ["PROGRAM"]
+from program import PROGRAM, records, run
+
 rng = random.Random(1)
 
 
-def run(*arguments):
-    return subprocess.run([PROGRAM, *arguments], check=True, capture_output=True, text=True).stdout
-
-
-def stored_records():
-    records = [line.split(" ")[1:] for line in run("dump", "f").splitlines()]
-    assert len(dict(records)) == len(records), "a record was doubled"
-    return dict(records)
-
-
-def apply(records, key, value):
+def apply(model, key, value):
     if value is None:
-        records.pop(key, None)
+        model.pop(key, None)
     else:
-        records[key] = value
+        model[key] = value
 
 
 # The file gets longer as soon as a log is added, so this aims the kill at a commit or a rebuild.
@@ -56,7 +47,7 @@ for turn in range(160):
 
     answered = kill_in_a_change()
     size = os.path.getsize("f")
-    stored = stored_records()
+    stored = records("f")
     recoveries += os.path.getsize("f") < size
     run("check", "f")
 

@@ -6,9 +6,9 @@ import os
 import subprocess
 import time
 
-PROGRAM = os.environ["PROGRAM"]
+from program import PROGRAM, run
 
-subprocess.run([PROGRAM, "create", "f", "--key-size", "16", "--value-size", "32"], check=True)
+run("create", "f", "--key-size", "16", "--value-size", "32")
 with open("moves", "w") as moves:
     moves.write("# Monday\n" + "add a 1\n" * 1_000_000)
 

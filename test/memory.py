@@ -8,7 +8,8 @@ from itertools import chain, repeat
 from subprocess import PIPE
 from urllib.parse import quote_from_bytes
 
-PROGRAM = os.environ["PROGRAM"]
+from program import PROGRAM, run
+
 LIMIT_KB = 512 * 1024
 UNESCAPED = bytes(byte for byte in range(33, 127) if byte != ord("%"))
 rng = random.Random(1)
@@ -18,7 +19,7 @@ def create(key_size, value_size, *options):
     if os.path.exists("f"):
         os.remove("f")
     sizes = ["--key-size", str(key_size), "--value-size", str(value_size)]
-    subprocess.run([PROGRAM, "create", "f", *sizes, *options], check=True)
+    run("create", "f", *sizes, *options)
 
 
 # The requests and the answers come in pieces, since a child's peak starts at its parent's size.

@@ -4,14 +4,15 @@ import os
 import subprocess
 import time
 
-PROGRAM = os.environ["PROGRAM"]
+from program import PROGRAM, run
+
 RECORDS = 3_000_000
 
 
 def load(burst, pause):
     if os.path.exists("f"):
         os.remove("f")
-    subprocess.run([PROGRAM, "create", "f", "--key-size", "16", "--value-size", "32"], check=True)
+    run("create", "f", "--key-size", "16", "--value-size", "32")
     start = time.monotonic()
     with open("answers", "wb") as answers:
         batch = subprocess.Popen([PROGRAM, "batch", "f"], stdin=subprocess.PIPE, stdout=answers)

@@ -1,29 +1,23 @@
 #!/usr/bin/env python3
 # Gives the built program long batches, which it sweeps, and compares that with a copy of the file
 # that gets the same lines in batches too short to sweep. Then it runs several sweeps at once.
-import os
 import random
 import shutil
-import subprocess
 from concurrent.futures import ThreadPoolExecutor
 
-PROGRAM = os.environ["PROGRAM"]
+from program import run
+
 SHORT = 900
 rng = random.Random(1)
 
 
-def run(*arguments, lines=()):
-    command = [PROGRAM, *arguments]
-    return subprocess.run(command, input=b"".join(lines), check=True, stdout=subprocess.PIPE).stdout
-
-
 def any_line(keys, puts, deletes):
     number = rng.randrange(keys)
-    key = {0: b"%%0A%d", 1: b"a-longer-key-%d"}.get(number % 50, b"%d") % number
+    key = {0: "%%0A%d", 1: "a-longer-key-%d"}.get(number % 50, "%d") % number
     draw = rng.random()
     if draw < puts:
-        return b"put %s %s\n" % (key, rng.choice([b"", b"a %FF", b"v" * rng.randrange(41)]))
-    return (b"delete %s\n" if draw < puts + deletes else b"get %s\r\n") % key
+        return "put %s %s\n" % (key, rng.choice(["", "a %FF", "v" * rng.randrange(41)]))
+    return ("delete %s\n" if draw < puts + deletes else "get %s\r\n") % key
 
 
 for name, options in enumerate([
@@ -38,22 +32,22 @@ for name, options in enumerate([
     for keys, puts, deletes in [(9000, 0.9, 0), (9000, 0.3, 0.3), (30000, 0.5, 0.1), (30000, 0, 0)]:
         lines = [any_line(keys, puts, deletes) for _ in range(30 * SHORT)]
         pieces = [lines[at : at + SHORT] for at in range(0, len(lines), SHORT)]
-        expected = b"".join(run("batch", plain, lines=piece) for piece in pieces)
-        assert run("batch", swept, lines=lines) == expected, options
+        expected = "".join(run("batch", plain, lines=piece).stdout for piece in pieces)
+        assert run("batch", swept, lines=lines).stdout == expected, options
         for report in "dump", "stats", "check":
-            assert run(report, swept) == run(report, plain), (options, report)
+            assert run(report, swept).stdout == run(report, plain).stdout, (options, report)
 
 
 # Each writer has its own keys, and reads them back while the others change and grow the file.
 def write_and_read(writer):
     for turn in range(6):
-        keys = [b"%d-%d" % (writer, n) for n in range(2000 * (turn + 1))]
-        run("batch", "shared", lines=[b"put %s %d\n" % (key, turn) for key in keys])
-        answers = run("batch", "shared", lines=[b"get %s\n" % key for key in keys])
-        assert answers == b"value %d\n" % turn * len(keys)
+        keys = ["%d-%d" % (writer, n) for n in range(2000 * (turn + 1))]
+        run("batch", "shared", lines=["put %s %d\n" % (key, turn) for key in keys])
+        answers = run("batch", "shared", lines=["get %s\n" % key for key in keys]).stdout
+        assert answers == "value %d\n" % turn * len(keys)
         run("check", "shared")
 
 
 run("create", "shared", "--key-size", "8", "--value-size", "8")
 list(ThreadPoolExecutor(4).map(write_and_read, range(4)))
-assert run("check", "shared") == b"ok: 48,000 records\n"
+assert run("check", "shared").stdout == "ok: 48,000 records\n"

@@ -5,7 +5,7 @@ import subprocess
 import threading
 import time
 
-PROGRAM = os.environ["PROGRAM"]
+from program import PROGRAM, run
 
 
 def batch(name):
@@ -40,7 +40,7 @@ def beside(loops, name, *command):
             thread.join()
 
 
-subprocess.run([PROGRAM, "create", "f", "--key-size", "16", "--value-size", "32"], check=True)
+run("create", "f", "--key-size", "16", "--value-size", "32")
 write("load", "put k%d 1\n", range(3_000_000))
 write("gets", "get k%d\n", range(0, 3_000_000, 30))
 write("puts", "put k%d 2\n", range(0, 3_000_000, 3000))
