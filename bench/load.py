@@ -1,5 +1,6 @@
 #!/usr/bin/env python3
-# Times a build on the load of TICKET.md, and checks every answer against a dict.
+# Times a build on three million puts, as many gets, a million mixed lines, some lone requests and
+# the three reports, and checks every answer against a dict.
 #
 #     bench/load.py PROGRAM FOLDER [--pipes]
 #
