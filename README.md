@@ -147,6 +147,7 @@ along with the lines that come with them, and each is saved as a put of its sum.
 | backlogs, groups, overlays | gathering groups, judging them, and saving their changes as one |
 | counts | what adding to a value gives |
 | main, batch, intake, inputs, requests | the command |
+| budget | how a batch shares out its memory |
 | models, offsets, window_tables, depth_rules, proofs/ | the terms that the claims use, and their lemmas |
 
 ## What's proved, and what's tested

@@ -9,25 +9,18 @@
 import cores
 import io
 import ./backlogs { Backlog, Part }
+import ./budget { Sizes }
 import ./groups
 import ./hash_file { HashFile, Misfit }
 import ./headers { Damage, Header }
 import ./inputs { Input }
-import ./intake { Pace, Sizes }
+import ./intake { Pace }
 import ./overlays { EarlyDamage }
 import ./page_file { Access, PageFile }
 import ./parcels { Parcel }
 import ./requests { Mistake, Problem, Request, max_line_size }
 import ./sweeps { Sweep }
 import ./updates { Update }
-
-// A turn that goes line by line ends when its input, or its pages and replies, take this many
-// bytes.
-const max_turn_input = 16 << 20
-const max_turn_memory = 256 << 20
-
-// It has this much instead while many parcels wait for it.
-const max_crowded_turn_memory = 32 << 20
 
 // A sweep reads every page, so it needs a line for every few of them.
 const max_pages_per_line = 6
@@ -70,7 +63,7 @@ pub fn run(path: Path, sizes: Sizes = Sizes {}) {
         fail BadLine { number: lines + backlog.open_lines() + 1, problem: found }
       }
     } else if not intake.is_long_run(input, sizes) {
-      input.skip(answer_one_by_one(path, input.buffered(), max_turn_memory, edit lines))
+      input.skip(answer_one_by_one(path, input.buffered(), sizes.line_memory(), edit lines))
     } else {
       cores.use_huge_pages()
       (gathered, rest) = intake.gather(input, header, sizes, pace)
@@ -164,12 +157,10 @@ fn answer_parcels(
   sizes: Sizes,
   edit lines: Int,
 ) -> Header {
-  is_crowded = all.sum(parcel => parcel.entries.size) > sizes.memory / 8
-  max_memory = if is_crowded { max_crowded_turn_memory } else { max_turn_memory }
+  max_memory = sizes.line_memory_beside(all.sum(parcel => parcel.entries.size))
   var unanswered = all, latest = header
   while not unanswered.is_empty() {
-    // Gathering can overshoot its limit a little, which isn't worth another sweep.
-    turn = unanswered[..parcels_in_turn(unanswered, sizes.gathered_memory() / 16 * 17)]
+    turn = unanswered[..parcels_in_turn(unanswered, sizes.swept_memory())]
     unanswered = unanswered[turn.size..]
 
     var text = List<u8>()
@@ -180,7 +171,7 @@ fn answer_parcels(
     } else {
       for parcel in turn {
         parcel.add_lines(edit text)
-        if text.size >= max_turn_input {
+        if text.size >= sizes.unpacked_memory() {
           _ = answer_one_by_one(path, text.take(), max_memory, edit lines)
         }
       }

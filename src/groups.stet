@@ -1,9 +1,9 @@
 // A turn at the file for some whole groups or adds, and any other lines among them.
 import io
 import ./backlogs { Group, Part, item_problem, request_problem }
+import ./budget { Sizes }
 import ./counts { BadAdd }
 import ./headers { Settings }
-import ./intake { Sizes }
 import ./overlays { Overlay }
 import ./page_file { Access, PageFile }
 import ./parcels { Value }

@@ -1,45 +1,11 @@
 // Decides how much of standard input goes into a turn, and makes a long one's lines into parcels.
 import cores
 import masks
+import ./budget { Sizes }
 import ./headers { Header }
 import ./inputs { Input }
-import ./parcels { BucketBits, Parcel }
+import ./parcels { Parcel }
 import ./requests
-import ./windows
-
-// Tests make these small.
-pub data Sizes {
-  min_lines: Size = 1000,  // With fewer, a sweep doesn't repay starting the cores.
-
-  // A parcel is a little larger than its lines, and wastes least if it's just under a power of two.
-  parcel_input: Size = 464 << 10,
-  bucket_bits: BucketBits = 10,
-  share: Size = windows.usual_share,
-
-  // The most bytes that a batch may take. A turn that changes most pages has to write the whole
-  // file, however few lines it has, so it pays to be long.
-  memory: Size = 512 << 20,
-}
-
-// Gathering ends when the parcels and their replies could take this many bytes. The rest of the
-// memory is for answering them, of which each core needs its own, and for the lines that wait to be
-// printed.
-pub fn Sizes.gathered_memory(self) -> Size { @memory / 64 * (44 - cores.count().clamp(4, 32)) }
-
-// Where there are groups or adds, a turn begins when its lines take this many bytes.
-pub fn Sizes.backlog_memory(self) -> Size { @memory / 8 }
-
-// It ends with the group or the line that brings the values which it has found to this many.
-pub fn Sizes.found_memory(self) -> Size { @memory / 16 }
-
-// Changes that are held back may use this many bytes for pages, and for the log of their shifts.
-// Any more are saved by a sweep, unless damage stops that.
-pub fn Sizes.page_memory(self) -> Size { @memory / 4 }
-
-pub fn Sizes.most_page_memory(self) -> Size { @memory / 4 * 3 }
-
-// Each core may hold four parcels' replies as lines, which escapes can make three times as long.
-fn Sizes.parcel_replies(self) -> Size { @memory / 128 / cores.count() }
 
 // A core makes about this many parcels at most before the memory is checked again. Where values are
 // wide, a parcel has few lines, and takes far more room than they do.

@@ -3,11 +3,11 @@ import cli
 import io
 import system
 import ./batch { BadLine, Refusals }
+import ./budget { Sizes }
 import ./counts { BadAdd }
 import ./dumps
 import ./hash_file { HashFile, Misfit, misfit_of }
 import ./headers { Damage }
-import ./intake { Sizes }
 import ./overlays { EarlyDamage, Overlay }
 import ./page_file { Draft, PageFile }
 import ./pages

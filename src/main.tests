@@ -4,7 +4,6 @@ import sim
 import system { Stdout }
 import tasks
 import server/scenarios { CommandResult, read_file_bytes, run_command, write_file }
-import ./intake
 
 pub fn prints(stdout: Str) -> CommandResult { CommandResult { stdout } }
 
@@ -89,7 +88,7 @@ fn small_batch() -> u8 {
     return cli.report(e)
   }
 
-  sizes = intake.Sizes { min_lines: 1, parcel_input, bucket_bits: 3, share: 8 * 4096, memory }
+  sizes = Sizes { min_lines: 1, parcel_input, bucket_bits: 3, share: 8 * 4096, memory }
   exit_code_of(() => batch.run("f", sizes))
 }
 

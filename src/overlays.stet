@@ -1,9 +1,9 @@
 // A file as it will be once some changes are made. They're held back, and then saved as one, even
 // if the file has to grow for them. All of that takes one turn at the file.
+import ./budget { Sizes }
 import ./counts
 import ./hash_file { HashFile }
 import ./headers { Damage, Settings }
-import ./intake { Sizes }
 import ./page_file { Access, PageFile }
 import ./parcels { Parcel, Value, Write }
 import ./sweeps { Sweep }
