@@ -211,7 +211,7 @@ fn sweep(
   }
 
   claim if succeeds {
-    after Update.plan(_, _, _, _) returned _ { Update.save returned _ }
+    after updates.plan(_, _, _) returned _ { Update.save returned _ }
   }
 
   // Lines that are left to be done one by one haven't been done here too.
@@ -230,11 +230,12 @@ fn sweep(
   }
 
   // Damage only stops a request that needs the damaged page.
-  (answered, layout) = Sweep.run(file, turn, sizes.bucket_bits) catch Damage(_) { return none }
-  if access is :reader { return answered }
+  if access is :reader {
+    (answered, _) = Sweep.run(file, turn, sizes.bucket_bits) catch Damage(_) { return none }
+    return answered
+  }
 
-  now = layout else panic("a sweep with changes maps the file")
-  update = Update.plan(file, answered, now, sizes.share) catch Damage(_) { return none }
+  (answered, update) = updates.plan(file, turn, sizes) catch Damage(_) { return none }
   update.save(file, answered)
   answered
 }

@@ -4,9 +4,8 @@ import ./budget { Sizes }
 import ./counts
 import ./hash_file { HashFile }
 import ./headers { Damage, Settings }
-import ./page_file { Access, PageFile }
-import ./parcels { Parcel, Value, Write }
-import ./sweeps { Sweep }
+import ./page_file { Access }
+import ./parcels { Value, Write }
 import ./updates { Update }
 
 // Damage that was met before anything was written, so it's safe to try some of the changes again.
@@ -120,7 +119,7 @@ pub fn Overlay.save(take self) {
   if shift_in_memory(edit table, changes, sizes.page_memory()) { return table.commit() }
 
   all = parcels.of_changes(changes, table.file.header, sizes.bucket_bits, sizes.parcel_input)
-  (sweep, update) = plan_sweep(table.file, all, sizes) catch Damage(damage) {
+  (sweep, update) = updates.plan(table.file, all, sizes) catch Damage(damage) {
     // A sweep reads every page, and the changes may not need the damaged one.
     _ = take all
     if shift_in_memory(edit table, changes, sizes.most_page_memory()) { return table.commit() }
@@ -149,14 +148,4 @@ fn shift(edit table: HashFile, change: Write) -> Bool {
   if change.value is some(value) { return table.put_without_growth(change.key, value.bytes()) }
   _ = table.delete(change.key)
   true
-}
-
-// This only reads the file.
-fn plan_sweep(file: PageFile, all: [Parcel], sizes: Sizes) -> (Sweep, Update) {
-  from all
-
-  (sweep, layout) = Sweep.run(file, all, sizes.bucket_bits)
-  now = layout else panic("a sweep with changes maps the file")
-  update = Update.plan(file, sweep, now, sizes.share)
-  (sweep, update)
 }

@@ -1,7 +1,9 @@
 // Makes a sweep's changes to the file, in place if it needn't grow.
+import ./budget { Sizes }
 import ./crowding { Crowding, spans_per_share }
 import ./forecasts { Forecast, Run }
 import ./page_file { PageFile }
+import ./parcels { Parcel }
 import ./patches
 import ./rebuilds
 import ./sweeps { Change, Sweep }
@@ -10,8 +12,19 @@ import ./windows { Shifts, Span, Window }
 // `breaks` says which pages no record strays into, either before the changes or after them.
 pub type Update { after: Forecast, breaks: List<Bool>, share: Size }
 
-// This only reads the file. `now` is how its records lie.
-pub fn Update.plan(file: PageFile, sweep: Sweep, take now: Crowding, share: Size) -> Update {
+// Answers the parcels' requests, of which some have to be changes, and works out how to save those.
+// This only reads the file.
+pub fn plan(file: PageFile, parcels: [Parcel], sizes: Sizes) -> (Sweep, Update) {
+  from parcels
+
+  (sweep, layout) = Sweep.run(file, parcels, sizes.bucket_bits)
+  now = layout else panic("a sweep with changes maps the file")
+  update = Update.new(file, sweep, now, sizes.share)
+  (sweep, update)
+}
+
+// `now` is how the file's records lie.
+fn Update.new(file: PageFile, sweep: Sweep, take now: Crowding, share: Size) -> Update {
   gains = sweep.gains()
   runs = List.filled_by(gains.size, n => Run { hashes: sweep.parcels[n].hashes, gains: gains[n] })
   before = now.breaks()
