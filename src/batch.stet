@@ -18,7 +18,7 @@ import ./intake { Pace }
 import ./overlays { EarlyDamage }
 import ./page_file { Access, PageFile }
 import ./parcels { Parcel }
-import ./requests { Mistake, Problem, Request, max_line_size }
+import ./requests { Mistake, Problem, max_line_size }
 import ./sweeps { Sweep }
 import ./updates { Update }
 
@@ -272,22 +272,18 @@ fn take_turn(path: Path, input: [u8], max_memory: Size) -> Turn {
 
 // Returns what's wrong with the line, if anything, and then changes nothing.
 fn answer_line(edit table: HashFile, line: [u8], edit replies: Text) -> Problem? {
-  request = requests.parse(line) catch mistake { return :mistake(mistake) }
-  answer(edit table, request, edit replies) catch Misfit(misfit) { return :misfit(misfit) }
-  none
-}
-
-fn answer(edit table: HashFile, request: Request, edit replies: Text) {
+  request = requests.parse_plain(line) catch mistake { return :mistake(mistake) }
   match request {
     :put(key, value) => {
-      table.put(key, value)
+      table.put(key, value) catch Misfit(misfit) { return :misfit(misfit) }
       replies.add("ok\n")
     }
-    :add(_, _) => panic("adds go by way of a backlog")
     :get(key) => match table.get(key) {
       some(value) => replies.add("value {requests.escape(value)}\n")
       none => replies.add("missing\n")
     }
     :delete(key) => replies.add(if table.delete(key) { "ok\n" } else { "missing\n" })
   }
+
+  none
 }

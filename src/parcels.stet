@@ -208,10 +208,9 @@ inline fn space_or_end(text: [u8], from: Size, end: Size) -> Int {
 
 // Returns none, and changes nothing, for a malformed line, a put that doesn't fit or an add.
 fn scan_any(edit text: [u8], start: Size, newline: Size, settings: Settings) -> Line? {
-  request = requests.parse(text[start..newline]) catch _ { return none }
+  request = requests.parse_plain(text[start..newline]) catch _ { return none }
   (verb, key, value) = match take request {
     :put(key, value) => (Verb.put, key, value)
-    :add(_, _) => return none
     :get(key) => (Verb.get, key, List<u8>())
     :delete(key) => (Verb.delete, key, List<u8>())
   }

@@ -16,10 +16,10 @@ fn any_line() -> Text {
 }
 
 // The requests before the first line that's refused, and the text from there on.
-fn read_plainly(text: [u8], settings: Settings) -> (List<requests.Request>, List<u8>) {
-  var read = List<requests.Request>(), rest = text
+fn read_plainly(text: [u8], settings: Settings) -> (List<requests.PlainRequest>, List<u8>) {
+  var read = List<requests.PlainRequest>(), rest = text
   while rest.cut('\n') is (line, some(after)) {
-    request = requests.parse(line) catch _ { break }
+    request = requests.parse_plain(line) catch _ { break }
     if request is :put(key, value) {
       if key.is_empty() or key.size > settings.key_size or value.size > settings.value_size {
         break

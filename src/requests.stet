@@ -10,6 +10,12 @@ pub type Request =
   | get(key: List<u8>)
   | delete(key: List<u8>)
 
+// Any request but an add. Whether one of these is bad doesn't depend on what's stored.
+pub type PlainRequest =
+  | put(key: List<u8>, value: List<u8>)
+  | get(key: List<u8>)
+  | delete(key: List<u8>)
+
 // What a group is made of. A condition's value is none if the key has to be absent.
 pub type Item = request(Request) | condition(key: List<u8>, value: List<u8>?)
 
@@ -101,8 +107,12 @@ pub fn needs_backlog(text: [u8]) -> Bool {
   text.split('\n').any(line => backlog_words.any(word => line.starts_with(word)))
 }
 
-// Reads a line where no group is expected.
-pub fn parse(line: [u8]) -> Request {
-  :item(:request(request)) = parse_line(line) else fail Mistake.unknown_request
-  request
+// Reads a line where no group or add is expected.
+pub fn parse_plain(line: [u8]) -> PlainRequest {
+  match take parse_line(line) {
+    :item(:request(:put(key, value))) => :put(key, value)
+    :item(:request(:get(key))) => :get(key)
+    :item(:request(:delete(key))) => :delete(key)
+    else => fail Mistake.unknown_request
+  }
 }

@@ -17,23 +17,27 @@ test "each byte is escaped as the plain way does" {
 
 test "a dumped record reads back exactly" (key: List<u8>, value: List<u8>) {
   (line, rest) = put_line(key, value).cut('\n')
-  expect parse(line) == :put(key, value) and rest == ""
+  expect parse_plain(line) == :put(key, value) and rest == ""
 }
 
 expect put_line("a b", [0, '%', 255, '+']) == "put a%20b %00%25%FF+\n"
-expect parse("put k two words\r") == :put(copy "k".bytes, copy "two words".bytes)
-expect parse("get %6b") == :get(copy "k".bytes)
-expect parse("delete k") == :delete(copy "k".bytes)
-expect parse("put k 50%") fails :bad_escape
-expect parse("add %6b -%37\r") == :add(copy "k".bytes, -7)
-expect parse("add k") fails :unknown_request
+expect parse_plain("put k two words\r") == :put(copy "k".bytes, copy "two words".bytes)
+expect parse_plain("get %6b") == :get(copy "k".bytes)
+expect parse_plain("delete k") == :delete(copy "k".bytes)
+expect parse_plain("put k 50%") fails :bad_escape
+expect parse_line("add %6b -%37\r") == :item(:request(:add(copy "k".bytes, -7)))
+expect parse_line("add k") fails :unknown_request
 
 test "an add's amount is all the rest of its line" {
-  expect parse(each("add k ", "add k  1", "add k 1 ", "add k 1 2", "add k 1%00")) fails :bad_amount
+  expect parse_line(
+    each("add k ", "add k  1", "add k 1 ", "add k 1 2", "add k 1%00")
+  ) fails :bad_amount
 }
 
 test "a line with a part too few or too many is refused" {
-  expect parse(each("", "get", "put k", "get k v", "delete k v", "PUT k v")) fails :unknown_request
+  expect parse_plain(
+    each("", "get", "put k", "get k v", "delete k v", "PUT k v")
+  ) fails :unknown_request
 }
 
 expect parse_line("begin") == :begin and parse_line("commit\r") == :commit
