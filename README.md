@@ -144,9 +144,10 @@ along with the lines that come with them, and each is saved as a put of its sum.
 | surveys, stats, dumps | the reports |
 | parcels, hashing, sweeps | sorting and answering many requests |
 | crowding, forecasts, updates, rebuilds, sheets | saving a sweep's changes, and growing |
-| backlogs, groups, overlays | gathering groups, judging them, and saving their changes as one |
+| backlogs, groups, replies, overlays | gathering groups and adds, answering them, and saving their changes as one |
 | counts | what adding to a value gives |
-| main, batch, intake, inputs, requests | the command |
+| main, intake, inputs, requests | the command, and reading its lines |
+| batch, one_by_one, by_sweep, by_overlay | choosing a route for a batch's lines, and the three routes |
 | budget | how a batch shares out its memory |
 | models, offsets, window_tables, depth_rules, proofs/ | the terms that the claims use, and their lemmas |
 

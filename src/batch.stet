@@ -3,24 +3,26 @@
 // Requests that arrive together share a turn at the file, and one commit. The file isn't held while
 // this waits for input or prints, so a batch can be left running beside other commands.
 //
-// A turn with few lines does them one by one. One with many answers them in a sweep over the file.
-// Groups and adds, and the lines that come with them, go by way of a backlog. An add can't be
-// swept, since a bad one has to stop all the lines after it, whichever core has them.
+// This file chooses a route for the lines that have come, and each of its parts carries one out.
 import cores
 import io
-import ./backlogs { Backlog, Part }
+import ./backlogs { Backlog, Part, item_problem, request_problem }
 import ./budget { Sizes }
-import ./groups
+import ./counts { BadAdd }
+import ./groups { BadItem, answer_group }
 import ./hash_file { HashFile, Misfit }
-import ./headers { Damage, Header }
+import ./headers { Damage, Header, Settings }
 import ./inputs { Input }
 import ./intake { Pace }
-import ./overlays { EarlyDamage }
+import ./overlays { EarlyDamage, Overlay }
 import ./page_file { Access, PageFile }
 import ./parcels { Parcel }
+import ./replies { Reply, print_replies, reply_to }
 import ./requests { Mistake, Problem, max_line_size }
 import ./sweeps { Sweep }
 import ./updates { Update }
+
+part one_by_one, by_sweep, by_overlay
 
 // A sweep reads every page, so it needs a line for every few of them.
 const max_pages_per_line = 6
@@ -43,247 +45,76 @@ pub BadLine is Shown {
 // Every line was answered, but this many groups were refused.
 pub data Refusals { groups: Size }
 
-// What a turn got through, and why it stopped early, if a line was at fault.
-data Turn { replies: Text = "", lines: Size = 0, input_size: Size = 0, problem: Problem? = none }
+type Batch {
+  path: Path,
+  sizes: Sizes,
+  header: Header,  // The latest that a sweep has seen, which the next parcels are made for.
+  backlog: Backlog,
+  lines_answered: Size = 0,
+  groups_refused: Size = 0,
+}
+
+// Even with no requests, a file that can't be used is reported.
+fn Batch.new(path: Path, sizes: Sizes) -> Batch {
+  file = PageFile.open(path, :reader)
+  Batch { path, sizes, header: file.header, backlog: Backlog.new(sizes.backlog_memory()) }
+}
+
+// A few lines are quickest one by one, since that only reads the pages that they need. Many are
+// quickest in a sweep, which is one pass over the file on all cores.
+//
+// Groups and adds can't be swept, since an unmet condition or a bad sum affects other lines,
+// whichever core has them. Nor can they go one by one, which commits and lets other writers in if
+// the file grows. So they go by an overlay, and so do the lines that come with them.
+type Route = one_by_one | by_sweep | by_overlay
+
+// `text` is what has come so far. A sweep gathers more, but puts back any group or add in that, to
+// be routed afresh.
+fn Batch.route_for(self, text: [u8]) -> Route {
+  if @backlog.open_lines() > 0 or requests.needs_backlog(text) { return :by_overlay }
+
+  is_long = text.size >= @sizes.parcel_input or text.count(byte => byte == '\n') >= @sizes.min_lines
+  if is_long { :by_sweep } else { :one_by_one }
+}
+
+// Whether parcels can still be swept, now that the file is open and has this header. If not, they
+// go one by one after all. So do those whose sweep meets damage, which only stops a request that
+// needs the damaged page, and the lines from a bad one on, which no parcel packs.
+fn suits_sweep(header: Header, turn: [Parcel], made_for: Header) -> Bool {
+  // Another file may have been given the name.
+  header.seed == made_for.seed
+    and header.settings == made_for.settings
+    and header.page_count() <= max_pages_per_line * turn.sum(parcel => parcel.hashes.size)
+}
 
 pub fn run(path: Path, sizes: Sizes = Sizes {}) {
   // This comes before any wait, in which lines could be added to the input.
   var input = Input.new()
 
-  // Even with no requests, a file that can't be used is reported.
-  var header = PageFile.open(path, :reader).header
-
-  var backlog = Backlog.new(sizes.backlog_memory()), lines = 0, refused = 0
+  var batch = Batch.new(path, sizes)
   while intake.wait_for_lines(edit input, sizes) is some(pace) {
-    if backlog.open_lines() > 0 or requests.needs_backlog(input.buffered()) {
-      (problem, rest) = fill_backlog(path, input, edit backlog, sizes, pace)
-      input = rest
-      refused += answer_parts(path, backlog.take_ready(), sizes, edit lines)
-      if problem is some(found) {
-        fail BadLine { number: lines + backlog.open_lines() + 1, problem: found }
-      }
-    } else if not intake.is_long_run(input, sizes) {
-      input.skip(answer_one_by_one(path, input.buffered(), sizes.line_memory(), edit lines))
-    } else {
-      cores.use_huge_pages()
-      (gathered, rest) = intake.gather(input, header, sizes, pace)
-      input = rest
-      header = answer_parcels(path, gathered, header, sizes, edit lines)
+    match batch.route_for(input.buffered()) {
+      :one_by_one => input.skip(batch.answer_one_by_one(input.buffered(), sizes.line_memory()))
+      :by_sweep => input = batch.answer_by_sweep(input, pace)
+      :by_overlay => input = batch.answer_by_overlay(input, pace)
     }
   }
 
-  rest = input.buffered()
+  batch.finish(input.buffered())
+}
+
+// `rest` is what the input has after its last whole line.
+fn Batch.finish(self, rest: [u8]) {
   if not rest.is_empty() {
     mistake: Mistake = if rest.size > max_line_size(rest) { :too_long } else { :unfinished }
-    fail BadLine { number: lines + backlog.open_lines() + 1, problem: :mistake(mistake) }
+    fail @bad_line(@backlog.open_lines(), :mistake(mistake))
   }
 
-  if backlog.open_lines() > 0 {
-    fail BadLine { number: lines + 1, problem: :mistake(:open_group) }
-  }
-
-  if refused > 0 { fail Refusals { groups: refused } }
+  if @backlog.open_lines() > 0 { fail @bad_line(0, :mistake(:open_group)) }
+  if @groups_refused > 0 { fail Refusals { groups: @groups_refused } }
 }
 
-// Adds the lines that come together, as far as any that's bad. Returns what's wrong with that one,
-// and what's left of the input.
-fn fill_backlog(
-  path: Path,
-  take input: Input,
-  edit backlog: Backlog,
-  sizes: Sizes,
-  pace: Pace,
-) -> (Problem?, Input) {
-  settings = PageFile.open(path, :reader).header.settings
-  var problem: Problem? = none
-  rest = intake.gather_text(input, sizes, pace, text => {
-    for line in text[..text.size - 1].split('\n') {
-      problem = backlog.add(line, settings)
-      if problem is not none { return false }
-    }
-
-    not backlog.is_full()
-  })
-
-  (problem, rest)
-}
-
-// Adds to the count of lines, and returns how many groups were refused.
-fn answer_parts(path: Path, parts: [Part], sizes: Sizes, edit lines: Int) -> Size {
-  var unanswered = parts, max_parts = parts.size, refused = 0
-  while not unanswered.is_empty() {
-    turn = groups.take_turn(
-      path,
-      unanswered.first_items(max_parts),
-      sizes,
-    ) catch EarlyDamage(early) {
-      // Shorter turns answer the parts before the one that meets it.
-      if max_parts == 1 { fail early.damage }
-      max_parts /= 2
-      continue
-    }
-
-    turn.print()
-    unanswered = unanswered[turn.parts..]
-    lines += turn.replies.size
-    refused += turn.replies.count(reply => reply is :refused)
-    if turn.problem is some((earlier, problem)) {
-      fail BadLine { number: lines + earlier + 1, problem }
-    }
-  }
-
-  refused
-}
-
-// Answers all the whole lines, and adds to the count of them. Returns how many bytes they took.
-fn answer_one_by_one(path: Path, text: [u8], max_memory: Size, edit lines: Int) -> Size {
-  var done = 0
-  while text[done..].has('\n') {
-    turn = take_turn(path, text[done..], max_memory)
-    io.write_stdout(turn.replies)
-    done += turn.input_size
-    lines += turn.lines
-    if turn.problem is some(problem) { fail BadLine { number: lines + 1, problem } }
-  }
-
-  done
-}
-
-// The parcels were made for a file with this header. Returns the one that the file has now.
-fn answer_parcels(
-  path: Path,
-  all: [Parcel],
-  header: Header,
-  sizes: Sizes,
-  edit lines: Int,
-) -> Header {
-  max_memory = sizes.line_memory_beside(all.sum(parcel => parcel.entries.size))
-  var unanswered = all, latest = header
-  while not unanswered.is_empty() {
-    turn = unanswered[..parcels_in_turn(unanswered, sizes.swept_memory())]
-    unanswered = unanswered[turn.size..]
-
-    var text = List<u8>()
-    if sweep(path, turn, header, sizes, edit latest) is some(answered) {
-      answered.print()
-      lines += turn.sum(parcel => parcel.hashes.size)
-      text.extend(turn[turn.size - 1].rest)
-    } else {
-      for parcel in turn {
-        parcel.add_lines(edit text)
-        if text.size >= sizes.unpacked_memory() {
-          _ = answer_one_by_one(path, text.take(), max_memory, edit lines)
-        }
-      }
-    }
-
-    _ = answer_one_by_one(path, text, max_memory, edit lines)
-  }
-
-  latest
-}
-
-// A turn has at least one parcel, and ends at any that has lines left over.
-fn parcels_in_turn(parcels: [Parcel], max_memory: Int) -> Size {
-  var memory = 0
-  for count, parcel in parcels {
-    memory += parcel.memory
-    if count > 0 and memory > max_memory { return count }
-    if not parcel.rest.is_empty() { return count + 1 }
-  }
-
-  parcels.size
-}
-
-// Returns none, and changes nothing, if these lines are better done one by one.
-fn sweep(
-  path: Path,
-  turn: [Parcel],
-  made_for: Header,
-  sizes: Sizes,
-  edit latest: Header,
-) -> Sweep? {
-  from turn
-
-  // No reply leaves here until the changes are saved.
-  claim if succeeds and result is not none and turn.any(parcel => parcel.changes > 0) {
-    Update.save returned _
-  }
-
-  claim if succeeds {
-    after updates.plan(_, _, _) returned _ { Update.save returned _ }
-  }
-
-  // Lines that are left to be done one by one haven't been done here too.
-  claim if succeeds and result is none { Update.save never called }
-  claim never uses files except [files.read, PageFile.open, Update.save]
-  claim never uses Stdout
-
-  access: Access = if turn.any(parcel => parcel.changes > 0) { :writer } else { :reader }
-  file = PageFile.open(path, access)
-  latest = file.header
-
-  // Another file may have been given the name.
-  if latest.seed != made_for.seed or latest.settings != made_for.settings { return none }
-  if latest.page_count() > max_pages_per_line * turn.sum(parcel => parcel.hashes.size) {
-    return none
-  }
-
-  // Damage only stops a request that needs the damaged page.
-  if access is :reader {
-    (answered, _) = Sweep.run(file, turn, sizes.bucket_bits) catch Damage(_) { return none }
-    return answered
-  }
-
-  (answered, update) = updates.plan(file, turn, sizes) catch Damage(_) { return none }
-  update.save(file, answered)
-  answered
-}
-
-// Answers as many whole lines as fit in the memory, which is at least one.
-fn take_turn(path: Path, input: [u8], max_memory: Size) -> Turn {
-  // No reply leaves here until the changes are saved.
-  claim if succeeds {
-    after answer_line(_, _, _) returned _ { HashFile.commit returned _ }
-  }
-
-  claim never uses Stdout
-
-  lines = input[..input.find_last('\n') else panic("a turn needs a whole line")]
-  access: Access = if lines.split('\n').all(line => line.starts_with("get ")) {
-    :reader
-  } else {
-    :writer
-  }
-
-  var table = HashFile.open(path, access), turn = Turn {}
-  for line in lines.split('\n') {
-    turn.problem = answer_line(edit table, line, edit turn.replies)
-    if turn.problem is not none { break }
-
-    turn.lines += 1
-    turn.input_size += line.size + 1
-    if table.memory_used() + turn.replies.size >= max_memory { break }
-  }
-
-  table.commit()
-  turn
-}
-
-// Returns what's wrong with the line, if anything, and then changes nothing.
-fn answer_line(edit table: HashFile, line: [u8], edit replies: Text) -> Problem? {
-  request = requests.parse_plain(line) catch mistake { return :mistake(mistake) }
-  match request {
-    :put(key, value) => {
-      table.put(key, value) catch Misfit(misfit) { return :misfit(misfit) }
-      replies.add("ok\n")
-    }
-    :get(key) => match table.get(key) {
-      some(value) => replies.add("value {requests.escape(value)}\n")
-      none => replies.add("missing\n")
-    }
-    :delete(key) => replies.add(if table.delete(key) { "ok\n" } else { "missing\n" })
-  }
-
-  none
+// The line has `earlier` others before it that haven't been answered.
+fn Batch.bad_line(self, earlier: Size, problem: Problem) -> BadLine {
+  BadLine { number: @lines_answered + earlier + 1, problem }
 }

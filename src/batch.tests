@@ -9,19 +9,20 @@ test "a turn stops at a partial line, or once it has used its memory" {
   settings = headers.Settings { key_size: 4, value_size: 4, max_fill: 90, max_search: 32 }
   hash_file.create("f", settings, [0; 16])
   input = "put a 1\nget a\nput b 2"
-  expect take_turn("f", input, 1) == Turn { replies: "ok\n", lines: 1, input_size: 8 }
-  expect take_turn("f", input, 1 << 20)
-    == Turn { replies: "ok\nvalue 1\n", lines: 2, input_size: 14 }
+  expect take_line_turn("f", input, 1) == LineTurn { replies: "ok\n", lines: 1, input_size: 8 }
+  expect take_line_turn("f", input, 1 << 20)
+    == LineTurn { replies: "ok\nvalue 1\n", lines: 2, input_size: 14 }
 
   // Each change is logged, so changes to one page use memory too.
-  expect take_turn("f", "put a 1\n".repeat(1000), 10_000).lines < 1000
+  expect take_line_turn("f", "put a 1\n".repeat(1000), 10_000).lines < 1000
 }
 
 // Returns false if the sweep leaves the lines to be done one by one.
 fn sweep_lines(lines: Str, sizes: Sizes) -> Bool {
-  var header = PageFile.open("quick", :reader).header
+  var batch = Batch.new("quick", sizes)
+  header = batch.header
   turn = parcels.parse(copy lines.bytes, header, sizes.bucket_bits, 1 << 20)
-  sweep("quick", turn, copy header, sizes, edit header) is not none
+  batch.take_sweep_turn(turn, header) is not none
 }
 
 // The shares are as small as a page, so the file is divided wherever it can be, and not only where
@@ -47,7 +48,7 @@ test "a sweep that's divided at any break leaves what a Map and the plain way do
     }
 
     expect sweep_lines(lines, sizes)
-    expect take_turn("plain", lines, 1 << 30).lines == 24
+    expect take_line_turn("plain", lines, 1 << 30).lines == 24
     var table = HashFile.open("quick", :reader)
     expect table.check() == model.size
     for key, value in model { expect table.get(key) == copy value.bytes }
@@ -62,5 +63,5 @@ test "a sweep with a change leaves its lines undone if a spare page is damaged" 
   before = copy Fs.files["quick"]
   expect not sweep_lines("put a 1\n", Sizes { bucket_bits: 1 })
   expect Fs.files["quick"] == before
-  expect take_turn("quick", "put a 1\n", 1 << 20).replies == "ok\n"
+  expect take_line_turn("quick", "put a 1\n", 1 << 20).replies == "ok\n"
 }

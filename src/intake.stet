@@ -58,12 +58,6 @@ pub fn wait_for_lines(edit input: Input, sizes: Sizes) -> Pace? {
   pace
 }
 
-// Whether the lines that have come are worth making into parcels, along with any that follow.
-pub fn is_long_run(input: Input, sizes: Sizes) -> Bool {
-  text = input.buffered()
-  text.size >= sizes.parcel_input or text.count(byte => byte == '\n') >= sizes.min_lines
-}
-
 // What the parcels so far come to. The core that reads the input asks, and the others add to it.
 type Total { memory: Int = 0, has_bad_line: Bool = false }
 

@@ -1,6 +1,4 @@
 import system { FakeDisk }
-import ./backlogs { Backlog }
-import ./hash_file
 
 with Fs, Disk, FileInfo, FileControl = FakeDisk.new()
 
@@ -13,11 +11,11 @@ fn parts_of(lines: Str, settings: Settings = small, max_memory: Size = 1 << 20) 
   backlog.take_ready()
 }
 
-fn Turn.text(self) -> Text {
+fn OverlayTurn.text(self) -> Text {
   @replies.map(reply => reply.line()).join("").trim().replace("\n", ",")
 }
 
-fn answers(lines: Str) -> Text { take_turn("f", parts_of(lines), Sizes {}).text() }
+fn answers(lines: Str) -> Text { take_overlay_turn("f", parts_of(lines), Sizes {}).text() }
 
 table Condition    | lines: Str                    | is_met: Bool {
   same             | "expect a 1"                  | true
@@ -59,7 +57,7 @@ test "a refused group leaves no trace, even for the lines after it" {
 test "a turn ends between parts, once the values that it found have used its memory" {
   hash_file.create("f", small, [0; 16])
   parts = parts_of("put a 12345,get a,begin,get a,get a,put b 1,commit,put c 1")
-  turn = take_turn("f", parts, Sizes { memory: 16 * 6 })
+  turn = take_overlay_turn("f", parts, Sizes { memory: 16 * 6 })
   expect turn.parts == 3 and turn.replies.size == 7
   expect answers("get b,get c") == "value 1,missing"
 }
@@ -67,24 +65,25 @@ test "a turn ends between parts, once the values that it found have used its mem
 test "lines that were gathered for another file are checked again" {
   hash_file.create("f", small, [0; 16])
   wider = Settings { ..small, key_size: 3 }
-  turn = take_turn("f", parts_of("put a 1,begin,put b 1,put abc 1,commit", wider), Sizes {})
-  expect turn == Turn { replies: [:ok], parts: 1, problem: (2, :misfit(:long_key(2))) }
-  expect take_turn("f", parts_of("put abc 1", wider), Sizes {})
-    == Turn { problem: (0, :misfit(:long_key(2))) }
+  turn = take_overlay_turn("f", parts_of("put a 1,begin,put b 1,put abc 1,commit", wider), Sizes {})
+  expect turn == OverlayTurn { replies: [:ok], parts: 1, problem: (2, :misfit(:long_key(2))) }
+  expect take_overlay_turn("f", parts_of("put abc 1", wider), Sizes {})
+    == OverlayTurn { problem: (0, :misfit(:long_key(2))) }
   expect answers("get a,get b") == "value 1,missing"
 }
 
 test "what was trimmed from a group still isn't there, but says nothing of another file" {
   hash_file.create("f", small, [0; 16])
   lines = "begin,get abc,delete abc,absent abc,commit,begin,expect abc 1,commit"
-  expect take_turn("f", parts_of(lines, small, 0), Sizes {}).text()
+  expect take_overlay_turn("f", parts_of(lines, small, 0), Sizes {}).text()
     == "ok,missing,missing,ok,ok,ok,unmet,refused"
 
   narrower = Settings { ..small, key_size: 1 }
-  expect take_turn("f", parts_of("begin,absent ab,commit", narrower, 0), Sizes {}) fails io.Error {
-    reason: :changed,
-    ..,
-  }
+  expect take_overlay_turn(
+    "f",
+    parts_of("begin,absent ab,commit", narrower, 0),
+    Sizes {},
+  ) fails io.Error { reason: :changed, .. }
 }
 
 test "a group without a put, an add or a delete shares the file with other readers" {
