@@ -138,7 +138,8 @@ along with the lines that come with them, and each is saved as a put of its sum.
 |-|-|
 | placement, growth | the rules: where a record goes, when a search stops, when the file grows |
 | steps, patches, pages, headers, frames | what's stored |
-| page_file, waiting, page_shifts, commits, long_commits, replacing | locks and their queues, shifts across pages, the log, recovery and replacing the file |
+| page_file, waiting, page_shifts, commits, long_commits, replacing | locks and their queues, shifts across pages, the log, and replacing the file |
+| recovery, logged_pages | what becomes of each state that a crash can leave |
 | hash_file | get, put and delete, one at a time |
 | windows, window_shifts, window_logs, window_depths | many pages at once |
 | surveys, stats, dumps | the reports |

@@ -30,7 +30,10 @@ pub fn PageFile.commit_long<T: Any>(
   require @access is :writer, @unsaved.is_empty()
 
   log = write_long_log(self, Tally { commits: @tally.commits + 1, records }, shares, plan)
-  replay_long_log(@file, @header, log, passes_damage: false)
+  replay_long_log(@file, @header, log, (logged, edit page) => {
+    if not logged.finish(edit page) { fail Damage.page(logged.number) }
+  })
+
   drop_log(@file, @header, keeps_block: false)
 }
 
@@ -87,8 +90,13 @@ fn write_in_log(file: io.File, header: Header, at: Int, contents: [u8]) {
   file.write_at(at, contents)
 }
 
-// A damaged page stops it, unless it's told to pass over those.
-fn replay_long_log(file: io.File, header: Header, log: LongLog, passes_damage: Bool) {
+// Each page is read, given to `finish`, and written as that leaves it.
+fn replay_long_log(
+  file: io.File,
+  header: Header,
+  log: LongLog,
+  finish: concurrent fn(LoggedPage, edit [u8]) fails Damage | io.Error,
+) {
   // Every page is written before the sync.
   claim never uses files except [files.read, replay_piece, write_tally, io.File.sync]
   claim before replay_piece(_, _, _, _, _) { write_tally never called }
@@ -99,7 +107,7 @@ fn replay_long_log(file: io.File, header: Header, log: LongLog, passes_damage: B
 
   _ = syncing_meanwhile(file, () => cores.map(log.pieces, piece => {
     contents = read_piece(file, piece) else fail Damage.log
-    replay_piece(file, header, contents, log.tally.commits, passes_damage)
+    replay_piece(file, header, contents, log.tally.commits, finish)
   }))
 
   write_tally(file, log.tally)
@@ -112,68 +120,41 @@ fn read_piece(file: io.File, piece: Piece) -> List<u8>? {
   contents
 }
 
-// Pages that lie side by side are read and written together.
-fn replay_piece(file: io.File, header: Header, piece: [u8], commit: u64, passes_damage: Bool) {
-  size = header.shape().size
+fn pages_in_piece(piece: [u8], header: Header, commit: u64) -> List<LoggedPage> {
+  from piece
+
   entries = patches.parse(piece, header.page_count()) else fail Damage.log
+  entries.map(entry => {
+    LoggedPage { number: entry.number, commit, checksum: entry.checksum, edits: :patches(entry) }
+  })
+}
+
+// Pages that lie side by side are read and written together.
+fn replay_piece(
+  file: io.File,
+  header: Header,
+  piece: [u8],
+  commit: u64,
+  finish: fn(LoggedPage, edit [u8]) fails Damage | io.Error,
+) {
+  size = header.shape().size
+  logged = pages_in_piece(piece, header, commit)
   var buffer = List<u8>(), done = 0
-  while done < entries.size {
-    first = entries[done].number
+  while done < logged.size {
+    first = logged[done].number
     var count = 1
-    while count * size < max_write_size and entries.get(done + count)?.number == first + count {
+    while count * size < max_write_size and logged.get(done + count)?.number == first + count {
       count += 1
     }
 
     if buffer.size < count * size { buffer.grow_to(count * size, 0) }
     edit run = buffer[..count * size]
     read_into(file, header.page_at(first), edit run)
-    for offset, entry in entries[done..][..count] {
-      edit page = run[offset * size..][..size]
-      if not finish_page(entry, edit page, commit) {
-        if not passes_damage { fail Damage.page(entry.number) }
-        page.copy_from(read_damaged_page(file, header, entry.number))
-      }
+    for offset in 0..count {
+      finish(logged[done + offset], edit run[offset * size..][..size])
     }
 
     file.write_at(header.page_at(first), run)
     done += count
   }
-}
-
-// Returns false if that doesn't give the page that was logged.
-fn finish_page(entry: patches.Entry, edit page: [u8], commit: u64) -> Bool {
-  if not entry.replay(edit page) { fail Damage.log }
-
-  // Sealing would hide damage to the bytes that no patch covers, but the logged sum shows it.
-  pages.seal(edit page, entry.number, commit)
-  pages.stored_checksum(page) == entry.checksum
-}
-
-// Returns none if there's no long log, it's stale, or any part of it is torn or damaged.
-fn read_long_log(file: io.File, header: Header) -> LongLog? {
-  head = try file.read_exact(header.log_at(), long_head_size)
-  index_at = try Size.of((try head.strip_prefix(long_mark)).load_le64(0))
-  size = file.size()
-  if not (header.log_at() <= index_at <= size) { return none }
-
-  frame = read_part(file, index_at, size - index_at)
-  log = bytes.try_decode<LongLog>(try frames.unwrap(frame)) else fail Damage.log
-  if is_stale(file, log.tally) { return none }
-
-  for piece in log.pieces {
-    if piece.at + piece.size > index_at { fail Damage.log }
-    _ = try read_piece(file, piece)
-  }
-
-  log
-}
-
-fn has_long_log_begun(file: io.File, header: Header, log: LongLog) -> Bool {
-  has_tally_begun(file, log.tally) or log.pieces.any(piece => {
-    contents = read_piece(file, piece) else fail Damage.log
-    entries = patches.parse(contents, header.page_count()) else fail Damage.log
-    entries.any(entry => has_page_begun(file, header, entry.number, log.tally, (edit page) => {
-      finish_page(entry, edit page, log.tally.commits)
-    }))
-  })
 }

@@ -10,13 +10,14 @@ import tasks
 import unix { FileInfo }
 import ./frames
 import ./headers { Damage, Header, Tally }
+import ./logged_pages { LoggedPage }
 import ./models { Cell }
 import ./pages { Direction, Page, Record, Shape, block_size }
 import ./patches
 import ./placement { shifted }
 import ./steps { Step }
 
-part waiting, page_shifts, commits, long_commits, replacing, proofs/page_file
+part waiting, page_shifts, commits, long_commits, recovery, replacing, proofs/page_file
 
 const step_overhead = 128
 
@@ -65,23 +66,10 @@ fn try_open(path: Path, access: Access) -> PageFile? {
   // Whoever gave this file its name may have been killed before the name was safe on the disk.
   if access is :writer { io.sync_parent(file_details.resolve_link(path)) }
 
-  if needs_recovery(file, header, size) {
-    if access is :writer {
-      recover(file, header)
-    } else if may_write(path) or has_log(file, header) {
-      return none
-    } else {
-      // All that's left to do is to cut off some rubbish, which can wait for a writer.
-      check_no_commit_has_begun(file, header)
-    }
-  }
+  if not settle(file, path, header, size, access) { return none }
 
   tally = read_tally(file) else fail Damage.header
   PageFile { path, file, access, header, shape: header.shape(), tally }
-}
-
-fn may_write(path: Path) -> Bool {
-  FileInfo.check_access(path, :write) is not :failed(:denied | :read_only)
 }
 
 fn open_locked(path: Path, access: Access) -> io.File {
