@@ -18,37 +18,37 @@ const time_to_start = 20ms
 const time_per_megabyte = 3ms
 
 // While it keeps up, this many bytes wait for it.
-const usual_backlog = 3 << 20
+const usual_waiting = 3 << 20
 
 // More cores than this would only wait for the one that prints.
 const max_makers = 8
 
-// The output comes in numbered pieces, one for each span of the file.
-type Piece = held(List<u8>) | spilled(at: Size, size: Size)
+// The output comes in numbered chunks, one for each span of the file.
+type Chunk = held(List<u8>) | spilled(at: Size, size: Size)
 
 // The temporary file is made when it's first needed. It has no name, so even a kill frees it.
-pub type Spill { folder: Path, draft: Draft? = none, size: Size = 0 }
-type Draft { file: io.File, folder: system.OpenFile }
+pub type Spill { folder: Path, temp: TempFile? = none, size: Size = 0 }
+type TempFile { file: io.File, folder: system.OpenFile }
 
 locked port Spilled = Spill { add, read }
 
 // Returns where the lines are.
 pub fn Spill.add(edit self, lines: [u8]) -> Size fails io.Error {
-  if @draft is none { @draft = create_unnamed(@folder) }
-  draft = @draft else panic("it has just been made")
-  draft.file.write_at(@size, lines)
+  if @temp is none { @temp = create_unnamed(@folder) }
+  temp = @temp else panic("it has just been made")
+  temp.file.write_at(@size, lines)
   @size += lines.size
   @size - lines.size
 }
 
 fn Spill.read(self, at: Size, size: Size) -> List<u8> fails io.Error {
-  draft = @draft else panic("the lines were added")
-  draft.file.read_exact(at, size) else fail draft.file.error(:changed)
+  temp = @temp else panic("the lines were added")
+  temp.file.read_exact(at, size) else fail temp.file.error(:changed)
 }
 
 // It's a draft that's never published, so the limits list just one name. The library's way needs
 // the whole folder listed, and then no command could follow a link that leads out of it.
-fn create_unnamed(temp_folder: Path) -> Draft {
+fn create_unnamed(temp_folder: Path) -> TempFile {
   folder = match Disk.open_to_change(:path("{temp_folder}/flathash-dump")) {
     :ok(opened) => opened
     :failed(reason) => fail io.error(temp_folder, reason)
@@ -60,41 +60,41 @@ fn create_unnamed(temp_folder: Path) -> Draft {
   }
 
   if Disk.unlink(file.handle) is :failed(reason) { fail file.error(reason) }
-  Draft { file, folder }
+  TempFile { file, folder }
 }
 
-type Backlog {
+type Outbox {
   count: Size,
   changed: tasks.Notify,
   begun: Size = 0,
   made: Size = 0,
-  waiting: Map<Size, Piece> = Map(),
+  waiting: Map<Size, Chunk> = Map(),
   bytes_held: Size = 0,
   bytes_printed: Size = 0,
   has_warned: Bool = false,
 }
 
-locked port Pieces = Backlog { begin, add, remove, has, holds_at_most, should_warn }
+locked port Chunks = Outbox { begin, add, remove, has, holds_at_most, should_warn }
 
-// Returns the next piece to make, and how long the reader may take over those that it's been given.
-fn Backlog.begin(edit self) -> (Size, Duration)? {
+// Returns the next chunk to make, and how long the reader may take over those that it's been given.
+fn Outbox.begin(edit self) -> (Size, Duration)? {
   if @begun == @count { return none }
   @begun += 1
   (@begun - 1, time_to_start + time_per_megabyte * (@bytes_printed >> 20))
 }
 
 // Returns whether all are now made.
-fn Backlog.add(edit self, number: Size, take piece: Piece) -> Bool {
+fn Outbox.add(edit self, number: Size, take chunk: Chunk) -> Bool {
   @made += 1
-  if piece is :held(lines) { @bytes_held += lines.size }
-  @waiting[number] = piece
+  if chunk is :held(lines) { @bytes_held += lines.size }
+  @waiting[number] = chunk
   @changed.wake_all()
   @made == @count
 }
 
-fn Backlog.remove(edit self, number: Size) -> Piece {
-  piece = @waiting.swap_remove(number) else panic("the piece has been made")
-  match piece {
+fn Outbox.remove(edit self, number: Size) -> Chunk {
+  chunk = @waiting.swap_remove(number) else panic("the chunk has been made")
+  match chunk {
     :held(lines) => {
       @bytes_held -= lines.size
       @bytes_printed += lines.size
@@ -103,15 +103,15 @@ fn Backlog.remove(edit self, number: Size) -> Piece {
   }
 
   @changed.wake_all()
-  piece
+  chunk
 }
 
-fn Backlog.has(self, number: Size) -> Bool { @waiting.has(number) }
+fn Outbox.has(self, number: Size) -> Bool { @waiting.has(number) }
 
-fn Backlog.holds_at_most(self, size: Int) -> Bool { @bytes_held <= size }
+fn Outbox.holds_at_most(self, size: Int) -> Bool { @bytes_held <= size }
 
 // Returns true just once.
-fn Backlog.should_warn(edit self) -> Bool { not replace(edit @has_warned, true) }
+fn Outbox.should_warn(edit self) -> Bool { not replace(edit @has_warned, true) }
 
 // About `max_held` bytes may wait in memory. If there's no temporary space for the rest, it keeps
 // the file and waits for the reader.
@@ -129,22 +129,22 @@ pub fn print(path: Path, max_held: Size, share: Size = windows.usual_share) {
   }
 
   (start, changed) = (Clock.monotonic(), tasks.Notify.new())
-  with Pieces = Backlog { count: spans.size, changed },
+  with Chunks = Outbox { count: spans.size, changed },
       Spilled = Spill { folder: io.temp_folder() } {
     cores.each(1 + min(cores.count(), max_makers), core => {
       if core == 0 {
-        print_pieces(spans.size, changed)
+        print_chunks(spans.size, changed)
       } else {
-        make_pieces(file, spans, start, max_held, changed)
+        make_chunks(file, spans, start, max_held, changed)
       }
     })
   }
 }
 
-fn print_pieces(count: Size, changed: tasks.Notify) {
+fn print_chunks(count: Size, changed: tasks.Notify) {
   for number in 0..count {
-    if not changed.wait_until(forever, () => Pieces.has(number)) { return }
-    match Pieces.remove(number) {
+    if not changed.wait_until(forever, () => Chunks.has(number)) { return }
+    match Chunks.remove(number) {
       :held(lines) => io.write_stdout(lines)
       :spilled(at, size) => io.write_stdout(Spilled.read(at, size))
     }
@@ -152,38 +152,38 @@ fn print_pieces(count: Size, changed: tasks.Notify) {
 }
 
 // A failure on one core cancels the others, which then just return.
-fn make_pieces(
+fn make_chunks(
   file: PageFile,
   spans: [Span],
   start: MonotonicTime,
   max_held: Size,
   changed: tasks.Notify,
 ) {
-  while not tasks.is_canceled() and Pieces.begin() is some((number, time_allowed)) {
+  while not tasks.is_canceled() and Chunks.begin() is some((number, time_allowed)) {
     lines = lines_of(file, spans[number])
     var lack: io.Error? = none
-    piece: Piece = if Pieces.holds_at_most(max_held - lines.size) {
+    chunk: Chunk = if Chunks.holds_at_most(max_held - lines.size) {
       :held(lines)
     } else {
-      Piece.spilled(Spilled.add(lines), lines.size) catch error {
+      Chunk.spilled(Spilled.add(lines), lines.size) catch error {
         lack = error
         :held(lines)
       }
     }
 
-    if Pieces.add(number, piece) { return file.let_go() }
+    if Chunks.add(number, chunk) { return file.let_go() }
 
     if lack is some(error) {
-      if Pieces.should_warn() {
+      if Chunks.should_warn() {
         Log.line("flathash: holding the file for a slow reader, with no temporary space: {error}")
       }
 
-      _ = changed.wait_until(forever, () => Pieces.holds_at_most(max_held))
+      _ = changed.wait_until(forever, () => Chunks.holds_at_most(max_held))
     }
 
     patience = start + time_allowed - Clock.monotonic()
     if patience > 0s {
-      _ = changed.wait_until(patience, () => Pieces.holds_at_most(usual_backlog))
+      _ = changed.wait_until(patience, () => Chunks.holds_at_most(usual_waiting))
     }
   }
 }

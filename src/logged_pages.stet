@@ -5,7 +5,7 @@ import ./patches
 import ./steps { Step }
 
 // A short log has steps, and a long one has patches.
-pub type Edits = steps([Step]) | patches(patches.Entry)
+pub type Edits = steps([Step]) | patches(patches.PagePatches)
 
 // The checksum is the one that the page has once the commit is done.
 pub data LoggedPage { number: Size, commit: u64, checksum: u32, edits: Edits }

@@ -9,8 +9,9 @@ part of page_file
 const long_mark = "flathash: a long log\n"
 const long_head_size = long_mark.size + 8
 
-data Piece { at: Size, size: Size, checksum: u32 }
-data LongLog { tally: Tally, pieces: List<Piece> }
+// Where a piece is in the file.
+data PieceExtent { at: Size, size: Size, checksum: u32 }
+data LongLog { tally: Tally, pieces: List<PieceExtent> }
 
 LongLog is Bytes { is_saved = true }
 
@@ -68,11 +69,16 @@ fn write_pieces<T: Any>(
   (pieces, end) = cores.fold(
     shares,
     :in_order,
-    (List<Piece>(), source.header.log_at() + long_head_size),
+    (List<PieceExtent>(), source.header.log_at() + long_head_size),
     share => plan(source, share, tally.commits),
     (edit written, take piece) => {
       write_in_log(source.file, source.header, written.1, piece)
-      written.0.push(Piece { at: written.1, size: piece.size, checksum: crc.crc32c(0, piece) })
+      written.0.push(PieceExtent {
+        at: written.1,
+        size: piece.size,
+        checksum: crc.crc32c(0, piece),
+      })
+
       written.1 += piece.size
     },
   )
@@ -114,7 +120,7 @@ fn replay_long_log(
 }
 
 // Returns none if it's torn or damaged.
-fn read_piece(file: io.File, piece: Piece) -> List<u8>? {
+fn read_piece(file: io.File, piece: PieceExtent) -> List<u8>? {
   contents = try file.read_exact(piece.at, piece.size)
   if crc.crc32c(0, contents) != piece.checksum { return none }
   contents

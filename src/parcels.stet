@@ -75,7 +75,7 @@ pub inline fn add_field(edit out: List<u8>, source: [u8], size: Size) {
 }
 
 // Where a line's fields are in the text.
-data Line { verb: Verb, key_at: u32, key_size: u16, value_at: u32 = 0, value_size: u16 = 0 }
+data Fields { verb: Verb, key_at: u32, key_size: u16, value_at: u32 = 0, value_size: u16 = 0 }
 
 // The most lines whose replies are sure to fit in this many bytes, or else one.
 pub fn lines_per_parcel(settings: Settings, max_replies: Size) -> Size {
@@ -118,10 +118,10 @@ pub data Write { key: [u8], value: Value? }
 
 // Each parcel has the changes whose entries first come to `size` bytes.
 pub fn of_changes(changes: [Write], header: Header, bits: BucketBits, size: Size) -> List<Parcel> {
-  var parcels = List<Parcel>(), text = List<u8>(), lines = List<Line>()
+  var parcels = List<Parcel>(), text = List<u8>(), lines = List<Fields>()
   for done, change in changes {
     value = change.value?.bytes() else []
-    lines.push(Line {
+    lines.push(Fields {
       verb: if change.value is none { :delete } else { :put },
       key_at: u32(text.size),
       key_size: u16(change.key.size),
@@ -143,8 +143,8 @@ pub fn of_changes(changes: [Write], header: Header, bits: BucketBits, size: Size
 }
 
 // Returns the lines before any bad one, and where they end. Escapes are decoded where they lie.
-simd fn scan(edit text: [u8], size: Size, settings: Settings) -> (List<Line>, Size) {
-  var lines = List<Line>(), start = 0, has_escape = false
+simd fn scan(edit text: [u8], size: Size, settings: Settings) -> (List<Fields>, Size) {
+  var lines = List<Fields>(), start = 0, has_escape = false
   for block_at in 0..size by 64 {
     block = text[block_at..][..64]
     var marks = masks.bitmask_x64(k => (block[k] == '\n') | (block[k] == '%'))
@@ -170,7 +170,7 @@ simd fn scan(edit text: [u8], size: Size, settings: Settings) -> (List<Line>, Si
 }
 
 // Reads a line that has no escapes. Returns none if anything about it is unusual.
-inline fn scan_usual(text: [u8], start: Size, newline: Size, settings: Settings) -> Line? {
+inline fn scan_usual(text: [u8], start: Size, newline: Size, settings: Settings) -> Fields? {
   if newline - start < 5 { return none }
 
   end = newline - Int(text[newline - 1] == '\r')
@@ -187,7 +187,7 @@ inline fn scan_usual(text: [u8], start: Size, newline: Size, settings: Settings)
   fits = (1 <= key_size) & (key_size <= settings.key_size) & (value_size <= settings.value_size)
   if not (fits & (is_put == (key_end < end))) { return none }
 
-  Line {
+  Fields {
     verb: Verb.all[Int(is_put) + 2 * Int(is_delete)],
     key_at: u32(key_at),
     key_size: u16(key_size),
@@ -207,7 +207,7 @@ inline fn space_or_end(text: [u8], from: Size, end: Size) -> Int {
 }
 
 // Returns none, and changes nothing, for a malformed line, a put that doesn't fit or an add.
-fn scan_any(edit text: [u8], start: Size, newline: Size, settings: Settings) -> Line? {
+fn scan_any(edit text: [u8], start: Size, newline: Size, settings: Settings) -> Fields? {
   request = requests.parse_plain(text[start..newline]) catch _ { return none }
   (verb, key, value) = match take request {
     :put(key, value) => (Verb.put, key, value)
@@ -222,7 +222,7 @@ fn scan_any(edit text: [u8], start: Size, newline: Size, settings: Settings) -> 
   key_size = u16.of(key.size) else 0
   text[start..][..key.size].copy_from(key)
   text[start + key.size..][..value.size].copy_from(value)
-  Line {
+  Fields {
     verb,
     key_at: u32(start),
     key_size,
@@ -232,7 +232,7 @@ fn scan_any(edit text: [u8], start: Size, newline: Size, settings: Settings) -> 
 }
 
 // A counting sort.
-simd fn pack(text: [u8], lines: [Line], header: Header, bits: BucketBits) -> Parcel {
+simd fn pack(text: [u8], lines: [Fields], header: Header, bits: BucketBits) -> Parcel {
   claim result.changes == lines.count(line => line.verb is not :get)
 
   hashes = hashing.hash_all(header.seed, text, lines.size, n => {

@@ -139,16 +139,17 @@ pub fn Piece.end_page(edit self) {
 
 pub fn Piece.into_bytes(take self) -> List<u8> { take @bytes }
 
-pub data Entry { number: Size, checksum: u32, patches: [u8] }
+// An entry, as it's read back.
+pub data PagePatches { number: Size, checksum: u32, patches: [u8] }
 
 // Returns none if the piece is malformed, or names a page that the file doesn't have.
-pub fn parse(piece: [u8], page_count: Size) -> List<Entry>? {
-  var entries = List<Entry>(), rest = piece
+pub fn parse(piece: [u8], page_count: Size) -> List<PagePatches>? {
+  var entries = List<PagePatches>(), rest = piece
   while not rest.is_empty() {
     end = entry_head_size + Int(try rest.le32(12))
     number = rest.load_le64(0)
     if number >= u64(page_count) or end > rest.size { return none }
-    entries.push(Entry {
+    entries.push(PagePatches {
       number: Size(number),
       checksum: rest.load_le32(8),
       patches: rest[entry_head_size..end],
@@ -161,7 +162,7 @@ pub fn parse(piece: [u8], page_count: Size) -> List<Entry>? {
 }
 
 // Returns false if a patch is malformed, or doesn't fit in the page.
-pub fn Entry.replay(self, edit page: [u8]) -> Bool {
+pub fn PagePatches.replay(self, edit page: [u8]) -> Bool {
   claim if result {
     every at in 0..page.size { page[at] == patched(@patches, at, (old page)[at]) }
   }
@@ -212,5 +213,5 @@ test "a piece reads back, and finishes a page whatever its patches find there" (
 test "no bytes make it panic" (piece: List<u8>) {
   var page = List.filled(300, u8(0))
   _ = parse(piece, 1 << 40)
-  _ = Entry { number: 0, checksum: 0, patches: piece }.replay(edit page)
+  _ = PagePatches { number: 0, checksum: 0, patches: piece }.replay(edit page)
 }

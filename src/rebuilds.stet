@@ -6,41 +6,41 @@ import ./models { Cell, has_key, resident_of }
 import ./page_file { Draft, PageFile }
 import ./placement { home_of }
 import ./sheets { Sheet }
-import ./sweeps { Change, Sweep }
+import ./sweeps { Effect, Sweep }
 import ./windows { Span, Window }
 
-// Whether a change deletes or replaces the cell's record.
-spec fn is_dropped_by(changes: [Change], cell: [u8]) -> Bool {
-  any change in changes {
-    change.drops_stored and has_key(cell, change.record.hash, change.record.key)
+// Whether an effect deletes or replaces the cell's record.
+spec fn is_dropped_by(effects: [Effect], cell: [u8]) -> Bool {
+  any effect in effects {
+    effect.drops_stored and has_key(cell, effect.record.hash, effect.record.key)
   }
 }
 
-// Stores the records that the changes add. Returns which of the window's they drop.
-simd fn make_changes(
+// Stores the records that the effects add. Returns which of the window's they drop.
+simd fn apply_effects(
   edit sheet: Sheet,
   layout: Crowding,
   window: Window,
-  changes: [Change],
+  effects: [Effect],
 ) -> List<Bool> {
   proved require window.is_indexed() and sheet.follows(layout)
   claim sheet.follows(layout) and sheet.keeps(old sheet)
-  claim every change in changes {
-    if change.stores { sheet.has_record(change.record) }
+  claim every effect in effects {
+    if effect.stores { sheet.has_record(effect.record) }
   }
 
   claim every at, is_dropped in result {
-    if is_dropped { is_dropped_by(changes, window.cell(at)) }
+    if is_dropped { is_dropped_by(effects, window.cell(at)) }
   }
 
   var is_dropped = List.filled(window.homes.size, false)
-  for change in changes {
-    record = change.record
-    if change.drops_stored {
+  for effect in effects {
+    record = effect.record
+    if effect.drops_stored {
       is_dropped[window.find(record.hash, record.key) else panic("the sweep found it")] = true
     }
 
-    if change.stores { sheet.add_record(layout, record) }
+    if effect.stores { sheet.add_record(layout, record) }
   }
 
   is_dropped
@@ -87,28 +87,28 @@ spec fn is_source_of(window: Window, layout: Crowding, span: Span) -> Bool {
   }
 }
 
-fn sheet_from(window: Window, layout: Crowding, changes: [Change], span: Span) -> Sheet {
+fn sheet_from(window: Window, layout: Crowding, effects: [Effect], span: Span) -> Sheet {
   proved require window.is_indexed() and is_source_of(window, layout, span)
 
-  // Growth keeps each record byte for byte, unless a change deletes or replaces it.
+  // Growth keeps each record byte for byte, unless an effect deletes or replaces it.
   claim every cells: List<Cell> {
     if window.shows_in_order(cells) {
       every cell in cells {
         if span.has(resident_of(cell, layout.header.homes)) {
-          result.has(cell) or is_dropped_by(changes, cell)
+          result.has(cell) or is_dropped_by(effects, cell)
         }
       }
     }
   }
 
-  claim every change in changes {
-    if change.stores { result.has_record(change.record) }
+  claim every effect in effects {
+    if effect.stores { result.has_record(effect.record) }
   }
 
   claim result.follows(layout) and result.span == span
 
   var sheet = Sheet.new(window.shape, span, layout)
-  is_dropped = make_changes(edit sheet, layout, window, changes)
+  is_dropped = apply_effects(edit sheet, layout, window, effects)
   copy_records(edit sheet, layout, window, is_dropped)
   sheet.seal(layout)
   sheet
@@ -140,8 +140,8 @@ fn fill_sheet(file: PageFile, layout: Crowding, sweep: Sweep?, span: Span) -> Sh
     placement.growth_splits_homes(hash, file.header.homes, factor)
   }
 
-  changes = if sweep is some(swept) { swept.changes(span, layout.header.homes) } else { [] }
-  sheet_from(window, layout, changes, span)
+  effects = if sweep is some(swept) { swept.effects(span, layout.header.homes) } else { [] }
+  sheet_from(window, layout, effects, span)
 }
 
 // Makes the sweep's changes, if there is one, as it goes.

@@ -1,5 +1,5 @@
 // Answers many requests in one pass over the file, a bucket at a time. This only reads the file,
-// and notes the changes that would leave it as the requests would, if they were done in order.
+// and notes the effects that would leave it as the requests would, if they were done in order.
 import cores
 import io
 import parallel
@@ -199,13 +199,12 @@ inline fn reply_size(replies: [u8]) -> Int {
   1 + Int(replies[0] == value) * (2 + Int(replies.load_le16(1)))
 }
 
-// What has to be done to the file for a key: its stored record goes, `record` is stored, or
-// both.
-pub data Change { record: Record, drops_stored: Bool, stores: Bool }
+// What all of a key's changes come to: its stored record goes, `record` is stored, or both.
+pub data Effect { record: Record, drops_stored: Bool, stores: Bool }
 
-// The changes to the keys that have a home in the span, if the file has this many.
-pub fn Sweep.changes(self, span: Span, homes: Size) -> List<Change> {
-  var changes = List<Change>()
+// The effects on the keys that have a home in the span, if the file has this many.
+pub fn Sweep.effects(self, span: Span, homes: Size) -> List<Effect> {
+  var effects = List<Effect>()
   end = (min(span.end, homes) << @bits).ceil_div(homes)
   for bucket in (span.first << @bits) / homes..end {
     var replies = @buckets[bucket].bytes[..]
@@ -217,7 +216,7 @@ pub fn Sweep.changes(self, span: Span, homes: Size) -> List<Change> {
         at += entry.size()
         replies = replies[reply_size(replies)..]
         if code > code_bits and span.first <= home_of(entry.hash(), homes) < span.end {
-          changes.push(Change {
+          effects.push(Effect {
             record: entry.record(),
             drops_stored: code & drops_stored != 0,
             stores: code & stores != 0,
@@ -227,7 +226,7 @@ pub fn Sweep.changes(self, span: Span, homes: Size) -> List<Change> {
     }
   }
 
-  changes
+  effects
 }
 
 // For each request of each parcel, what it adds to the number of records.

@@ -6,7 +6,7 @@ import ./page_file { PageFile }
 import ./parcels { Parcel }
 import ./patches
 import ./rebuilds
-import ./sweeps { Change, Sweep }
+import ./sweeps { Effect, Sweep }
 import ./windows { Shifts, Span, Window }
 
 // `breaks` says which pages no record strays into, either before the changes or after them.
@@ -58,19 +58,19 @@ pub fn Update.save(self, take file: PageFile, sweep: Sweep) {
 simd fn log_share(file: PageFile, sweep: Sweep, spans: [Span], commit: u64) -> List<u8> {
   var window = Window.new(file), piece = patches.Piece.new()
   for span in spans {
-    changes = sweep.changes(span, file.header.homes)
-    if changes.is_empty() { continue }
+    effects = sweep.effects(span, file.header.homes)
+    if effects.is_empty() { continue }
 
     window.read(file, span)
     var shifts = Shifts.new(window)
-    for change in changes {
-      if not change.stores {
-        window.delete(change.record.hash, change.record.key, edit shifts)
+    for effect in effects {
+      if not effect.stores {
+        window.delete(effect.record.hash, effect.record.key, edit shifts)
       }
     }
 
-    for change in changes {
-      if change.stores { window.put(change.record, edit shifts) }
+    for effect in effects {
+      if effect.stores { window.put(effect.record, edit shifts) }
     }
 
     window.log(shifts, commit, edit piece)
