@@ -1,7 +1,6 @@
 // Judges a whole group against an overlay, and makes its changes there if its conditions are met.
 import ./counts { BadAdd }
-import ./overlays { Overlay }
-import ./parcels { Value }
+import ./overlays { Overlay, Value }
 import ./replies { Reply, reply_to }
 import ./requests { Item }
 

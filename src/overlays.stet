@@ -3,19 +3,32 @@
 import ./budget { Sizes }
 import ./counts
 import ./hash_file { HashFile }
-import ./headers { Damage, Settings }
+import ./headers { Damage, Header, Settings }
 import ./page_file { Access }
-import ./parcels { Value, Write }
+import ./parcels { Packer, Parcel }
 import ./updates { Update }
 
 // Damage that was met before anything was written, so it's safe to try some of the changes again.
 pub data EarlyDamage { damage: Damage }
 
+// A put's value stays in its request, but no request has an add's.
+pub type Value = given([u8]) | sum(Text)
+
+pub fn Value.bytes(self) -> [u8] {
+  match self {
+    :given(value) => value
+    :sum(sum) => sum.bytes
+  }
+}
+
+// A put of a record that fits the file, or with no value a delete of one that's there.
+pub data Change { key: [u8], value: Value? }
+
 pub type Overlay {
   table: HashFile,
   sizes: Sizes,
-  pub readonly changes: List<Write> = [],  // In order, since the file's growth depends on that.
-  latest: Map<[u8], Size> = Map(),         // Where each key's last change is.
+  pub readonly changes: List<Change> = [],  // In order, since the file's growth depends on that.
+  latest: Map<[u8], Size> = Map(),          // Where each key's last change is.
 }
   // `latest` leads to a change of that very key, and to none that a later one overrides.
   claim every key, at in @latest { at < @changes.size and @changes[at].key == key }
@@ -86,7 +99,7 @@ fn Overlay.store(edit self, key: [u8], take value: Value) {
   if @latest.get(key) is some(at) and @changes[at].value is not none {
     @changes[at].value = value
   } else {
-    @hold(Write { key, value })
+    @hold(Change { key, value })
   }
 }
 
@@ -95,11 +108,11 @@ pub fn Overlay.delete(edit self, key: [u8]) -> Bool {
   from key
 
   if @get(key) is none { return false }
-  @hold(Write { key, value: none })
+  @hold(Change { key, value: none })
   true
 }
 
-fn Overlay.hold(edit self, take change: Write) {
+fn Overlay.hold(edit self, take change: Change) {
   from change
 
   @latest[change.key] = @changes.size
@@ -118,7 +131,7 @@ pub fn Overlay.save(take self) {
   var table = opened
   if shift_in_memory(edit table, changes, sizes.page_memory()) { return table.commit() }
 
-  all = parcels.of_changes(changes, table.file.header, sizes.bucket_bits, sizes.parcel_input)
+  all = parcels_of(changes, table.file.header, sizes)
   (sweep, update) = updates.plan(table.file, all, sizes) catch Damage(damage) {
     // A sweep reads every page, and the changes may not need the damaged one.
     _ = take all
@@ -131,7 +144,7 @@ pub fn Overlay.save(take self) {
 
 // Returns false, and makes none of the changes, if the file would have to grow or the pages take
 // too much memory.
-fn shift_in_memory(edit table: HashFile, changes: [Write], max_memory: Size) -> Bool {
+fn shift_in_memory(edit table: HashFile, changes: [Change], max_memory: Size) -> Bool {
   for change in changes {
     is_made = table.memory_used() < max_memory
       and (shift(edit table, change) catch Damage(damage) { fail EarlyDamage { damage } })
@@ -144,8 +157,20 @@ fn shift_in_memory(edit table: HashFile, changes: [Write], max_memory: Size) -> 
   true
 }
 
-fn shift(edit table: HashFile, change: Write) -> Bool {
+fn shift(edit table: HashFile, change: Change) -> Bool {
   if change.value is some(value) { return table.put_without_growth(change.key, value.bytes()) }
   _ = table.delete(change.key)
   true
+}
+
+fn parcels_of(changes: [Change], header: Header, sizes: Sizes) -> List<Parcel> {
+  var packer = Packer.new(header, sizes.bucket_bits, sizes.parcel_input)
+  for change in changes {
+    match change.value {
+      some(value) => packer.add(:put, change.key, value.bytes())
+      none => packer.add(:delete, change.key, [])
+    }
+  }
+
+  packer.into_parcels()
 }

@@ -103,43 +103,47 @@ pub fn parse(
   parcels
 }
 
-// A put's value stays in its request, but no request has an add's.
-pub type Value = given([u8]) | sum(Text)
-
-pub fn Value.bytes(self) -> [u8] {
-  match self {
-    :given(value) => value
-    :sum(sum) => sum.bytes
-  }
+// Makes parcels of requests that didn't come as text. Each has those whose entries first come to
+// `size` bytes.
+pub type Packer {
+  header: Header,
+  bits: BucketBits,
+  size: Size,
+  text: List<u8> = [],
+  lines: List<Fields> = [],
+  parcels: List<Parcel> = [],
 }
 
-// A put of a record that fits the file, or with no value a delete of one that's there.
-pub data Write { key: [u8], value: Value? }
+pub fn Packer.new(header: Header, bits: BucketBits, size: Size) -> Packer {
+  Packer { header, bits, size }
+}
 
-// Each parcel has the changes whose entries first come to `size` bytes.
-pub fn of_changes(changes: [Write], header: Header, bits: BucketBits, size: Size) -> List<Parcel> {
-  var parcels = List<Parcel>(), text = List<u8>(), lines = List<Fields>()
-  for done, change in changes {
-    value = change.value?.bytes() else []
-    lines.push(Fields {
-      verb: if change.value is none { :delete } else { :put },
-      key_at: u32(text.size),
-      key_size: u16(change.key.size),
-      value_at: u32(text.size + change.key.size),
-      value_size: u16(value.size),
-    })
+// The key and the value have to fit the file.
+pub fn Packer.add(edit self, verb: Verb, key: [u8], value: [u8]) {
+  @lines.push(Fields {
+    verb,
+    key_at: u32(@text.size),
+    key_size: u16(key.size),
+    value_at: u32(@text.size + key.size),
+    value_size: u16(value.size),
+  })
 
-    text.extend(change.key)
-    text.extend(value)
-    if text.size + lines.size * entry_head_size >= size or done + 1 == changes.size {
-      text.grow_by(slack, 0)
-      parcels.push(pack(text, lines, header, bits))
-      text.clear()
-      lines.clear()
-    }
-  }
+  @text.extend(key)
+  @text.extend(value)
+  if @text.size + @lines.size * entry_head_size >= @size { @end_parcel() }
+}
 
-  parcels
+fn Packer.end_parcel(edit self) {
+  @text.grow_by(slack, 0)
+  parcel = pack(@text, @lines, @header, @bits)
+  @parcels.push(parcel)
+  @text.clear()
+  @lines.clear()
+}
+
+pub fn Packer.into_parcels(take self) -> List<Parcel> {
+  if not @lines.is_empty() { @end_parcel() }
+  take @parcels
 }
 
 // Returns the lines before any bad one, and where they end. Escapes are decoded where they lie.
