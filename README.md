@@ -142,7 +142,7 @@ along with the lines that come with them, and each is saved as a put of its sum.
 | recovery, logged_pages | what becomes of each state that a crash can leave |
 | hash_file | get, put and delete, one at a time |
 | windows, window_shifts, window_logs, window_depths | many pages at once |
-| surveys, stats, dumps | the reports |
+| surveys, stats, dumps, spills | the reports |
 | parcels, hashing, sweeps | sorting and answering many requests |
 | crowding, forecasts, updates, rebuilds, sheets | saving a sweep's changes, and growing |
 | backlogs, groups, replies, overlays | gathering groups and adds, answering them, and saving their changes as one |

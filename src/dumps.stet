@@ -5,11 +5,11 @@
 // slow reader doesn't keep writers waiting, and a dump can be piped to a batch on the same file.
 import cores
 import io
-import system
 import tasks
 import ./page_file { PageFile }
 import ./pages { cell_head_size }
 import ./requests
+import ./spills { Spill }
 import ./surveys
 import ./windows { Span, Window }
 
@@ -26,42 +26,7 @@ const max_makers = 8
 // The output comes in numbered chunks, one for each span of the file.
 type Chunk = held(List<u8>) | spilled(at: Size, size: Size)
 
-// The temporary file is made when it's first needed. It has no name, so even a kill frees it.
-pub type Spill { folder: Path, temp: TempFile? = none, size: Size = 0 }
-type TempFile { file: io.File, folder: system.OpenFile }
-
 locked port Spilled = Spill { add, read }
-
-// Returns where the lines are.
-pub fn Spill.add(edit self, lines: [u8]) -> Size fails io.Error {
-  if @temp is none { @temp = create_unnamed(@folder) }
-  temp = @temp else panic("it has just been made")
-  temp.file.write_at(@size, lines)
-  @size += lines.size
-  @size - lines.size
-}
-
-fn Spill.read(self, at: Size, size: Size) -> List<u8> fails io.Error {
-  temp = @temp else panic("the lines were added")
-  temp.file.read_exact(at, size) else fail temp.file.error(:changed)
-}
-
-// It's a draft that's never published, so the limits list just one name. The library's way needs
-// the whole folder listed, and then no command could follow a link that leads out of it.
-fn create_unnamed(temp_folder: Path) -> TempFile {
-  folder = match Disk.open_to_change(:path("{temp_folder}/flathash-dump")) {
-    :ok(opened) => opened
-    :failed(reason) => fail io.error(temp_folder, reason)
-  }
-
-  file = match Disk.draft(folder, "flathash-dump", :anything, 0o600) {
-    :ok(opened) => io.File.of(opened, "the dump's temporary file")
-    :failed(reason) => fail io.error(temp_folder, reason)
-  }
-
-  if Disk.unlink(file.handle) is :failed(reason) { fail file.error(reason) }
-  TempFile { file, folder }
-}
 
 type Outbox {
   count: Size,
@@ -129,8 +94,7 @@ pub fn print(path: Path, max_held: Size, share: Size = windows.usual_share) {
   }
 
   (start, changed) = (Clock.monotonic(), tasks.Notify.new())
-  with Chunks = Outbox { count: spans.size, changed },
-      Spilled = Spill { folder: io.temp_folder() } {
+  with Chunks = Outbox { count: spans.size, changed }, Spilled = Spill.new(io.temp_folder()) {
     cores.each(1 + min(cores.count(), max_makers), core => {
       if core == 0 {
         print_chunks(spans.size, changed)
@@ -160,31 +124,37 @@ fn make_chunks(
   changed: tasks.Notify,
 ) {
   while not tasks.is_canceled() and Chunks.begin() is some((number, time_allowed)) {
-    lines = lines_of(file, spans[number])
-    var lack: io.Error? = none
-    chunk: Chunk = if Chunks.holds_at_most(max_held - lines.size) {
-      :held(lines)
-    } else {
-      Chunk.spilled(Spilled.add(lines), lines.size) catch error {
-        lack = error
-        :held(lines)
-      }
-    }
-
+    (chunk, lack) = hold_or_spill(lines_of(file, spans[number]), max_held)
     if Chunks.add(number, chunk) { return file.let_go() }
 
-    if lack is some(error) {
-      if Chunks.should_warn() {
-        Log.line("flathash: holding the file for a slow reader, with no temporary space: {error}")
-      }
+    if lack is some(error) { wait_for_room(error, max_held, changed) }
+    keep_pace(start + time_allowed, changed)
+  }
+}
 
-      _ = changed.wait_until(forever, () => Chunks.holds_at_most(max_held))
-    }
+// If the lines should be spilled but can't be, they're held all the same, and this also returns
+// why.
+fn hold_or_spill(take lines: List<u8>, max_held: Size) -> (Chunk, io.Error?) {
+  if Chunks.holds_at_most(max_held - lines.size) { return (:held(lines), none) }
 
-    patience = start + time_allowed - Clock.monotonic()
-    if patience > 0s {
-      _ = changed.wait_until(patience, () => Chunks.holds_at_most(usual_waiting))
-    }
+  at = Spilled.add(lines) catch error { return (:held(lines), error) }
+  (:spilled(at, lines.size), none)
+}
+
+// With no temporary space, only the reader can make room, however long that takes.
+fn wait_for_room(lack: io.Error, max_held: Size, changed: tasks.Notify) {
+  if Chunks.should_warn() {
+    Log.line("flathash: holding the file for a slow reader, with no temporary space: {lack}")
+  }
+
+  _ = changed.wait_until(forever, () => Chunks.holds_at_most(max_held))
+}
+
+// Gives the reader until the deadline to catch up, so that few lines wait for one that's quick.
+fn keep_pace(deadline: MonotonicTime, changed: tasks.Notify) {
+  patience = deadline - Clock.monotonic()
+  if patience > 0s {
+    _ = changed.wait_until(patience, () => Chunks.holds_at_most(usual_waiting))
   }
 }
 

@@ -12,6 +12,7 @@ import ./overlays { EarlyDamage, Overlay }
 import ./page_file { Draft, PageFile }
 import ./pages
 import ./requests { Mistake }
+import ./spills
 
 // Keeps fixed-size records in one flat hash file.
 type Command =
@@ -58,7 +59,7 @@ claim never uses files except [
   PageFile.commit_long,
   PageFile.replace,
   Draft.write_pages,
-  dumps.Spill.add,
+  spills.Spill.add,
 ]
 
 const max_held_dump = 256 << 20
