@@ -7,7 +7,7 @@ import cores
 import io
 import tasks
 import ./page_file { PageFile }
-import ./pages { cell_head_size }
+import ./pages { from_key, key_size_in, value_size_in }
 import ./requests
 import ./spills { Spill }
 import ./surveys
@@ -172,9 +172,9 @@ simd fn add_lines(window: Window, edit lines: List<u8>) {
   for placed in window.by_hash() {
     cell = window.from_cell(placed.slot)
     lines.extend("put ")
-    requests.add_escaped(edit lines, cell[cell_head_size..], cell.load_le16(8))
+    requests.add_escaped(edit lines, from_key(cell), key_size_in(cell))
     lines.push(' ')
-    requests.add_escaped(edit lines, cell[window.shape.value_at()..], cell.load_le16(10))
+    requests.add_escaped(edit lines, window.shape.from_value(cell), value_size_in(cell))
     lines.push('\n')
   }
 }

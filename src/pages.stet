@@ -15,6 +15,9 @@ import ./steps { Patch, Step }
 pub const block_size = 4096
 pub const cell_head_size = 12
 pub const trailer_size = 12
+const hash_at = 0
+const key_size_at = 8
+const value_size_at = 10
 const min_slots = 4
 const max_slots = 256  // The order names a cell in one byte.
 
@@ -44,8 +47,32 @@ pub fn Shape.new(key_size: KeySize, value_size: ValueSize) -> Shape {
 
 pub data Record { hash: u64, key: [u8], value: [u8] }
 
-// Where in a cell its value starts.
-pub fn Shape.value_at(self) -> Size { cell_head_size + @key_size }
+// These read a cell's fields. The bytes that they're given may run on past its end.
+pub inline fn hash_in(cell: [u8]) -> u64 { cell.load_le64(hash_at) }
+
+pub inline fn key_size_in(cell: [u8]) -> u16 { cell.load_le16(key_size_at) }
+
+pub inline fn value_size_in(cell: [u8]) -> u16 { cell.load_le16(value_size_at) }
+
+pub inline fn is_empty_cell(cell: [u8]) -> Bool { key_size_in(cell) == 0 }
+
+pub inline fn key_in(cell: [u8]) -> [u8] { from_key(cell)[..key_size_in(cell)] }
+
+// The key, and whatever follows it.
+pub inline fn from_key(cell: [u8]) -> [u8] { cell[key_at..] }
+
+// The value, and whatever follows it.
+pub inline fn Shape.from_value(self, cell: [u8]) -> [u8] { cell[@value_at()..] }
+
+// Where in a cell its key starts, and its value.
+pub const key_at = cell_head_size
+
+fn Shape.value_at(self) -> Size { key_at + @key_size }
+
+// Whether the cell's lengths leave its key and its value within it.
+pub inline fn Shape.fits_lengths(self, cell: [u8]) -> Bool {
+  key_size_in(cell) <= @key_size and value_size_in(cell) <= @value_size
+}
 
 pub fn Shape.empty_cell(self) -> List<u8> { List.filled(@cell_size, u8(0)) }
 
@@ -69,23 +96,18 @@ pub inline fn Shape.write_cell(self, edit cell: [u8], record: Record) {
   proved require cell.size == @cell_size
   claim holds(self, cell, record)
 
-  cell.store_le64(0, record.hash)
-  cell.store_le16(8, u16(record.key.size))
-  cell.store_le16(10, u16(record.value.size))
-  cell[cell_head_size..][..record.key.size].copy_from(record.key)
+  cell.store_le64(hash_at, record.hash)
+  cell.store_le16(key_size_at, u16(record.key.size))
+  cell.store_le16(value_size_at, u16(record.value.size))
+  cell[key_at..][..record.key.size].copy_from(record.key)
   cell[@value_at()..][..record.value.size].copy_from(record.value)
 }
 
 pub fn Shape.record_in(self, cell: [u8]) -> Record? {
   claim if cell.size == @cell_size { holds(self, cell, result) }
 
-  key_size = cell.load_le16(8)
-  if key_size == 0 { return none }
-  Record {
-    hash: cell.load_le64(0),
-    key: cell[cell_head_size..][..key_size],
-    value: cell[@value_at()..][..cell.load_le16(10)],
-  }
+  if is_empty_cell(cell) { return none }
+  Record { hash: hash_in(cell), key: key_in(cell), value: @from_value(cell)[..value_size_in(cell)] }
 }
 
 pub type Page { pub readonly shape: Shape, pub readonly bytes: List<u8> }
@@ -119,8 +141,7 @@ pub fn Page.parse(shape: Shape, number: Size, take bytes: List<u8>) -> Page? {
 
   page = Page { shape, bytes }
   for slot in 0..shape.slots {
-    cell = page.cell(slot)
-    if cell.load_le16(8) > shape.key_size or cell.load_le16(10) > shape.value_size { return none }
+    if not shape.fits_lengths(page.cell(slot)) { return none }
   }
 
   page

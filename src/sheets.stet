@@ -163,7 +163,7 @@ inline fn Sheet.place(edit self, layout: Crowding, home: Size) -> (Size, Size) {
   at = Size(slot - @span.first)
   (page, index) = (at / @shape.slots, at % @shape.slots)
   start = page * @shape.size + @shape.slots + index * @shape.cell_size
-  if slot >= slots.end or page >= @page_count or @bytes.load_le16(start + 8) != 0 {
+  if slot >= slots.end or page >= @page_count or not pages.is_empty_cell(@bytes[start..]) {
     panic("a record is out of place")
   }
 

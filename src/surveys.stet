@@ -4,7 +4,7 @@ import cores
 import ./hashing
 import ./headers { Damage }
 import ./page_file { PageFile }
-import ./pages { cell_head_size }
+import ./pages
 import ./stats { Stats }
 import ./windows { Span, Window }
 
@@ -48,8 +48,8 @@ pub fn check(file: PageFile, share: Size = windows.usual_share) -> Size {
 fn check_keys(window: Window) -> Size {
   placed = window.by_hash()
   hashes = hashing.hash_all(window.header.seed, window.bytes, placed.size, at => {
-    cell = window.cells[placed[at].slot]
-    (cell + cell_head_size, Int(window.bytes.load_le16(cell + 8)))
+    start = window.cells[placed[at].slot]
+    (start + pages.key_at, Int(pages.key_size_in(window.bytes[start..])))
   })
 
   for at, record in placed {

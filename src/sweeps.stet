@@ -5,7 +5,7 @@ import io
 import parallel
 import ./crowding { Crowding }
 import ./page_file { PageFile }
-import ./pages { Record }
+import ./pages { Record, value_size_in }
 import ./parcels { BucketBits, Entry, Parcel, add_field, bucket_of, slack }
 import ./placement { home_of }
 import ./requests
@@ -149,7 +149,7 @@ simd fn answer_bucket(
       slot = window.find(entry.hash(), entry.key())
       if entry.is_a(:get) and slot is some(found) {
         cell = window.from_cell(found)
-        add_value(edit out, cell[window.shape.value_at()..], cell.load_le16(10))
+        add_value(edit out, window.shape.from_value(cell), value_size_in(cell))
       } else if slot is none and not entry.is_a(:put) {
         out.push(missing)
       } else {

@@ -6,7 +6,7 @@ import ./headers { Damage, Header, SearchLimit }
 import ./models { Cell, has_key, holds, is_sound_shift, lacks_key, resident_of, residents }
 import ./offsets { cell_start, order_at, parts_are_apart, parts_are_in_page }
 import ./page_file { PageFile }
-import ./pages { Direction, Record, Shape, cell_head_size }
+import ./pages { Direction, Record, Shape, cell_head_size, hash_in, is_empty_cell, key_in }
 import ./parcels { slack }
 import ./patches { Piece, patched }
 import ./placement { ends_search, home_of, is_insertion, shifted, slides_back }
@@ -191,12 +191,11 @@ fn index_page(
 
     cell = shape.slots + Int(index) * shape.cell_size
     head = page[cell..][..cell_head_size]
-    key_size = head.load_le16(8)
-    if key_size > shape.key_size or head.load_le16(10) > shape.value_size { return false }
+    if not shape.fits_lengths(head) { return false }
 
     // Whether a slot is empty can't be predicted, so this has no branch.
-    homes[slot] = max(home_of(head.load_le64(0), home_count), Int(key_size == 0) * vacant)
-    tags[slot] = head.load_le16(0)
+    homes[slot] = max(home_of(hash_in(head), home_count), Int(is_empty_cell(head)) * vacant)
+    tags[slot] = u16.wrap(hash_in(head))
     cells[slot] = at + cell
     proof head_describes_cell(shape, home_count, page, index)
   }
@@ -321,9 +320,7 @@ inline fn Window.has_key_at(self, at: Size, hash: u64, key: [u8]) -> Bool {
   cell = @from_cell(at)[..@shape.cell_size]
 
   // An empty key marks an empty cell.
-  cell.load_le64(0) == hash
-    and cell[cell_head_size..][..cell.load_le16(8)] == key
-    and not key.is_empty()
+  hash_in(cell) == hash and key_in(cell) == key and not key.is_empty()
 }
 
 // A slot's cell, and at least `slack` bytes that follow it.
@@ -367,7 +364,7 @@ pub fn Window.by_slot(self) -> List<Placed> {
     invariant every done in start..at { @homes[done] == vacant or lists(placed[..count], done) }
 
     spec earlier = placed[..count]
-    placed[count] = Placed { hash: @bytes.load_le64(@cells[at]), slot: at }
+    placed[count] = Placed { hash: hash_in(@bytes[@cells[at]..]), slot: at }
     prove if @is_indexed() and @homes[at] != vacant { @is_placed(placed[count]) }
 
     prove placed[..count] == earlier and placed[..count + 1] == earlier + [placed[count]]

@@ -68,7 +68,7 @@ proof fn head_describes_cell(shape: Shape, homes: headers.Homes, page: [u8], ind
     cell_in(shape, page, index),
     homes,
     if head.load_le16(8) == 0 { vacant } else { home_of(head.load_le64(0), homes) },
-    head.load_le16(0),
+    u16.wrap(head.load_le64(0)),
   )
 }
 
