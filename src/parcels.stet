@@ -1,6 +1,7 @@
 // A run of a batch's lines, parsed and sorted into buckets by the top bits of their keys' hashes.
 // A bucket's requests all concern one stretch of the file, however large that is.
 import masks
+import ./hash_file { misfit_of }
 import ./hashing
 import ./headers { Header, Settings }
 import ./pages { Record }
@@ -173,21 +174,42 @@ simd fn scan(edit text: [u8], size: Size, settings: Settings) -> (List<Fields>, 
   (lines, start)
 }
 
+// A verb's word and the space after it, as they lie in a line's first 8 bytes.
+data LineStart { bytes: u64, mask: u64, size: Size }
+
+fn LineStart.new(verb: Verb) -> LineStart {
+  word = verb.word.bytes
+  LineStart {
+    bytes: word.load_le64_padded(),
+    mask: (u64(1) << (8 * word.size)) - 1,
+    size: word.size,
+  }
+}
+
+inline fn LineStart.begins(self, head: u64) -> Bool { head & @mask == @bytes }
+
+const put_start = LineStart.new(:put)
+const get_start = LineStart.new(:get)
+const delete_start = LineStart.new(:delete)
+
 // Reads a line that has no escapes. Returns none if anything about it is unusual.
 inline fn scan_usual(text: [u8], start: Size, newline: Size, settings: Settings) -> Fields? {
   if newline - start < 5 { return none }
 
   end = newline - Int(text[newline - 1] == '\r')
   head = text.load_le64(start)
-  is_put = u32.wrap(head) == 0x2074_7570
-  is_get = u32.wrap(head) == 0x2074_6567
-  is_delete = head & 0x00ff_ffff_ffff_ffff == 0x0020_6574_656c_6564
+  is_put = put_start.begins(head)
+  is_get = get_start.begins(head)
+  is_delete = delete_start.begins(head)
   if not (is_put | is_get | is_delete) { return none }
 
-  key_at = start + 4 + 3 * Int(is_delete)
+  // "get " is as long as "put ".
+  key_at = start + put_start.size + (delete_start.size - put_start.size) * Int(is_delete)
   key_end = space_or_end(text, key_at, end)
   value_at = min(key_end + 1, end)
   (key_size, value_size) = (key_end - key_at, end - value_at)
+
+  // This is `misfit_of` with no branches. Whatever it turns down goes to `scan_any`.
   fits = (1 <= key_size) & (key_size <= settings.key_size) & (value_size <= settings.value_size)
   if not (fits & (is_put == (key_end < end))) { return none }
 
@@ -219,8 +241,7 @@ fn scan_any(edit text: [u8], start: Size, newline: Size, settings: Settings) -> 
     :delete(key) => (Verb.delete, key, List<u8>())
   }
 
-  fits = 1 <= key.size <= settings.key_size and value.size <= settings.value_size
-  if verb is :put and not fits { return none }
+  if verb is :put and misfit_of(settings, key, value) is not none { return none }
 
   // No file has a key that's any longer, or an empty one.
   key_size = u16.of(key.size) else 0
