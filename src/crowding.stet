@@ -216,6 +216,15 @@ pub inline fn Crowding.slots_of(self, home: Size) -> Span {
     }
   }
 
+  // It leaves out none of them, so a rebuild leaves no gap for a search to stop at.
+  claim every slots: List<Size?> {
+    if @describes(slots) {
+      every at in 0..slots.size {
+        if slots[at] == home { result.first <= at < result.end }
+      }
+    }
+  }
+
   first_free = if home == 0 { 0 } else { home - 1 + Int(@depths[home - 1]) }
   Span { first: rebuilt_slot(home, first_free), end: home + Int(@depths[home]) }
 }

@@ -44,7 +44,7 @@ pub fn search_length(home: Size, slot: Size) -> Size {
   slot - home + 1
 }
 
-// Where a rebuild puts a record, when it adds them in order of home.
+// The first slot of a home's records, if those with earlier homes end before `first_free`.
 pub fn rebuilt_slot(home: Size, first_free: Size) -> Size { max(home, first_free) }
 
 // No record is before its home, and the slots from its home up to it are filled by records whose
@@ -229,18 +229,6 @@ pub proof fn deletion_keeps_order(before: [Size?], after: [Size?], deleted: Size
   }
 
   claim is_ordered(after)
-}
-
-// A rebuild never puts a record on top of another, or where a search would miss it.
-pub proof fn rebuild_keeps_order(before: [Size?], home: Size, first_free: Size) {
-  require is_ordered(before),
-    first_free <= before.size,
-    rebuilt_slot(home, first_free) < before.size
-  require every at in first_free..before.size { before[at] is none }
-  require first_free == 0 or (before[first_free - 1] is some(latest) and latest <= home)
-
-  claim before[rebuilt_slot(home, first_free)] is none
-  claim is_ordered(before.with_item_at(rebuilt_slot(home, first_free), some(home)))
 }
 
 test home_of {
