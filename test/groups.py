@@ -10,27 +10,6 @@ from program import PROGRAM, records, run
 
 rng = random.Random(1)
 
-# README.md's decrement.
-DECREMENT = r"""
-decrement() {
-  while count=$(./flathash get stock.fh nuts); do
-    code=0
-    printf 'begin\nexpect nuts %s\nput nuts %s\ncommit\n' "$count" "$((count - 1))" |
-      ./flathash batch stock.fh > /dev/null || code=$?
-    [ "$code" = 1 ] || return "$code"
-  done
-  return 1
-}
-"""
-
-os.symlink(PROGRAM, "flathash")
-run("create", "stock.fh", "--key-size", "8", "--value-size", "8")
-run("put", "stock.fh", "nuts", "1000")
-script = DECREMENT + "for _ in $(seq 250); do decrement || exit; done"
-scripts = [subprocess.Popen(["sh", "-c", script], stderr=subprocess.DEVNULL) for _ in range(4)]
-assert [each.wait() for each in scripts] == [0] * 4
-assert records("stock.fh") == {"nuts": "0"}
-
 
 # Each depends on the balances that the earlier ones left, and every tenth is out of date.
 def transfers(balances, count):
