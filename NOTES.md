@@ -75,7 +75,7 @@ There are none.
   bad, since it may have been cut short, and so is one of over 393,217 bytes, the longest that a put
   can need. An `expect` may be 3 bytes longer.
 - These lines are bad too: `begin` inside a group, `commit` or a condition outside one, and a line
-  beyond a group's limit, which doesn't count `begin` and `commit`.
+  beyond a group's limit, which is rounded down and doesn't count `begin` and `commit`.
 - A `missing` answer doesn't change the exit code, or refuse a group.
 - The pause that ends a batch's gathering is at least 1 ms, and another for each MB that has come,
   up to 100 ms. A turn's time includes waiting for the file and printing, and counts as two seconds
@@ -83,7 +83,7 @@ There are none.
 - While lines keep coming, a batch gathers them for up to two seconds, or eight times its last turn
   if that's longer, or until answering and printing them could take 512 MB, before it answers any.
   With groups or adds, it gathers up to 64 MB of lines.
-- Those 512 MB are an aim, which these can take it past:
+- A batch aims to stay within those 512 MB, groups included. These can take it further:
   - Each core holds a thousandth of the file, or a few whole runs of records, however large those
     are. That comes to about 550 MB in all with the widest records, 670 MB in a file of 1 GB that's
     98% full, and 890 MB for a file of 17 GB on 32 cores.

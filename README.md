@@ -3,8 +3,8 @@
 flathash keeps keys and their values in one file, and looks them up quickly. It suits scripts and
 programs that share many small records, such as the counts of parts in a stockroom. Any number of
 commands can use the file at once, and it grows as it fills. A change that has been acknowledged is
-meant to survive a kill or a power cut. [What's proved, and what's tested](#whats-proved-and-whats-tested)
-says how sure that is.
+meant to survive a kill or a power cut.
+[What's proved, and what's tested](#whats-proved-and-whats-tested) says how sure that is.
 
 ## Getting started
 
