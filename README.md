@@ -280,7 +280,7 @@ Only tested:
   unless that's half a change which can't be finished.
 - That a slow reader of any command's output keeps no writer waiting, and a dump shows one moment.
 - How a batch paces its turns, and that it leaves alone the lines that are added to its input file.
-- That a long batch stays within 512 MB, on the loads that `test/memory.py` gives the built program.
+- That a long batch stays within 512 MB, on the loads that `test/memory*.py` give the built program.
   NOTES.md says which files take more.
 
 ## How it works

@@ -1,5 +1,5 @@
 // How a batch shares out its 512 MB. It takes one route at a time, so each has all of them. These
-// are the shares in MB, and test/memory.py measures what they really come to.
+// are the shares in MB, and test/memory*.py measure what they really come to.
 //
 //     One by one
 //         pages, their log and replies       256
