@@ -21,10 +21,19 @@ assert subprocess.check_output(script, shell=True) == b"value 1000000\n"
 assert subprocess.run([PROGRAM, "get", "f", "b"], capture_output=True).returncode == 1
 
 
+# Before main starts, the runtime briefly opens the file by O_PATH, which doesn't count. The second
+# look is in case that descriptor's number has been reused by the time its flags are read.
 def has_open(process, name):
-    folder = f"/proc/{process.pid}/fd"
+    def is_open_as(fd):
+        is_same = lambda: os.path.samefile(f"/proc/{process.pid}/fd/{fd}", name)
+        if not is_same():
+            return False
+        with open(f"/proc/{process.pid}/fdinfo/{fd}") as details:
+            flags = int(details.read().split("flags:")[1].split()[0], 8)
+        return not flags & os.O_PATH and is_same()
+
     try:
-        return any(os.path.samefile(f"{folder}/{fd}", name) for fd in os.listdir(folder))
+        return any(is_open_as(fd) for fd in os.listdir(f"/proc/{process.pid}/fd"))
     except FileNotFoundError:
         return False
 
